@@ -1,0 +1,33 @@
+import test_tabs { css }
+import server/scenarios
+import ./account { signed_in }
+import ./main { play }
+
+test "staff add a line and rename it" with scenarios, test_tabs {
+  play(() => {
+    tab = signed_in("director").open_tab("/")
+    expect tab.is_visible("No shipping lines yet.")
+    tab.click("Add a line")
+    tab.type("Name", "Merlion")
+    tab.type("Code", "mer")
+    tab.click("Add")
+    tab.click("Rename Merlion")
+    tab.type("Name", "Merlion Line")
+    tab.click("Save")
+    expect tab.texts(css("tbody td")) == ["Merlion Line", "MER", "Rename"]
+  })
+}
+
+test "no two lines have the same code or name" with scenarios {
+  play(() => {
+    director = signed_in("director")
+    director.send(Server.lines.add("Merlion Line", "MER"))
+    director.send(Server.lines.add("Kestrel", "KES"))
+    expect director.send(Server.lines.add("Meridian", "mer")) fails e
+      and e.message == "Merlion Line already has that code."
+    expect director.send(Server.lines.add("Meridian", each("M", "M3R", "MERID"))) fails e
+      and e.message == "Enter 2 to 4 letters."
+    expect director.send(Server.lines.rename("KES", Edit.of("Kestrel", "MERLION LINE"))) fails e
+      and e.message == "There's already a line with that name."
+  })
+}
