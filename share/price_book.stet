@@ -1,0 +1,69 @@
+// The published editions, and what they charge for each day of a stay.
+import time { Date }
+import ./money { Sgd }
+import ./tariff { Kind, Schedule }
+
+pub type Title = Text
+  where not it.is_blank() and it.char_count() <= 60, "Enter a title of up to 60 characters."
+
+// What an edition does to the containers that arrived before it starts.
+pub type Transition = keep | switch
+
+pub data Edition { title: Title, starts: Date, transition: Transition, schedule: Schedule }
+
+// The editions are oldest first, and are numbered from 1.
+pub data PriceBook { editions: List<Edition> = [] }
+
+// One day of a stay. `day` is 1 on the day of arrival, and `edition` is an edition's number.
+pub data DayCharge { key date: Date, day: Int, edition: Int, amount: Sgd }
+
+// Whether a container that arrives on this date has a price.
+pub fn PriceBook.covers(self, date: Date) -> Bool {
+  @editions.any(edition => edition.starts <= date)
+}
+
+// Returns the position of the newest edition that has reached this stay by `date`.
+fn PriceBook.position_for(self, arrived: Date, date: Date) -> Int {
+  require @covers(arrived)
+
+  @editions.find_last_where(edition => {
+    edition.starts <= arrived or (edition.transition is :switch and edition.starts <= date)
+  }) else never
+}
+
+// A stay's free days are settled when it arrives, and no later edition changes them.
+pub fn PriceBook.free_days(self, kind: Kind, arrived: Date) -> Int {
+  require @covers(arrived)
+
+  @editions[@position_for(arrived, arrived)].schedule.tariff(kind).free_days
+}
+
+pub fn PriceBook.charge_on(self, kind: Kind, arrived: Date, date: Date) -> DayCharge {
+  require @covers(arrived)
+
+  day = time.days_between(arrived, date) + 1
+  position = @position_for(arrived, date)
+  amount: Sgd = if day <= @free_days(kind, arrived) {
+    0
+  } else {
+    @editions[position].schedule.tariff(kind).rate_on(day)
+  }
+
+  DayCharge { date, day, edition: position + 1, amount }
+}
+
+// Prices every day from the arrival to `last`, including both.
+pub fn PriceBook.charges(self, kind: Kind, arrived: Date, last: Date) -> List<DayCharge> {
+  require @covers(arrived)
+
+  // No day is left out, and none is priced twice.
+  claim result.size == max(0, time.days_between(arrived, last) + 1)
+  claim every i, charge in result {
+    time.days_between(arrived, charge.date) == i
+      and charge == @charge_on(kind, arrived, charge.date)
+  }
+
+  arrived.through(last).map(date => @charge_on(kind, arrived, date))
+}
+
+pub fn total(charges: [DayCharge]) -> Sgd { charges.sum(charge => charge.amount) }

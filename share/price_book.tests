@@ -1,0 +1,84 @@
+import ./tariff { FreeDays, Rate, Step, Tariff }
+
+pub fn on(date: Str) -> Date { Date.parse(date) else panic("that isn't a date") }
+
+// The rate doubles on day 7, and again on day 11.
+fn doubling(free_days: FreeDays, rate: Sgd) -> Tariff {
+  Tariff {
+    free_days,
+    first_rate: rate,
+    steps: [Step { from_day: 7, rate: rate * 2 }, Step { from_day: 11, rate: rate * 4 }],
+  }
+}
+
+// A 20 ft container begins at `rate`, and the other kinds at two, three and five times that.
+pub fn edition(
+  title: Title,
+  starts: Str,
+  transition: Transition,
+  free_days: FreeDays,
+  rate: Sgd,
+) -> Edition {
+  schedule = Schedule {
+    dry_20: doubling(free_days, rate),
+    dry_40: doubling(free_days, rate * 2),
+    reefer: doubling(free_days, rate * 3),
+    dangerous: doubling(free_days, rate * 5),
+  }
+
+  Edition { title, starts: on(starts), transition, schedule }
+}
+
+pub fn opening_edition() -> Edition { edition("Opening rates", "2027-01-01", :keep, 3, 10) }
+
+// Gives "edition:amount" for each day of a 20 ft container's stay, up to March 8.
+fn priced(later: [Edition], arrived: Str = "2027-03-01") -> Text {
+  var book = PriceBook { editions: [opening_edition()] }
+  book.editions.extend(later)
+  book.charges(:dry_20, on(arrived), on("2027-03-08"))
+    .map(it => "{it.edition}:{it.amount}")
+    .join(" ")
+    .replace(".00", "")
+}
+
+test "a stay has its free days, and then pays rising rates" {
+  expect priced([]) == "1:0 1:0 1:0 1:10 1:10 1:10 1:20 1:20"
+}
+
+test "each kind of container has its own rates" {
+  book = PriceBook { editions: [opening_edition()] }
+  amounts = Kind.all.map(kind => book.charge_on(kind, on("2027-03-01"), on("2027-03-04")).amount)
+  expect amounts == [10, 20, 30, 50]
+}
+
+test "a stay that keeps its terms ignores the new edition, but one that arrives that day doesn't" {
+  next = edition("Next", "2027-03-05", :keep, 1, 15.25)
+  expect priced([next]) == priced([])
+  expect priced([next], arrived: "2027-03-05") == "2:0 2:15.25 2:15.25 2:15.25"
+}
+
+test "a stay that switches goes on counting its days" {
+  next = edition("Next", "2027-03-06", :switch, 3, 15)
+  expect priced([next]) == "1:0 1:0 1:0 1:10 1:10 2:15 2:30 2:30"
+}
+
+test "a switch neither adds free days nor takes any away" {
+  next = edition("Next", "2027-03-03", :switch, each(0, 5), 15)
+  expect priced([next]) == "1:0 1:0 2:0 2:15 2:15 2:15 2:30 2:30"
+}
+
+test "a later switch reaches a stay that had kept its terms" {
+  later = [
+    edition("Two", "2027-03-03", :keep, 3, 15),
+    edition("Three", "2027-03-06", :switch, 3, 7),
+  ]
+  expect priced(later) == "1:0 1:0 1:0 1:10 1:10 3:7 3:14 3:14"
+}
+
+test "a stay that has switched keeps the terms that it switched to" {
+  later = [
+    edition("Two", "2027-03-03", :switch, 3, 15),
+    edition("Three", "2027-03-06", :keep, 3, 7),
+  ]
+  expect priced(later) == "1:0 1:0 2:0 2:15 2:15 2:15 2:30 2:30"
+}

@@ -1,0 +1,60 @@
+// A schedule of prices: for each kind of container, some free days and then rising daily rates.
+import ./money { Sgd }
+
+pub table Kind | label: Str {
+  dry_20       | "20 ft dry"
+  dry_40       | "40 ft dry"
+  reefer       | "Reefer"
+  dangerous    | "Dangerous goods"
+}
+
+pub type Rate = Sgd where 0.01 <= it <= 100_000, "Enter a rate from 0.01 to 100,000."
+pub type FreeDays = Int where 0 <= it <= 90, "Enter 0 to 90 days."
+pub type StepDay = Int where 2 <= it <= 365, "Enter a day from 2 to 365."
+
+// The day of arrival is day 1.
+pub data Step { from_day: StepDay, rate: Rate }
+
+// `first_rate` applies from the end of the free days until the first step.
+pub data Tariff { free_days: FreeDays, first_rate: Rate, steps: List<Step> }
+  where steps_rise(free_days, first_rate, steps),
+    "Each rate has to start later and cost more than the one before."
+
+fn steps_rise(free_days: FreeDays, first_rate: Rate, steps: [Step]) -> Bool {
+  steps.all(step => step.from_day > free_days + 1 and step.rate > first_rate)
+    and every later in 0..steps.size {
+      every earlier in 0..later {
+        steps[earlier].from_day < steps[later].from_day and steps[earlier].rate < steps[later].rate
+      }
+    }
+}
+
+// The rate for a day of a stay that isn't free. A stay's free days may come from another tariff, so
+// this doesn't look at its own.
+pub fn Tariff.rate_on(self, day: Int) -> Rate {
+  claim if @steps.all(step => day < step.from_day) { result == @first_rate }
+  claim every i, step in @steps {
+    if step.from_day <= day and (i + 1 == @steps.size or day < @steps[i + 1].from_day) {
+      result == step.rate
+    }
+  }
+
+  reached = @steps.find_last_where(step => step.from_day <= day) else return @first_rate
+  @steps[reached].rate
+}
+
+pub proof fn rates_never_fall(tariff: Tariff, day: Int, later_day: Int) {
+  require day <= later_day
+  claim tariff.rate_on(day) <= tariff.rate_on(later_day)
+}
+
+pub data Schedule { dry_20: Tariff, dry_40: Tariff, reefer: Tariff, dangerous: Tariff }
+
+pub fn Schedule.tariff(self, kind: Kind) -> read Tariff {
+  match kind {
+    :dry_20 => @dry_20
+    :dry_40 => @dry_40
+    :reefer => @reefer
+    :dangerous => @dangerous
+  }
+}
