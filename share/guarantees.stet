@@ -1,0 +1,95 @@
+// What a new edition can and can't do to a stay. `stet prove` shows each of these for every price
+// book, container and day.
+import time { Date }
+import ./price_book { PriceBook }
+import ./tariff { Kind }
+
+// Whether two books differ only in editions that start after `today`. `State.rules` requires this
+// of every change to a book that has been opened.
+pub fn keeps_the_past(before: PriceBook, after: PriceBook, today: Date) -> Bool {
+  has_started_editions_of(before, after, today) and has_started_editions_of(after, before, today)
+}
+
+fn has_started_editions_of(book: PriceBook, other: PriceBook, today: Date) -> Bool {
+  every i, edition in other.editions { edition.starts > today or book.editions.get(i) == edition }
+}
+
+pub proof fn the_past_is_never_repriced(
+  before: PriceBook,
+  after: PriceBook,
+  today: Date,
+  kind: Kind,
+  arrived: Date,
+  date: Date,
+) {
+  require keeps_the_past(before, after, today)
+  require before.covers(arrived) and arrived <= date <= today
+  claim after.covers(arrived)
+    and after.charge_on(kind, arrived, date) == before.charge_on(kind, arrived, date)
+}
+
+// This covers the days that are still to come, too.
+pub proof fn a_stay_keeps_its_free_days(
+  before: PriceBook,
+  after: PriceBook,
+  today: Date,
+  kind: Kind,
+  arrived: Date,
+  date: Date,
+) {
+  require keeps_the_past(before, after, today)
+  require before.covers(arrived) and arrived <= today
+  claim after.covers(arrived)
+    and (after.charge_on(kind, arrived, date).amount == 0)
+      == (before.charge_on(kind, arrived, date).amount == 0)
+}
+
+pub proof fn no_free_day_follows_a_paid_one(
+  book: PriceBook,
+  kind: Kind,
+  arrived: Date,
+  paid: Date,
+  later: Date,
+) {
+  require book.covers(arrived) and paid <= later
+  require book.charge_on(kind, arrived, paid).amount > 0
+  claim book.charge_on(kind, arrived, later).amount > 0
+}
+
+pub proof fn a_day_is_priced_by_the_edition_that_it_names(
+  book: PriceBook,
+  kind: Kind,
+  arrived: Date,
+  date: Date,
+) {
+  require book.covers(arrived) and arrived <= date
+
+  spec charge = book.charge_on(kind, arrived, date)
+  claim book.editions.get(charge.edition - 1) is some(named)
+    and named.starts <= date
+    and (charge.amount == 0 or charge.amount == named.schedule.tariff(kind).rate_on(charge.day))
+}
+
+pub proof fn kept_terms_never_change(
+  before: PriceBook,
+  after: PriceBook,
+  kind: Kind,
+  arrived: Date,
+  date: Date,
+) {
+  require before.covers(arrived)
+  require after.editions.last() is some(added)
+    and after.editions == before.editions + [added]
+    and added.transition is :keep
+    and arrived < added.starts
+  claim after.covers(arrived)
+    and after.charge_on(kind, arrived, date) == before.charge_on(kind, arrived, date)
+}
+
+pub proof fn a_switch_reaches_every_stay(book: PriceBook, kind: Kind, arrived: Date, date: Date) {
+  require book.covers(arrived)
+  require book.editions.last() is some(newest)
+    and newest.transition is :switch
+    and newest.starts <= date
+  claim book.charge_on(kind, arrived, date).edition == book.editions.size
+}
