@@ -29,3 +29,7 @@ fieldset[name=code] { display: contents }
 .entrance .brand { display: flex; gap: 0.5rem; align-items: center; font-weight: 600; color: white }
 .motto { font-size: clamp(1.5rem, 3vw, 2.5rem); font-weight: 650; line-height: 1.15; color: white }
 @media (width < 48rem) { .entrance { grid-template: auto 1fr / 1fr } }
+
+/* Tables */
+td small { display: block; color: var(--muted-foreground); font-weight: 400 }
+fieldset[name=line] { display: contents }

@@ -10,11 +10,17 @@ pub type UserName = state.UserName
 
 pub fn name_of(db: State, user_id: Str) -> Text { db.names.get(user_id) else "" }
 
-pub data Me { name: Text, role: Role, is_staff: Bool, is_director: Bool }
+pub fn company_of(db: State, user_id: Str) -> Text {
+  code = db.employers.get(user_id) else return "The terminal"
+  db.line_name(code)
+}
+
+pub data Me { name: Text, company: Text, role: Role, is_staff: Bool, is_director: Bool }
 
 export query me(user: User, db: State) -> Me {
   Me {
     name: name_of(db, user.id),
+    company: company_of(db, user.id),
     role: roles.with_rank(user.role),
     is_staff: user.role >= Role.staff.rank(),
     is_director: user.role >= Role.director.rank(),

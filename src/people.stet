@@ -4,6 +4,8 @@
 //
 // Nothing here sets a password or an address, since whoever can do that can sign in as anyone, and
 // read what's private to them. People choose their own passwords, by a link that's mailed to them.
+import calls { Edit }
+import fields
 import server/backend { After, Staff, Tx }
 import server/members
 import server/password_reset
@@ -27,22 +29,30 @@ pub fn add_first_director() {
   )
 }
 
+// What an account may see. `line` is the code of a customer's shipping line, and is none for staff.
+pub data Standing { role: Role, line: Text? }
+
 pub data Person {
   key id: Text,
   name: Text,
   email: Text,
-  role: Role,
+  standing: Standing,
+  company: Text,
   is_invited: Bool,
   is_disabled: Bool,
   may_change: Bool,
 }
 
+pub Person is fields.Fields
+
 export query list(staff: Staff) -> List<Person> {
+  db = database.state()
   database.members().list().items.map(member => Person {
     id: member.id,
-    name: account.name_of(database.state(), member.id),
+    name: account.name_of(db, member.id),
     email: member.name,
-    role: roles.with_rank(member.role),
+    standing: Standing { role: roles.with_rank(member.role), line: db.employers.get(member.id) },
+    company: account.company_of(db, member.id),
     is_invited: member.invited,
     is_disabled: member.disabled,
     may_change: member.role < staff.role
@@ -55,18 +65,23 @@ export query list(staff: Staff) -> List<Person> {
 // Adds a member, and mails them a link. Until they've used it, inviting them again sends a new one.
 // Checking the mail settings needs a port, which a transaction can't use. So this returns `After`,
 // and Invitation's `save` is the transaction.
-export mutation invite(_: Staff, name: UserName, email: Text, role: Role) -> After<Invitation, ()> {
+export mutation invite(
+  _: Staff,
+  name: UserName,
+  email: Text,
+  role: Role,
+  line: Text?,
+) -> After<Invitation, ()> {
   account_mail.check_can_send()
-  After(Invitation { name, email, role })
+  After(Invitation { name, email, standing: Standing { role, line } })
 }
 
-data Invitation { name: UserName, email: Text, role: Role }
+data Invitation { name: UserName, email: Text, standing: Standing }
 
 Invitation is backend.Change {
   fn save(self, staff: Staff, edit db: State, edit tx: Tx) {
-    if @role is not :customer { access.check_director(staff, "give out roles") }
     member = password_reset.invite(edit tx, @email, members.as_staff(staff), database)
-    members.set_role(edit tx, member.id, @role.rank(), members.as_staff(staff), database)
+    _ = give_standing(staff, edit db, edit tx, member.id, @standing)
     db.names.put(member.id, @name)
   }
 }
@@ -75,11 +90,43 @@ Invitation is backend.Change {
 export mutation withdraw(staff: Staff, edit db: State, edit tx: Tx, id: Text) {
   members.withdraw_invitation(edit tx, id, members.as_staff(staff), database)
   db.names.remove(id)
+  db.employers.remove(id)
 }
 
-export mutation set_role(staff: Staff, edit _db: State, edit tx: Tx, id: Text, role: Role) {
-  access.check_director(staff, "give out roles")
-  members.set_role(edit tx, id, role.rank(), members.as_staff(staff), database)
+export mutation set_standing(
+  staff: Staff,
+  edit db: State,
+  edit tx: Tx,
+  id: Text,
+  change: Edit<Standing>,
+) -> Standing {
+  rank = tx.members.get(id)?.role else fail calls.not_found("That account has been removed.")
+  saved = Standing { role: roles.with_rank(rank), line: db.employers.get(id) }
+  give_standing(staff, edit db, edit tx, id, change.over(saved))
+}
+
+// Returns the standing as it's saved.
+fn give_standing(
+  staff: Staff,
+  edit db: State,
+  edit tx: Tx,
+  id: Str,
+  standing: Standing,
+) -> Standing {
+  if standing.role is :customer {
+    code = standing.line else ""
+    if not db.lines.has(code) {
+      fail calls.invalid("Choose the shipping line that they work for.")
+    }
+
+    db.employers.put(id, code)
+  } else {
+    access.check_director(staff, "give out roles")
+    db.employers.remove(id)
+  }
+
+  members.set_role(edit tx, id, standing.role.rank(), members.as_staff(staff), database)
+  Standing { role: standing.role, line: db.employers.get(id) }
 }
 
 // For someone who has left. They're signed out and can't sign in, and their rows stay.

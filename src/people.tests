@@ -1,15 +1,18 @@
 import test_tabs { open_tab }
-import server/scenarios { TestClient, anonymous, checkpoint }
+import server/scenarios { TestClient, anonymous, checkpoint, wait }
 import ./account { mailed_code, signed_in }
+import ./lines { add_line }
 import ./main { play }
 import ./people
 import ./reset
 import ./roles { Role }
 
-// Returns someone whom the director has invited, and their account's id.
-pub fn invited(name: Str, role: Role = :customer) -> (TestClient, Text) {
+// Returns someone whom the director has invited, and their account's id. A customer's line is added
+// if it isn't there yet.
+pub fn invited(name: Str, role: Role = :customer, line: Str = "MER") -> (TestClient, Text) {
   (director, since) = (signed_in("director"), checkpoint())
-  director.send(Server.people.invite(name, "{name}@example.com", role))
+  if role is :customer { add_line(director, line) }
+  director.send(Server.people.invite(name, "{name}@example.com", role, Text(line)))
   anonymous().send(Server.reset.set_password(mailed_code(name, since), "a-password"))
   (signed_in(name), id_of(director, name))
 }
@@ -22,8 +25,8 @@ fn id_of(staff: TestClient, name: Str) -> Text {
 test "a director invites someone as staff, demotes them, and disables them"
     with scenarios, test_tabs {
   play(() => {
-    (office, since) = (signed_in("director").open_tab("/account"), checkpoint())
-    office.click("People")
+    (office, since) = (signed_in("director").open_tab("/people"), checkpoint())
+    office.click("Invite someone")
     office.type("Their name", "ann")
     office.type("Their email", "ann@example.com")
     office.type("Their role", "staff")
@@ -32,9 +35,19 @@ test "a director invites someone as staff, demotes them, and disables them"
 
     ann = signed_in("ann")
     expect ann.send(Server.people.list()).size == 2
-    office.click("Make ann@example.com customer")
+    add_line(ann, "MER")
+    wait(3s)
+    office.click("Manage ann@example.com")
+    office.click("Change role or line")
+    office.type("Their role", "customer")
+    office.click("Save")
+    expect office.is_visible("Choose the shipping line that they work for.")
+    office.type("Their shipping line", "MER")
+    office.click("Save")
+    expect ann.send(Server.account.me()).company == "Merlion Line"
     expect ann.send(Server.people.list()) fails e and e.kind is :forbidden
-    office.click("Disable ann@example.com")
+    office.click("Manage ann@example.com")
+    office.click("Disable")
     expect ann.send(Server.people.list()) fails e and e.kind is :signed_out
   })
 }
@@ -42,7 +55,7 @@ test "a director invites someone as staff, demotes them, and disables them"
 test "staff can't give a role, or change their equals or a director" with scenarios {
   play(() => {
     ((ann, _), _) = (invited("ann", :staff), invited("bo", :staff))
-    inviting = Server.people.invite("cy", "cy@example.com", :staff)
+    inviting = Server.people.invite("cy", "cy@example.com", :staff, none)
     expect ann.send(inviting) fails e and e.kind is :forbidden
     for person in ann.send(Server.people.list()) {
       expect ann.send(Server.people.set_disabled(person.id, true)) fails e and e.kind is :forbidden
@@ -56,5 +69,20 @@ test "a director can disable another, even the first, but not themselves" with s
     ann.send(Server.people.set_disabled(id_of(ann, "director"), true))
     expect first.send(Server.people.list()) fails e and e.kind is :signed_out
     expect ann.send(Server.people.set_disabled(ann_id, true)) fails e and e.kind is :forbidden
+  })
+}
+
+test "staff can move a customer to another line, but can't promote them" with scenarios {
+  play(() => {
+    ((sam, _), (ann, ann_id)) = (invited("sam", :staff), invited("ann"))
+    add_line(sam, "KES")
+    at_merlion = Standing { role: :customer, line: "MER" }
+    promotion = Edit.of(at_merlion, Standing { role: each(:staff, :director), line: none })
+    expect sam.send(Server.people.set_standing(ann_id, promotion)) fails e
+      and e.message == "Only a director can give out roles."
+    move = Edit.of(at_merlion, Standing { role: :customer, line: "KES" })
+    expect ann.send(Server.people.set_standing(ann_id, move)) fails e and e.kind is :forbidden
+    _ = sam.send(Server.people.set_standing(ann_id, move))
+    expect ann.send(Server.account.me()).company == "Kestrel"
   })
 }

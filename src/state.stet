@@ -22,9 +22,15 @@ pub type State {
   // By user id. Show these to others, and not email addresses.
   pub names: store.Table<Text, UserName> = store.Table(),
   pub lines: store.Table<Text, Line> = store.Table(),  // by code
+  // The code of the line that a customer works for, by user id.
+  pub employers: store.Table<Text, Text> = store.Table(),
 }
 
 pub State is store.Tables
+
+pub fn State.line_name(self, code: Str) -> Text {
+  @lines.get(code)?.name else panic("a line is never removed")
+}
 
 pub const database = saved_state.Database<State>.new()
 
@@ -47,7 +53,7 @@ pub State is saved_state.Stored {
   // This runs after every change, whichever mutation, job or sign-up made it. If a rule is broken,
   // nothing is saved. To add a rule, copy one of these, and test it in state.tests.
   fn rules(before: State, after: State, edit tx: saved_state.Tx) {
-    State { names, lines } = after
+    State { names, lines, employers } = after
     is_staff = tx.role >= Role.staff.rank()
 
     only_own_name = names.all_changes(before.names, (member_id, _, _) => member_id == tx.user_id)
@@ -56,5 +62,8 @@ pub State is saved_state.Stored {
     staff_keep_lines =
       lines.all_changes(before.lines, (_, _, line) => is_staff and line is not none)
     tx.guard_rule("only staff change a line, and none is removed", staff_keep_lines)
+
+    staff_link_people = employers.all_changes(before.employers, (_, _, _) => is_staff)
+    tx.guard_rule("only staff say which line someone works for", staff_link_people)
   }
 }

@@ -24,3 +24,8 @@ test "only staff change a line, and none is removed" {
   expect not is_allowed("bo", current => current.lines.put(each("KES", "MER"), line))
   expect not is_allowed("bo", Role.director.rank(), current => current.lines.remove("MER"))
 }
+
+test "only staff say which line someone works for" {
+  expect is_allowed("bo", Role.staff.rank(), current => current.employers.put("ann", "MER"))
+  expect not is_allowed("ann", current => current.employers.put("ann", "MER"))
+}

@@ -1,5 +1,6 @@
 // Small parts that several screens use.
 import widgets/dialog
+import ../../src/lines { Line }
 
 pub view TitledDialog(title: Str, on.close, children: view()) {
   <dialog.Dialog aria-label={title} class="stack" on.close={on.close()}>
@@ -14,4 +15,12 @@ pub view FormButtons(submit: Str, on.cancel) {
     <button type="button" on.click={on.cancel()}>"Cancel"</button>
     <button class="primary">{submit}</button>
   </footer>
+}
+
+// The options of a select that chooses a shipping line.
+pub view LineOptions(all_lines: [Line]) {
+  <option value="">"Choose a line"</option>
+  for line in all_lines.sorted_by(it => it.name[..]) {
+    <option value={line.code}>{line.name}</option>
+  }
 }

@@ -1,77 +1,87 @@
 // The staff's list of accounts. For anyone else the query is refused, and they get the error page.
+import icons { Icon }
+import extra/data_table
+import widgets/menus
 import ../../src/account
+import ../../src/lines
 import ../../src/people { Person }
 import ../../src/roles { Role }
-import ./layout { Field, Shell }
+import ./layout { Shell }
+import ./people_forms { InviteDialog, StandingDialog, role_label }
 
 view PeopleScreen() at "/people" in Shell {
   live everyone = await Server.people.list()
+  live all_lines = await Server.lines.list()
   live me = await Server.account.me()
-  live is_director = @me.is_director
+  live offered = Role.all.filter(role => @me.is_director or role is :customer)
+  live columns = [
+    data_table.column("name", "Name", also_shows: ["email"]),
+    data_table.column("company", "Company", filter: true),
+    data_table.column("standing.role", "Role"),
+    data_table.column("status", "Status", has_data: false),
+    data_table.actions_column("Actions"),
+  ]
+  live table = data_table.table(@everyone, person => person.id, @columns, default_sort: "name")
+  var is_inviting = false
+  var changing: Text? = none
 
   <title>"People"</title>
-  <h1>"People"</h1>
-  <ul class="list">
-    for person in @everyone { <PersonRow person={person} is_director={@is_director}/> }
-  </ul>
-  <h2>"Invite someone"</h2>
-  <form
-    class="card"
-    on.submit={
-      await Server.people.invite(form)
-      form.reset()
-    }
-  >
-    <Field label="Their name" name="name" required autocomplete="off"/>
-    <Field label="Their email" name="email" type="email" required autocomplete="off"/>
-    <label>
-      "Their role"
-      <select name="role">
-        for role in Role.all.filter(it => @is_director or it is :customer) key role {
-          <option value={role}>{role.name}</option>
+  <header>
+    <hgroup>
+      <h1>"People"</h1>
+      <p>"Everyone who can sign in, at the terminal and at the shipping lines."</p>
+    </hgroup>
+    <button class="primary" on.click={@is_inviting = true}>
+      <Icon name={icons.user_plus}/>"Invite someone"
+    </button>
+  </header>
+  <data_table.DataTable table={@table} label="People">
+    view cell(person, field) {
+      match field {
+        "name" => <div>{person.name}<small>{person.email}</small></div>
+        "company" => "{person.company}"
+        "standing.role" => "{role_label(person.standing.role)}"
+        "status" => <AccountStatus person={person}/>
+        else => if person.may_change {
+          <PersonMenu person={person} on.change={@changing = person.id}/>
         }
-      </select>
-    </label>
-    if @is_director {
-      <p class="muted">"A director can demote or disable any other director, including you."</p>
+      }
     }
-    <button class="primary">"Invite"</button>
-  </form>
+  </data_table.DataTable>
+  if @is_inviting {
+    <InviteDialog offered={@offered} all_lines={@all_lines} on.close={@is_inviting = false}/>
+  }
+  if @everyone.first_where(it => it.id == @changing) is some(person) {
+    <StandingDialog
+      person={person}
+      offered={@offered}
+      all_lines={@all_lines}
+      on.close={@changing = none}
+    />
+  }
 }
 
-view PersonRow(person: Person, is_director: Bool) {
-  <li tabindex="-1">
-    <div>
-      "{person.name} ({person.email})"
-      <small>
-        {person.role.name}
-        if person.is_invited { ", invited" }
-      </small>
-    </div>
-    if person.may_change {
-      for role in Role.all.filter(it => is_director and it != person.role) key role {
-        <button
-          aria-label="Make {person.email} {role.name}"
-          on.click={await Server.people.set_role(person.id, role)}
-        >
-          "Make {role.name}"
-        </button>
-      }
-      verb = if person.is_disabled { "Enable" } else { "Disable" }
-      <button
-        aria-label="{verb} {person.email}"
-        on.click={await Server.people.set_disabled(person.id, not person.is_disabled)}
-      >
-        {verb}
-      </button>
-      if person.is_invited {
-        <button
-          aria-label="Delete {person.email}"
-          on.click={await Server.people.withdraw(person.id)}
-        >
-          "Delete"
-        </button>
-      }
+view AccountStatus(person: Person) {
+  if person.is_disabled {
+    <span class="status danger">"Disabled"</span>
+  } else if person.is_invited {
+    <span class="status warning">"Invited"</span>
+  } else {
+    <span class="status success">"Active"</span>
+  }
+}
+
+view PersonMenu(person: Person, on.change) {
+  <menus.Menu class="ghost icon small" aria-label="Manage {person.email}">
+    view label() { <Icon name={icons.ellipsis}/> }
+    <menus.MenuItem on.click={on.change()}>"Change role or line"</menus.MenuItem>
+    <menus.MenuItem on.click={await Server.people.set_disabled(person.id, not person.is_disabled)}>
+      if person.is_disabled { "Enable" } else { "Disable" }
+    </menus.MenuItem>
+    if person.is_invited {
+      <menus.MenuItem on.click={await Server.people.withdraw(person.id)}>
+        "Withdraw the invitation"
+      </menus.MenuItem>
     }
-  </li>
+  </menus.Menu>
 }
