@@ -1,4 +1,5 @@
 // The published editions, and what they charge for each day of a stay.
+import json { Json }
 import time { Date }
 import ./money { Sgd }
 import ./tariff { Kind, Schedule }
@@ -13,6 +14,18 @@ pub data Edition { title: Title, starts: Date, transition: Transition, schedule:
 
 // The editions are oldest first, and are numbered from 1.
 pub data PriceBook { editions: List<Edition> = [] }
+  where every later in 0..editions.size {
+    every earlier in 0..later { editions[earlier].starts < editions[later].starts }
+  }
+
+// All of the book is published, so it's sent to the page just as it's saved.
+pub PriceBook is Json
+
+pub fn PriceBook.followed_by(take self, next: Edition) -> PriceBook {
+  require @editions.all(edition => edition.starts < next.starts)
+
+  PriceBook { editions: @editions + [next] }
+}
 
 // One day of a stay. `day` is 1 on the day of arrival, and `edition` is an edition's number.
 pub data DayCharge { key date: Date, day: Int, edition: Int, amount: Sgd }

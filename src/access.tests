@@ -13,6 +13,7 @@ test "each route keeps users apart" with scenarios {
   access_test.run(play, set_up_users, [
     :shared("/_calls/account/join"),
     :shared("/_calls/reset/*"),
+    :shared("/_calls/editions/book"),
   ])
 }
 
@@ -32,6 +33,11 @@ test "only staff can tell what a member's email address is" with scenarios {
   })
 }
 
+// What staff may use follows `except`, so that a route that's added later is refused too.
+const only_for_directors = """
+  /_calls/editions/* except /_calls/editions/book /_calls/editions/today /_calls/editions/decisions
+  """
+
 // This is called for each of two users, on one server. If the test can't make an export work, it
 // prints a line to add here, and a release waits for that.
 fn set_up_users(name: Str) -> Customer {
@@ -44,8 +50,11 @@ fn set_up_users(name: Str) -> Customer {
   Customer {
     people: [user],
     staff: [copy director, copy clerk],  // They may see every user's data.
-    staff_only: ["/_calls/people/*", "/_calls/lines/*"],
-    refused: [(signed_out, "/_calls/account/me")],
+    staff_only: [
+      "/_calls/people/*", "/_calls/lines/*", "/_calls/drafts/*", "/_calls/editions/publish",
+      "/_calls/editions/withdraw", "/_calls/editions/decisions",
+    ],
+    refused: [(signed_out, "/_calls/account/me"), (clerk, only_for_directors)],
     leavers: [(leaver, director.new_call(Server.people.set_disabled(leaver_id, true)))],
   }
 }

@@ -1,8 +1,12 @@
 // What the server saves, and the rules that it follows. Rows are held in memory, and each change is
 // synced to a log on disk before the reply is sent.
 import server/members
+import server/private_rows { Private }
 import server/saved_state
 import server/store
+import ../share/dates { in_singapore }
+import ../share/guarantees { keeps_the_past }
+import ../share/price_book { Edition, PriceBook }
 import ./roles { Role }
 
 // A form shows the message that follows each `where`.
@@ -18,18 +22,38 @@ pub type LineName = Text
 
 pub data Line { name: LineName }
 
+// Something that a person did, in words.
+pub data Event { what: Text, user_id: Text, at: Moment }
+
+pub data DraftEdition { edition: Edition, editor_id: Text, edited_at: Moment }
+
+// The owner of the private rows that only staff may see. It's in lower case, so it's no line's
+// code.
+pub const terminal = "terminal"
+
 pub type State {
   // By user id. Show these to others, and not email addresses.
   pub names: store.Table<Text, UserName> = store.Table(),
   pub lines: store.Table<Text, Line> = store.Table(),  // by code
   // The code of the line that a customer works for, by user id.
   pub employers: store.Table<Text, Text> = store.Table(),
+  pub book: PriceBook = PriceBook {},
+  pub drafts: store.Table<Text, Private<DraftEdition>> = store.Table(),  // by id
+  pub decisions: store.Table<Text, Private<Event>> = store.Table(),      // oldest first
 }
 
 pub State is store.Tables
 
 pub fn State.line_name(self, code: Str) -> Text {
   @lines.get(code)?.name else panic("a line is never removed")
+}
+
+pub fn State.save_draft(edit self, tx: saved_state.Tx, id: Str, edition: Edition) {
+  @drafts.put(id, Private(terminal, DraftEdition {
+    edition,
+    editor_id: tx.user_id,
+    edited_at: tx.now,
+  }))
 }
 
 pub const database = saved_state.Database<State>.new()
@@ -53,7 +77,7 @@ pub State is saved_state.Stored {
   // This runs after every change, whichever mutation, job or sign-up made it. If a rule is broken,
   // nothing is saved. To add a rule, copy one of these, and test it in state.tests.
   fn rules(before: State, after: State, edit tx: saved_state.Tx) {
-    State { names, lines, employers } = after
+    State { names, lines, employers, book, drafts, decisions } = after
     is_staff = tx.role >= Role.staff.rank()
 
     only_own_name = names.all_changes(before.names, (member_id, _, _) => member_id == tx.user_id)
@@ -65,5 +89,28 @@ pub State is saved_state.Stored {
 
     staff_link_people = employers.all_changes(before.employers, (_, _, _) => is_staff)
     tx.guard_rule("only staff say which line someone works for", staff_link_people)
+
+    staff_write_drafts = drafts.all_changes(before.drafts, (_, _, draft) => {
+      is_staff and (draft is none or draft?.owner == terminal)
+    })
+
+    kept_drafts =
+      tx.keeps_rule("only staff write a draft, and it belongs to no line", staff_write_drafts)
+    proved require kept_drafts
+
+    director_decides = book == before.book or tx.role >= Role.director.rank()
+    kept_director = tx.keeps_rule("only a director publishes or withdraws", director_decides)
+    proved require kept_director
+
+    // While the book is empty there are no stays, so there's nothing to reprice.
+    past_is_fixed =
+      before.book.editions.is_empty() or keeps_the_past(before.book, book, in_singapore(tx.now))
+    kept_past = tx.keeps_rule("only editions that haven't started come or go", past_is_fixed)
+    proved require kept_past
+
+    tx.guard_rule(
+      "a decision stays on record",
+      decisions.all_old_rows(before.decisions, _ => false),
+    )
   }
 }

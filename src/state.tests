@@ -1,12 +1,14 @@
 // These tests break each rule in `State.rules` on purpose. The mutations never do, so nothing else
 // would notice if a rule were weakened or removed.
 
+import ../share/price_book { edition, on, opening_edition }
+
 // Returns whether the rules let `user_id` make this edit, starting from a State that has
-// one line.
+// one line and one edition. It's 1 March 2027.
 fn is_allowed(user_id: Str, role: Int = 0, make_edit: fn(edit State)) -> Bool {
-  var before = State {}
+  var before = State { book: PriceBook { editions: [opening_edition()] } }
   before.lines.insert("MER", Line { name: "Merlion Line" })
-  var after = copy before, tx = saved_state.fake_tx(user_id, Moment.epoch(), role)
+  var after = copy before, tx = saved_state.fake_tx(user_id, on("2027-03-01").start_of_day(), role)
   make_edit(edit after)
   saved_state.run_rules(before, after, edit tx)
   tx.broken_rule is none  // It's an Error, whose text() is the rule's message, or else its name.
@@ -28,4 +30,28 @@ test "only staff change a line, and none is removed" {
 test "only staff say which line someone works for" {
   expect is_allowed("bo", Role.staff.rank(), current => current.employers.put("ann", "MER"))
   expect not is_allowed("ann", current => current.employers.put("ann", "MER"))
+}
+
+test "only staff write a draft, and it belongs to no line" {
+  draft = DraftEdition { edition: opening_edition(), editor_id: "bo", edited_at: Moment.epoch() }
+  expect is_allowed("bo", Role.staff.rank(), it => it.drafts.put("1", Private(terminal, draft)))
+  expect not is_allowed("bo", Role.staff.rank(), it => it.drafts.put("1", Private("MER", draft)))
+  expect not is_allowed("bo", it => it.drafts.put("1", Private(terminal, draft)))
+}
+
+fn may_set_book(role: Role, editions: List<Edition>) -> Bool {
+  is_allowed("bo", role.rank(), current => { current.book = PriceBook { editions } })
+}
+
+test "only a director publishes, and only for a day that's still to come" {
+  (first, tomorrow) = (opening_edition(), edition("Next", "2027-03-02", :switch, 3, 15))
+  expect may_set_book(:director, [first, tomorrow])
+  expect not may_set_book(:staff, [first, tomorrow])
+  expect not may_set_book(:director, [first, Edition { ..tomorrow, starts: on("2027-03-01") }])
+}
+
+test "an edition that has started is never changed or removed" {
+  expect not may_set_book(:director, [])
+  expect not may_set_book(:director, [edition("Opening rates", "2027-01-01", :keep, 3, 10.01)])
+  expect not may_set_book(:director, [Edition { ..opening_edition(), starts: on("2027-04-01") }])
 }

@@ -1,0 +1,90 @@
+// The price book, which everyone may read, and only a director may change.
+import calls { Seen }
+import time { Date }
+import server/backend { Now, Staff, Tx, User }
+import server/private_rows { Private }
+import ../share/dates { in_singapore, written }
+import ../share/price_book { Edition, PriceBook }
+import ./access
+import ./history
+import ./state { Event, State }
+
+export query book(_: User, db: State) -> PriceBook { db.book }
+
+// The page asks for this, since its own clock may be wrong or in another zone.
+export query today(_: User, now: Now) -> Date { in_singapore(now) }
+
+// Why an edition can't start on some date.
+pub type Obstacle = too_early | not_after(Date) | too_far
+
+pub fn obstacle(prices: PriceBook, starts: Date, date_today: Date) -> Obstacle? {
+  claim (result is none)
+    == (time.days_between(date_today, starts).abs() <= 366
+      and prices.editions.all(other => other.starts < starts and date_today < starts))
+
+  if time.days_between(date_today, starts).abs() > 366 { return :too_far }
+  newest = try prices.editions.last()
+  if starts <= date_today { return :too_early }
+  if starts <= newest.starts { return :not_after(newest.starts) }
+  none
+}
+
+pub fn Obstacle.explained(self) -> Text {
+  match self {
+    :too_early =>
+      "It has to start tomorrow or later, since today and earlier days have already been priced."
+    :not_after(date) => "It has to start after {written(date)}, when the newest edition does."
+    :too_far => "It has to start within a year of today."
+  }
+}
+
+// Returns the new edition's number.
+export mutation publish(
+  staff: Staff,
+  edit db: State,
+  edit tx: Tx,
+  id: Text,
+  seen: Seen<Edition>,
+) -> Int {
+  access.check_director(staff, "publish an edition")
+  edition = access.draft(db, staff, id).edition
+  if obstacle(db.book, edition.starts, in_singapore(tx.now)) is some(found) {
+    fail calls.invalid(found.explained())
+  }
+
+  seen.check_unchanged(edition)
+  db.book = db.book.followed_by(edition)
+  db.drafts.remove(id)
+  record(edit db, edit tx, "Published", db.book.editions.size, edition)
+  db.book.editions.size
+}
+
+// Turns the newest edition back into a draft, whose id is returned.
+export mutation withdraw(staff: Staff, edit db: State, edit tx: Tx, seen: Seen<Edition>) -> Text {
+  access.check_director(staff, "withdraw an edition")
+  var editions = copy db.book.editions
+  newest = editions.pop() else fail calls.invalid("That edition has already been withdrawn.")
+  seen.check_unchanged(newest, message: "That's no longer the newest edition.")
+  if newest.starts <= in_singapore(tx.now) {
+    fail calls.invalid("That edition has started, so it can only be replaced by a new one.")
+  }
+
+  record(edit db, edit tx, "Withdrew", db.book.editions.size, newest)
+  db.book = PriceBook { editions }
+  id = tx.new_id()
+  db.save_draft(tx, id, newest)
+  id
+}
+
+fn record(edit db: State, edit tx: Tx, verb: Str, number: Int, edition: Edition) {
+  what = "{verb} edition {number}, “{edition.title}”, starting {written(edition.starts)}"
+  db.decisions.insert(
+    tx.new_id(),
+    Private(state.terminal, Event { what, user_id: tx.user_id, at: tx.now }),
+  )
+}
+
+// Who published or withdrew each edition, newest first.
+export query decisions(staff: Staff, db: State) -> List<history.Entry> {
+  history.newest_first(db, access.decisions(db, staff))
+}

@@ -1,0 +1,108 @@
+// A scene starts on 1 March 2027, just after 17:00 in Singapore.
+import calls { Edit }
+import tasks
+import server/scenarios { TestClient, wait }
+import ../share/price_book { edition, opening_edition }
+import ./account { signed_in }
+import ./drafts
+import ./main { play }
+import ./people { invited }
+
+// The call that a director's page would make, having just shown the draft.
+pub fn publishing(staff: TestClient, id: Str) -> calls.ExportCall<Int> {
+  Server.editions.publish(id, Seen.of(staff.send(Server.drafts.one(id)).edition))
+}
+
+pub fn draft_and_publish(director: TestClient, terms: Edition) {
+  _ = director.send(publishing(director, director.send(Server.drafts.add(terms))))
+}
+
+// Publishes the opening edition, and returns the director.
+pub fn open_the_book() -> TestClient {
+  director = signed_in("director")
+  draft_and_publish(director, opening_edition())
+  director
+}
+
+fn starting(date: Str) -> Edition { edition("Next", date, :switch, 3, 15) }
+
+test "only the first edition can start before tomorrow" with scenarios {
+  play(() => {
+    director = open_the_book()
+    expect draft_and_publish(director, starting(each("2027-02-28", "2027-03-01"))) fails e
+      and e.message.starts_with("It has to start tomorrow or later")
+    draft_and_publish(director, starting("2027-03-02"))
+  })
+}
+
+test "an edition starts after the one before it, and within a year" with scenarios {
+  play(() => {
+    director = open_the_book()
+    draft_and_publish(director, starting("2027-04-01"))
+    expect draft_and_publish(director, starting(each("2027-03-20", "2027-04-01"))) fails e
+      and e.message == "It has to start after 1 Apr 2027, when the newest edition does."
+    expect draft_and_publish(director, starting("9999-12-31")) fails e
+      and e.message == "It has to start within a year of today."
+  })
+}
+
+test "a draft for tomorrow can't be published after midnight in Singapore" with scenarios {
+  play(() => {
+    director = open_the_book()
+    call = publishing(director, director.send(Server.drafts.add(starting("2027-03-02"))))
+    wait(7h)
+    expect director.send(call) fails e and e.message.starts_with("It has to start tomorrow")
+  })
+}
+
+test "staff can write a draft, but can't publish or withdraw it" with scenarios {
+  play(() => {
+    (director, (sam, _), next) = (open_the_book(), invited("sam", :staff), starting("2027-04-01"))
+    call = publishing(sam, sam.send(Server.drafts.add(next)))
+    expect sam.send(call) fails e and e.message == "Only a director can publish an edition."
+    expect director.send(call) == 2
+    expect sam.send(Server.editions.withdraw(Seen.of(next))) fails e
+      and e.message == "Only a director can withdraw an edition."
+  })
+}
+
+test "a draft that has been edited isn't published or deleted unread" with scenarios {
+  play(() => {
+    (director, next) = (open_the_book(), starting("2027-04-01"))
+    id = director.send(Server.drafts.add(next))
+    call = publishing(director, id)
+    _ = director.send(Server.drafts.change(id, Edit.of(next, starting("2027-03-10"))))
+    expect director.send(call) fails e and e.code == "changed_elsewhere"
+    expect director.send(Server.drafts.delete(id, Seen.of(next))) fails e
+      and e.code == "changed_elsewhere"
+  })
+}
+
+test "an edition can be withdrawn until it starts" with scenarios {
+  play(() => {
+    (director, next) = (open_the_book(), starting("2027-03-02"))
+    draft_and_publish(director, next)
+    id = director.send(Server.editions.withdraw(Seen.of(next)))
+    expect director.send(Server.editions.book()).editions == [opening_edition()]
+    expect director.send(Server.editions.withdraw(Seen.of(next))) fails e
+      and e.message == "That's no longer the newest edition."
+
+    _ = director.send(publishing(director, id))
+    wait(7h)
+    expect director.send(Server.editions.withdraw(Seen.of(next))) fails e
+      and e.message.starts_with("That edition has started")
+  })
+}
+
+test "of two directors who publish for the same day at once, one succeeds" with scenarios {
+  play(() => {
+    directors = [open_the_book(), invited("dee", :director).0]
+    both = directors.map(it => publishing(it, it.send(Server.drafts.add(starting("2027-04-01")))))
+    simulate(only: [], () => {
+      replies = tasks.map_index(2, i => directors[i].post_call(both[i]))
+      expect replies.count(reply => reply.status() == 200) == 1
+    })
+
+    expect directors[0].send(Server.editions.book()).editions.size == 2
+  })
+}

@@ -1,0 +1,10 @@
+// Who did what, as a page shows it.
+import ./account
+import ./state { Event, State }
+
+pub data Entry { what: Text, who: Text, at: Moment }
+
+pub fn newest_first(db: State, events: [Event]) -> List<Entry> {
+  events.reversed()
+    .map(event => Entry { what: event.what, who: account.name_of(db, event.user_id), at: event.at })
+}
