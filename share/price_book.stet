@@ -35,6 +35,11 @@ pub fn PriceBook.covers(self, date: Date) -> Bool {
   @editions.any(edition => edition.starts <= date)
 }
 
+// This is also the number of the edition that a container gets if it arrives on `date`.
+pub fn PriceBook.count_started(self, date: Date) -> Int {
+  @editions.count(edition => edition.starts <= date)
+}
+
 // Returns the position of the newest edition that has reached this stay by `date`.
 fn PriceBook.position_for(self, arrived: Date, date: Date) -> Int {
   require @covers(arrived)

@@ -4,8 +4,11 @@ import calls { CallError }
 import site
 import ./layout { Entrance }
 import ./account_screen
+import ./draft_editor
+import ./draft_screen
 import ./lines_screen
 import ./people_screen
+import ./price_book_screen
 import ./reset_screens
 import ./sign_in { SignInForm }
 

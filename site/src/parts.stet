@@ -1,5 +1,7 @@
 // Small parts that several screens use.
 import widgets/dialog
+import ../../share/dates { written_time }
+import ../../src/history { Entry }
 import ../../src/lines { Line }
 
 pub view TitledDialog(title: Str, on.close, children: view()) {
@@ -23,4 +25,14 @@ pub view LineOptions(all_lines: [Line]) {
   for line in all_lines.sorted_by(it => it.name[..]) {
     <option value={line.code}>{line.name}</option>
   }
+}
+
+pub view History(entries: [Entry]) {
+  <ul class="list history">
+    for i, entry in entries key i {
+      <li>
+        <div><span>{entry.what}</span><small>"{entry.who} · {written_time(entry.at)}"</small></div>
+      </li>
+    }
+  </ul>
 }

@@ -1,0 +1,17 @@
+// How the screens name and describe an edition.
+import ../../share/dates { written }
+import ../../share/price_book { Edition }
+
+// An edition has the same color wherever it appears. The look has six.
+pub fn hue(number: Int) -> Int { (number - 1) % 6 + 1 }
+
+pub view EditionBadge(number: Int) {
+  <span class="badge hue-{hue(number)}">"Edition {number}"</span>
+}
+
+pub fn transition_sentence(edition: Edition) -> Text {
+  match edition.transition {
+    :keep => "Containers that arrive before {written(edition.starts)} keep their old terms."
+    :switch => "Containers in the yard switch to it on {written(edition.starts)}, with their free days and day count unchanged."
+  }
+}

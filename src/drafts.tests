@@ -1,0 +1,91 @@
+import test_tabs { BrowserTab, css }
+import server/scenarios { wait }
+import ../share/price_book { edition, on }
+import ../share/tariff { Kind }
+import ./account { signed_in }
+import ./editions { open_the_book }
+import ./main { play }
+import ./people { invited }
+
+pub fn rates_shown(tab: BrowserTab, kind: Kind) -> Text {
+  tab.texts(css("[aria-label='{kind.label}'] li > *")).join(" ")
+}
+
+test "a new draft begins from the newest rates, and shows what it changes"
+    with scenarios, test_tabs {
+  play(() => {
+    director = open_the_book()
+    tab = director.open_tab("/editions")
+    tab.click("Draft an edition")
+    tab.type("Title", "Peak season")
+    tab.click("Switch on the starting date")
+    tab.type("Reefer: free days", "2")
+    tab.click("Remove Reefer: step 2")
+    tab.click("Reefer: add a higher rate")
+    tab.type("Reefer: step 2 from day", "9")
+    tab.type("Reefer: step 2 rate", "150")
+    tab.click("Save draft")
+
+    expect rates_shown(tab, :reefer)
+      == "Days 1–2 Free Day 3 Free S$30.00 Days 4–6 S$30.00 Days 7–8 S$60.00 "
+        + "Days 9–10 S$60.00 S$150.00 Day 11 on S$120.00 S$150.00"
+    expect tab.attribute(css("[aria-label=Reefer] .rates"), "points")
+      == "0,100 2,100 2,80 6,80 6,60 8,60 8,0 15,0"
+    saved = copy director.send(Server.drafts.list())[0].edition
+    expect saved.transition is :switch and saved.starts == on("2027-03-15")
+  })
+}
+
+test "the first draft is written from nothing, and can be deleted" with scenarios, test_tabs {
+  play(() => {
+    tab = signed_in("director").open_tab("/new-draft")
+    tab.type("Title", "Flat rates")
+    for i, kind in Kind.all {
+      tab.type("{kind.label}: free days", "{i}")
+      tab.type("{kind.label}: first rate", "{i + 1}.5")
+    }
+
+    tab.click("Save draft")
+    expect Kind.all.map(kind => rates_shown(tab, kind)) == [
+      "Day 1 on S$1.50",
+      "Day 1 Free Day 2 on S$2.50",
+      "Days 1–2 Free Day 3 on S$3.50",
+      "Days 1–3 Free Day 4 on S$4.50",
+    ]
+    tab.click("Delete")
+    tab.click("Delete draft")
+    expect tab.is_visible("There are no drafts. Shipping lines never see one.")
+  })
+}
+
+test "a rate that falls, or has part of a cent, is explained and not saved"
+    with scenarios, test_tabs {
+  play(() => {
+    director = open_the_book()
+    tab = director.open_tab("/new-draft")
+    tab.type("Title", "Mistaken")
+    tab.type("Reefer: step 1 rate", "29")
+    tab.click("Save draft")
+    expect tab.is_visible("Each rate has to start later and cost more than the one before.")
+    tab.type("Reefer: step 1 rate", "60.005")
+    tab.click("Save draft")
+    expect tab.attribute("Reefer: step 1 rate", "aria-invalid") == "true"
+    expect director.send(Server.drafts.list()).is_empty()
+  })
+}
+
+test "two people who edit one draft don't undo each other's rates" with scenarios, test_tabs {
+  play(() => {
+    (director, (sam, _)) = (open_the_book(), invited("sam", :staff))
+    id = sam.send(Server.drafts.add(edition("Next", "2027-04-01", :keep, 3, 10)))
+    (first, second) = (sam.open_tab("/drafts/{id}/edit"), director.open_tab("/drafts/{id}/edit"))
+    first.type("Reefer: first rate", "31")
+    second.type("20 ft dry: first rate", "11")
+    first.click("Save draft")
+    wait(2s)
+    second.click("Save draft")  // This press is stopped, to point out Sam's change.
+    second.click("Save draft")
+    saved = sam.send(Server.drafts.one(id)).edition.schedule
+    expect saved.reefer.first_rate == 31 and saved.dry_20.first_rate == 11
+  })
+}
