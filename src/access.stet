@@ -5,6 +5,7 @@ import server/backend { Staff, User }
 import server/private_rows { Private }
 import ./roles { Role }
 import ./state { Event, DraftEdition, State }
+import ./stay { Stay }
 
 // Only this module can make one, so a query can't skip the check, or ask as someone else. `line` is
 // the code of a customer's shipping line.
@@ -29,6 +30,10 @@ pub fn open<T>(viewer: Viewer, stored: Private<T>) -> read T? {
   stored.read(private_rows.read_as(stored.owner))
 }
 
+fn open_all<T: Owned + Copy>(viewer: Viewer, rows: [Private<T>]) -> List<T> {
+  rows.filter_map(stored => copy open(viewer, stored))
+}
+
 // `action` finishes the sentence "Only a director can".
 pub fn check_director(staff: Staff, action: Str) {
   if staff.role < Role.director.rank() { fail calls.forbidden("Only a director can {action}.") }
@@ -42,5 +47,33 @@ pub fn draft(db: State, staff: Staff, id: Str) -> DraftEdition {
 }
 
 pub fn decisions(db: State, staff: Staff) -> List<Event> {
-  db.decisions.all().values().filter_map(stored => copy open(as_staff(staff), stored))
+  open_all(as_staff(staff), db.decisions.all().values())
+}
+
+// ## Stays
+
+// Another line's stay gets the same answer as one that doesn't exist.
+pub fn one_stay(db: State, viewer: Viewer, reference: Str) -> Stay {
+  claim if succeeds and not viewer.is_staff {
+    db.stays.row(reference)?.owner == viewer.line and not result.is_void
+  }
+
+  if db.stays.get(reference) is some(stored)
+      and open(viewer, stored) is some(found)
+      and (viewer.is_staff or not found.is_void) {
+    return found
+  }
+
+  fail calls.not_found("There's no such container.")
+}
+
+pub fn stay_to_change(db: State, staff: Staff, reference: Str) -> Stay {
+  found = one_stay(db, as_staff(staff), reference)
+  if found.is_void { fail calls.invalid("That stay has been voided.") }
+  found
+}
+
+// This leaves out the void ones.
+pub fn stays_of_container(db: State, staff: Staff, number: Str) -> List<Stay> {
+  open_all(as_staff(staff), db.stays.all_with_key(it => it.number, number).values())
 }

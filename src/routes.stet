@@ -5,6 +5,7 @@ import ./account
 import ./account_mail
 import ./drafts
 import ./editions
+import ./gate
 import ./lines
 import ./people
 import ./reset
@@ -22,6 +23,7 @@ pub fn add(edit router: backend.Router) {
   account.add_routes(edit router)
   drafts.add_routes(edit router)
   editions.add_routes(edit router)
+  gate.add_routes(edit router)
   lines.add_routes(edit router)
   people.add_routes(edit router)
   reset.add_routes(edit router)

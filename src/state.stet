@@ -8,6 +8,7 @@ import ../share/dates { in_singapore }
 import ../share/guarantees { keeps_the_past }
 import ../share/price_book { Edition, PriceBook }
 import ./roles { Role }
+import ./stay { Stay, StayIndexes }
 
 // A form shows the message that follows each `where`.
 pub type UserName = Text
@@ -40,6 +41,8 @@ pub type State {
   pub book: PriceBook = PriceBook {},
   pub drafts: store.Table<Text, Private<DraftEdition>> = store.Table(),  // by id
   pub decisions: store.Table<Text, Private<Event>> = store.Table(),      // oldest first
+  // By reference. A stay's owner is its line's code.
+  pub stays: store.Table<Text, Private<Stay>, store.InMemory, StayIndexes> = store.Table(),
 }
 
 pub State is store.Tables
@@ -77,7 +80,7 @@ pub State is saved_state.Stored {
   // This runs after every change, whichever mutation, job or sign-up made it. If a rule is broken,
   // nothing is saved. To add a rule, copy one of these, and test it in state.tests.
   fn rules(before: State, after: State, edit tx: saved_state.Tx) {
-    State { names, lines, employers, book, drafts, decisions } = after
+    State { names, lines, employers, book, drafts, decisions, stays: _ } = after
     is_staff = tx.role >= Role.staff.rank()
 
     only_own_name = names.all_changes(before.names, (member_id, _, _) => member_id == tx.user_id)
@@ -112,5 +115,48 @@ pub State is saved_state.Stored {
       "a decision stays on record",
       decisions.all_old_rows(before.decisions, _ => false),
     )
+    stay_rules(before, after, edit tx)
   }
+}
+
+fn stay_rules(before: State, after: State, edit tx: saved_state.Tx) {
+  State { stays, book, .. } = after
+
+  staff_keep_stays = stays.all_changes(before.stays, (_, _, _) => tx.role >= Role.staff.rank())
+  tx.guard_rule("only staff record or change a stay", staff_keep_stays)
+
+  is_on_record = stays.all_changes(before.stays, (_, old_row, new_row) => {
+    row = new_row else return false
+    if row.owner != unsealed(row).line { return false }
+    previous = old_row else return true
+    (earlier, later) = (unsealed(previous).history, unsealed(row).history)
+    row.owner == previous.owner and later.size > earlier.size and later[..earlier.size] == earlier
+  })
+
+  tx.guard_rule("a stay keeps its line, and each change adds to its history", is_on_record)
+
+  has_real_dates = stays.all_new_values(
+    before.stays,
+    row => unsealed(row).details,
+    details => {
+      book.covers(details.arrived)
+        and (details.departed else details.arrived) <= in_singapore(tx.now)
+    },
+  )
+  tx.guard_rule("a stay's dates have come, and have a price", has_real_dates)
+
+  is_alone = stays.all_changes(before.stays, (_, _, new_row) => {
+    changed = unsealed(new_row else return true)
+    changed.is_void or stays.all_with_key(it => it.number, changed.number).values().all(row => {
+      other = unsealed(row)
+      other.reference == changed.reference or not other.details.overlaps(changed.details)
+    })
+  })
+
+  tx.guard_rule("a container is never in the yard twice at once", is_alone)
+}
+
+// A claim in main.stet keeps this for the rules alone.
+fn unsealed(row: Private<Stay>) -> read Stay {
+  row.read(private_rows.read_as(row.owner)) else never
 }

@@ -4,10 +4,11 @@
 import ../share/price_book { edition, on, opening_edition }
 
 // Returns whether the rules let `user_id` make this edit, starting from a State that has
-// one line and one edition. It's 1 March 2027.
+// one line, one edition and one stay. It's 1 March 2027.
 fn is_allowed(user_id: Str, role: Int = 0, make_edit: fn(edit State)) -> Bool {
   var before = State { book: PriceBook { editions: [opening_edition()] } }
   before.lines.insert("MER", Line { name: "Merlion Line" })
+  put(edit before, stay_from("MER-1", "2027-02-10", "2027-02-20"))
   var after = copy before, tx = saved_state.fake_tx(user_id, on("2027-03-01").start_of_day(), role)
   make_edit(edit after)
   saved_state.run_rules(before, after, edit tx)
@@ -54,4 +55,36 @@ test "an edition that has started is never changed or removed" {
   expect not may_set_book(:director, [])
   expect not may_set_book(:director, [edition("Opening rates", "2027-01-01", :keep, 3, 10.01)])
   expect not may_set_book(:director, [Edition { ..opening_edition(), starts: on("2027-04-01") }])
+}
+
+const noted = Event { what: "Something", user_id: "bo", at: Moment.epoch() }
+
+// These stays are all of the same container.
+fn stay_from(reference: Str, arrived: Str, departed: Str) -> Stay {
+  details = stay.Details { kind: :reefer, arrived: on(arrived), departed: on(departed) }
+  Stay { reference, line: "MER", number: "CSQU3054383", details, history: [noted] }
+}
+
+fn put(edit current: State, row: Stay) { current.stays.put(row.reference, Private(row.line, row)) }
+
+fn staff_may_put(row: Stay) -> Bool { is_allowed("bo", Role.staff.rank(), it => put(edit it, row)) }
+
+test "only staff record a stay" {
+  next = stay_from("MER-2", "2027-02-20", "2027-03-01")
+  expect staff_may_put(next) and not is_allowed("ann", it => put(edit it, next))
+}
+
+test "a stay's dates have come, have a price, and don't overlap another's" {
+  expect not staff_may_put(stay_from("MER-2", "2027-02-20", "2027-03-02"))
+  expect not staff_may_put(stay_from("MER-2", "2026-12-31", "2027-01-05"))
+  expect not staff_may_put(stay_from("MER-2", "2027-02-19", "2027-03-01"))
+}
+
+test "a stay is never erased or moved to another line, and each change adds to its history" {
+  changed = stay_from("MER-1", "2027-02-11", "2027-02-20")
+  expect staff_may_put(Stay { ..changed, history: [noted, noted] })
+  expect not staff_may_put(changed)
+  expect not staff_may_put(Stay { ..changed, history: [Event { ..noted, what: "Else" }, noted] })
+  expect not staff_may_put(Stay { ..changed, line: "KES", history: [noted, noted] })
+  expect not is_allowed("bo", Role.director.rank(), it => it.stays.remove("MER-1"))
 }

@@ -1,0 +1,139 @@
+// Staff record arrivals and departures here, and put mistakes right.
+import calls { Edit, Seen }
+import time { Date }
+import server/backend { Staff, Tx }
+import server/private_rows { Private }
+import ../share/dates { in_singapore, written }
+import ../share/tariff { Kind }
+import ./access
+import ./container_number { ContainerNumber }
+import ./state { Event, State }
+import ./stay { Details, Stay }
+
+pub type Reason = Text
+  where not it.is_blank() and it.char_count() <= 200, "Give a reason, in up to 200 characters."
+
+// Records all of the containers or none, and returns their stays' references.
+export mutation arrive(
+  staff: Staff,
+  edit db: State,
+  edit tx: Tx,
+  numbers: Text,
+  line: Text,
+  kind: Kind,
+  arrived: Date,
+) -> List<Text> {
+  if not db.lines.has(line) { fail calls.invalid("Choose a shipping line.", field: "line") }
+  var references = List<Text>()
+  for number in container_number.read_all(numbers) {
+    arrival = new_stay(db, line, number, Details { kind, arrived })
+    check_dates(db, staff, arrival, in_singapore(tx.now))
+    references.push(arrival.reference)
+    save(edit db, tx, arrival, "Arrived on {written(arrived)}")
+  }
+
+  references
+}
+
+export mutation depart(
+  staff: Staff,
+  edit db: State,
+  edit tx: Tx,
+  reference: Text,
+  seen: Seen<Details>,
+  departed: Date,
+) {
+  var leaving = access.stay_to_change(db, staff, reference)
+  if leaving.details.departed is some(date) {
+    fail calls.invalid("{leaving.number} is already recorded as leaving on {written(date)}.")
+  }
+
+  seen.check_unchanged(leaving.details)
+  if departed < leaving.details.arrived {
+    fail calls.invalid("It only arrived on {written(leaving.details.arrived)}.", field: "departed")
+  }
+
+  leaving.details = Details { ..leaving.details, departed }
+  check_dates(db, staff, leaving, in_singapore(tx.now))
+  save(edit db, tx, leaving, "Left on {written(departed)}")
+}
+
+export mutation correct(
+  staff: Staff,
+  edit db: State,
+  edit tx: Tx,
+  reference: Text,
+  typed: Edit<Details>,
+  reason: Reason,
+) -> Details {
+  saved = access.stay_to_change(db, staff, reference)
+  details = typed.over(saved.details)
+  if details == saved.details { return details }
+  corrected = Stay { ..saved, details }
+  check_dates(db, staff, corrected, in_singapore(tx.now))
+  save(edit db, tx, corrected, "Corrected {differences(saved.details, details)}: {reason}")
+  details
+}
+
+export mutation void(
+  staff: Staff,
+  edit db: State,
+  edit tx: Tx,
+  reference: Text,
+  seen: Seen<Details>,
+  reason: Reason,
+) {
+  saved = access.stay_to_change(db, staff, reference)
+  seen.check_unchanged(saved.details)
+  save(edit db, tx, Stay { ..saved, is_void: true }, "Voided: {reason}")
+}
+
+// Each line's stays are numbered separately, so that a reference says nothing about other lines.
+pub fn new_stay(db: State, line: Str, number: ContainerNumber, details: Details) -> Stay {
+  serial = db.stays.count_by(it => it.line, line) + 1
+  Stay { reference: "{line}-{serial.zero_pad(4)}", line, number, details }
+}
+
+// Saves a stay, and adds `what` to its history.
+pub fn save(edit db: State, tx: Tx, take changed: Stay, what: Str) {
+  changed.history.push(Event { what, user_id: tx.user_id, at: tx.now })
+  db.stays.put(changed.reference, Private(changed.line, changed))
+}
+
+fn check_dates(db: State, staff: Staff, proposed: Stay, today: Date) {
+  Details { arrived, departed, .. } = proposed.details
+  if (departed else arrived) > today {
+    fail calls.invalid("That day hasn't come yet. Today is {written(today)} in Singapore.")
+  }
+
+  if not db.book.covers(arrived) {
+    fail calls.invalid("No edition had started by {written(arrived)}, so that day has no price.")
+  }
+
+  for other in access.stays_of_container(db, staff, proposed.number) {
+    if other.reference != proposed.reference and other.details.overlaps(proposed.details) {
+      fail calls.invalid(
+        "{other.number} is already recorded in the yard then, as {other.reference}."
+      )
+    }
+  }
+}
+
+fn differences(was: Details, now: Details) -> Text {
+  var changes = List<Text>()
+  if was.kind != now.kind {
+    changes.push("the type from {was.kind.label} to {now.kind.label}")
+  }
+
+  if was.arrived != now.arrived {
+    changes.push("the arrival from {written(was.arrived)} to {written(now.arrived)}")
+  }
+
+  if was.departed != now.departed {
+    changes.push("the departure from {departure(was)} to {departure(now)}")
+  }
+
+  changes.join(" and ")
+}
+
+fn departure(details: Details) -> Text { details.departed.map(date => written(date)) else "none" }

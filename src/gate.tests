@@ -1,0 +1,112 @@
+import tasks
+import server/scenarios { TestClient, wait }
+import ../share/price_book { on }
+import ./editions { open_the_book }
+import ./lines { add_line }
+import ./main { play }
+import ./people { invited }
+
+// Publishes the opening edition, adds Merlion Line and Kestrel, and returns the director.
+pub fn open_the_yard() -> TestClient {
+  director = open_the_book()
+  add_line(director, "MER")
+  add_line(director, "KES")
+  director
+}
+
+// Returns the stay's reference.
+pub fn record_stay(
+  staff: TestClient,
+  line: Str,
+  number: Str,
+  kind: Kind,
+  arrived: Str,
+  departed: Str? = none,
+) -> Text {
+  reference = copy staff.send(Server.gate.arrive(number, line, kind, on(arrived)))[0]
+  if departed is some(date) {
+    staff.send(
+      Server.gate.depart(reference, Seen.of(Details { kind, arrived: on(arrived) }), on(date))
+    )
+  }
+
+  reference
+}
+
+const box = "CSQU3054383"
+
+test "a stay's dates have to have come, be in order, and have a price" with scenarios {
+  play(() => {
+    staff = open_the_yard()
+    not_yet = "That day hasn't come yet. Today is 1 Mar 2027 in Singapore."
+    expect record_stay(staff, "MER", box, :reefer, "2027-03-02") fails e and e.message == not_yet
+    expect record_stay(staff, "MER", box, :reefer, "2026-12-31") fails e
+      and e.message == "No edition had started by 31 Dec 2026, so that day has no price."
+
+    reference = record_stay(staff, "MER", box, :reefer, "2027-02-20")
+    seen = Seen.of(Details { kind: :reefer, arrived: on("2027-02-20") })
+    expect staff.send(Server.gate.depart(reference, seen, on("2027-02-19"))) fails e
+      and e.message == "It only arrived on 20 Feb 2027."
+    leaving = Server.gate.depart(reference, seen, on("2027-03-02"))
+    expect staff.send(leaving) fails e and e.message == not_yet
+    wait(7h)
+    staff.send(leaving)
+    expect staff.send(leaving) fails e
+      and e.message == "{box} is already recorded as leaving on 2 Mar 2027."
+  })
+}
+
+test "a container can come back, but is never in the yard twice" with scenarios {
+  play(() => {
+    staff = open_the_yard()
+    first = record_stay(staff, "MER", box, :dry_20, "2027-02-01", "2027-02-10")
+    expect record_stay(
+      staff,
+      "KES",
+      box,
+      :dry_20,
+      each("2027-01-20", "2027-02-01", "2027-02-09"),
+    ) fails e and e.message == "{box} is already recorded in the yard then, as MER-0001."
+    expect record_stay(staff, "KES", box, :dry_20, "2027-02-10") == "KES-0001"
+
+    was = Details { kind: :dry_20, arrived: on("2027-02-01"), departed: on("2027-02-10") }
+    never_left = Edit.of(was, Details { ..was, departed: none })
+    expect staff.send(Server.gate.correct(first, never_left, "A slip")) fails e
+      and e.message.ends_with("as KES-0001.")
+  })
+}
+
+test "a void stay frees its container, and can't be changed again" with scenarios {
+  play(() => {
+    staff = open_the_yard()
+    mistaken = record_stay(staff, "MER", box, :dry_20, "2027-02-01")
+    seen = Seen.of(Details { kind: :dry_20, arrived: on("2027-02-01") })
+    staff.send(Server.gate.void(mistaken, seen, "The wrong date"))
+    expect record_stay(staff, "MER", box, :dry_20, "2027-02-02") == "MER-0002"
+    expect staff.send(Server.gate.depart(mistaken, seen, on("2027-02-02"))) fails e
+      and e.message == "That stay has been voided."
+  })
+}
+
+test "when two people record the same arrival at once, it's saved once" with scenarios {
+  play(() => {
+    clerks = [open_the_yard(), invited("sam", :staff).0]
+    arrival = Server.gate.arrive(box, "MER", :dry_20, on("2027-03-01"))
+    simulate(only: [], () => {
+      replies = tasks.map_index(2, i => clerks[i].post_call(arrival))
+      expect replies.count(reply => reply.status() == 200) == 1
+    })
+  })
+}
+
+test "a list of arrivals is saved whole and once, even if the server crashes" with scenarios {
+  play(() => {
+    staff = open_the_yard()
+    arrivals = Server.gate.arrive("{box}\nTOLU4734787", "MER", :dry_20, on("2027-03-01"))
+    same_call = staff.with_header("idempotency-key", "first-list")
+    _ = simulate(() => same_call.post_call(arrivals))
+    expect same_call.send(arrivals) == ["MER-0001", "MER-0002"]
+    expect record_stay(staff, "MER", "MSKU9070323\n{box}", :dry_20, "2027-03-01") fails _
+    expect record_stay(staff, "MER", "MSKU9070323", :dry_20, "2027-03-01") == "MER-0003"
+  })
+}

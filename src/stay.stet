@@ -1,0 +1,49 @@
+// One container's time in the yard, as it's saved.
+import time { Date }
+import server/private_rows { Private }
+import server/store
+import ../share/tariff { Kind }
+import ./container_number { ContainerNumber }
+import ./state { Event }
+
+// All that a stay's charges depend on, apart from the price book.
+pub data Details { kind: Kind, arrived: Date, departed: Date? = none }
+  where arrived <= (departed else arrived), "A container can't leave before it arrives."
+
+// A void stay was recorded by mistake. It costs nothing, and only staff can see it.
+pub data Stay {
+  reference: Text,
+  line: Text,
+  number: ContainerNumber,
+  details: Details,
+  is_void: Bool = false,
+  history: List<Event> = [],
+}
+
+// This stands for the departure of a container that's still in the yard.
+pub const open_ended = Date { year: 9999, month: 12, day: 31 }
+
+pub fn Details.ends(self) -> Date { @departed else open_ended }
+
+// A container may come back on the day that it left, but can't arrive twice in a day.
+pub fn Details.overlaps(self, other: Details) -> Bool {
+  @arrived == other.arrived or (@arrived < other.ends() and other.arrived < @ends())
+}
+
+// `line` has every stay. A void one is in `voided`, by its line, and the rest are in the others.
+pub data StayIndexes {
+  line: store.Index<Text>,
+  voided: store.Index<Text>,
+  number: store.Index<Text>,
+  line_and_end: store.Index<(Text, Date)>,
+}
+
+pub StayIndexes is store.Indexes<Text, Private<Stay>> {
+  fn add_keys(edit self, _reference: Text, stored: Private<Stay>) {
+    stay = stored.read_for_index(@number)
+    @line.add(stored.owner)
+    if stay.is_void { return @voided.add(stored.owner) }
+    @number.add(stay.number)
+    @line_and_end.add((stored.owner, stay.details.ends()))
+  }
+}
