@@ -33,3 +33,4 @@ fieldset[name=code] { display: contents }
 /* Tables */
 td small { display: block; color: var(--muted-foreground); font-weight: 400 }
 fieldset[name=line] { display: contents }
+.container-number { font-family: ui-monospace, "DejaVu Sans Mono", monospace; font-size: 0.95em }

@@ -1,11 +1,12 @@
 // Who may see and do what. Queries and mutations get their private rows from these functions, and
 // don't test the user themselves.
 import calls
+import time { Date }
 import server/backend { Staff, User }
 import server/private_rows { Private }
 import ./roles { Role }
 import ./state { Event, DraftEdition, State }
-import ./stay { Stay }
+import ./stay { Stay, open_ended }
 
 // Only this module can make one, so a query can't skip the check, or ask as someone else. `line` is
 // the code of a customer's shipping line.
@@ -50,7 +51,33 @@ pub fn decisions(db: State, staff: Staff) -> List<Event> {
   open_all(as_staff(staff), db.decisions.all().values())
 }
 
-// ## Stays
+// ## Lines and their stays
+
+// The codes of the lines that the viewer may know of.
+pub fn line_codes(db: State, viewer: Viewer) -> List<Text> {
+  db.lines.all().keys().filter(code => viewer.is_staff or viewer.line == code)
+}
+
+// The stays that hadn't ended before `since`, without the void ones.
+pub fn stays_of_line(db: State, viewer: Viewer, code: Str, since: Date) -> List<Stay> {
+  rows = db.stays.all_by(it => it.line_and_end).from((code, since)).through((code, open_ended))
+  open_all(viewer, rows.values())
+}
+
+pub fn stays_in_yard(db: State, viewer: Viewer) -> List<Stay> {
+  line_codes(db, viewer).flat_map(code => stays_of_line(db, viewer, code, since: open_ended))
+}
+
+pub fn stays_that_left(db: State, viewer: Viewer, since: Date) -> List<Stay> {
+  var found = line_codes(db, viewer).flat_map(code => stays_of_line(db, viewer, code, since))
+  found.retain(it => it.details.departed is not none)
+  found
+}
+
+pub fn void_stays(db: State, viewer: Viewer) -> List<Stay> {
+  if not viewer.is_staff { return [] }
+  open_all(viewer, db.stays.all_by(it => it.voided).values())
+}
 
 // Another line's stay gets the same answer as one that doesn't exist.
 pub fn one_stay(db: State, viewer: Viewer, reference: Str) -> Stay {

@@ -2,7 +2,8 @@
 import calls { Edit }
 import fields
 import unicode
-import server/backend { Staff }
+import server/backend { Staff, User }
+import ./access
 import ./state { LineCode, State }
 
 pub type LineName = state.LineName
@@ -11,8 +12,9 @@ pub data Line { key code: Text, name: LineName }
 
 pub Line is fields.Fields
 
-export query list(_: Staff, db: State) -> List<Line> {
-  db.lines.all().map(row => Line { code: row.key(), name: row.value().name })
+export query list(user: User, db: State) -> List<Line> {
+  access.line_codes(db, access.viewer_for(db, user))
+    .map(code => Line { code, name: db.line_name(code) })
 }
 
 export mutation add(_: Staff, edit db: State, name: LineName, code: Text) {

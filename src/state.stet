@@ -47,7 +47,7 @@ pub type State {
 
 pub State is store.Tables
 
-pub fn State.line_name(self, code: Str) -> Text {
+pub fn State.line_name(self, code: Str) -> LineName {
   @lines.get(code)?.name else panic("a line is never removed")
 }
 

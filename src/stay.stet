@@ -2,6 +2,7 @@
 import time { Date }
 import server/private_rows { Private }
 import server/store
+import ../share/price_book { DayCharge, PriceBook }
 import ../share/tariff { Kind }
 import ./container_number { ContainerNumber }
 import ./state { Event }
@@ -24,6 +25,16 @@ pub data Stay {
 pub const open_ended = Date { year: 9999, month: 12, day: 31 }
 
 pub fn Details.ends(self) -> Date { @departed else open_ended }
+
+// The last day that has been charged for. It's never before the arrival, even if the clock is set
+// back.
+pub fn Details.last_day(self, today: Date) -> Date { @departed else max(today, @arrived) }
+
+// Prices each day that the container is in the yard, up to and including `last`.
+pub fn Stay.charges(self, book: PriceBook, last: Date) -> List<DayCharge> {
+  if @is_void { return [] }
+  book.charges(@details.kind, @details.arrived, min(last, @details.ends()))
+}
 
 // A container may come back on the day that it left, but can't arrive twice in a day.
 pub fn Details.overlaps(self, other: Details) -> Bool {

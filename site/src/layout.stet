@@ -41,6 +41,9 @@ pub view Shell(children: view()) in Layout {
     <header class="dark">
       <a class="brand" href="/"><Icon name={icons.container}/>"Yard Tariff"</a>
       <nav>
+        <a href="/containers" aria-current={current(["containers"])}>
+          <Icon name={icons.boxes}/>"Containers"
+        </a>
         <a href="/editions" aria-current={current(["editions", "drafts", "new-draft"])}>
           <Icon name={icons.book_open}/>"Price book"
         </a>

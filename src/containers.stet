@@ -1,0 +1,101 @@
+// The containers that someone may see, with what they cost.
+import fields
+import text_search
+import time { Date }
+import extra/data_table { Query, ServerPage }
+import server/backend { Now, User }
+import ../share/dates { in_singapore, shifted }
+import ../share/money { Sgd }
+import ../share/price_book { total }
+import ./access { Viewer }
+import ./state { State }
+import ./stay { Details, Stay }
+
+// `day`, `edition` and `rate` are those of today, or else of the day that it left.
+pub data Container {
+  key reference: Text,
+  number: Text,
+  line: Text,
+  line_name: Text,
+  details: Details,
+  is_void: Bool,
+  free_days: Int,
+  day: Int,
+  edition: Int,
+  rate: Sgd,
+  charged: Sgd,
+}
+
+pub Container is fields.Fields
+
+pub fn describe(db: State, saved: Stay, today: Date) -> Container {
+  Details { kind, arrived, .. } = saved.details
+  last_day = saved.details.last_day(today)
+  latest = db.book.charge_on(kind, arrived, last_day)
+  Container {
+    reference: saved.reference,
+    number: saved.number,
+    line: saved.line,
+    line_name: db.line_name(saved.line),
+    details: saved.details,
+    is_void: saved.is_void,
+    free_days: db.book.free_days(kind, arrived),
+    day: latest.day,
+    edition: latest.edition,
+    rate: latest.amount,
+    charged: total(saved.charges(db.book, last_day)),
+  }
+}
+
+pub type Status = in_yard | departed | voided
+
+export query list(
+  user: User,
+  now: Now,
+  db: State,
+  status: Status,
+  query: Query,
+) -> ServerPage<Container> {
+  (viewer, today) = (access.viewer_for(db, user), in_singapore(now))
+  var found = stays_with(status, db, viewer, today, is_search: not query.search.is_blank())
+  (words, codes, kinds) =
+    (query.search_words(), query.filter_values("line"), query.filter_values("kind"))
+  found.retain(it => words.all(word => text_search.contains("{it.number} {it.reference}", word)))
+  found.retain(it => codes.is_empty() or codes.has(it.line))
+  found.retain(it => kinds.is_empty() or kinds.has(it.details.kind.name))
+
+  var rows = found.map(it => describe(db, it, today))
+  sort(edit rows, query.order("-arrived"))
+  query.page_of(rows)
+}
+
+// Older departures pile up, so only a search goes back more than 90 days.
+fn stays_with(
+  status: Status,
+  db: State,
+  viewer: Viewer,
+  today: Date,
+  is_search: Bool,
+) -> List<Stay> {
+  match status {
+    :in_yard => access.stays_in_yard(db, viewer)
+    :voided => access.void_stays(db, viewer)
+    :departed if is_search => access.stays_that_left(db, viewer, since: time.date(Moment.epoch()))
+    :departed => access.stays_that_left(db, viewer, since: shifted(today, -89))
+  }
+}
+
+fn sort(edit rows: List<Container>, order: data_table.Sort) {
+  match order.field {
+    "number" => rows.sort_by(row => row.number[..])
+    "line" => rows.sort_by(row => row.line_name[..])
+    "kind" => rows.sort_by(row => Int(row.details.kind))
+    "departed" => rows.sort_by(row => row.details.ends())
+    "day" => rows.sort_by(row => row.day)
+    "rate" => rows.sort_by(row => row.rate)
+    "charged" => rows.sort_by(row => row.charged)
+    else => rows.sort_by(row => row.details.arrived)
+  }
+
+  if order.is_descending { rows.reverse() }
+}

@@ -1,0 +1,102 @@
+// Under the opening edition, a 20 ft container has 3 free days, and then pays 10 a day, 20 from day
+// 7 and 40 from day 11. A 40 ft one pays twice that, and a reefer three times.
+import test_tabs { BrowserTab, css }
+import server/scenarios { TestClient, becomes_true, wait }
+import ../share/price_book { edition }
+import ./account { signed_in }
+import ./editions { draft_and_publish }
+import ./gate { open_the_yard, record_stay }
+import ./lines { add_line }
+import ./main { play }
+import ./people { invited }
+
+// Returns the director. On 1 March, these have run up 190, 0, 100 and 60.
+pub fn fill_the_yard() -> TestClient {
+  director = open_the_yard()
+  _ = record_stay(director, "MER", "CSQU3054383", :dry_20, "2027-02-18")
+  _ = record_stay(director, "MER", "TOLU4734787", :dry_40, "2027-02-28")
+  _ = record_stay(director, "MER", "MSKU9070323", :dry_40, "2027-01-28", "2027-02-03")
+  _ = record_stay(director, "KES", "MSKU9070323", :reefer, "2027-02-25")
+  director
+}
+
+// Gives each row of a table, with a bar between its cells.
+pub fn table_rows(tab: BrowserTab, label: Str) -> List<Text> {
+  table: Text = "table[aria-label='{label}']"
+  cells = tab.texts(css("{table} tbody td"))
+  cells.chunks(tab.count(css("{table} thead th"))).map(row => row.join(" | "))
+}
+
+test "staff see every line's containers, and can sort, filter and search"
+    with scenarios, test_tabs {
+  play(() => {
+    tab = fill_the_yard().open_tab("/containers")
+    expect table_rows(tab, "Containers") == [
+      "TOLU4734787 MER-0002 | Merlion Line | 40 ft dry | 28 Feb 2027 | 2 | Free Edition 1 | S$0.00 | Depart",
+      "MSKU9070323 KES-0001 | Kestrel | Reefer | 25 Feb 2027 | 5 | S$30.00 Edition 1 | S$60.00 | Depart",
+      "CSQU3054383 MER-0001 | Merlion Line | 20 ft dry | 18 Feb 2027 | 12 | S$40.00 Edition 1 | S$190.00 | Depart",
+    ]
+
+    for (address, expected) in [
+      ("sort=-charged", "CSQU MSKU TOLU"),
+      ("filter=line:KES", "MSKU"),
+      ("filter=kind:dry_40", "TOLU"),
+      ("search=csqu", "CSQU"),
+    ] {
+      tab.visit("/containers?{address}")
+      expect tab.texts(css("a.container-number")).map(it => Text(it.first_bytes(4))).join(" ")
+        == expected
+    }
+  })
+}
+
+test "a shipping line sees only its own containers, and can't record any"
+    with scenarios, test_tabs {
+  play(() => {
+    _ = fill_the_yard()
+    tab = invited("ann").0.open_tab("/containers")
+    expect tab.texts(css("a.container-number")) == ["TOLU4734787", "CSQU3054383"]
+    expect not tab.is_visible("Record arrivals") and not tab.is_visible("Depart CSQU3054383")
+    tab.click("Departed")
+    expect table_rows(tab, "Containers")
+      == ["MSKU9070323 MER-0003 | 40 ft dry | 28 Jan 2027 | 3 Feb 2027 | 7 | S$100.00"]
+  })
+}
+
+test "an arrival is recorded once though its reply is lost, and its line sees it come and go"
+    with scenarios, test_tabs {
+  play(() => {
+    (gate, customer) =
+      (open_the_yard().open_tab("/containers"), invited("ann").0.open_tab("/containers"))
+    gate.click("Record arrivals")
+    gate.type("Container numbers", "csqu 305438 4")
+    gate.type("Shipping line", "MER")
+    gate.click("Record")
+    expect gate.is_visible(
+      "CSQU3054384 fails its check digit. If the rest is right, it's CSQU3054383."
+    )
+    gate.type("Container numbers", "CSQU3054383")
+    gate.set_network(:lost_reply(1))
+    gate.click("Record")
+    wait(45s)
+    expect table_rows(customer, "Containers")
+      == ["CSQU3054383 MER-0001 | 20 ft dry | 1 Mar 2027 | 1 | Free Edition 1 | S$0.00"]
+
+    gate.click("Depart CSQU3054383")
+    gate.click("Record")
+    expect becomes_true(5s, () => customer.is_visible("There are no containers here."))
+  })
+}
+
+test "a search finds a departure that's too old to be listed" with scenarios {
+  play(() => {
+    director = signed_in("director")
+    draft_and_publish(director, edition("Old", "2026-06-01", :keep, 3, 10))
+    add_line(director, "MER")
+    _ = record_stay(director, "MER", "CSQU3054383", :dry_20, "2026-11-28", "2026-12-01")
+    _ = record_stay(director, "MER", "TOLU4734787", :dry_20, "2026-11-28", "2026-12-02")
+    listed = director.send(Server.containers.list(:departed, Query {}))
+    expect listed.rows.map(row => row.reference) == ["MER-0002"]
+    expect director.send(Server.containers.list(:departed, Query { search: "CSQU" })).total == 1
+  })
+}
