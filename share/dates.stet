@@ -14,6 +14,13 @@ pub fn day_and_month(date: Date) -> Text {
 
 pub fn written(date: Date) -> Text { "{day_and_month(date)} {date.year}" }
 
+pub fn span(first: Date, last: Date) -> Text {
+  if first == last { return day_and_month(first) }
+  if first.year != last.year { return "{written(first)} – {written(last)}" }
+  if first.month != last.month { return "{day_and_month(first)} – {day_and_month(last)}" }
+  "{first.day}–{day_and_month(last)}"
+}
+
 pub fn written_time(at: Moment) -> Text {
   clock = time.time_of_day(at + 8h)
   "{written(in_singapore(at))}, {clock.hour.zero_pad(2)}:{clock.minute.zero_pad(2)}"

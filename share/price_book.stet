@@ -1,4 +1,5 @@
 // The published editions, and what they charge for each day of a stay.
+import fields
 import json { Json }
 import time { Date }
 import ./money { Sgd }
@@ -29,6 +30,8 @@ pub fn PriceBook.followed_by(take self, next: Edition) -> PriceBook {
 
 // One day of a stay. `day` is 1 on the day of arrival, and `edition` is an edition's number.
 pub data DayCharge { key date: Date, day: Int, edition: Int, amount: Sgd }
+
+pub DayCharge is fields.Fields
 
 // Whether a container that arrives on this date has a price.
 pub fn PriceBook.covers(self, date: Date) -> Bool {

@@ -34,3 +34,9 @@ fieldset[name=code] { display: contents }
 td small { display: block; color: var(--muted-foreground); font-weight: 400 }
 fieldset[name=line] { display: contents }
 .container-number { font-family: ui-monospace, "DejaVu Sans Mono", monospace; font-size: 0.95em }
+tr:has(.today) { --row-background: var(--muted) }
+.total { display: flex; gap: 1.5rem; align-items: baseline; justify-content: end; max-width: none; color: var(--muted-foreground) }
+.total b { font-size: 1.3em; color: var(--foreground) }
+
+/* A label with its field on the same line. */
+label.beside { display: flex; gap: 0.6rem; align-items: center; white-space: nowrap }

@@ -6,6 +6,7 @@ import ./account_mail
 import ./containers
 import ./drafts
 import ./editions
+import ./estimates
 import ./gate
 import ./lines
 import ./people
@@ -25,6 +26,7 @@ pub fn add(edit router: backend.Router) {
   containers.add_routes(edit router)
   drafts.add_routes(edit router)
   editions.add_routes(edit router)
+  estimates.add_routes(edit router)
   gate.add_routes(edit router)
   lines.add_routes(edit router)
   people.add_routes(edit router)

@@ -4,6 +4,7 @@ import calls { CallError }
 import site
 import ./layout { Entrance }
 import ./account_screen
+import ./container_screen
 import ./containers_screen
 import ./draft_editor
 import ./draft_screen

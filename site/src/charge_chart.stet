@@ -1,0 +1,34 @@
+// A bar for each day of a stay, in the color of the edition that prices it.
+import time { Date }
+import ../../share/dates { day_and_month }
+import ../../share/price_book { DayCharge }
+import ./edition_parts { hue }
+import ./schedule_cards { price_label }
+
+pub view ChargeChart(days: [DayCharge], today: Date) {
+  live top = max(1, days.map(it => it.amount.units).max() else 0)
+  live label_every = max(1, days.size.ceil_div(16))
+
+  <figure>
+    <div class="bars" role="img" aria-label="The charge for each day, as listed below">
+      for charge in days {
+        <div
+          class="day edition-{hue(charge.edition)}"
+          class.ahead={charge.date > today}
+          class.today={charge.date == today}
+          data-tip="{day_and_month(charge.date)}: {price_label(charge.amount)}"
+        >
+          <div class="bar" style.height="{charge.amount.units * 100 / @top}%"></div>
+          if (charge.day - 1) % @label_every == 0 { <small>"{charge.day}"</small> }
+        </div>
+      }
+    </div>
+    <figcaption>
+      "Day of stay"
+      for number in Set.of(days.map(it => it.edition)).into_list() key number {
+        <span class="edition-{hue(number)}">"Edition {number}"</span>
+      }
+      if days.any(it => it.date > today) { <span class="ahead">"Still to come"</span> }
+    </figcaption>
+  </figure>
+}

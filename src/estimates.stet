@@ -1,0 +1,33 @@
+// One container's charges, day by day.
+import time { Date }
+import server/backend { Now, User }
+import ../share/dates { in_singapore, shifted }
+import ../share/price_book { DayCharge }
+import ./access
+import ./containers { Container }
+import ./history
+import ./state { State }
+
+// `days` runs from the arrival to `last`, which is the real departure or else the supposed one.
+pub data Estimate {
+  container: Container,
+  today: Date,
+  last: Date,
+  days: List<DayCharge>,
+  history: List<history.Entry>,
+}
+
+// `leaves` supposes a departure, from today to a year ahead. Without it, that's in a week.
+export query for_stay(user: User, now: Now, db: State, reference: Text, leaves: Date?) -> Estimate {
+  saved = access.one_stay(db, access.viewer_for(db, user), reference)
+  today = in_singapore(now)
+  supposed = max(today, min(leaves else shifted(today, 7), shifted(today, 366)))
+  last = saved.details.departed else supposed
+  Estimate {
+    container: containers.describe(db, saved, today),
+    today,
+    last,
+    days: saved.charges(db.book, last),
+    history: history.newest_first(db, saved.history),
+  }
+}

@@ -1,0 +1,79 @@
+import test_tabs { BrowserTab, css }
+import server/scenarios { anonymous, kill, start, wait }
+import ../share/price_book { edition, on }
+import ./containers { fill_the_yard, table_rows }
+import ./editions { draft_and_publish }
+import ./main { play }
+import ./people { invited }
+
+pub fn figures(tab: BrowserTab) -> List<Text> {
+  tab.texts(css(".stats dt, .stats dd")).chunks(3).map(parts => parts.join(" | "))
+}
+
+test "a line reads a container's charges by edition and by day" with scenarios, test_tabs {
+  play(() => {
+    draft_and_publish(fill_the_yard(), edition("Next", "2027-03-04", :switch, 5, 12.25))
+    tab = invited("kim", line: "KES").0.open_tab("/containers")
+    tab.click("MSKU9070323")
+    expect figures(tab) == [
+      "Arrived | 25 Feb | 5 days in the yard",
+      "Free days | 3 | The last is 27 Feb 2027",
+      "Today's rate | S$30.00 | Under edition 1",
+      "Charges so far | S$60.00 | Including today",
+    ]
+    expect table_rows(tab, "Items") == [
+      "25–27 Feb | Edition 1 | 3 | Free | S$0.00",
+      "28 Feb – 2 Mar | Edition 1 | 3 | S$30.00 | S$90.00",
+      "3 Mar | Edition 1 | 1 | S$60.00 | S$60.00",
+      "4–6 Mar | Edition 2 | 3 | S$73.50 | S$220.50",
+      "7–8 Mar | Edition 2 | 2 | S$147.00 | S$294.00",
+    ]
+    expect tab.texts(css(".total")) == ["Total to 8 Mar 2027, before GST S$664.50"]
+    expect tab.count(css(".day.edition-2")) == 5 and tab.count(css(".day.ahead")) == 7
+    expect tab.attribute(css(".day.today .bar"), "style") == "height: 20%;"
+
+    tab.type("If it leaves on", "2027-03-04")
+    expect table_rows(tab, "Days")[4..] == [
+      "1 Mar 2027 Today | 5 | Edition 1 | S$30.00 | S$60.00",
+      "2 Mar 2027 | 6 | Edition 1 | S$30.00 | S$90.00",
+      "3 Mar 2027 | 7 | Edition 1 | S$60.00 | S$150.00",
+      "4 Mar 2027 | 8 | Edition 2 | S$73.50 | S$223.50",
+    ]
+  })
+}
+
+test "earlier days keep their prices after a switch has begun, and after a restart" with scenarios {
+  play(() => {
+    director = fill_the_yard()
+    earlier = director.send(Server.estimates.for_stay("MER-0001", on("2027-03-01"))).days
+    draft_and_publish(director, edition("Next", "2027-03-02", :switch, 5, 15))
+    wait(7h)
+    kill()
+    start([])
+    later = director.send(Server.estimates.for_stay("MER-0001", none))
+    expect earlier.size == 12 and later.days[..12] == earlier
+    expect later.container.rate == 60 and later.container.charged == 250
+  })
+}
+
+test "an estimate never ends before today, or more than a year ahead" with scenarios {
+  play(() => {
+    staff = fill_the_yard()
+    expect staff.send(Server.estimates.for_stay("MER-0001", on("0001-01-01"))).last
+      == on("2027-03-01")
+    expect staff.send(Server.estimates.for_stay("MER-0001", on("9999-12-31"))).last
+      == on("2028-03-01")
+    expect staff.send(Server.estimates.for_stay("MER-0003", on("2027-04-01"))).days.size == 7
+  })
+}
+
+test "another line's container looks just like one that doesn't exist" with scenarios {
+  play(() => {
+    (_, (ann, _)) = (fill_the_yard(), invited("ann"))
+    call = Server.estimates.for_stay(each("KES-0001", "KES-0002"), none)
+    expect ann.send(call) fails e
+      and e.kind is :not_found
+      and e.message == "There's no such container."
+    expect anonymous().send(call) fails e and e.kind is :signed_out
+  })
+}
