@@ -77,3 +77,35 @@ test "another line's container looks just like one that doesn't exist" with scen
     expect anonymous().send(call) fails e and e.kind is :signed_out
   })
 }
+
+test "a line sees a correction and its reason, and loses sight of a void stay"
+    with scenarios, test_tabs {
+  play(() => {
+    office = fill_the_yard().open_tab("/containers/MER-0001")
+    customer = invited("ann").0.open_tab("/containers/MER-0001")
+    expect not customer.is_visible("Correct") and not customer.is_visible("Void")
+    office.click("Correct")
+    office.type("Arrived on", "2027-02-20")
+    office.type("Left on", "2027-02-19")
+    office.type("Reason", "The ship was late")
+    office.click("Save correction")
+    expect office.is_visible("A container can't leave before it arrives.")
+    office.type("Left on", "2027-02-26")
+    office.click("Save correction")
+    wait(3s)
+    expect figures(customer)[2..]
+      == ["Left | 26 Feb | Under edition 1", "Charges | S$50.00 | For the whole stay"]
+    expect customer.texts(css(".history span")) == [
+      "Corrected the arrival from 18 Feb 2027 to 20 Feb 2027 and the departure from none to 26 Feb 2027: The ship was late",
+      "Arrived on 18 Feb 2027",
+    ]
+
+    office.click("Void")
+    office.type("Reason", "It's Kestrel's")
+    office.click("Void this stay")
+    customer.reload()
+    expect customer.is_visible("There's no such container.")
+    for tab in [copy office, copy customer] { tab.visit("/containers?status=voided") }
+    expect office.is_visible("CSQU3054383") and not customer.is_visible("CSQU3054383")
+  })
+}

@@ -4,6 +4,7 @@ import time { Date }
 import ../../share/dates { day_and_month, shifted, written }
 import ../../share/money { dollars }
 import ../../share/price_book { total }
+import ../../src/account
 import ../../src/containers { Container }
 import ../../src/estimates { Estimate }
 import ./charge_chart { ChargeChart }
@@ -11,12 +12,14 @@ import ./charge_tables { DayTable, ItemTable }
 import ./layout { Shell }
 import ./parts { History, Stat }
 import ./schedule_cards { price_label }
+import ./stay_actions { StayActions }
 
 view ContainerScreen(
   reference: Text,
   edit leaves: Date? = none,
 ) at "/containers/{reference}" in Shell {
   live estimate = await Server.estimates.for_stay(reference, @leaves)
+  live me = await Server.account.me()
   live container = @estimate.container
 
   <title>{@container.number}</title>
@@ -26,6 +29,9 @@ view ContainerScreen(
       <p>"{@container.line_name} · {@container.details.kind.label} · Stay {reference}"</p>
     </hgroup>
     <button class="ghost" on.click={Window.print()}><Icon name={icons.printer}/>"Print"</button>
+    if @me.is_staff and not @container.is_void {
+      <StayActions container={@container} today={@estimate.today}/>
+    }
   </header>
   if @container.is_void {
     <p class="alert">
