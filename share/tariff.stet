@@ -43,6 +43,17 @@ pub fn Tariff.rate_on(self, day: Int) -> Rate {
   @steps[reached].rate
 }
 
+// What a container that arrives under this tariff, and keeps it, pays for one day.
+pub fn Tariff.price_on(self, day: Int) -> Sgd {
+  if day <= @free_days { 0 } else { @rate_on(day) }
+}
+
+pub fn Tariff.price_of_stay(self, days: Int) -> Sgd {
+  var sum: Sgd = 0
+  for day in 1..=days { sum += @price_on(day) }
+  sum
+}
+
 pub proof fn rates_never_fall(tariff: Tariff, day: Int, later_day: Int) {
   require day <= later_day
   claim tariff.rate_on(day) <= tariff.rate_on(later_day)

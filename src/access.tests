@@ -52,8 +52,8 @@ fn set_up_users(name: Str) -> Customer {
     staff: [copy director, copy clerk],  // They may see every user's data.
     staff_only: [
       "/_calls/people/*", "/_calls/lines/add", "/_calls/lines/rename", "/_calls/gate/*",
-      "/_calls/drafts/*", "/_calls/editions/publish", "/_calls/editions/withdraw",
-      "/_calls/editions/decisions",
+      "/_calls/impact/*", "/_calls/drafts/*", "/_calls/editions/publish",
+      "/_calls/editions/withdraw", "/_calls/editions/decisions",
     ],
     refused: [(signed_out, "/_calls/account/me"), (clerk, only_for_directors)],
     leavers: [(leaver, director.new_call(Server.people.set_disabled(leaver_id, true)))],

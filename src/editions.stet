@@ -7,6 +7,7 @@ import ../share/dates { in_singapore, written }
 import ../share/price_book { Edition, PriceBook }
 import ./access
 import ./history
+import ./impact { Proposal }
 import ./state { Event, State }
 
 export query book(_: User, db: State) -> PriceBook { db.book }
@@ -44,7 +45,7 @@ export mutation publish(
   edit db: State,
   edit tx: Tx,
   id: Text,
-  seen: Seen<Edition>,
+  seen: Seen<Proposal>,
 ) -> Int {
   access.check_director(staff, "publish an edition")
   edition = access.draft(db, staff, id).edition
@@ -52,7 +53,11 @@ export mutation publish(
     fail calls.invalid(found.explained())
   }
 
-  seen.check_unchanged(edition)
+  :ready(proposal, _) = impact.preview(staff, tx.now, db, id, seen.value.days) else never
+  seen.check_unchanged(
+    proposal,
+    message: "The draft or its effect has changed. Look it over, and publish again.",
+  )
   db.book = db.book.followed_by(edition)
   db.drafts.remove(id)
   record(edit db, edit tx, "Published", db.book.editions.size, edition)

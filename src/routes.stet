@@ -8,6 +8,7 @@ import ./drafts
 import ./editions
 import ./estimates
 import ./gate
+import ./impact
 import ./lines
 import ./people
 import ./reset
@@ -28,6 +29,7 @@ pub fn add(edit router: backend.Router) {
   editions.add_routes(edit router)
   estimates.add_routes(edit router)
   gate.add_routes(edit router)
+  impact.add_routes(edit router)
   lines.add_routes(edit router)
   people.add_routes(edit router)
   reset.add_routes(edit router)

@@ -26,19 +26,14 @@ view TariffCard(kind: Kind, prices: Tariff, earlier: Tariff?) {
       for i, day in @first_days key day {
         <li>
           <span>{days_label(day, @first_days.get(i + 1))}</span>
-          if earlier is some(before) and price_on(before, day) != price_on(prices, day) {
-            <del>{price_label(price_on(before, day))}</del>
+          if earlier is some(before) and before.price_on(day) != prices.price_on(day) {
+            <del>{price_label(before.price_on(day))}</del>
           }
-          <b>{price_label(price_on(prices, day))}</b>
+          <b>{price_label(prices.price_on(day))}</b>
         </li>
       }
     </ul>
   </article>
-}
-
-// What a container that arrives under this tariff pays for a day.
-fn price_on(prices: Tariff, day: Int) -> Sgd {
-  if day <= prices.free_days { 0 } else { prices.rate_on(day) }
 }
 
 // The days on which a new price begins.
@@ -56,7 +51,7 @@ pub fn price_label(price: Sgd) -> Text {
 }
 
 view RateChart(prices: Tariff, earlier: Tariff?, last_day: Int) {
-  live top = max(price_on(prices, last_day), price_on(earlier else prices, last_day))
+  live top = max(prices.price_on(last_day), (earlier else prices).price_on(last_day))
 
   // The list below has the same figures, so a screen reader can skip this.
   <svg viewBox="0 -2 {last_day} 104" preserveAspectRatio="none" aria-hidden="true">
@@ -74,7 +69,7 @@ fn staircase(prices: Tariff, last_day: Int, top: Sgd) -> Text {
   days = changes_on(prices)
   var corners = List<Text>()
   for i, day in days {
-    y = 100 - price_on(prices, day).units * 100 / top.units
+    y = 100 - prices.price_on(day).units * 100 / top.units
     corners.push("{day - 1},{y} {(days.get(i + 1) else (last_day + 1)) - 1},{y}")
   }
 
