@@ -1,12 +1,14 @@
-import server/scenarios { TestClient }
+import test_tabs { css }
+import server/scenarios { TestClient, wait }
 import ../share/price_book { Transition, edition, on }
 import ./container_number { with_check_digit }
-import ./containers { fill_the_yard }
+import ./containers { fill_the_yard, table_rows }
 import ./editions { publishing }
 import ./gate { record_stay }
 import ./main { play }
-import ./estimates
-import ./drafts
+import ./people { invited }
+import ./estimates { figures }
+import ./drafts { rates_shown }
 
 // This has two free days in place of three, and rates that are half as high again.
 fn dearer(transition: Transition) -> Edition { edition("Dearer", "2027-03-02", transition, 2, 15) }
@@ -36,5 +38,84 @@ test "a draft isn't published if its effect has changed since the director saw i
     expect director.send(call) fails e
       and e.message.starts_with("The draft or its effect has changed")
     expect director.send(publishing(director, id)) == 2
+  })
+}
+
+// From 2 to 8 March, the 20 ft container has days 13 to 19, at 40 a day. The 40 ft one has days 3
+// to 9, for 0 + 3 × 20 + 3 × 40, and the reefer has days 6 to 12, for 30 + 4 × 60 + 2 × 120.
+test "staff see a switch's effect on each customer and container" with scenarios, test_tabs {
+  play(() => {
+    (_, (sam, _)) = (fill_the_yard(), invited("sam", :staff))
+    tab = sam.open_tab("/drafts/{sam.send(Server.drafts.add(dearer(:switch)))}")
+    expect not tab.is_visible("Publish")
+    expect figures(tab) == [
+      "In the yard | 3 | For 2 lines",
+      "Their charges, 2–8 Mar | S$1,455.00 | S$970.00 on their old terms",
+      "Change for them | +S$485.00 | No earlier day changes",
+      "Future stays | +80.0% | Going by the last 90 days",
+    ]
+    expect table_rows(tab, "Customers") == [
+      "Kestrel | 1 | S$510.00 | S$765.00 | +S$255.00 +50.0% | No recent stays",
+      "Merlion Line | 2 | S$460.00 | S$690.00 | +S$230.00 +50.0% | +S$80.00 +80.0%",
+    ]
+    expect table_rows(tab, "Containers") == [
+      "MSKU9070323 Reefer | Kestrel | 6 | S$510.00 | S$765.00 | +S$255.00 +50.0%",
+      "CSQU3054383 20 ft dry | Merlion Line | 13 | S$280.00 | S$420.00 | +S$140.00 +50.0%",
+      "TOLU4734787 40 ft dry | Merlion Line | 3 | S$180.00 | S$270.00 | +S$90.00 +50.0%",
+    ]
+
+    tab.click("TOLU4734787")
+    expect figures(tab)[4..]
+      == ["On old terms | S$180.00 | For all 9 days", "With this draft | S$270.00 | +S$90.00"]
+    expect table_rows(tab, "Items")[1] == "2 Mar | Edition 2 | 1 | Free | S$0.00"
+  })
+}
+
+test "a draft that keeps old terms changes nothing in the yard, and shows what a switch would"
+    with scenarios, test_tabs {
+  play(() => {
+    director = fill_the_yard()
+    tab = director.open_tab("/drafts/{director.send(Server.drafts.add(dearer(:keep)))}")
+    tab.click("14 days")
+    expect table_rows(tab, "Customers")
+      .has("Kestrel | 1 | S$1,350.00 | S$2,025.00 | No change | No recent stays")
+    expect figures(tab)[2] == "Change for them | No change | No earlier day changes"
+  })
+}
+
+test "a line sees an edition from when it's published until it's withdrawn"
+    with scenarios, test_tabs {
+  play(() => {
+    director = fill_the_yard()
+    office = director.open_tab("/drafts/{director.send(Server.drafts.add(dearer(:switch)))}")
+    customer = invited("ann").0.open_tab("/editions?number=2")
+    expect not customer.has_text(css("body"), "Dearer")
+    office.click("30 days")
+    office.click("Publish")
+    office.click("Publish edition")
+    wait(3s)
+    expect office.texts(css(".history span"))[0]
+      == "Published edition 2, “Dearer”, starting 2 Mar 2027"
+    expect customer.texts(css("[role=tab] .badge")) == ["Upcoming", "Current"]
+    expect rates_shown(customer, :dry_20)
+      == "Days 1–2 Free Days 3–6 S$15.00 Days 7–10 S$30.00 Day 11 on S$60.00"
+    expect customer.has_text(css("body"), "Containers in the yard switch to it on 2 Mar 2027")
+    expect not customer.is_visible("Withdraw")
+
+    office.click("Withdraw")
+    office.click("Withdraw edition")
+    wait(3s)
+    expect office.is_visible("Publish") and not customer.has_text(css("body"), "Dearer")
+  })
+}
+
+test "a draft whose date has passed says so, and has no Publish button" with scenarios, test_tabs {
+  play(() => {
+    director = fill_the_yard()
+    id = director.send(Server.drafts.add(dearer(:switch)))
+    wait(7h)
+    tab = director.open_tab("/drafts/{id}")
+    expect tab.has_text(css(".alert.warning"), "It has to start tomorrow or later")
+    expect not tab.is_visible("Publish")
   })
 }

@@ -1,58 +1,65 @@
 // A draft, as staff review it and a director decides on it.
-import calls
 import icons { Icon }
-import router
-import widgets/dialog
 import ../../share/dates { written, written_time }
-import ../../src/drafts { ShownDraft }
+import ../../src/account
+import ../../src/drafts
 import ../../src/editions
+import ../../src/impact { Horizon }
+import ./container_effects { ContainerEffects }
+import ./decision_buttons { DeleteButton, PublishButton }
 import ./edition_parts { transition_sentence }
+import ./impact_views { ImpactFigures, LineEffects }
 import ./layout { Shell }
 import ./schedule_cards { ScheduleCards }
 
-view DraftScreen(id: Text) at "/drafts/{id}" in Shell {
+view DraftScreen(id: Text, edit days: Horizon = 7) at "/drafts/{id}" in Shell {
   live draft = await Server.drafts.one(id)
+  live preview = await Server.impact.preview(id, @days)
   live book = await Server.editions.book()
+  live me = await Server.account.me()
   live edition = @draft.edition
+  live newest = @book.editions.size
 
   <title>{@edition.title}</title>
   <header>
     <hgroup>
       <h1>"{@edition.title} " <span class="badge warning">"Draft"</span></h1>
       <p>
-        "Hidden from shipping lines. Edited by {@draft.edited_by} on {written_time(@draft.edited_at)}."
+        "Edited by {@draft.edited_by} on {written_time(@draft.edited_at)}. Lines can't see it until a director publishes it."
       </p>
     </hgroup>
-    <DeleteButton draft={@draft}/>
+    <DeleteButton draft_id={id} edition={@edition}/>
     <a class="button" href="/drafts/{id}/edit"><Icon name={icons.pencil}/>"Edit"</a>
+    if @me.is_director and @preview is :ready(proposal, _) {
+      // The key keeps a change of days from being taken for someone else's edit.
+      <PublishButton key={proposal.days} draft_id={id} proposal={proposal}/>
+    }
   </header>
   <p class="alert">
-    <span><b>"Starts on {written(@edition.starts)}. "</b>{transition_sentence(@edition)}</span>
+    <Icon name={icons.calendar_clock}/>
+    <span>
+      <b>"Starts on {written(@edition.starts)}. "</b>{transition_sentence(@newest + 1, @edition)}
+    </span>
   </p>
+  match @preview {
+    :blocked(reason) => <p class="alert warning">
+      <Icon name={icons.triangle_alert}/>"This draft can't be previewed or published. {reason}"
+    </p>
+    :ready(proposal, _) => if @newest > 0 {
+      <ImpactFigures proposal={proposal}/>
+      <LineEffects proposal={proposal} days={edit @days}/>
+    }
+  }
   <section>
     <hgroup>
       <h2>"Daily rates"</h2>
-      if not @book.editions.is_empty() {
-        <p>"Dashed lines and struck-out prices are those of edition {@book.editions.size}."</p>
+      if @newest > 0 {
+        <p>"Dashed lines and struck-out prices are those of edition {@newest}."</p>
       }
     </hgroup>
     <ScheduleCards schedule={@edition.schedule} previous={@book.editions.last()?.schedule}/>
   </section>
-}
-
-view DeleteButton(draft: ShownDraft) {
-  live decision = calls.deciding_on(draft.edition)
-
-  <button
-    class="ghost"
-    on.click={
-      question = "Delete “{draft.edition.title}”?"
-      if await dialog.confirm(question, accept: "Delete draft", is_destructive: true) {
-        await Server.drafts.delete(draft.id, @decision.seen)
-        router.replace("/editions")
-      }
-    }
-  >
-    "Delete"
-  </button>
+  if @newest > 0 and @preview is :ready(proposal, containers) {
+    <ContainerEffects draft_id={id} days={proposal.days} containers={containers}/>
+  }
 }

@@ -9,7 +9,11 @@ pub view EditionBadge(number: Int) {
   <span class="badge hue-{hue(number)}">"Edition {number}"</span>
 }
 
-pub fn transition_sentence(edition: Edition) -> Text {
+pub fn transition_sentence(number: Int, edition: Edition) -> Text {
+  if number == 1 {
+    return "It's the first edition, so no stay can begin before it."
+  }
+
   match edition.transition {
     :keep => "Containers that arrive before {written(edition.starts)} keep their old terms."
     :switch => "Containers in the yard switch to it on {written(edition.starts)}, with their free days and day count unchanged."

@@ -2,6 +2,7 @@
 import extra/data_table
 import widgets/dialog
 import ../../share/dates { written_time }
+import ../../share/money { Sgd, difference, percent_change }
 import ../../src/history { Entry }
 import ../../src/lines { Line }
 
@@ -46,4 +47,14 @@ pub view Stat(label: Str, value: Str, note: Str) {
 // A column of a table that's always in the same order.
 pub fn fixed_column(field: Str, label: Str, numeric: Bool = false) -> data_table.Column {
   data_table.column(field, label, numeric: numeric, has_data: false)
+}
+
+// How much more or less a customer would pay.
+pub view Change(from: Sgd, change: Sgd) {
+  <div>
+    <span class.muted={change == 0} class.warning={change > 0} class.success={change < 0}>
+      {difference(change)}
+    </span>
+    if change != 0 and percent_change(from, change) is some(percent) { <small>{percent}</small> }
+  </div>
 }

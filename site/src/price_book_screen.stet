@@ -6,6 +6,7 @@ import ../../share/price_book { PriceBook }
 import ../../src/account
 import ../../src/drafts
 import ../../src/editions
+import ./decision_buttons { WithdrawButton }
 import ./edition_parts { transition_sentence }
 import ./layout { Shell }
 import ./parts { History }
@@ -16,7 +17,9 @@ view PriceBookScreen(edit number: Int? = none) at "/editions" in Shell {
   live today = await Server.editions.today()
   live me = await Server.account.me()
   live numbers = List.filled_by(@book.editions.size, i => @book.editions.size - i)
-  live selected = @numbers.first_where(it => it == @number) else max(1, @book.count_started(@today))
+  live current = @book.count_started(@today)
+  live selected = @numbers.first_where(it => it == @number) else max(1, @current)
+  live may_withdraw = @me.is_director and @selected == @numbers.size and @selected > @current
 
   <title>"Price book"</title>
   <header>
@@ -42,18 +45,18 @@ view PriceBookScreen(edit number: Int? = none) at "/editions" in Shell {
     >
       view label(item) {
         "Edition {item}"
-        if item > @book.count_started(@today) { <span class="badge warning">"Upcoming"</span> }
-        if item == @book.count_started(@today) { <span class="badge success">"Current"</span> }
+        if item > @current { <span class="badge warning">"Upcoming"</span> }
+        if item == @current { <span class="badge success">"Current"</span> }
       }
     </tabs.Tabs>
     <tabs.Panel id="editions" class="stack">
-      <EditionTerms book={@book} number={@selected}/>
+      <EditionTerms book={@book} number={@selected} may_withdraw={@may_withdraw}/>
     </tabs.Panel>
   }
   if @me.is_staff { <BackOffice/> }
 }
 
-view EditionTerms(book: PriceBook, number: Int) {
+view EditionTerms(book: PriceBook, number: Int, may_withdraw: Bool) {
   edition = book.editions.get(number - 1) else return
   until = if book.editions.get(number) is some(next) {
     " to {written(dates.shifted(next.starts, -1))}"
@@ -61,13 +64,16 @@ view EditionTerms(book: PriceBook, number: Int) {
     ""
   }
 
-  <hgroup>
-    <h2>{edition.title}</h2>
-    <p>
-      "For arrivals from {written(edition.starts)}{until}. "
-      if number > 1 { "{transition_sentence(edition)}" }
-    </p>
-  </hgroup>
+  <div class="row">
+    <hgroup>
+      <h2>{edition.title}</h2>
+      <p>
+        "For arrivals from {written(edition.starts)}{until}. "
+        {transition_sentence(number, edition)}
+      </p>
+    </hgroup>
+    if may_withdraw { <div class="end"><WithdrawButton edition={edition}/></div> }
+  </div>
   <ScheduleCards schedule={edition.schedule}/>
 }
 
