@@ -14,6 +14,10 @@ pub fn day_and_month(date: Date) -> Text {
 
 pub fn written(date: Date) -> Text { "{day_and_month(date)} {date.year}" }
 
+pub fn month_name(month: time.YearMonth) -> Text {
+  "{time.month_names[month.month - 1]} {month.year}"
+}
+
 pub fn span(first: Date, last: Date) -> Text {
   if first == last { return day_and_month(first) }
   if first.year != last.year { return "{written(first)} – {written(last)}" }

@@ -40,3 +40,4 @@ tr:has(.today) { --row-background: var(--muted) }
 
 /* A label with its field on the same line. */
 label.beside { display: flex; gap: 0.6rem; align-items: center; white-space: nowrap }
+.pickers select { width: auto }

@@ -58,6 +58,10 @@ pub fn line_codes(db: State, viewer: Viewer) -> List<Text> {
   db.lines.all().keys().filter(code => viewer.is_staff or viewer.line == code)
 }
 
+pub fn check_line(db: State, viewer: Viewer, code: Str) {
+  if not line_codes(db, viewer).has(code) { fail calls.not_found("There's no such shipping line.") }
+}
+
 // The stays that hadn't ended before `since`, without the void ones.
 pub fn stays_of_line(db: State, viewer: Viewer, code: Str, since: Date) -> List<Stay> {
   rows = db.stays.all_by(it => it.line_and_end).from((code, since)).through((code, open_ended))

@@ -11,6 +11,7 @@ import ../../src/editions
 import ../../src/lines { Line }
 import ./gate_forms { ArrivalDialog, DepartureDialog }
 import ./layout { Shell }
+import ./parts { ContainerLink }
 import ./schedule_cards { price_label }
 
 view ContainersScreen(
@@ -135,10 +136,7 @@ fn columns_for(status: Status, is_staff: Bool, all_lines: [Line]) -> List<Column
 
 view ContainerCell(row: Container, field: Str) {
   match field {
-    "number" => <div>
-      <a class="container-number" href="/containers/{row.reference}">{row.number}</a>
-      <small>{row.reference}</small>
-    </div>
+    "number" => <ContainerLink number={row.number} reference={row.reference} note={row.reference}/>
     "line" => "{row.line_name}"
     "kind" => "{row.details.kind.label}"
     "arrived" => "{written(row.details.arrived)}"

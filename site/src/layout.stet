@@ -45,6 +45,9 @@ pub view Shell(children: view()) in Layout {
         <a href="/containers" aria-current={current(["containers"])}>
           <Icon name={icons.boxes}/>"Containers"
         </a>
+        <a href="/statement" aria-current={current(["statement"])}>
+          <Icon name={icons.receipt_text}/>"Statement"
+        </a>
         <a href="/editions" aria-current={current(["editions", "drafts", "new-draft"])}>
           <Icon name={icons.book_open}/>"Price book"
         </a>

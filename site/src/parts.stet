@@ -58,3 +58,9 @@ pub view Change(from: Sgd, change: Sgd) {
     if change != 0 and percent_change(from, change) is some(percent) { <small>{percent}</small> }
   </div>
 }
+
+pub view ContainerLink(number: Str, reference: Str, note: Str) {
+  <div>
+    <a class="container-number" href="/containers/{reference}">{number}</a><small>{note}</small>
+  </div>
+}
