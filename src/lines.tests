@@ -11,7 +11,7 @@ pub fn add_line(staff: TestClient, code: Str) {
 
 test "staff add a line and rename it" with scenarios, test_tabs {
   play(() => {
-    tab = signed_in("director").open_tab("/")
+    tab = signed_in("director").open_tab("/lines")
     expect tab.is_visible("No shipping lines yet.")
     tab.click("Add a line")
     tab.type("Name", "Merlion")

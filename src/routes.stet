@@ -10,6 +10,7 @@ import ./estimates
 import ./gate
 import ./impact
 import ./lines
+import ./overview
 import ./people
 import ./reset
 import ./state { database }
@@ -32,6 +33,7 @@ pub fn add(edit router: backend.Router) {
   gate.add_routes(edit router)
   impact.add_routes(edit router)
   lines.add_routes(edit router)
+  overview.add_routes(edit router)
   people.add_routes(edit router)
   reset.add_routes(edit router)
   statements.add_routes(edit router)

@@ -9,6 +9,7 @@ import ./containers_screen
 import ./draft_editor
 import ./draft_screen
 import ./lines_screen
+import ./overview_screen
 import ./people_screen
 import ./price_book_screen
 import ./reset_screens
@@ -26,6 +27,6 @@ view ErrorPage(error: CallError) at else in Entrance {
     <SignInForm/>
   } else {
     <h1>{error.message}</h1>
-    <a href="/">"Go to the first screen"</a>
+    <a href="/">"Go to the overview"</a>
   }
 }

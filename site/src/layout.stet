@@ -42,6 +42,7 @@ pub view Shell(children: view()) in Layout {
     <header class="dark">
       <a class="brand" href="/"><Icon name={icons.container}/>"Yard Tariff"</a>
       <nav>
+        <a href="/" aria-current={current([""])}><Icon name={icons.gauge}/>"Overview"</a>
         <a href="/containers" aria-current={current(["containers"])}>
           <Icon name={icons.boxes}/>"Containers"
         </a>
@@ -52,7 +53,7 @@ pub view Shell(children: view()) in Layout {
           <Icon name={icons.book_open}/>"Price book"
         </a>
         if @me.is_staff {
-          <a href="/" aria-current={current([""])}><Icon name={icons.ship}/>"Lines"</a>
+          <a href="/lines" aria-current={current(["lines"])}><Icon name={icons.ship}/>"Lines"</a>
           <a href="/people" aria-current={current(["people"])}>
             <Icon name={icons.users}/>"People"
           </a>

@@ -6,7 +6,7 @@ import ../../src/lines { Line }
 import ./layout { Field, Shell }
 import ./parts { FormButtons, TitledDialog }
 
-view LinesScreen() at "/" in Shell {
+view LinesScreen() at "/lines" in Shell {
   live all_lines = await Server.lines.list()
   live columns = [
     data_table.column("name", "Shipping line"),

@@ -1,0 +1,42 @@
+import test_tabs { css }
+import server/scenarios
+import ../share/price_book { edition }
+import ./containers { fill_the_yard, table_rows }
+import ./editions { draft_and_publish }
+import ./estimates { figures }
+import ./gate { record_stay }
+import ./main { play }
+import ./people { invited }
+
+test "staff see the whole yard's totals, and each line's" with scenarios, test_tabs {
+  play(() => {
+    director = fill_the_yard()
+    _ = record_stay(director, "KES", "MSCU6639870", :dry_20, "2027-02-26", "2027-03-01")
+    tab = director.open_tab("/")
+    expect figures(tab) == [
+      "In the yard | 3 | 1 still in free days",
+      "Their charges today | S$70.00 | For one day",
+      "Their charges so far | S$250.00 | Since each arrived",
+      "March 2027 | S$80.00 | Including those that have left",
+    ]
+    expect table_rows(tab, "Lines") == [
+      "Merlion Line | 2 | S$40.00 | S$190.00 | S$40.00",
+      "Kestrel | 1 | S$30.00 | S$60.00 | S$40.00",
+    ]
+    expect tab.texts(css(".rises li"))
+      == ["MSKU9070323 From 3 Mar S$30.00 → S$60.00", "TOLU4734787 From 3 Mar Free → S$20.00"]
+    expect tab.texts(css(".costliest li"))
+      == ["CSQU3054383 20 ft dry · Day 12 S$190.00", "MSKU9070323 Reefer · Day 5 S$60.00"]
+  })
+}
+
+test "a line sees its own totals, and is warned of an edition that's coming"
+    with scenarios, test_tabs {
+  play(() => {
+    draft_and_publish(fill_the_yard(), edition("Next", "2027-03-02", :switch, 3, 15))
+    tab = invited("kim", line: "KES").0.open_tab("/")
+    expect figures(tab)[2] == "Their charges so far | S$60.00 | Since each arrived"
+    expect tab.has_text(css(".alert"), "Edition 2 starts on 2 Mar 2027.")
+    expect tab.texts(css(".rises small, .rises .number")) == ["From tomorrow", "S$30.00 → S$45.00"]
+  })
+}
