@@ -13,8 +13,9 @@ fieldset[name=code] { display: contents }
 
 /* The frames */
 :root { --harbor: #0c2438; --radius: 0.5rem }
-.shell > header { background: var(--harbor) }
-.brand svg { color: #f4a23b }
+.shell > header, .shell > header > nav { background: var(--harbor); --muted-foreground: #a9bfd1 }
+.shell > header nav a:is(:hover, [aria-current]) { background: #ffffff17 }
+.shell .brand svg { background: #f4a23b; color: var(--harbor) }
 .account { flex-wrap: nowrap }
 .account > a { flex: 1; min-width: 0; color: inherit; text-decoration: none; line-height: 1.25 }
 .short-form { max-width: 28rem }

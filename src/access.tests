@@ -35,7 +35,8 @@ test "only staff can tell what a member's email address is" with scenarios {
 
 // What staff may use follows `except`, so that a route that's added later is refused too.
 const only_for_directors = """
-  /_calls/editions/* except /_calls/editions/book /_calls/editions/today /_calls/editions/decisions
+  /_calls/sample/* /_calls/editions/*
+  except /_calls/editions/book /_calls/editions/today /_calls/editions/decisions
   """
 
 // This is called for each of two users, on one server. If the test can't make an export work, it
@@ -52,7 +53,7 @@ fn set_up_users(name: Str) -> Customer {
     staff: [copy director, copy clerk],  // They may see every user's data.
     staff_only: [
       "/_calls/people/*", "/_calls/lines/add", "/_calls/lines/rename", "/_calls/gate/*",
-      "/_calls/impact/*", "/_calls/drafts/*", "/_calls/editions/publish",
+      "/_calls/sample/*", "/_calls/impact/*", "/_calls/drafts/*", "/_calls/editions/publish",
       "/_calls/editions/withdraw", "/_calls/editions/decisions",
     ],
     refused: [(signed_out, "/_calls/account/me"), (clerk, only_for_directors)],

@@ -13,6 +13,7 @@ import ./lines
 import ./overview
 import ./people
 import ./reset
+import ./sample
 import ./state { database }
 import ./statements
 
@@ -36,6 +37,7 @@ pub fn add(edit router: backend.Router) {
   overview.add_routes(edit router)
   people.add_routes(edit router)
   reset.add_routes(edit router)
+  sample.add_routes(edit router)
   statements.add_routes(edit router)
   backend.add_sign_out(edit router, database)
   router.background(() => account_mail.send_codes(database))

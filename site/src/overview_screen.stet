@@ -8,6 +8,7 @@ import ../../src/account
 import ../../src/editions
 import ../../src/overview { LineTotals, Overview }
 import ./edition_parts { transition_sentence }
+import ./first_steps { FirstSteps }
 import ./layout { Shell }
 import ./parts { ContainerLink, Stat }
 import ./schedule_cards { price_label }
@@ -35,9 +36,16 @@ view OverviewScreen() at "/" in Shell {
       </span>
     </p>
   }
-  <Figures lines={@yard.lines} today={@yard.today}/>
-  if @me.is_staff { <ByLine lines={@yard.lines}/> }
-  <div class="columns"><Rises yard={@yard}/><Costliest yard={@yard}/></div>
+
+  (has_edition, has_line) = (not @book.editions.is_empty(), not @yard.lines.is_empty())
+
+  if @me.is_staff and not (has_edition and has_line) {
+    <FirstSteps has_edition={has_edition} has_line={has_line} is_director={@me.is_director}/>
+  } else {
+    <Figures lines={@yard.lines} today={@yard.today}/>
+    if @me.is_staff { <ByLine lines={@yard.lines}/> }
+    <div class="columns"><Rises yard={@yard}/><Costliest yard={@yard}/></div>
+  }
 }
 
 view Figures(lines: [LineTotals], today: Date) {

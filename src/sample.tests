@@ -1,0 +1,24 @@
+import test_tabs { css }
+import server/scenarios
+import ./account { signed_in }
+import ./editions { open_the_book }
+import ./main { play }
+import ./people { invited }
+
+test "a director fills an empty terminal with sample data" with scenarios, test_tabs {
+  play(() => {
+    tab = signed_in("director").open_tab("/")
+    tab.click("Load sample data")
+    tab.click("Load it")
+    expect tab.count(css("tbody tr")) == 5 and not tab.is_visible("Load sample data")
+  })
+}
+
+test "staff can't load the sample data, and nobody can add it to real data" with scenarios {
+  play(() => {
+    expect invited("sam", :staff).0.send(Server.sample.load()) fails e
+      and e.message == "Only a director can load the sample data."
+    expect open_the_book().send(Server.sample.load()) fails e
+      and e.message.contains("only be loaded before")
+  })
+}
