@@ -42,3 +42,24 @@ tr:has(.today) { --row-background: var(--muted) }
 /* A label with its field on the same line. */
 label.beside { display: flex; gap: 0.6rem; align-items: center; white-space: nowrap }
 .pickers select { width: auto }
+
+.refusal { display: grid; gap: 1.5rem; justify-items: center; padding: 20vh 1rem; text-align: center }
+dialog.wide-sheet { width: 44rem; max-width: 100vw }
+.alert { max-width: none }
+
+/* The figures that head a screen. They're small enough for millions of dollars to fit. */
+.stats { gap: 0.75rem; margin-block: 1.25rem }
+.stats > div { padding: 0.85rem 1rem; border: 1px solid var(--border); border-radius: 0.75rem; background: var(--card) }
+.stats dd:first-of-type { font-size: clamp(1.15rem, 2vw, 1.65rem) }
+
+/* Each edition has a color, for its badge and its bars. */
+.edition-1 { --edition: #2f7fc1 }
+.edition-2 { --edition: #dd7a1c }
+.edition-3 { --edition: #14958f }
+.edition-4 { --edition: #8a5cd6 }
+.edition-5 { --edition: #d24d7c }
+.edition-6 { --edition: #6b9a26 }
+.badge.edition {
+  background: color-mix(in srgb, var(--edition) 17%, transparent);
+  color: color-mix(in srgb, var(--edition) 50%, var(--foreground));
+}

@@ -17,7 +17,7 @@ test "a line reads a container's charges by edition and by day" with scenarios, 
     tab.click("MSKU9070323")
     expect figures(tab) == [
       "Arrived | 25 Feb | 5 days in the yard",
-      "Free days | 3 | The last is 27 Feb 2027",
+      "Free days | 3 | Through 27 Feb 2027",
       "Today's rate | S$30.00 | Under edition 1",
       "Charges so far | S$60.00 | Including today",
     ]

@@ -1,12 +1,13 @@
-figure { margin: 0; print-color-adjust: exact }
-.bars { display: flex; height: 8rem; margin-block: 1.25rem 1.75rem }
+figure { margin: 0 0 0.75rem; print-color-adjust: exact }
+.scale { display: block; color: var(--muted-foreground) }
+.bars { display: flex; height: 8rem; margin-bottom: 2.5rem; border-top: 1px dashed var(--border) }
 .day { position: relative; display: flex; flex: 1; align-items: end; justify-content: center; min-width: 0 }
 .day:hover { background: var(--muted) }
 .day small { position: absolute; top: 100%; color: var(--muted-foreground) }
-.bar { position: relative; width: 82%; min-height: 3px; border-radius: 3px 3px 0 0; background: var(--edition) }
-.ahead .bar, span.ahead::before { opacity: 0.35 }
-.today .bar::before {
-  content: "Today"; position: absolute; bottom: 100%; left: 50%; z-index: 1; translate: -50%;
+.bar { width: 82%; min-height: 3px; border-radius: 3px 3px 0 0; background: var(--edition) }
+.ahead .bar, span.ahead::before { opacity: 0.4 }
+.today::after {
+  content: "Today"; position: absolute; top: calc(100% + 1.1rem); left: 50%; z-index: 1; translate: -50%;
   font-size: 0.75rem; font-weight: 600; white-space: nowrap;
 }
 
@@ -16,10 +17,3 @@ figcaption span::before {
   content: ""; display: inline-block; width: 0.7em; height: 0.7em; margin-inline-end: 0.4em;
   border-radius: 2px; background: var(--edition, currentColor);
 }
-
-.edition-1 { --edition: var(--chart-1) }
-.edition-2 { --edition: var(--chart-2) }
-.edition-3 { --edition: var(--chart-3) }
-.edition-4 { --edition: var(--chart-4) }
-.edition-5 { --edition: var(--chart-5) }
-.edition-6 { --edition: var(--chart-6) }

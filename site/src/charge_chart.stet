@@ -1,15 +1,17 @@
 // A bar for each day of a stay, in the color of the edition that prices it.
 import time { Date }
 import ../../share/dates { day_and_month }
+import ../../share/money { Sgd, dollars }
 import ../../share/price_book { DayCharge }
 import ./edition_parts { hue }
 import ./schedule_cards { price_label }
 
 pub view ChargeChart(days: [DayCharge], today: Date) {
-  live top = max(1, days.map(it => it.amount.units).max() else 0)
+  live highest: Sgd = days.map(it => it.amount).max() else 0
   live label_every = max(1, days.size.ceil_div(16))
 
   <figure>
+    <small class="scale">"{dollars(@highest)} a day"</small>
     <div class="bars" role="img" aria-label="The charge for each day, as listed below">
       for charge in days {
         <div
@@ -18,7 +20,10 @@ pub view ChargeChart(days: [DayCharge], today: Date) {
           class.today={charge.date == today}
           data-tip="{day_and_month(charge.date)}: {price_label(charge.amount)}"
         >
-          <div class="bar" style.height="{charge.amount.units * 100 / @top}%"></div>
+          <div
+            class="bar"
+            style.height="{charge.amount.units * 100 / max(1, @highest.units)}%"
+          ></div>
           if (charge.day - 1) % @label_every == 0 { <small>"{charge.day}"</small> }
         </div>
       }

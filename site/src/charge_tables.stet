@@ -1,21 +1,20 @@
 // A stay's charges, as items and as single days.
 import time { Date }
-import extra/data_table
+import extra/data_table { column }
 import ../../share/dates { span, written }
 import ../../share/itemized { itemize }
 import ../../share/money { dollars }
 import ../../share/price_book { DayCharge, total }
 import ./edition_parts { EditionBadge }
-import ./parts { fixed_column }
 import ./schedule_cards { price_label }
 
 pub view ItemTable(days: [DayCharge]) {
   live columns = [
-    fixed_column("first", "Dates"),
-    fixed_column("edition", "Edition"),
-    fixed_column("days", "Days", numeric: true),
-    fixed_column("rate", "Rate", numeric: true),
-    fixed_column("amount", "Amount", numeric: true),
+    column("first", "Dates", sortable: false, cell_class: "wrap"),
+    column("edition", "Edition", width: 110, has_data: false),
+    column("days", "Days", sortable: false, width: 90),
+    column("rate", "Rate", sortable: false, width: 130),
+    column("amount", "Amount", sortable: false, width: 140, cell_class: "card-top"),
   ]
   live table = data_table.table(itemize(days), item => "{item.first}", @columns, is_paged: false)
 
@@ -34,15 +33,15 @@ pub view ItemTable(days: [DayCharge]) {
 
 pub view DayTable(days: List<DayCharge>, today: Date) {
   live columns = [
-    fixed_column("date", "Date"),
-    fixed_column("day", "Day"),
-    fixed_column("edition", "Edition"),
-    fixed_column("amount", "Charge", numeric: true),
-    fixed_column("so_far", "Running total", numeric: true),
+    column("date", "Date", sortable: false, cell_class: "wrap"),
+    column("day", "Day", width: 70, cell_class: "wide-only", has_data: false),
+    column("edition", "Edition", width: 110, cell_class: "card-top", has_data: false),
+    column("amount", "Charge", sortable: false, width: 120, cell_class: "card-top"),
+    column("so_far", "Running total", numeric: true, cell_class: "wide-only", has_data: false),
   ]
   live table = data_table.table(days, charge => "{charge.date}", @columns, is_paged: false)
 
-  <data_table.Table table={@table} label="Days" cards={false}>
+  <data_table.Table table={@table} label="Days">
     view cell(charge, field) {
       match field {
         "date" => {

@@ -87,7 +87,7 @@ view Figures(estimate: Estimate) {
   last_free = if free_days == 0 {
     "Charged from day 1"
   } else {
-    "The last is {written(shifted(details.arrived, free_days - 1))}"
+    "Through {written(shifted(details.arrived, free_days - 1))}"
   }
 
   days = day.with_noun("day", "days")

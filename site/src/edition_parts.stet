@@ -2,11 +2,11 @@
 import ../../share/dates { written }
 import ../../share/price_book { Edition }
 
-// An edition has the same color wherever it appears. The look has six.
+// An edition has the same color wherever it appears. style.css has six.
 pub fn hue(number: Int) -> Int { (number - 1) % 6 + 1 }
 
 pub view EditionBadge(number: Int) {
-  <span class="badge hue-{hue(number)}">"Edition {number}"</span>
+  <span class="badge edition edition-{hue(number)}">"Edition {number}"</span>
 }
 
 pub fn transition_sentence(number: Int, edition: Edition) -> Text {

@@ -28,7 +28,7 @@ pub view ImpactFigures(proposal: Proposal) {
 
 pub view LineEffects(proposal: Proposal, edit days: Horizon) {
   live columns = [
-    data_table.column("name", "Shipping line"),
+    data_table.column("name", "Shipping line", width: 240, cell_class: "wrap"),
     data_table.column("in_yard", "In the yard"),
     data_table.column("yard.kept", "On old terms"),
     data_table.column("yard.switched", "If switched"),

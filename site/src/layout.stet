@@ -9,7 +9,7 @@ import ../../src/account
 import ./sign_in { SignInAgain }
 
 // Goes around every screen.
-view Layout(children: view()) {
+pub view Layout(children: view()) {
   <title>"Yard Tariff"</title>
   if Server.session_ended { <SignInAgain/> }
 
@@ -21,7 +21,9 @@ view Layout(children: view()) {
 }
 
 // Goes around the screens that a visitor can see.
-pub view Entrance(children: view()) in Layout {
+pub view VisitorLayout(children: view()) in Layout { <Entrance>children()</Entrance> }
+
+pub view Entrance(children: view()) {
   <div class="entrance">
     <aside class="dark">
       <p class="brand"><Icon name={icons.container}/>"Yard Tariff"</p>

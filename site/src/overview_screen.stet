@@ -5,6 +5,7 @@ import extra/data_table
 import ../../share/dates { day_and_month, month_name, written }
 import ../../share/money { dollars }
 import ../../src/account
+import ../../src/drafts
 import ../../src/editions
 import ../../src/overview { LineTotals, Overview }
 import ./edition_parts { transition_sentence }
@@ -37,6 +38,8 @@ view OverviewScreen() at "/" in Shell {
     </p>
   }
 
+  if @me.is_staff { <WaitingDrafts/> }
+
   (has_edition, has_line) = (not @book.editions.is_empty(), not @yard.lines.is_empty())
 
   if @me.is_staff and not (has_edition and has_line) {
@@ -45,6 +48,20 @@ view OverviewScreen() at "/" in Shell {
     <Figures lines={@yard.lines} today={@yard.today}/>
     if @me.is_staff { <ByLine lines={@yard.lines}/> }
     <div class="columns"><Rises yard={@yard}/><Costliest yard={@yard}/></div>
+  }
+}
+
+view WaitingDrafts() {
+  live waiting = Server.drafts.list()
+
+  for draft in @waiting else [] {
+    <p class="alert">
+      <Icon name={icons.file_pen_line}/>
+      <span>
+        "The draft “{draft.edition.title}” would start on {written(draft.edition.starts)}. "
+        <a href="/drafts/{draft.id}">"See its effect"</a>
+      </span>
+    </p>
   }
 }
 
@@ -75,7 +92,7 @@ view Figures(lines: [LineTotals], today: Date) {
 
 view ByLine(lines: List<LineTotals>) {
   live columns = [
-    data_table.column("name", "Shipping line"),
+    data_table.column("name", "Shipping line", width: 240, cell_class: "wrap"),
     data_table.column("in_yard", "In the yard"),
     data_table.column("today", "Today"),
     data_table.column("so_far", "So far"),

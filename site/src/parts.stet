@@ -1,5 +1,4 @@
 // Small parts that several screens use.
-import extra/data_table
 import widgets/dialog
 import ../../share/dates { written_time }
 import ../../share/money { Sgd, difference, percent_change }
@@ -42,11 +41,6 @@ pub view History(entries: [Entry]) {
 // One figure in a `<dl class="stats">`.
 pub view Stat(label: Str, value: Str, note: Str) {
   <div><dt>{label}</dt><dd>{value}</dd><dd>{note}</dd></div>
-}
-
-// A column of a table that's always in the same order.
-pub fn fixed_column(field: Str, label: Str, numeric: Bool = false) -> data_table.Column {
-  data_table.column(field, label, numeric: numeric, has_data: false)
 }
 
 // How much more or less a customer would pay.
