@@ -28,6 +28,21 @@ pub proof fn the_past_is_never_repriced(
     and after.charge_on(kind, arrived, date) == before.charge_on(kind, arrived, date)
 }
 
+// The edition at `position` is the one that was in force when the container arrived.
+pub proof fn free_days_are_those_given_on_arrival(
+  book: PriceBook,
+  position: Int,
+  kind: Kind,
+  arrived: Date,
+  date: Date,
+) {
+  require 0 <= position < book.editions.size and book.editions[position].starts <= arrived
+  require position + 1 == book.editions.size or arrived < book.editions[position + 1].starts
+  claim book.charge_on(kind, arrived, arrived).edition == position + 1
+  claim (book.charge_on(kind, arrived, date).amount == 0)
+    == (time.days_between(arrived, date) < book.editions[position].schedule.tariff(kind).free_days)
+}
+
 // This covers the days that are still to come, too.
 pub proof fn a_stay_keeps_its_free_days(
   before: PriceBook,
@@ -65,6 +80,7 @@ pub proof fn a_day_is_priced_by_the_edition_that_it_names(
   require book.covers(arrived) and arrived <= date
 
   spec charge = book.charge_on(kind, arrived, date)
+  claim charge.day == time.days_between(arrived, date) + 1
   claim book.editions.get(charge.edition - 1) is some(named)
     and named.starts <= date
     and (charge.amount == 0 or charge.amount == named.schedule.tariff(kind).rate_on(charge.day))
