@@ -1,0 +1,100 @@
+#!/usr/bin/env python3
+"""Fills the built server with 20,000 containers, checks its totals, and prints how long each took."""
+import datetime
+import http.client
+import json
+import os
+import subprocess
+import tempfile
+import time
+import uuid
+
+LINES = [f"L{first}{second}" for first in "AB" for second in "ABCDEFGHIJ"]
+BATCH = 500  # The most arrivals that one call takes.
+SYMBOLS = "0123456789A BCDEFGHIJK LMNOPQRSTU VWXYZ"
+DIRECTOR = {"email": "director@example.com", "password": str(uuid.uuid4())}
+
+
+class Client:
+    def __init__(self, port):
+        self.port, self.cookie = port, ""
+
+    def call(self, export, **arguments):
+        connection = http.client.HTTPConnection("127.0.0.1", self.port, timeout=60)
+        connection.request("POST", f"/_calls/{export}", json.dumps(arguments), {
+            "content-type": "application/json",
+            "cookie": self.cookie,
+            "idempotency-key": str(uuid.uuid4()),
+            "origin": f"http://127.0.0.1:{self.port}",
+        })
+        reply = connection.getresponse()
+        body = reply.read()
+        assert reply.status == 200, (export, reply.status, body)
+        self.cookie = reply.getheader("set-cookie", self.cookie).split(";")[0]
+        return json.loads(body)
+
+    def timed(self, export, **arguments):
+        began = time.monotonic()
+        result = self.call(export, **arguments)
+        print(f"{export}: {(time.monotonic() - began) * 1000:.0f} ms")
+        return result
+
+
+def container_number(line, serial):
+    first_ten = f"{line}U{serial:06}"
+    return first_ten + str(sum(SYMBOLS.index(c) << i for i, c in enumerate(first_ten)) % 11 % 10)
+
+
+def flat_edition(starts, rate):
+    tariff = {"free_days": 3, "first_rate": rate, "steps": []}
+    schedule = dict.fromkeys(["dry_20", "dry_40", "reefer", "dangerous"], tariff)
+    return {"title": "Flat", "starts": str(starts), "transition": "switch", "schedule": schedule}
+
+
+def publish(client, edition):
+    draft = client.call("drafts/add", edition=edition)
+    proposal, _ = client.timed("impact/preview", id=draft, days=30)["ready"]
+    client.timed("editions/publish", id=draft, seen=proposal)
+    return proposal
+
+
+def check(client):
+    today = datetime.date.fromisoformat(client.call("editions/today"))
+    arrived = today - datetime.timedelta(days=19)
+    publish(client, flat_edition(arrived, 10))
+    for line in LINES:
+        client.call("lines/add", name=f"Line {line}", code=line)
+        for first in (0, BATCH):
+            numbers = ",".join(container_number(line, first + i) for i in range(BATCH))
+            client.call("gate/arrive", numbers=numbers, line=line, kind="reefer", arrived=str(arrived))
+
+    proposal = publish(client, flat_edition(today + datetime.timedelta(days=5), 10.25))
+    assert [line["yard"]["change"] for line in proposal["lines"]] == [1000 * 30 * 0.25] * 20
+
+    # The day is read again, in case midnight has passed.
+    overview = client.timed("overview/get")
+    paid_days = (datetime.date.fromisoformat(overview["today"]) - arrived).days + 1 - 3
+    assert sum(line["so_far"] for line in overview["lines"]) == 20_000 * paid_days * 10
+    assert client.timed("containers/list", status="in_yard", query={})["total"] == 20_000
+    assert len({row["number"] for row in client.timed("statements/for_month")["rows"]}) == 1000
+
+
+def main():
+    with tempfile.TemporaryDirectory() as folder:
+        server = subprocess.Popen([os.environ["PROGRAM"]], stdout=subprocess.PIPE, env={
+            "PORT": os.environ["PORT"],
+            "DATA": folder,
+            "ADMIN_EMAIL": DIRECTOR["email"],
+            "ADMIN_PASSWORD": DIRECTOR["password"],
+        })
+        try:
+            _ready, port = server.stdout.readline().split()
+            client = Client(int(port))
+            client.call("account/sign_in", **DIRECTOR)
+            check(client)
+        finally:
+            server.terminate()
+            server.wait()
+
+
+main()
