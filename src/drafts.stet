@@ -1,7 +1,10 @@
 // Editions that haven't been published, which only the terminal's staff can see.
 import calls { Edit, Seen }
-import server/backend { Staff, Tx }
+import time { Date }
+import server/backend { Now, Staff, Tx }
+import ../share/dates { in_singapore, shifted }
 import ../share/price_book { Edition }
+import ../share/tariff { Schedule }
 import ./access
 import ./account
 import ./state { State }
@@ -17,6 +20,15 @@ export query one(staff: Staff, db: State, id: Text) -> ShownDraft {
   draft = access.draft(db, staff, id)
   edited_by = account.name_of(db, draft.editor_id)
   ShownDraft { id, edition: draft.edition, edited_by, edited_at: draft.edited_at }
+}
+
+// What a new draft begins from: the newest edition's rates, and two weeks' notice.
+pub data Suggestion { starts: Date, schedule: Schedule? }
+
+export query suggestion(_: Staff, now: Now, db: State) -> Suggestion {
+  today = in_singapore(now)
+  newest = db.book.editions.last() else return Suggestion { starts: today, schedule: none }
+  Suggestion { starts: shifted(max(today, newest.starts), 14), schedule: newest.schedule }
 }
 
 export mutation add(_: Staff, edit db: State, edit tx: Tx, edition: Edition) -> Text {

@@ -89,3 +89,12 @@ test "two people who edit one draft don't undo each other's rates" with scenario
     expect saved.reefer.first_rate == 31 and saved.dry_20.first_rate == 11
   })
 }
+
+test "a line that follows a link to a draft is refused" with scenarios, test_tabs {
+  play(() => {
+    id = open_the_book().send(Server.drafts.add(edition("Secret", "2027-04-01", :keep, 3, 10)))
+    tab = invited("ann").0.open_tab(each("/drafts/{id}", "/new-draft"))
+    expect tab.texts(css("h1")) == ["You don't have permission to do that."]
+    expect not tab.has_text(css("body"), "Secret")
+  })
+}

@@ -119,3 +119,23 @@ test "a draft whose date has passed says so, and has no Publish button" with sce
     expect not tab.is_visible("Publish")
   })
 }
+
+test "a director whose draft is edited while they confirm is stopped, and can look again"
+    with scenarios, test_tabs {
+  play(() => {
+    (director, (sam, _)) = (fill_the_yard(), invited("sam", :staff))
+    id = sam.send(Server.drafts.add(dearer(:keep)))
+    tab = director.open_tab("/drafts/{id}")
+    tab.click("Publish")
+    _ = sam.send(Server.drafts.change(id, calls.Edit.of(dearer(:keep), dearer(:switch))))
+    wait(5s)
+    tab.click("Publish edition")
+    expect tab.has_text(css("body"), "has changed")
+    expect sam.send(Server.editions.book()).editions.size == 1
+
+    wait(1s)
+    tab.click("Publish")
+    tab.click("Publish edition")
+    expect sam.send(Server.editions.book()).editions.last() == dearer(:switch)
+  })
+}

@@ -55,9 +55,13 @@ test "a director invites someone as staff, demotes them, and disables them"
 test "staff can't give a role, or change their equals or a director" with scenarios {
   play(() => {
     ((ann, _), _) = (invited("ann", :staff), invited("bo", :staff))
+    add_line(ann, "MER")
     inviting = Server.people.invite("cy", "cy@example.com", :staff, none)
     expect ann.send(inviting) fails e and e.kind is :forbidden
     for person in ann.send(Server.people.list()) {
+      demotion = Edit.of(person.standing, Standing { role: :customer, line: "MER" })
+      expect ann.send(Server.people.set_standing(person.id, demotion)) fails e
+        and e.kind is :forbidden
       expect ann.send(Server.people.set_disabled(person.id, true)) fails e and e.kind is :forbidden
     }
   })

@@ -9,6 +9,7 @@ fn is_allowed(user_id: Str, role: Int = 0, make_edit: fn(edit State)) -> Bool {
   var before = State { book: PriceBook { editions: [opening_edition()] } }
   before.lines.insert("MER", Line { name: "Merlion Line" })
   put(edit before, stay_from("MER-1", "2027-02-10", "2027-02-20"))
+  before.decisions.insert("1", Private(terminal, noted))
   var after = copy before, tx = saved_state.fake_tx(user_id, on("2027-03-01").start_of_day(), role)
   make_edit(edit after)
   saved_state.run_rules(before, after, edit tx)
@@ -87,4 +88,8 @@ test "a stay is never erased or moved to another line, and each change adds to i
   expect not staff_may_put(Stay { ..changed, history: [Event { ..noted, what: "Else" }, noted] })
   expect not staff_may_put(Stay { ..changed, line: "KES", history: [noted, noted] })
   expect not is_allowed("bo", Role.director.rank(), it => it.stays.remove("MER-1"))
+}
+
+test "a decision stays on record" {
+  expect not is_allowed("bo", Role.director.rank(), it => it.decisions.remove("1"))
 }

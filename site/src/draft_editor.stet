@@ -2,26 +2,18 @@
 import editing { Draft }
 import icons { Icon }
 import router
-import ../../share/dates { shifted }
 import ../../share/price_book { Edition }
 import ../../share/tariff { Kind, Tariff }
 import ../../src/drafts
-import ../../src/editions
 import ./layout { Field, Shell }
 import ./parts { FormButtons }
 
 view NewDraft() at "/new-draft" in Shell {
-  live book = await Server.editions.book()
-  live today = await Server.editions.today()
-
-  // A new draft begins with the newest edition's rates, and gives two weeks' notice.
+  live suggestion = await Server.drafts.suggestion()
   var draft = Draft<Edition>.blank().preset((edit new) => {
     new.transition.set(:keep)
-    new.starts.set(@today)
-    if @book.editions.last() is some(newest) {
-      new.schedule.set(newest.schedule)
-      new.starts.set(shifted(max(@today, newest.starts), 14))
-    }
+    new.starts.set(@suggestion.starts)
+    if @suggestion.schedule is some(schedule) { new.schedule.set(schedule) }
   })
 
   <title>"New draft"</title>
