@@ -3,7 +3,7 @@ import server/scenarios { TestClient, wait }
 import ../share/price_book { Transition, edition, on }
 import ./container_number { with_check_digit }
 import ./containers { fill_the_yard, table_rows }
-import ./editions { publishing }
+import ./editions { draft_and_publish, publishing }
 import ./gate { record_stay }
 import ./main { play }
 import ./people { invited }
@@ -137,5 +137,22 @@ test "a director whose draft is edited while they confirm is stopped, and can lo
     tab.click("Publish")
     tab.click("Publish edition")
     expect sam.send(Server.editions.book()).editions.last() == dearer(:switch)
+  })
+}
+
+// Edition 2 doubles the rates for new arrivals only. The draft then switches everyone, at half.
+test "a draft is compared with each stay's own terms, and with the newest edition's"
+    with scenarios, test_tabs {
+  play(() => {
+    director = fill_the_yard()
+    draft_and_publish(director, edition("Double", "2027-03-02", :keep, 3, 20))
+    id = director.send(Server.drafts.add(edition("Half", "2027-03-20", :switch, 3, 5)))
+    tab = director.open_tab("/editions")
+    expect tab.has_text(css("body"), "For arrivals from 1 Jan 2027 to 1 Mar 2027.")
+    tab.click("Half")
+    expect tab.address() == "/drafts/{id}"
+    expect table_rows(tab, "Customers")
+      .has("Merlion Line | 2 | S$840.00 | S$420.00 | −S$420.00 −50.0% | −S$150.00 −75.0%")
+    expect rates_shown(tab, :dry_20).ends_with("Day 11 on S$80.00 S$20.00")
   })
 }
