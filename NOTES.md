@@ -12,7 +12,7 @@ The brief leaves these open. Each has the answer that the app gives today.
 ## Rules that always hold
 
 ### Who may see and do what
-- A visitor sees only the sign-in form. Nobody gets an account without an invitation.
+- A visitor can only sign in or choose a password. Nobody gets an account without an invitation.
 - Someone from a shipping line sees that line's containers and charges, and the published editions. They change nothing but their own password.
 - A shipping line never sees another line's containers, and never sees a draft or learns that there is one.
 - Staff see every line. They add lines, invite the lines' people, record and correct stays, and write drafts.
@@ -23,7 +23,7 @@ The brief leaves these open. Each has the answer that the app gives today.
 - A new edition never changes the price of today or of an earlier day.
 - A new edition never restarts the free days. Once a container has paid for a day, it never gets another free one.
 - Within an edition, the daily rate never falls as a stay gets longer.
-- If an edition lets current stays keep their terms, it changes nothing for a container that arrived before it starts. If it switches them, it prices every container from its starting date.
+- If an edition lets current stays keep their terms, it changes nothing for a container that arrived before it starts. If it switches them, it prices every container from its starting date, until a later one takes over.
 - An edition that has started is never changed or removed.
 - A director publishes only the draft that they saw, with the effect on each customer that they saw.
 
@@ -31,3 +31,18 @@ The brief leaves these open. Each has the answer that the app gives today.
 - A container is never in the yard twice at once, and never leaves before it arrives.
 - No arrival or departure is recorded for a day that hasn't come, or before the first edition starts.
 - A stay is never erased or moved to another line, and every change to it is added to its history.
+
+## Other rules
+- An edition prices four types of container: 20 ft dry, 40 ft dry, reefer and dangerous goods. Each has 0 to 90 free days, and one or more rates from S$0.01 to S$100,000, each higher than the last.
+- An edition starts after the one before it, and within a year of the day that it's published. A draft whose date doesn't fit is kept, but can't be previewed or published.
+- A switch reaches every container in the yard, including one that had kept older terms.
+- A director may publish a draft that they wrote themselves.
+- Lines see an edition as soon as it's published, and it's in their estimates for the days to come. Until the newest edition starts, a director can turn it back into a draft, and the next one takes its number.
+- A preview supposes that every container now in the yard stays for the whole period. If an arrival or a departure changes a customer's figures, the director is told, and has to press Publish again.
+- An estimate supposes a departure in a week, or on a chosen day up to a year ahead. This month's statement runs through today.
+- A container's number needs a correct ISO 6346 check digit. Up to 500 arrivals are recorded together, and if one is refused, none is saved.
+- A container can come back on the day that it left, unless it also arrived that day. That's a new stay with its own free days, and the day counts in both.
+- A stay with the wrong number or line is voided and recorded again. A void stay costs nothing, is seen only by staff, and can't be restored.
+- A line can read its stays' histories, with the names of the staff who made each change.
+- No two lines have the same code or name. A line can be renamed, but not removed.
+- The sample data can only be loaded while there are no lines or editions, and can't be removed.
