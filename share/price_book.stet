@@ -35,6 +35,9 @@ pub DayCharge is fields.Fields
 
 // Whether a container that arrives on this date has a price.
 pub fn PriceBook.covers(self, date: Date) -> Bool {
+  // Most guarantees require this, so they'd say nothing of a date that it wrongly left out.
+  claim result == (@editions.first() is some(oldest) and oldest.starts <= date)
+
   @editions.any(edition => edition.starts <= date)
 }
 

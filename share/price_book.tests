@@ -82,3 +82,15 @@ test "a stay that has switched keeps the terms that it switched to" {
   ]
   expect priced(later) == "1:0 1:0 2:0 2:15 2:15 2:15 2:30 2:30"
 }
+
+test "a switch prices a stay until the next switch, whatever is kept in between" {
+  later = [
+    edition("Two", "2027-03-04", :switch, 3, 15),
+    edition("Three", "2027-03-05", :keep, 1, 50),
+    edition("Four", "2027-03-07", :switch, 3, 7),
+    edition("Five", "2027-03-08", :keep, 0, 90),
+  ]
+  expect priced(later) == "1:0 1:0 1:0 2:15 2:15 2:15 4:14 4:14"
+  expect priced(later, arrived: "2027-03-05") == "3:0 3:50 4:7 4:7"
+  expect priced(later, arrived: "2027-03-08") == "5:90"
+}
