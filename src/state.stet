@@ -1,5 +1,7 @@
 // What the server saves, and the rules that it follows. Rows are held in memory, and each change is
 // synced to a log on disk before the reply is sent.
+part overlap
+
 import server/members
 import server/private_rows { Private }
 import server/saved_state
@@ -8,7 +10,7 @@ import ../share/dates { in_singapore }
 import ../share/guarantees { keeps_the_past }
 import ../share/price_book { Edition, PriceBook }
 import ./roles { Role }
-import ./stay { Stay, StayIndexes }
+import ./stay { Details, Stay, StayIndexes, are_at_once }
 
 // A form shows the message that follows each `where`.
 pub type UserName = Text
@@ -117,6 +119,17 @@ pub State is saved_state.Stored {
     )
     stay_rules(before, after, edit tx)
   }
+
+  // These also run after every change. A new release tests them on all the rows before it starts.
+  fn invariants(before: State, after: State, edit checks: saved_state.Checks) {
+    State { stays, .. } = after
+
+    are_apart = stays.all_changes(before.stays, (reference, _, new_row) => {
+      after.is_alone(reference, unsealed(new_row else return true))
+    })
+
+    checks.guard_rule("a container is never in the yard twice at once", are_apart)
+  }
 }
 
 fn stay_rules(before: State, after: State, edit tx: saved_state.Tx) {
@@ -144,19 +157,9 @@ fn stay_rules(before: State, after: State, edit tx: saved_state.Tx) {
     },
   )
   tx.guard_rule("a stay's dates have come, and have a price", has_real_dates)
-
-  is_alone = stays.all_changes(before.stays, (_, _, new_row) => {
-    changed = unsealed(new_row else return true)
-    changed.is_void or stays.all_with_key(it => it.number, changed.number).values().all(row => {
-      other = unsealed(row)
-      other.reference == changed.reference or not other.details.overlaps(changed.details)
-    })
-  })
-
-  tx.guard_rule("a container is never in the yard twice at once", is_alone)
 }
 
-// A claim in main.stet keeps this for the rules alone.
+// A claim in main.stet keeps this for the rules and invariants alone.
 fn unsealed(row: Private<Stay>) -> read Stay {
   row.read(private_rows.read_as(row.owner)) else never
 }

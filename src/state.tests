@@ -81,6 +81,30 @@ test "a stay's dates have come, have a price, and don't overlap another's" {
   expect not staff_may_put(stay_from("MER-2", "2027-02-19", "2027-03-01"))
 }
 
+// The saved stay is from 10 to 20 February.
+test "a container's stays may meet on a day of return, but not overlap" {
+  for (arrived, departed, is_apart) in [
+    ("01", "09", true),
+    ("01", "10", true),
+    ("01", "11", false),
+    ("01", "28", false),
+    ("10", "10", false),
+    ("10", "20", false),
+    ("15", "15", false),
+    ("19", "20", false),
+    ("20", "20", true),
+    ("21", "28", true),
+  ] {
+    other = stay_from("MER-2", "2027-02-{arrived}", "2027-02-{departed}")
+    expect staff_may_put(other) == is_apart
+    expect staff_may_put(Stay { ..other, number: "TOLU4734787" })
+    expect staff_may_put(Stay { ..other, is_void: true })
+
+    never_left = Stay { ..other, details: Details { ..other.details, departed: none } }
+    expect staff_may_put(never_left) == (arrived >= "20")
+  }
+}
+
 test "a stay is never erased or moved to another line, and each change adds to its history" {
   changed = stay_from("MER-1", "2027-02-11", "2027-02-20")
   expect staff_may_put(Stay { ..changed, history: [noted, noted] })

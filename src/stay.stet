@@ -38,7 +38,33 @@ pub fn Stay.charges(self, book: PriceBook, last: Date) -> List<DayCharge> {
 
 // A container may come back on the day that it left, but can't arrive twice in a day.
 pub fn Details.overlaps(self, other: Details) -> Bool {
+  claim if max(@arrived, other.arrived) < open_ended { result == are_at_once(self, other) }
+
   @arrived == other.arrived or (@arrived < other.ends() and other.arrived < @ends())
+}
+
+// Two stays are at once if they begin on the same day, or one outlasts the other's first day.
+pub spec fn are_at_once(one: Details, other: Details) -> Bool {
+  opaque
+
+  one.arrived == other.arrived
+    or one.spends_the_night(other.arrived)
+    or other.spends_the_night(one.arrived)
+}
+
+// Whether the container is in the yard when `date` ends.
+spec fn Details.spends_the_night(self, date: Date) -> Bool {
+  @arrived <= date and if @departed is some(left) { date < left }
+}
+
+spec fn Details.pays_for(self, date: Date) -> Bool { @arrived <= date <= (@departed else date) }
+
+// Two stays that the gate allows are only both charged for a day if one ends and the other begins.
+pub proof fn only_a_day_of_return_is_charged_twice(one: Details, other: Details, date: Date) {
+  require not one.overlaps(other) and date < open_ended
+  require one.pays_for(date) and other.pays_for(date)
+  claim (one.departed == date and other.arrived == date)
+    or (other.departed == date and one.arrived == date)
 }
 
 // `line` has every stay. A void one is in `voided`, by its line, and the rest are in the others.
