@@ -42,6 +42,12 @@ pub fn check_director(staff: Staff, action: Str) {
 
 // ## Drafts and decisions
 
+pub proof fn only_staff_open_drafts_and_decisions(db: State, user: User, id: Str) {
+  require db.is_valid() and user.role < Role.staff.rank()
+  claim if db.drafts.row(id) is some(row) { open(viewer_for(db, user), row) is none }
+  claim if db.decisions.row(id) is some(row) { open(viewer_for(db, user), row) is none }
+}
+
 pub fn draft(db: State, staff: Staff, id: Str) -> DraftEdition {
   stored = db.drafts.get(id) else fail calls.not_found("That draft has been published or deleted.")
   open(as_staff(staff), stored) else never

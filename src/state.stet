@@ -1,6 +1,7 @@
 // What the server saves, and the rules that it follows. Rows are held in memory, and each change is
 // synced to a log on disk before the reply is sent.
 part overlap
+part valid_state
 
 import server/members
 import server/private_rows { Private }
@@ -122,25 +123,66 @@ pub State is saved_state.Stored {
 
   // These also run after every change. A new release tests them on all the rows before it starts.
   fn invariants(before: State, after: State, edit checks: saved_state.Checks) {
-    State { stays, .. } = after
+    State { names: _, lines, employers, book, drafts, decisions, stays } = after
+
+    has_codes =
+      lines.all_changes(before.lines, (code, _, line) => code != terminal and line is not none)
+    checks.guard_rule("a line is never removed, and never has the terminal's code", has_codes)
+
+    employer_exists =
+      employers.all_new_values(before.employers, code => code, code => lines.has(code))
+    checks.guard_rule("a customer's line exists", employer_exists)
+
+    are_hidden =
+      are_the_terminals(before.drafts, drafts) and are_the_terminals(before.decisions, decisions)
+    checks.guard_rule("drafts and decisions belong to the terminal", are_hidden)
+
+    is_filed_right = stays.all_changes(before.stays, (reference, _, new_row) => {
+      row = new_row else return true
+      unsealed(row).reference == reference
+        and unsealed(row).line == row.owner
+        and lines.has(row.owner)
+    })
+
+    checks.guard_rule(
+      "a stay is saved under its own reference, for a line that exists",
+      is_filed_right,
+    )
+
+    is_priced = stays.all_new_values(
+      before.stays,
+      row => unsealed(row).details.arrived,
+      date => book.covers(date),
+    )
+    checks.guard_rule("a stay has a price", is_priced)
+
+    // A withdrawal can only break this if the server's clock has been set back.
+    stays_priced =
+      before.stays.size() == 0 or before.book.editions.all(edition => book.covers(edition.starts))
+    checks.guard_rule(
+      "no stay loses its price",
+      stays_priced,
+      message: "Containers have arrived under that edition.",
+    )
 
     are_apart = stays.all_changes(before.stays, (reference, _, new_row) => {
       after.is_alone(reference, unsealed(new_row else return true))
     })
 
     checks.guard_rule("a container is never in the yard twice at once", are_apart)
+
+    proved require if before.is_valid() and checks.have_passed() { after.is_valid() }
   }
 }
 
 fn stay_rules(before: State, after: State, edit tx: saved_state.Tx) {
-  State { stays, book, .. } = after
+  State { stays, .. } = after
 
   staff_keep_stays = stays.all_changes(before.stays, (_, _, _) => tx.role >= Role.staff.rank())
   tx.guard_rule("only staff record or change a stay", staff_keep_stays)
 
   is_on_record = stays.all_changes(before.stays, (_, old_row, new_row) => {
     row = new_row else return false
-    if row.owner != unsealed(row).line { return false }
     previous = old_row else return true
     (earlier, later) = (unsealed(previous).history, unsealed(row).history)
     row.owner == previous.owner and later.size > earlier.size and later[..earlier.size] == earlier
@@ -151,12 +193,16 @@ fn stay_rules(before: State, after: State, edit tx: saved_state.Tx) {
   has_real_dates = stays.all_new_values(
     before.stays,
     row => unsealed(row).details,
-    details => {
-      book.covers(details.arrived)
-        and (details.departed else details.arrived) <= in_singapore(tx.now)
-    },
+    details => (details.departed else details.arrived) <= in_singapore(tx.now),
   )
-  tx.guard_rule("a stay's dates have come, and have a price", has_real_dates)
+  tx.guard_rule("a stay's dates have come", has_real_dates)
+}
+
+fn are_the_terminals<T: Owned + Copy + Equal>(
+  before: store.Table<Text, Private<T>>,
+  after: store.Table<Text, Private<T>>,
+) -> Bool {
+  after.all_changes(before, (_, _, row) => row is none or row?.owner == terminal)
 }
 
 // A claim in main.stet keeps this for the rules and invariants alone.

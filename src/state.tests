@@ -1,16 +1,21 @@
-// These tests break each rule in `State.rules` on purpose. The mutations never do, so nothing else
-// would notice if a rule were weakened or removed.
+// These tests break each of State's rules and invariants on purpose. The mutations never do, so
+// nothing else would notice if a rule were weakened or removed.
 
 import ../share/price_book { edition, on, opening_edition }
 
 // Returns whether the rules let `user_id` make this edit, starting from a State that has
-// one line, one edition and one stay. It's 1 March 2027.
-fn is_allowed(user_id: Str, role: Int = 0, make_edit: fn(edit State)) -> Bool {
+// one line, one edition and one stay.
+fn is_allowed(
+  user_id: Str,
+  role: Int = 0,
+  today: Str = "2027-03-01",
+  make_edit: fn(edit State),
+) -> Bool {
   var before = State { book: PriceBook { editions: [opening_edition()] } }
   before.lines.insert("MER", Line { name: "Merlion Line" })
   put(edit before, stay_from("MER-1", "2027-02-10", "2027-02-20"))
   before.decisions.insert("1", Private(terminal, noted))
-  var after = copy before, tx = saved_state.fake_tx(user_id, on("2027-03-01").start_of_day(), role)
+  var after = copy before, tx = saved_state.fake_tx(user_id, on(today).start_of_day(), role)
   make_edit(edit after)
   saved_state.run_rules(before, after, edit tx)
   tx.broken_rule is none  // It's an Error, whose text() is the rule's message, or else its name.
@@ -32,6 +37,12 @@ test "only staff change a line, and none is removed" {
 test "only staff say which line someone works for" {
   expect is_allowed("bo", Role.staff.rank(), current => current.employers.put("ann", "MER"))
   expect not is_allowed("ann", current => current.employers.put("ann", "MER"))
+}
+
+test "a customer's line exists, and is never the owner of the drafts" {
+  director = Role.director.rank()
+  expect not is_allowed("bo", director, it => it.employers.put("ann", each("KES", "", terminal)))
+  expect not is_allowed("bo", director, it => it.lines.put(terminal, Line { name: "Terminal" }))
 }
 
 test "only staff write a draft, and it belongs to no line" {
@@ -116,4 +127,33 @@ test "a stay is never erased or moved to another line, and each change adds to i
 
 test "a decision stays on record" {
   expect not is_allowed("bo", Role.director.rank(), it => it.decisions.remove("1"))
+}
+
+test "a decision belongs to no line" {
+  expect is_allowed(
+    "bo",
+    Role.director.rank(),
+    it => it.decisions.put("2", Private(terminal, noted)),
+  )
+  expect not is_allowed(
+    "bo",
+    Role.director.rank(),
+    it => it.decisions.put("2", Private("MER", noted)),
+  )
+}
+
+test "a stay is saved under its own reference and line, and that line exists" {
+  (next, staff) = (stay_from("MER-2", "2027-02-20", "2027-03-01"), Role.staff.rank())
+  expect not is_allowed("bo", staff, it => it.stays.put("MER-3", Private("MER", next)))
+  expect not staff_may_put(Stay { ..next, line: each("KES", terminal) })
+  expect not is_allowed("bo", staff, it => {
+    it.lines.put("KES", Line { name: "Kestrel" })
+    it.stays.put("MER-2", Private("KES", next))
+  })
+}
+
+test "a stay's only edition isn't withdrawn, even if the clock is set back to before it" {
+  expect not is_allowed("bo", Role.director.rank(), today: "2026-12-31", it => {
+    it.book = PriceBook {}
+  })
 }
