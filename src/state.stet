@@ -91,10 +91,14 @@ pub State is saved_state.Stored {
 
     staff_keep_lines =
       lines.all_changes(before.lines, (_, _, line) => is_staff and line is not none)
-    tx.guard_rule("only staff change a line, and none is removed", staff_keep_lines)
+    kept_staff_keep_lines =
+      tx.keeps_rule("only staff change a line, and none is removed", staff_keep_lines)
+    proved require kept_staff_keep_lines
 
     staff_link_people = employers.all_changes(before.employers, (_, _, _) => is_staff)
-    tx.guard_rule("only staff say which line someone works for", staff_link_people)
+    kept_staff_link_people =
+      tx.keeps_rule("only staff say which line someone works for", staff_link_people)
+    proved require kept_staff_link_people
 
     staff_write_drafts = drafts.all_changes(before.drafts, (_, _, draft) => {
       is_staff and (draft is none or draft?.owner == terminal)
@@ -131,7 +135,8 @@ pub State is saved_state.Stored {
 
     employer_exists =
       employers.all_new_values(before.employers, code => code, code => lines.has(code))
-    checks.guard_rule("a customer's line exists", employer_exists)
+    kept_employer_exists = checks.keeps_rule("a customer's line exists", employer_exists)
+    proved require kept_employer_exists
 
     are_hidden =
       are_the_terminals(before.drafts, drafts) and are_the_terminals(before.decisions, decisions)
@@ -179,7 +184,8 @@ fn stay_rules(before: State, after: State, edit tx: saved_state.Tx) {
   State { stays, .. } = after
 
   staff_keep_stays = stays.all_changes(before.stays, (_, _, _) => tx.role >= Role.staff.rank())
-  tx.guard_rule("only staff record or change a stay", staff_keep_stays)
+  kept_staff_keep_stays = tx.keeps_rule("only staff record or change a stay", staff_keep_stays)
+  proved require kept_staff_keep_stays
 
   is_on_record = stays.all_changes(before.stays, (_, old_row, new_row) => {
     row = new_row else return false
@@ -189,6 +195,15 @@ fn stay_rules(before: State, after: State, edit tx: saved_state.Tx) {
   })
 
   tx.guard_rule("a stay keeps its line, and each change adds to its history", is_on_record)
+
+  keeps_number = stays.all_changes(before.stays, (_, old_row, new_row) => {
+    unsealed(old_row else return true).number == unsealed(new_row else return true).number
+  })
+
+  tx.guard_rule("a stay keeps its container", keeps_number)
+
+  void_is_final = stays.all_old_rows(before.stays, row => not unsealed(row).is_void)
+  tx.guard_rule("a void stay is never restored or changed", void_is_final)
 
   has_real_dates = stays.all_new_values(
     before.stays,

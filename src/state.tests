@@ -4,7 +4,7 @@
 import ../share/price_book { edition, on, opening_edition }
 
 // Returns whether the rules let `user_id` make this edit, starting from a State that has
-// one line, one edition and one stay.
+// one line, one edition, one stay and one void stay.
 fn is_allowed(
   user_id: Str,
   role: Int = 0,
@@ -14,6 +14,7 @@ fn is_allowed(
   var before = State { book: PriceBook { editions: [opening_edition()] } }
   before.lines.insert("MER", Line { name: "Merlion Line" })
   put(edit before, stay_from("MER-1", "2027-02-10", "2027-02-20"))
+  put(edit before, Stay { ..stay_from("MER-0", "2027-01-10", "2027-01-20"), is_void: true })
   before.decisions.insert("1", Private(terminal, noted))
   var after = copy before, tx = saved_state.fake_tx(user_id, on(today).start_of_day(), role)
   make_edit(edit after)
@@ -123,6 +124,30 @@ test "a stay is never erased or moved to another line, and each change adds to i
   expect not staff_may_put(Stay { ..changed, history: [Event { ..noted, what: "Else" }, noted] })
   expect not staff_may_put(Stay { ..changed, line: "KES", history: [noted, noted] })
   expect not is_allowed("bo", Role.director.rank(), it => it.stays.remove("MER-1"))
+}
+
+test "a stay keeps its container and its line, even if the other line exists" {
+  changed = Stay { ..stay_from("MER-1", "2027-02-10", "2027-02-20"), history: [noted, noted] }
+  expect staff_may_put(changed) and not staff_may_put(Stay { ..changed, number: "TOLU4734787" })
+  expect not is_allowed("bo", Role.staff.rank(), it => {
+    it.lines.put("KES", Line { name: "Kestrel" })
+    put(edit it, Stay { ..changed, line: "KES" })
+  })
+}
+
+test "a stay can be voided, but is then never restored or changed" {
+  history: List<Event> = [noted, noted]
+  expect staff_may_put(Stay {
+    ..stay_from("MER-1", "2027-02-10", "2027-02-20"),
+    history,
+    is_void: true,
+  })
+
+  expect not staff_may_put(Stay {
+    ..stay_from("MER-0", "2027-01-10", "2027-01-20"),
+    history,
+    is_void: each(false, true),
+  })
 }
 
 test "a decision stays on record" {
