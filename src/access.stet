@@ -112,5 +112,20 @@ pub fn stay_to_change(db: State, staff: Staff, reference: Str) -> Stay {
 
 // This leaves out the void ones.
 pub fn stays_of_container(db: State, staff: Staff, number: Str) -> List<Stay> {
-  open_all(as_staff(staff), db.stays.all_with_key(it => it.number, number).values())
+  claim every key: Text {
+    if db.stay_at(key) is some(saved) and saved.number == number and not saved.is_void {
+      result.has(saved)
+    }
+  }
+
+  claim if db.has_stays_by_reference() {
+    every found in result {
+      db.stay_at(found.reference) == found and found.number == number and not found.is_void
+    }
+  }
+
+  db.references_of(number).map(reference => {
+    stored = db.stays.get(reference) else never
+    copy (open(as_staff(staff), stored) else never)
+  })
 }

@@ -101,6 +101,15 @@ pub fn save(edit db: State, tx: Tx, take changed: Stay, what: Str) {
 }
 
 fn check_dates(db: State, staff: Staff, proposed: Stay, today: Date) {
+  spec dates = proposed.details
+  claim if db.has_stays_by_reference() and not proposed.is_void {
+    succeeds
+      == (dates.arrived <= today
+        and (if dates.departed is some(left) { left <= today })
+        and db.book.covers(dates.arrived)
+        and db.has_room_for(proposed.reference, proposed))
+  }
+
   Details { arrived, departed, .. } = proposed.details
   if (departed else arrived) > today {
     fail calls.invalid("That day hasn't come yet. Today is {written(today)} in Singapore.")

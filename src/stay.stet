@@ -38,10 +38,12 @@ pub fn Stay.charges(self, book: PriceBook, last: Date) -> List<DayCharge> {
 
 // A container may come back on the day that it left, but can't arrive twice in a day.
 pub fn Details.overlaps(self, other: Details) -> Bool {
-  claim if max(@arrived, other.arrived) < open_ended { result == are_at_once(self, other) }
+  claim result == are_at_once(self, other)
 
-  @arrived == other.arrived or (@arrived < other.ends() and other.arrived < @ends())
+  @arrived == other.arrived or (other.outlasts(@arrived) and @outlasts(other.arrived))
 }
+
+fn Details.outlasts(self, date: Date) -> Bool { date < (@departed else return true) }
 
 // Two stays are at once if they begin on the same day, or one outlasts the other's first day.
 pub spec fn are_at_once(one: Details, other: Details) -> Bool {
@@ -61,7 +63,7 @@ spec fn Details.pays_for(self, date: Date) -> Bool { @arrived <= date <= (@depar
 
 // Two stays that the gate allows are only both charged for a day if one ends and the other begins.
 pub proof fn only_a_day_of_return_is_charged_twice(one: Details, other: Details, date: Date) {
-  require not one.overlaps(other) and date < open_ended
+  require not one.overlaps(other)
   require one.pays_for(date) and other.pays_for(date)
   claim (one.departed == date and other.arrived == date)
     or (other.departed == date and one.arrived == date)
