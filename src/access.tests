@@ -1,10 +1,11 @@
 import calls { Edit, Seen }
+import extra/data_table { Query }
 import server/access_test { Customer }
 import server/scenarios { TestClient, anonymous }
 import server/two_worlds
-import ../share/price_book { edition, on }
+import ../share/price_book { Edition, edition, on }
 import ./account { signed_in }
-import ./containers { fill_the_yard }
+import ./containers { Status, fill_the_yard }
 import ./drafts
 import ./editions { publishing }
 import ./estimates
@@ -13,6 +14,8 @@ import ./impact { Proposal }
 import ./main { play }
 import ./people { invited }
 import ./stay { Details }
+import ./statements
+import ./sample
 
 // This fails if a user can see or change what's another line's, or use what's only for staff. It
 // finds each export by itself. What the app is meant to share is listed here.
@@ -31,27 +34,46 @@ test "a shipping line can't tell that there's a draft" with scenarios {
   set_time_limit(5m)
   two_worlds.run(play, worlds => {
     (director, (ann, _)) = (fill_the_yard(), invited("ann"))
-    next = edition("Next", "2027-03-02", :switch, 2, 15)
-    adding = Server.drafts.add(next)
+    adding = Server.drafts.add(next_edition())
     reply = worlds.secretly(owner: director, outsiders: [ann], () => director.post_call(adding))
+    try_staff_calls(ann, draft_id: adding.result_in(reply.body) else never)
+  })
+}
 
-    // The test can't make up the arguments for these calls, so Ann tries them here.
-    id = adding.result_in(reply.body) else never
-    _ = ann.post_call(adding)
-    _ = ann.post_call(Server.drafts.change(id, Edit.of(next, next)))
-    _ = ann.post_call(Server.drafts.delete(id, Seen.of(next)))
-    proposal = Proposal { number: 2, edition: next, days: 7, lines: [] }
-    _ = ann.post_call(Server.editions.publish(id, Seen.of(proposal)))
-    _ = ann.post_call(Server.editions.withdraw(Seen.of(next)))
-    _ = ann.post_call(Server.impact.on_stay(id, 7, "MER-0001"))
+type DraftSecret = edited | deleted
+
+// Lines have seen a withdrawn edition, but mustn't learn what becomes of it as a draft.
+test "a shipping line can't tell that a draft was edited or deleted" with scenarios {
+  set_time_limit(5m)
+  (secret, was_published) = (each(DraftSecret.edited, :deleted), each(false, true))
+  two_worlds.run(play, worlds => {
+    (director, (ann, _), next) = (fill_the_yard(), invited("ann"), next_edition())
+    var id = director.send(Server.drafts.add(next))
+    if was_published {
+      _ = director.send(publishing(director, id))
+      id = director.send(Server.editions.withdraw(Seen.of(next)))
+    }
+
+    rewriting = Edit.of(next, edition("Rewritten", "2027-03-04", :keep, 0, 99))
+    _ = worlds.secretly(owner: director, outsiders: [ann], () => match secret {
+      :edited => director.post_call(Server.drafts.change(id, rewriting))
+      :deleted => director.post_call(Server.drafts.delete(id, Seen.of(next)))
+    })
+
+    try_staff_calls(ann, draft_id: id)
   })
 }
 
 test "a shipping line can't tell that another's container has arrived" with scenarios {
   set_time_limit(5m)
+  was_anns = each(false, true)
   two_worlds.run(play, worlds => {
-    (director, (ann, _)) = (fill_the_yard(), invited("ann"))
-    arrival = Server.gate.arrive("MSCU6639870", "KES", :reefer, on("2027-02-01"))
+    (director, (ann, _), number) = (fill_the_yard(), invited("ann"), "MSCU6639870")
+    if was_anns {
+      _ = record_stay(director, "MER", number, :reefer, "2027-01-20", "2027-02-01")
+    }
+
+    arrival = Server.gate.arrive(number, "KES", :reefer, on("2027-02-01"))
     _ = worlds.secretly(
       owner: director,
       outsiders: [ann, anonymous()],
@@ -60,6 +82,49 @@ test "a shipping line can't tell that another's container has arrived" with scen
 
     // A reference that counted every line's stays would give it away.
     _ = record_stay(director, "MER", "TCLU1234568", :dry_20, "2027-03-01")
+    for outsider in [copy ann, anonymous()] { pry_into(outsider, "KES-0002", number) }
+  })
+}
+
+type StaySecret = departed | corrected | voided
+
+// Merlion had this container until 3 February, as MER-0003, and Kestrel has it now, as KES-0001.
+const handed_on = "MSKU9070323"
+
+test "a line can't tell what has become of a container that it once had" with scenarios {
+  set_time_limit(5m)
+  secret = each(StaySecret.departed, :corrected, :voided)
+  two_worlds.run(play, worlds => {
+    (director, (ann, _)) = (fill_the_yard(), invited("ann"))
+    was = Details { kind: :reefer, arrived: on("2027-02-25") }
+    correction = Edit.of(was, Details { kind: :dry_40, arrived: on("2027-02-03") })
+    _ = worlds.secretly(owner: director, outsiders: [ann], () => match secret {
+      :departed =>
+        director.post_call(Server.gate.depart("KES-0001", Seen.of(was), on("2027-02-27")))
+      :corrected => director.post_call(Server.gate.correct("KES-0001", correction, "It never left"))
+      :voided => director.post_call(Server.gate.void("KES-0001", Seen.of(was), "A slip"))
+    })
+
+    pry_into(ann, "KES-0001", handed_on)
+  })
+}
+
+test "a line can't tell of changes to its container's earlier stay with another" with scenarios {
+  set_time_limit(5m)
+  is_voided = each(false, true)
+  two_worlds.run(play, worlds => {
+    (director, (kim, _)) = (fill_the_yard(), invited("kim", line: "KES"))
+    was = Details { kind: :dry_40, arrived: on("2027-01-28"), departed: on("2027-02-03") }
+    correction = Edit.of(was, Details { ..was, departed: on("2027-02-25") })
+    _ = worlds.secretly(owner: director, outsiders: [kim], () => {
+      if is_voided {
+        return director.post_call(Server.gate.void("MER-0003", Seen.of(was), "A slip"))
+      }
+
+      director.post_call(Server.gate.correct("MER-0003", correction, "It left late"))
+    })
+
+    pry_into(kim, "MER-0003", handed_on)
   })
 }
 
@@ -73,7 +138,50 @@ test "only staff can tell what a member's email address is" with scenarios {
       () => director.post_call(Server.people.invite("Ann", "ann@example.com", :customer, "MER")),
       () => director.post_call(Server.people.invite("Ann", "amy@example.com", :customer, "MER")),
     )
+
+    for outsider in [copy bo, anonymous()] { try_staff_calls(outsider) }
   })
+}
+
+fn next_edition() -> Edition { edition("Next", "2027-03-02", :switch, 2, 15) }
+
+// Asks for another line's stay in each way that might find it.
+fn pry_into(outsider: TestClient, reference: Str, number: Str) {
+  _ = outsider.post_call(Server.estimates.for_stay(reference, none))
+  for status in Status.all {
+    for search in ["", reference, number] {
+      _ = outsider.post_call(Server.containers.list(status, Query { search }))
+    }
+  }
+
+  for line in ["MER", "KES"] {
+    _ = outsider.post_call(Server.statements.for_month(Text(line), on("2027-02-01").year_month()))
+  }
+
+  try_staff_calls(outsider, reference: reference, number: number)
+}
+
+// two_worlds can't make up the arguments for these calls.
+fn try_staff_calls(
+  outsider: TestClient,
+  draft_id: Str = "1",
+  reference: Str = "MER-0001",
+  number: Str = handed_on,
+) {
+  next = next_edition()
+  proposal = Proposal { number: 2, edition: next, days: 7, lines: [] }
+  _ = outsider.post_call(Server.drafts.add(next))
+  _ = outsider.post_call(Server.drafts.change(draft_id, Edit.of(next, next)))
+  _ = outsider.post_call(Server.drafts.delete(draft_id, Seen.of(next)))
+  _ = outsider.post_call(Server.editions.publish(draft_id, Seen.of(proposal)))
+  _ = outsider.post_call(Server.editions.withdraw(Seen.of(next)))
+  _ = outsider.post_call(Server.impact.preview(draft_id, 7))
+  _ = outsider.post_call(Server.impact.on_stay(draft_id, 7, reference))
+  _ = outsider.post_call(Server.sample.load())
+
+  details = Details { kind: :reefer, arrived: on("2027-02-25") }
+  _ = outsider.post_call(Server.gate.arrive(number, "MER", :reefer, on("2027-03-01")))
+  _ = outsider.post_call(Server.gate.correct(reference, Edit.of(details, details), "A guess"))
 }
 
 // What a role may use follows `except`, so that a route that's added later is refused too.
