@@ -76,6 +76,15 @@ test "a container can come back, but is never in the yard twice" with scenarios 
   })
 }
 
+test "a visit of one day can't fall inside another stay" with scenarios {
+  play(() => {
+    staff = open_the_yard()
+    _ = record_stay(staff, "MER", box, :dry_20, "2027-03-01", "2027-03-01")
+    expect record_stay(staff, "KES", box, :dry_20, each("2027-02-28", "2027-03-01")) fails e
+      and e.message.ends_with("as MER-0001.")
+  })
+}
+
 test "a void stay frees its container, and can't be changed again" with scenarios {
   play(() => {
     staff = open_the_yard()

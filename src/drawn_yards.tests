@@ -1,0 +1,233 @@
+// Takes drawn steps on the real server and in a PlainYard, and compares what they accept and
+// charge.
+import calls { Edit, Seen }
+import time { Date }
+import extra/data_table { Query }
+import server/scenarios { Reply, TestClient, kill, start, wait }
+import ../share/money { Sgd }
+import ../share/price_book { DayCharge, Edition, Transition, on, opening_edition }
+import ../share/tariff { Kind, Schedule, Tariff }
+import ./account { signed_in }
+import ./containers { Status }
+import ./drafts
+import ./editions { publishing }
+import ./estimates
+import ./gate { open_the_yard }
+import ./main { play }
+import ./overview
+import ./people { invited }
+import ./plain_yard { PlainStay, PlainYard, plus }
+import ./statements
+import ./stay { Details }
+
+// There are few lines, containers and rates, so that steps often meet.
+const line_codes: List<Text> = ["KES", "MER"]
+const numbers: List<Text> = ["CSQU3054383", "TOLU4734787", "MSKU9070323", "MSCU6639870"]
+const rates: List<Sgd> = [10, 12.25, 7.05]
+
+// A place in a list, which wraps round.
+type Pick = Int where 0 <= it <= 11
+type DaysAgo = Int where -1 <= it <= 65
+type Days = Int where 0 <= it <= 20
+
+data Terms { notice: Days, transition: Transition, free_days: Pick, rate: Pick, step_gap: Pick }
+
+type Step =
+  | arrive(line: Pick, number: Pick, kind: Kind, ago: DaysAgo)
+  | depart(stay: Pick, ago: DaysAgo)
+  | correct(stay: Pick, kind: Kind, ago: DaysAgo, nights: Days?)
+  | void(stay: Pick)
+  | publish(terms: Terms)
+  | withdraw
+  | pass(days: Days)
+
+type Steps = List<Step> where 30 <= it.size <= 50
+
+test "the server agrees with a plain yard" (steps: Steps) with scenarios {
+  set_time_limit(5m)
+  play(() => {
+    var director = open_the_yard()
+    var yard = PlainYard { today: on("2027-03-01"), editions: [opening_edition()] }
+    for line in line_codes { _ = invited(line.lower_ascii(), line: line) }
+    for step in steps {
+      take_step(edit director, edit yard, step)
+      expect_estimates(director, yard, yard.stays)
+    }
+
+    for line in line_codes {
+      customer = signed_in(line.lower_ascii())
+      expect_estimates(customer, yard, yard.stays_of(line))
+      expect_statements(customer, yard, line)
+      expect_lists(customer, yard, line)
+    }
+  })
+}
+
+// ## Steps
+
+fn take_step(edit director: TestClient, edit yard: PlainYard, step: Step) {
+  match step {
+    :arrive(line_pick, number_pick, kind, ago) => {
+      (line, number) = (line_codes[line_pick % 2], numbers[number_pick % numbers.size])
+      reference = "{line}-{(yard.stays.count(it => it.line == line) + 1).zero_pad(4)}"
+      arrival = PlainStay { reference, line, number, kind, arrived: plus(yard.today, -ago) }
+      reply = director.post_call(Server.gate.arrive(number, line, kind, arrival.arrived))
+      if is_accepted(reply, expected: yard.allows(arrival)) { yard.stays.push(arrival) }
+    }
+    :depart(pick, _) | :correct(pick, _, _, _) | :void(pick) => if not yard.stays.is_empty() {
+      change_stay(director, edit yard, pick % yard.stays.size, step)
+    }
+    :publish(terms) => {
+      next = edition_from(terms, yard.today)
+      reply = director.post_call(publishing(director, director.send(Server.drafts.add(next))))
+      if is_accepted(reply, expected: yard.may_publish(next)) { yard.editions.push(next) }
+    }
+    :withdraw => {
+      newest = copy (yard.editions.last() else never)
+      reply = director.post_call(Server.editions.withdraw(Seen.of(newest)))
+      if is_accepted(reply, expected: newest.starts > yard.today) { _ = yard.editions.pop() }
+    }
+    :pass(days) => {
+      kill()
+      wait(24h * days)
+      start([])
+      director = signed_in("director")
+      yard.today = plus(yard.today, days)
+    }
+  }
+}
+
+fn change_stay(director: TestClient, edit yard: PlainYard, position: Int, step: Step) {
+  var changed = copy yard.stays[position]
+  (reference, was) = (copy changed.reference, details_of(changed))
+  var is_allowed = not changed.is_void
+  reply = match step {
+    :depart(_, ago) => {
+      changed.departed = plus(yard.today, -ago)
+      is_allowed = was.departed is none and yard.allows(changed)
+      director.post_call(Server.gate.depart(reference, Seen.of(was), plus(yard.today, -ago)))
+    }
+    :correct(_, kind, ago, nights) => {
+      arrived = plus(yard.today, -ago)
+      changed = PlainStay { ..changed, kind, arrived, departed: nights.map(n => plus(arrived, n)) }
+      is_allowed = yard.allows(changed)
+      director.post_call(Server.gate.correct(reference, Edit.of(was, details_of(changed)), "Slip"))
+    }
+    else => {
+      changed.is_void = true
+      director.post_call(Server.gate.void(reference, Seen.of(was), "Slip"))
+    }
+  }
+
+  if is_accepted(reply, expected: is_allowed) { yard.stays[position] = changed }
+}
+
+// A refusal has to be the export's own. One that's left to State's rules would get 500.
+fn is_accepted(reply: Reply, expected: Bool) -> Bool {
+  expect reply.status() == if expected { 200 } else { 400 }
+  expected
+}
+
+fn details_of(plain: PlainStay) -> Details {
+  Details { kind: plain.kind, arrived: plain.arrived, departed: plain.departed }
+}
+
+fn edition_from(terms: Terms, today: Date) -> Edition {
+  schedule = Schedule {
+    dry_20: tariff_from(terms, 1),
+    dry_40: tariff_from(terms, 2),
+    reefer: tariff_from(terms, 3),
+    dangerous: tariff_from(terms, 5),
+  }
+
+  Edition {
+    title: "Drawn",
+    starts: plus(today, terms.notice),
+    transition: terms.transition,
+    schedule,
+  }
+}
+
+fn tariff_from(terms: Terms, factor: Int) -> Tariff {
+  (free_days, rate) = ((terms.free_days + factor) % 9, rates[terms.rate % rates.size] * factor)
+  from_day = free_days + 2 + terms.step_gap
+  Tariff {
+    free_days,
+    first_rate: rate,
+    steps: [
+      tariff.Step { from_day, rate: rate * 2 },
+      tariff.Step { from_day: from_day * 2, rate: rate * 4 },
+    ],
+  }
+}
+
+// ## Comparisons
+
+fn cost_of(days: [DayCharge]) -> Sgd { days.sum(day => day.amount) }
+
+fn expect_estimates(client: TestClient, yard: PlainYard, stays: [PlainStay]) {
+  leaves = plus(yard.today, 25)
+  for plain in stays {
+    estimate = client.send(Server.estimates.for_stay(plain.reference, leaves))
+    expect estimate.days == yard.days_of(plain, leaves)
+    expect estimate.container.charged == cost_of(yard.days_of(plain, yard.today))
+  }
+}
+
+// Laid end to end, a stay's items in all the statements are its estimate, with each day once.
+fn expect_statements(customer: TestClient, yard: PlainYard, line: Str) {
+  var rows = List<statements.StatementRow>()
+  newest = customer.send(Server.statements.for_month(none, none)) else never
+  for month in newest.months.reversed() {
+    statement = customer.send(Server.statements.for_month(none, month)) else never
+    expect statement.rows.all(
+      row => row.item.first.year_month() == month and row.item.last.year_month() == month
+    )
+    rows.extend(statement.rows)
+  }
+
+  own = yard.stays_of(line)
+  expect rows.all(
+    row => own.any(
+      it => (it.reference, it.number, it.kind) == (row.reference, row.number, row.kind)
+    )
+  )
+  for plain in own {
+    items = rows.filter(row => row.reference == plain.reference).map(row => row.item)
+    days = customer.send(Server.estimates.for_stay(plain.reference, yard.today)).days
+    billed = items.flat_map(
+      item => item.first.through(item.last).map(date => (date, item.edition, item.rate))
+    )
+    expect billed == days.map(day => (day.date, day.edition, day.amount))
+    expect items.sum(item => item.amount) == cost_of(yard.days_of(plain, yard.today))
+  }
+}
+
+fn expect_lists(customer: TestClient, yard: PlainYard, line: Str) {
+  (own, today) = (yard.stays_of(line), yard.today)
+  in_yard = own.filter(it => it.departed is none)
+  lately_left = own.filter(it => it.departed is some(left) and time.days_between(left, today) < 90)
+  for (status, expected) in [
+    (Status.in_yard, copy in_yard),
+    (Status.departed, lately_left),
+    (:voided, []),
+  ] {
+    listed = customer.send(Server.containers.list(status, Query {})).rows
+    expect listed.map(it => it.reference).sorted() == expected.map(it => it.reference)
+  }
+
+  rates_today = in_yard.map(it => yard.days_of(it, today).last()?.amount else never)
+  this_month = own
+    .flat_map(it => yard.days_of(it, today))
+    .filter(day => day.date.year_month() == today.year_month())
+  [totals] = customer.send(Server.overview.get()).lines else panic("a customer has one line")
+  expect totals == overview.LineTotals {
+    code: line,
+    name: totals.name,
+    in_yard: in_yard.size,
+    still_free: rates_today.count(rate => rate == 0),
+    today: rates_today.sum(rate => rate),
+    so_far: in_yard.sum(it => cost_of(yard.days_of(it, today))),
+    this_month: cost_of(this_month),
+  }
+}

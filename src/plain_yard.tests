@@ -1,0 +1,80 @@
+// A slow, plain terminal, written from SPEC.md and NOTES.md. It uses the app's records but none of
+// its functions, so that a slip in one of those can't be in both. drawn_yards.tests compares the two.
+import time { Date }
+import ../share/money { Sgd }
+import ../share/price_book { DayCharge, Edition }
+import ../share/tariff { Kind, Tariff }
+
+pub data PlainStay {
+  reference: Text,
+  line: Text,
+  number: Text,
+  kind: Kind,
+  arrived: Date,
+  departed: Date? = none,
+  is_void: Bool = false,
+}
+
+pub data PlainYard { today: Date, editions: List<Edition>, stays: List<PlainStay> = [] }
+
+pub fn plus(date: Date, days: Int) -> Date { date.plus_days(days) else never }
+
+fn tariff_in(edition: Edition, kind: Kind) -> Tariff {
+  schedule = edition.schedule
+  copy [schedule.dry_20, schedule.dry_40, schedule.reefer, schedule.dangerous][Int(kind)]
+}
+
+// Lives through a stay a day at a time, until it leaves or `last` is over.
+pub fn PlainYard.days_of(self, stay: PlainStay, last: Date) -> List<DayCharge> {
+  if stay.is_void { return [] }
+  var terms = @editions.count(edition => edition.starts <= stay.arrived) - 1
+  var free_days_left: Int = tariff_in(@editions[terms], stay.kind).free_days
+  var days = List<DayCharge>()
+  for date in stay.arrived.through(last) {
+    for i, edition in @editions {
+      if edition.starts == date and edition.transition is :switch { terms = i }
+    }
+
+    (day, tariff) = (days.size + 1, tariff_in(@editions[terms], stay.kind))
+    var amount: Sgd = tariff.first_rate
+    for step in tariff.steps {
+      if day >= step.from_day { amount = step.rate }
+    }
+
+    if free_days_left > 0 {
+      free_days_left -= 1
+      amount = 0
+    }
+
+    days.push(DayCharge { date, day, edition: terms + 1, amount })
+    if stay.departed == date { break }
+  }
+
+  days
+}
+
+// The line's stays, without the void ones.
+pub fn PlainYard.stays_of(self, line: Str) -> List<PlainStay> {
+  @stays.filter(stay => stay.line == line and not stay.is_void)
+}
+
+// Whether a stay may be added, or replace the one that has its reference.
+pub fn PlainYard.allows(self, stay: PlainStay) -> Bool {
+  last = stay.departed else @today
+  if stay.is_void or not (@editions[0].starts <= stay.arrived <= last <= @today) { return false }
+  @stays.all(other => {
+    other.is_void
+      or other.number != stay.number
+      or other.reference == stay.reference
+      or not (@busy_days(stay).has(other.arrived) or @busy_days(other).has(stay.arrived))
+  })
+}
+
+// The days on which this stay's container can't arrive again.
+fn PlainYard.busy_days(self, stay: PlainStay) -> List<Date> {
+  stay.arrived.through(stay.departed else @today).filter(date => date == stay.arrived or date != stay.departed)
+}
+
+pub fn PlainYard.may_publish(self, next: Edition) -> Bool {
+  next.starts > @today and @editions.all(edition => edition.starts < next.starts)
+}
