@@ -13,6 +13,7 @@ import ./drafts
 import ./editions { publishing }
 import ./estimates
 import ./gate { open_the_yard }
+import ./impact { Horizon, Proposal }
 import ./main { play }
 import ./overview
 import ./people { invited }
@@ -32,12 +33,13 @@ type Days = Int where 0 <= it <= 20
 
 data Terms { notice: Days, transition: Transition, free_days: Pick, rate: Pick, step_gap: Pick }
 
+// `meanwhile` comes after the director has seen the preview, and before they press Publish.
 type Step =
   | arrive(line: Pick, number: Pick, kind: Kind, ago: DaysAgo)
   | depart(stay: Pick, ago: DaysAgo)
   | correct(stay: Pick, kind: Kind, ago: DaysAgo, nights: Days?)
   | void(stay: Pick)
-  | publish(terms: Terms)
+  | publish(terms: Terms, days: Horizon, meanwhile: Step?)
   | withdraw
   | pass(days: Days)
 
@@ -77,11 +79,13 @@ fn take_step(edit director: TestClient, edit yard: PlainYard, step: Step) {
     :depart(pick, _) | :correct(pick, _, _, _) | :void(pick) => if not yard.stays.is_empty() {
       change_stay(director, edit yard, pick % yard.stays.size, step)
     }
-    :publish(terms) => {
-      next = edition_from(terms, yard.today)
-      reply = director.post_call(publishing(director, director.send(Server.drafts.add(next))))
-      if is_accepted(reply, expected: yard.may_publish(next)) { yard.editions.push(next) }
-    }
+    :publish(terms, days, meanwhile) => preview_and_publish(
+      edit director,
+      edit yard,
+      edition_from(terms, yard.today),
+      days,
+      meanwhile,
+    )
     :withdraw => {
       newest = copy (yard.editions.last() else never)
       reply = director.post_call(Server.editions.withdraw(Seen.of(newest)))
@@ -120,6 +124,36 @@ fn change_stay(director: TestClient, edit yard: PlainYard, position: Int, step: 
   }
 
   if is_accepted(reply, expected: is_allowed) { yard.stays[position] = changed }
+}
+
+fn preview_and_publish(
+  edit director: TestClient,
+  edit yard: PlainYard,
+  next: Edition,
+  days: Horizon,
+  meanwhile: Step?,
+) {
+  id = director.send(Server.drafts.add(next))
+  if not yard.may_publish(next) {
+    expect director.send(Server.impact.preview(id, days)) is :blocked(_)
+    expect director.post_call(publishing(director, id)).status() == 400
+    return
+  }
+
+  seen = expect_preview(director, yard, id, next, days)
+  if meanwhile is some(step) { take_step(edit director, edit yard, step) }
+
+  last = plus(next.starts, days - 1)
+  before = line_codes.map(line => estimated_total(director, yard, line, last))
+  reply = director.post_call(Server.editions.publish(id, Seen.of(seen)))
+  if yard.may_publish(next) and seen != proposal_for(yard, next, days) {
+    expect reply.text_at("code") == "changed_elsewhere"
+  } else if is_accepted(reply, expected: yard.may_publish(next)) {
+    yard.editions.push(next)
+    for i, line in line_codes {
+      expect estimated_total(director, yard, line, last) - before[i] == seen.lines[i].yard.change
+    }
+  }
 }
 
 // A refusal has to be the export's own. One that's left to State's rules would get 500.
@@ -174,6 +208,45 @@ fn expect_estimates(client: TestClient, yard: PlainYard, stays: [PlainStay]) {
   }
 }
 
+fn estimated_total(staff: TestClient, yard: PlainYard, line: Str, last: Date) -> Sgd {
+  yard.stays_of(line)
+    .flat_map(it => staff.send(Server.estimates.for_stay(it.reference, last)).days)
+    .sum(day => day.amount)
+}
+
+fn proposal_for(yard: PlainYard, next: Edition, days: Horizon) -> Proposal {
+  lines: List<impact.LineEffect> = [
+    yard.line_effect("KES", "Kestrel", next, days),
+    yard.line_effect("MER", "Merlion Line", next, days),
+  ]
+  Proposal { number: yard.editions.size + 1, edition: next, days, lines }
+}
+
+// Returns what the director saw.
+fn expect_preview(
+  director: TestClient,
+  yard: PlainYard,
+  id: Str,
+  next: Edition,
+  days: Horizon,
+) -> Proposal {
+  :ready(proposal, effects) =
+    director.send(Server.impact.preview(id, days)) else panic("the preview is blocked")
+  expect proposal == proposal_for(yard, next, days)
+
+  (in_yard, last) = (line_codes.flat_map(line => yard.in_yard(line)), plus(next.starts, days - 1))
+  expect effects.map(it => it.reference) == in_yard.map(it => it.reference)
+  for i, plain in in_yard {
+    expect effects[i].yard == yard.effect_on([plain], next, days)
+    expect effects[i].day_at_start == plain.arrived.through(next.starts).size
+    shown = director.send(Server.impact.on_stay(id, days, plain.reference))
+    expect shown.current == yard.days_of(plain, last)
+    expect shown.drafted == yard.with_edition(next).days_of(plain, last)
+  }
+
+  proposal
+}
+
 // Laid end to end, a stay's items in all the statements are its estimate, with each day once.
 fn expect_statements(customer: TestClient, yard: PlainYard, line: Str) {
   var rows = List<statements.StatementRow>()
@@ -205,8 +278,7 @@ fn expect_statements(customer: TestClient, yard: PlainYard, line: Str) {
 
 fn expect_lists(customer: TestClient, yard: PlainYard, line: Str) {
   (own, today) = (yard.stays_of(line), yard.today)
-  in_yard = own.filter(it => it.departed is none)
-  lately_left = own.filter(it => it.departed is some(left) and time.days_between(left, today) < 90)
+  (in_yard, lately_left) = (yard.in_yard(line), yard.lately_left(line))
   for (status, expected) in [
     (Status.in_yard, copy in_yard),
     (Status.departed, lately_left),

@@ -4,6 +4,7 @@ import time { Date }
 import ../share/money { Sgd }
 import ../share/price_book { DayCharge, Edition }
 import ../share/tariff { Kind, Tariff }
+import ./impact { FutureEffect, LineEffect, YardEffect }
 
 pub data PlainStay {
   reference: Text,
@@ -58,6 +59,14 @@ pub fn PlainYard.stays_of(self, line: Str) -> List<PlainStay> {
   @stays.filter(stay => stay.line == line and not stay.is_void)
 }
 
+pub fn PlainYard.in_yard(self, line: Str) -> List<PlainStay> {
+  @stays_of(line).filter(stay => stay.departed is none)
+}
+
+pub fn PlainYard.lately_left(self, line: Str) -> List<PlainStay> {
+  @stays_of(line).filter(stay => stay.departed is some(left) and left.through(@today).size <= 90)
+}
+
 // Whether a stay may be added, or replace the one that has its reference.
 pub fn PlainYard.allows(self, stay: PlainStay) -> Bool {
   last = stay.departed else @today
@@ -77,4 +86,38 @@ fn PlainYard.busy_days(self, stay: PlainStay) -> List<Date> {
 
 pub fn PlainYard.may_publish(self, next: Edition) -> Bool {
   next.starts > @today and @editions.all(edition => edition.starts < next.starts)
+}
+
+// ## Previews
+
+pub fn PlainYard.with_edition(self, next: Edition) -> PlainYard {
+  PlainYard { ..self, editions: @editions + [next] }
+}
+
+fn PlainYard.cost(self, stays: [PlainStay], first: Date, days: Int) -> Sgd {
+  stays.flat_map(stay => @days_of(stay, plus(first, days - 1)))
+    .filter(day => day.date >= first)
+    .sum(day => day.amount)
+}
+
+pub fn PlainYard.effect_on(self, stays: [PlainStay], next: Edition, days: Int) -> YardEffect {
+  kept = @cost(stays, next.starts, days)
+  switched = @with_edition(Edition { ..next, transition: :switch }).cost(stays, next.starts, days)
+  YardEffect { kept, switched, change: @with_edition(next).cost(stays, next.starts, days) - kept }
+}
+
+pub fn PlainYard.line_effect(self, code: Str, name: Str, next: Edition, days: Int) -> LineEffect {
+  (in_yard, left) = (@in_yard(code), @lately_left(code))
+  current = @cost_afresh(left)
+  future = FutureEffect { stays: left.size, current, change: @with_edition(next).cost_afresh(left) - current }
+  LineEffect { code, name, in_yard: in_yard.size, yard: @effect_on(in_yard, next, days), future }
+}
+
+// What stays as long as these would cost if they began with the newest edition.
+fn PlainYard.cost_afresh(self, stays: [PlainStay]) -> Sgd {
+  arrived = @editions.last()?.starts else never
+  stays.sum(stay => {
+    length = stay.arrived.through(stay.departed else never).size
+    @cost([PlainStay { ..stay, arrived, departed: none }], arrived, length)
+  })
 }
