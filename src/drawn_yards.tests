@@ -47,6 +47,24 @@ type Steps = List<Step> where 30 <= it.size <= 50
 
 test "the server agrees with a plain yard" (steps: Steps) with scenarios {
   set_time_limit(5m)
+  compare_after(steps)
+}
+
+// Drawn steps seldom land on this limit.
+test "previews and lists go back just 90 days" with scenarios {
+  terms = Terms { notice: 1, transition: :switch, free_days: 0, rate: 1, step_gap: 0 }
+  compare_after([
+    :arrive(0, 0, :reefer, 59),
+    :depart(0, 50),
+    :arrive(0, 1, :reefer, 59),
+    :depart(1, 49),
+    :pass(20),
+    :pass(20),
+    :publish(terms, 7, none),
+  ])
+}
+
+fn compare_after(steps: [Step]) {
   play(() => {
     var director = open_the_yard()
     var yard = PlainYard { today: on("2027-03-01"), editions: [opening_edition()] }
@@ -61,6 +79,7 @@ test "the server agrees with a plain yard" (steps: Steps) with scenarios {
       expect_estimates(customer, yard, yard.stays_of(line))
       expect_statements(customer, yard, line)
       expect_lists(customer, yard, line)
+      expect_rises(customer, yard, line)
     }
   })
 }
@@ -204,7 +223,13 @@ fn expect_estimates(client: TestClient, yard: PlainYard, stays: [PlainStay]) {
   for plain in stays {
     estimate = client.send(Server.estimates.for_stay(plain.reference, leaves))
     expect estimate.days == yard.days_of(plain, leaves)
-    expect estimate.container.charged == cost_of(yard.days_of(plain, yard.today))
+
+    (shown, so_far) = (estimate.container, yard.days_of(plain, yard.today))
+    expect shown.charged == cost_of(so_far)
+    latest = so_far.last() else continue
+    expect (shown.day, shown.edition, shown.rate) == (latest.day, latest.edition, latest.amount)
+    unending = yard.days_of(PlainStay { ..plain, departed: none }, leaves)
+    expect shown.free_days == unending.count(day => day.amount == 0)
   }
 }
 
@@ -302,4 +327,16 @@ fn expect_lists(customer: TestClient, yard: PlainYard, line: Str) {
     so_far: in_yard.sum(it => cost_of(yard.days_of(it, today))),
     this_month: cost_of(this_month),
   }
+}
+
+fn expect_rises(customer: TestClient, yard: PlainYard, line: Str) {
+  expected = yard.in_yard(line).filter_map(plain => {
+    days = yard.days_of(plain, plus(yard.today, 3)).filter(day => day.date >= yard.today)
+    days
+      .first_where(day => day.amount > days[0].amount)
+      .map(day => (copy plain.reference, copy day))
+  })
+
+  rises = customer.send(Server.overview.get()).rises.sorted_by(it => it.container.reference[..])
+  expect rises.map(it => (it.container.reference, it.next)) == expected
 }
