@@ -69,3 +69,13 @@ pub fn Schedule.tariff(self, kind: Kind) -> read Tariff {
     :dangerous => @dangerous
   }
 }
+
+// The guarantees use `tariff` just as the prices do, so they'd miss two kinds that were swapped.
+pub proof fn each_kind_has_its_own_tariff(schedule: Schedule) {
+  claim schedule == Schedule {
+    dry_20: schedule.tariff(:dry_20),
+    dry_40: schedule.tariff(:dry_40),
+    reefer: schedule.tariff(:reefer),
+    dangerous: schedule.tariff(:dangerous),
+  }
+}

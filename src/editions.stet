@@ -47,6 +47,10 @@ export mutation publish(
   id: Text,
   seen: Seen<Proposal>,
 ) -> Int {
+  claim if succeeds {
+    db.book.editions == old db.book.editions + [seen.value.edition] and result == seen.value.number
+  }
+
   access.check_director(staff, "publish an edition")
   edition = access.draft(db, staff, id).edition
   if obstacle(db.book, edition.starts, in_singapore(tx.now)) is some(found) {
@@ -66,6 +70,8 @@ export mutation publish(
 
 // Turns the newest edition back into a draft, whose id is returned.
 export mutation withdraw(staff: Staff, edit db: State, edit tx: Tx, seen: Seen<Edition>) -> Text {
+  claim if succeeds { db.book.editions + [seen.value] == old db.book.editions }
+
   access.check_director(staff, "withdraw an edition")
   var editions = copy db.book.editions
   newest = editions.pop() else fail calls.invalid("That edition has already been withdrawn.")

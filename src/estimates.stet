@@ -2,6 +2,7 @@
 import time { Date }
 import server/backend { Now, User }
 import ../share/dates { in_singapore, shifted }
+import ../share/itemized { are_consecutive }
 import ../share/price_book { DayCharge }
 import ./access
 import ./containers { Container }
@@ -19,6 +20,13 @@ pub data Estimate {
 
 // `leaves` supposes a departure, from today to a year ahead. Without it, that's in a week.
 export query for_stay(user: User, now: Now, db: State, reference: Text, leaves: Date?) -> Estimate {
+  claim if succeeds {
+    db.stay_at(reference) is some(asked) and result.days == asked.charges(db.book, result.last)
+  }
+
+  // The page itemizes these days, and `itemize` claims the most about consecutive ones.
+  claim if succeeds { are_consecutive(result.days) }
+
   saved = access.one_stay(db, access.viewer_for(db, user), reference)
   today = in_singapore(now)
   supposed = max(today, min(leaves else shifted(today, 7), shifted(today, 366)))

@@ -1,5 +1,6 @@
 // A slow, plain terminal, written from SPEC.md and NOTES.md. It uses the app's records but none of
-// its functions, so that a slip in one of those can't be in both. drawn_yards.tests compares the two.
+// its functions, so that a slip in one of those can't be in both. drawn_yards.tests compares the
+// two.
 import time { Date }
 import ../share/money { Sgd }
 import ../share/price_book { DayCharge, Edition }
@@ -81,7 +82,8 @@ pub fn PlainYard.allows(self, stay: PlainStay) -> Bool {
 
 // The days on which this stay's container can't arrive again.
 fn PlainYard.busy_days(self, stay: PlainStay) -> List<Date> {
-  stay.arrived.through(stay.departed else @today).filter(date => date == stay.arrived or date != stay.departed)
+  stay.arrived.through(stay.departed else @today)
+    .filter(date => date == stay.arrived or date != stay.departed)
 }
 
 pub fn PlainYard.may_publish(self, next: Edition) -> Bool {
@@ -95,7 +97,8 @@ pub fn PlainYard.with_edition(self, next: Edition) -> PlainYard {
 }
 
 fn PlainYard.cost(self, stays: [PlainStay], first: Date, days: Int) -> Sgd {
-  stays.flat_map(stay => @days_of(stay, plus(first, days - 1)))
+  stays
+    .flat_map(stay => @days_of(stay, plus(first, days - 1)))
     .filter(day => day.date >= first)
     .sum(day => day.amount)
 }
@@ -109,7 +112,12 @@ pub fn PlainYard.effect_on(self, stays: [PlainStay], next: Edition, days: Int) -
 pub fn PlainYard.line_effect(self, code: Str, name: Str, next: Edition, days: Int) -> LineEffect {
   (in_yard, left) = (@in_yard(code), @lately_left(code))
   current = @cost_afresh(left)
-  future = FutureEffect { stays: left.size, current, change: @with_edition(next).cost_afresh(left) - current }
+  future = FutureEffect {
+    stays: left.size,
+    current,
+    change: @with_edition(next).cost_afresh(left) - current,
+  }
+
   LineEffect { code, name, in_yard: in_yard.size, yard: @effect_on(in_yard, next, days), future }
 }
 

@@ -3,7 +3,8 @@ import fields
 import time { Date, YearMonth }
 import server/backend { Now, User }
 import ../share/dates { in_singapore }
-import ../share/itemized { Item, itemize }
+import ../share/itemized { Item, are_consecutive, itemize }
+import ../share/price_book { DayCharge }
 import ../share/tariff { Kind }
 import ./access { Viewer }
 import ./state { State }
@@ -50,12 +51,21 @@ pub fn rows_between(
   last: Date,
 ) -> List<StatementRow> {
   access.stays_of_line(db, viewer, code, since: first).flat_map(saved => {
-    days = saved.charges(db.book, last).filter(charge => charge.date >= first)
-    itemize(days).map(item => StatementRow {
+    itemize(days_from(saved.charges(db.book, last), first)).map(item => StatementRow {
       reference: saved.reference,
       number: saved.number,
       kind: saved.details.kind,
       item,
     })
   })
+}
+
+fn days_from(charges: [DayCharge], first: Date) -> List<DayCharge> {
+  claim every charge: DayCharge {
+    result.has(charge) == (charges.has(charge) and charge.date >= first)
+  }
+
+  claim if are_consecutive(charges) { are_consecutive(result) }
+
+  charges.filter(charge => charge.date >= first)
 }

@@ -32,6 +32,13 @@ pub fn Details.last_day(self, today: Date) -> Date { @departed else max(today, @
 
 // Prices each day that the container is in the yard, up to and including `last`.
 pub fn Stay.charges(self, book: PriceBook, last: Date) -> List<DayCharge> {
+  spec days = time.days_between(@details.arrived, min(last, @details.departed else last)) + 1
+  claim result.size == if @is_void { 0 } else { max(0, days) }
+  claim every i, charge in result {
+    time.days_between(@details.arrived, charge.date) == i
+      and charge == book.charge_on(@details.kind, @details.arrived, charge.date)
+  }
+
   if @is_void { return [] }
   book.charges(@details.kind, @details.arrived, min(last, @details.ends()))
 }
