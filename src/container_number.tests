@@ -12,6 +12,13 @@ test "a mistake says which number it's in" {
   expect read_all(" , ") fails e and e.message == "Enter a container number."
 }
 
+test "a list has up to 500 numbers" {
+  numbers = List.filled_by(501, i => with_check_digit("MERU{i.zero_pad(6)}"))
+  expect read_all(numbers[..500].join(",")).size == 500
+  expect read_all(numbers.join(",")) fails e
+    and e.message == "Enter up to 500 containers at a time."
+}
+
 test "text after a number is refused, or leaves that number as it is" (typed: Text) {
   numbers = read_all("CSQU3054383,{typed}") catch _ { return }
   expect numbers[0] == "CSQU3054383"

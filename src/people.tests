@@ -1,6 +1,9 @@
 import test_tabs { open_tab }
 import server/scenarios { TestClient, anonymous, checkpoint, wait }
 import ./account { mailed_code, signed_in }
+import ./containers { fill_the_yard }
+import ./drafts
+import ./estimates
 import ./lines { add_line }
 import ./main { play }
 import ./people
@@ -88,5 +91,32 @@ test "staff can move a customer to another line, but can't promote them" with sc
     expect ann.send(Server.people.set_standing(ann_id, move)) fails e and e.kind is :forbidden
     _ = sam.send(Server.people.set_standing(ann_id, move))
     expect ann.send(Server.account.me()).company == "Kestrel"
+  })
+}
+
+test "someone who is moved or demoted at once loses sight of what they could see" with scenarios {
+  play(() => {
+    (director, role) = (fill_the_yard(), each(Role.customer, :staff))
+    (ann, ann_id) = invited("ann", role)
+    expect ann.send(Server.estimates.for_stay("MER-0001", none)) succeeds
+
+    was = Standing { role, line: if role is :customer { "MER" } else { none } }
+    move = Edit.of(was, Standing { role: :customer, line: "KES" })
+    _ = director.send(Server.people.set_standing(ann_id, move))
+    expect ann.send(Server.estimates.for_stay("KES-0001", none)) succeeds
+    expect ann.send(Server.estimates.for_stay("MER-0001", none)) fails e and e.kind is :not_found
+    expect ann.send(Server.drafts.list()) fails e and e.kind is :forbidden
+  })
+}
+
+test "a customer can't be given the terminal, or a line that doesn't exist" with scenarios {
+  play(() => {
+    (director, (_, ann_id)) = (signed_in("director"), invited("ann"))
+    line = Text(each(state.terminal, "XYZ"))
+    move = Edit.of(Standing { role: :customer, line: "MER" }, Standing { role: :customer, line })
+    refusal = "Choose the shipping line that they work for."
+    expect director.send(Server.people.set_standing(ann_id, move)) fails e and e.message == refusal
+    expect director.send(Server.people.invite("bo", "bo@example.com", :customer, line)) fails e
+      and e.message == refusal
   })
 }
