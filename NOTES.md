@@ -7,6 +7,7 @@ The brief leaves these open. Each has the answer that the app gives today.
 - **Do the days of arrival and departure count?** Both do, as whole calendar days in Singapore.
 - **Is today a past day?** Yes, since it has been charged already. A new edition starts tomorrow at the earliest. Only the first may start earlier, as there's nothing to reprice.
 - **May staff correct a stay's dates?** Yes, and that changes its charges. They have to give a reason, which the shipping line can read.
+- **Is a withdrawn edition a secret?** Lines saw it while it was published, so they can guess that it's a draft again. What becomes of it after that is hidden.
 - **Is GST included?** No. The figures are estimates before tax, and aren't invoices.
 
 ## Rules that always hold
@@ -15,6 +16,7 @@ The brief leaves these open. Each has the answer that the app gives today.
 - A visitor can only sign in or choose a password. Nobody gets an account without an invitation.
 - Someone from a shipping line sees that line's containers and charges, and the published editions. They change nothing but their own password.
 - A shipping line never sees another line's containers, and never sees a draft or learns that there is one.
+- A customer's line is always one that exists. Drafts and decisions belong to the terminal, which is never a line.
 - Staff see every line. They add lines, invite the lines' people, record and correct stays, and write drafts.
 - A director may do all that staff may. Only a director publishes or withdraws an edition, gives out roles, or loads the sample data.
 
@@ -24,13 +26,15 @@ The brief leaves these open. Each has the answer that the app gives today.
 - A new edition never restarts the free days. Once a container has paid for a day, it never gets another free one.
 - Within an edition, the daily rate never falls as a stay gets longer.
 - If an edition lets current stays keep their terms, it changes nothing for a container that arrived before it starts. If it switches them, it prices every container from its starting date, until a later one takes over.
+- An item of an estimate or a statement has one edition and one rate. A stay's monthly statements add up to its charges so far, with each day once.
 - An edition that has started is never changed or removed.
 - A director publishes only the draft that they saw, with the effect on each customer that they saw.
 
 ### Stays
 - A container is never in the yard twice at once, and never leaves before it arrives.
 - No arrival or departure is recorded for a day that hasn't come, or before the first edition starts.
-- A stay is never erased or moved to another line, and every change to it is added to its history.
+- A stay is never erased or given to another line or container, and every change to it is added to its history.
+- A stay always has a price. Even if the server's clock is set back, the first edition can't be withdrawn once there's a stay.
 
 ## Other rules
 - An edition prices four types of container: 20 ft dry, 40 ft dry, reefer and dangerous goods. Each has 0 to 90 free days, and one or more rates from S$0.01 to S$100,000, each higher than the last.
@@ -42,6 +46,7 @@ The brief leaves these open. Each has the answer that the app gives today.
 - An estimate supposes a departure in a week, or on a chosen day up to a year ahead. This month's statement runs through today.
 - A container's number needs a correct ISO 6346 check digit. Up to 500 arrivals are recorded together, and if one is refused, none is saved.
 - A container can come back on the day that it left, unless it also arrived that day. That's a new stay with its own free days, and the day counts in both.
+- A departure is recorded once. To change it, staff correct the stay.
 - A stay with the wrong number or line is voided and recorded again. A void stay costs nothing, is seen only by staff, and can't be restored.
 - A line can read its stays' histories, with the names of the staff who made each change.
 - No two lines have the same code or name. A line can be renamed, but not removed.
