@@ -2,6 +2,7 @@ import tasks
 import server/scenarios { TestClient, wait }
 import ../share/price_book { on }
 import ./editions { open_the_book }
+import ./estimates
 import ./lines { add_line }
 import ./main { play }
 import ./people { invited }
@@ -31,6 +32,18 @@ pub fn record_stay(
   }
 
   reference
+}
+
+// Records a stay that's already over.
+pub fn record_past_stay(staff: TestClient, line: Str, number: Str, details: Details) -> Text {
+  record_stay(
+    staff,
+    line,
+    number,
+    details.kind,
+    "{details.arrived}",
+    "{details.departed else never}",
+  )
 }
 
 const box = "CSQU3054383"
@@ -94,6 +107,18 @@ test "a void stay frees its container, and can't be changed again" with scenario
     expect record_stay(staff, "MER", box, :dry_20, "2027-02-02") == "MER-0002"
     expect staff.send(Server.gate.depart(mistaken, seen, on("2027-02-02"))) fails e
       and e.message == "That stay has been voided."
+  })
+}
+
+test "a void stay can be recorded again, though its container has since come back" with scenarios {
+  play(() => {
+    staff = open_the_yard()
+    mistaken = record_stay(staff, "MER", box, :dry_20, "2027-02-01", "2027-02-10")
+    _ = record_stay(staff, "MER", box, :dry_20, "2027-02-20")
+    details = Details { kind: :dry_20, arrived: on("2027-02-01"), departed: on("2027-02-10") }
+    staff.send(Server.gate.void(mistaken, Seen.of(details), "It was Kestrel's"))
+    again = record_past_stay(staff, "KES", box, details)
+    expect staff.send(Server.estimates.for_stay(again, none)).container.charged == 110
   })
 }
 
