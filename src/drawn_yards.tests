@@ -12,7 +12,7 @@ import ./containers { Status }
 import ./drafts
 import ./editions { publishing }
 import ./estimates
-import ./gate { open_the_yard }
+import ./gate { open_the_yard, record_past_stay }
 import ./impact { Horizon, Proposal }
 import ./main { play }
 import ./overview
@@ -36,6 +36,7 @@ data Terms { notice: Days, transition: Transition, free_days: Pick, rate: Pick, 
 // `meanwhile` comes after the director has seen the preview, and before they press Publish.
 type Step =
   | arrive(line: Pick, number: Pick, kind: Kind, ago: DaysAgo)
+  | record_late(line: Pick, number: Pick, kind: Kind, ago: DaysAgo, nights: Days)
   | depart(stay: Pick, ago: DaysAgo)
   | correct(stay: Pick, kind: Kind, ago: DaysAgo, nights: Days?)
   | void(stay: Pick)
@@ -89,11 +90,19 @@ fn compare_after(steps: [Step]) {
 fn take_step(edit director: TestClient, edit yard: PlainYard, step: Step) {
   match step {
     :arrive(line_pick, number_pick, kind, ago) => {
-      (line, number) = (line_codes[line_pick % 2], numbers[number_pick % numbers.size])
-      reference = "{line}-{(yard.stays.count(it => it.line == line) + 1).zero_pad(4)}"
-      arrival = PlainStay { reference, line, number, kind, arrived: plus(yard.today, -ago) }
-      reply = director.post_call(Server.gate.arrive(number, line, kind, arrival.arrived))
+      arrival = next_stay(yard, line_pick, number_pick, kind, ago)
+      reply =
+        director.post_call(Server.gate.arrive(arrival.number, arrival.line, kind, arrival.arrived))
       if is_accepted(reply, expected: yard.allows(arrival)) { yard.stays.push(arrival) }
+    }
+    :record_late(line_pick, number_pick, kind, ago, nights) => {
+      var past = next_stay(yard, line_pick, number_pick, kind, ago)
+      past.departed = plus(past.arrived, nights)
+      if yard.allows(past) {
+        expect record_past_stay(director, past.line, past.number, details_of(past))
+          == past.reference
+        yard.stays.push(past)
+      }
     }
     :depart(pick, _) | :correct(pick, _, _, _) | :void(pick) => if not yard.stays.is_empty() {
       change_stay(director, edit yard, pick % yard.stays.size, step)
@@ -118,6 +127,18 @@ fn take_step(edit director: TestClient, edit yard: PlainYard, step: Step) {
       yard.today = plus(yard.today, days)
     }
   }
+}
+
+fn next_stay(
+  yard: PlainYard,
+  line_pick: Pick,
+  number_pick: Pick,
+  kind: Kind,
+  ago: DaysAgo,
+) -> PlainStay {
+  (line, number) = (line_codes[line_pick % 2], numbers[number_pick % numbers.size])
+  reference = "{line}-{(yard.stays.count(it => it.line == line) + 1).zero_pad(4)}"
+  PlainStay { reference, line, number, kind, arrived: plus(yard.today, -ago) }
 }
 
 fn change_stay(director: TestClient, edit yard: PlainYard, position: Int, step: Step) {
