@@ -46,6 +46,7 @@ The brief leaves these open. Each has the answer that the app gives today.
 - An estimate supposes a departure in a week, or on a chosen day up to a year ahead. This month's statement runs through today.
 - A container's number needs a correct ISO 6346 check digit. Up to 500 arrivals are recorded together, and if one is refused, none is saved.
 - A container can come back on the day that it left, unless it also arrived that day. That's a new stay with its own free days, and the day counts in both.
+- A stay that's already over can be recorded with both of its dates, even if its container has been back since.
 - A departure is recorded once. To change it, staff correct the stay.
 - A stay with the wrong number or line is voided and recorded again. A void stay costs nothing, is seen only by staff, and can't be restored.
 - A line can read its stays' histories, with the names of the staff who made each change.

@@ -12,7 +12,7 @@ import ./containers { Status }
 import ./drafts
 import ./editions { publishing }
 import ./estimates
-import ./gate { open_the_yard, record_past_stay }
+import ./gate { open_the_yard }
 import ./impact { Horizon, Proposal }
 import ./main { play }
 import ./overview
@@ -98,11 +98,9 @@ fn take_step(edit director: TestClient, edit yard: PlainYard, step: Step) {
     :record_late(line_pick, number_pick, kind, ago, nights) => {
       var past = next_stay(yard, line_pick, number_pick, kind, ago)
       past.departed = plus(past.arrived, nights)
-      if yard.allows(past) {
-        expect record_past_stay(director, past.line, past.number, details_of(past))
-          == past.reference
-        yard.stays.push(past)
-      }
+      recording = Server.gate.arrive(past.number, past.line, kind, past.arrived, past.departed)
+      reply = director.post_call(recording)
+      if is_accepted(reply, expected: yard.allows(past)) { yard.stays.push(past) }
     }
     :depart(pick, _) | :correct(pick, _, _, _) | :void(pick) => if not yard.stays.is_empty() {
       change_stay(director, edit yard, pick % yard.stays.size, step)

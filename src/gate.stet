@@ -13,7 +13,8 @@ import ./stay { Details, Stay }
 pub type Reason = Text
   where not it.is_blank() and it.char_count() <= 200, "Give a reason, in up to 200 characters."
 
-// Records all of the containers or none, and returns their stays' references.
+// Records all of the containers or none, and returns their stays' references. `departed` is for
+// stays that are already over, which would otherwise overlap any later stay of their containers.
 export mutation arrive(
   staff: Staff,
   edit db: State,
@@ -22,14 +23,17 @@ export mutation arrive(
   line: Text,
   kind: Kind,
   arrived: Date,
+  departed: Date? = none,
 ) -> List<Text> {
   if not db.lines.has(line) { fail calls.invalid("Choose a shipping line.", field: "line") }
+  details = details_from(kind, arrived, departed)
+  and_left = departed.map(date => " and left on {written(date)}") else ""
   var references = List<Text>()
   for number in container_number.read_all(numbers) {
-    arrival = new_stay(db, line, number, Details { kind, arrived })
+    arrival = new_stay(db, line, number, details)
     check_dates(db, staff, arrival, in_singapore(tx.now))
     references.push(arrival.reference)
-    save(edit db, tx, arrival, "Arrived on {written(arrived)}")
+    save(edit db, tx, arrival, "Arrived on {written(arrived)}{and_left}")
   }
 
   references
@@ -49,11 +53,7 @@ export mutation depart(
   }
 
   seen.check_unchanged(leaving.details)
-  if departed < leaving.details.arrived {
-    fail calls.invalid("It only arrived on {written(leaving.details.arrived)}.", field: "departed")
-  }
-
-  leaving.details = Details { ..leaving.details, departed }
+  leaving.details = details_from(leaving.details.kind, leaving.details.arrived, departed)
   check_dates(db, staff, leaving, in_singapore(tx.now))
   save(edit db, tx, leaving, "Left on {written(departed)}")
 }
@@ -98,6 +98,14 @@ pub fn new_stay(db: State, line: Str, number: ContainerNumber, details: Details)
 pub fn save(edit db: State, tx: Tx, take changed: Stay, what: Str) {
   changed.history.push(Event { what, user_id: tx.user_id, at: tx.now })
   db.stays.put(changed.reference, Private(changed.line, changed))
+}
+
+fn details_from(kind: Kind, arrived: Date, departed: Date?) -> Details {
+  if departed is some(left) and left < arrived {
+    fail calls.invalid("It only arrived on {written(arrived)}.", field: "departed")
+  }
+
+  Details { kind, arrived, departed }
 }
 
 fn check_dates(db: State, staff: Staff, proposed: Stay, today: Date) {

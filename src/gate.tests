@@ -1,8 +1,8 @@
 import tasks
+import test_tabs { css }
 import server/scenarios { TestClient, wait }
 import ../share/price_book { on }
 import ./editions { open_the_book }
-import ./estimates
 import ./lines { add_line }
 import ./main { play }
 import ./people { invited }
@@ -32,18 +32,6 @@ pub fn record_stay(
   }
 
   reference
-}
-
-// Records a stay that's already over.
-pub fn record_past_stay(staff: TestClient, line: Str, number: Str, details: Details) -> Text {
-  record_stay(
-    staff,
-    line,
-    number,
-    details.kind,
-    "{details.arrived}",
-    "{details.departed else never}",
-  )
 }
 
 const box = "CSQU3054383"
@@ -110,15 +98,28 @@ test "a void stay frees its container, and can't be changed again" with scenario
   })
 }
 
-test "a void stay can be recorded again, though its container has since come back" with scenarios {
+test "a void stay can be recorded again, though its container has since come back"
+    with scenarios, test_tabs {
   play(() => {
     staff = open_the_yard()
     mistaken = record_stay(staff, "MER", box, :dry_20, "2027-02-01", "2027-02-10")
     _ = record_stay(staff, "MER", box, :dry_20, "2027-02-20")
     details = Details { kind: :dry_20, arrived: on("2027-02-01"), departed: on("2027-02-10") }
     staff.send(Server.gate.void(mistaken, Seen.of(details), "It was Kestrel's"))
-    again = record_past_stay(staff, "KES", box, details)
-    expect staff.send(Server.estimates.for_stay(again, none)).container.charged == 110
+
+    tab = staff.open_tab("/containers")
+    tab.click("Record arrivals")
+    tab.type("Container numbers", box)
+    tab.type("Shipping line", "KES")
+    tab.type("Arrived on", "2027-02-01")
+    tab.type("Left on", "2027-01-31")
+    tab.click("Record")
+    expect tab.is_visible("It only arrived on 1 Feb 2027.")
+    tab.type("Left on", "2027-02-10")
+    tab.click("Record")
+    tab.visit("/containers/KES-0001")
+    expect tab.texts(css(".total")) == ["Total to 10 Feb 2027, before GST S$110.00"]
+    expect tab.texts(css(".history span")) == ["Arrived on 1 Feb 2027 and left on 10 Feb 2027"]
   })
 }
 

@@ -40,6 +40,12 @@ pub view ArrivalDialog(all_lines: [Line], today: Date, on.close) {
       </div>
       <label>"Container type" <select name="kind"><KindOptions/></select></label>
       <Field label="Arrived on" name="arrived" type="date" value="{today}" required/>
+      <Field
+        label="Left on"
+        hint="Leave this empty if they're still in the yard."
+        name="departed"
+        type="date"
+      />
       <FormButtons submit="Record" on.cancel={on.close()}/>
     </form>
   </TitledDialog>
