@@ -1,8 +1,9 @@
 // Under the opening edition, a 20 ft container has 3 free days, and then pays 10 a day, 20 from day
 // 7 and 40 from day 11. A 40 ft one pays twice that, and a reefer three times.
+import calls { Edit }
 import test_tabs { BrowserTab, css }
 import server/scenarios { TestClient, becomes_true, wait }
-import ../share/price_book { edition }
+import ../share/price_book { edition, on }
 import ./account { signed_in }
 import ./editions { draft_and_publish }
 import ./gate { open_the_yard, record_stay }
@@ -85,6 +86,24 @@ test "an arrival is recorded once though its reply is lost, and its line sees it
     gate.click("Depart CSQU3054383")
     gate.click("Record")
     expect becomes_true(5s, () => customer.is_visible("There are no containers here."))
+  })
+}
+
+test "a departure can be recorded after the stay was corrected under its open dialog"
+    with scenarios, test_tabs {
+  play(() => {
+    director = fill_the_yard()
+    tab = invited("sam", :staff).0.open_tab("/containers")
+    tab.click("Depart CSQU3054383")
+    was = Details { kind: :dry_20, arrived: on("2027-02-18") }
+    correction = Edit.of(was, Details { ..was, arrived: on("2027-02-20") })
+    _ = director.send(Server.gate.correct("MER-0001", correction, "The ship was late"))
+    wait(3s)
+    tab.click("Record")
+    expect tab.has_text(css("dialog"), "has changed")
+    wait(1s)
+    tab.click("Record")
+    expect tab.is_visible("Recorded the departure of CSQU3054383.")
   })
 }
 
