@@ -5,6 +5,7 @@ import test_tabs { BrowserTab, css }
 import server/scenarios { TestClient, becomes_true, wait }
 import ../share/price_book { edition, on }
 import ./account { signed_in }
+import ./drafts
 import ./editions { draft_and_publish }
 import ./gate { open_the_yard, record_stay }
 import ./lines { add_line }
@@ -104,6 +105,36 @@ test "a departure can be recorded after the stay was corrected under its open di
     wait(1s)
     tab.click("Record")
     expect tab.is_visible("Recorded the departure of CSQU3054383.")
+  })
+}
+
+// The correction takes the stay off the filtered list.
+test "each open dialog about a stay shows what one that's opened afresh does"
+    with scenarios, test_tabs {
+  set_time_limit(5m)
+  play(() => {
+    director = fill_the_yard()
+    id = director.send(Server.drafts.add(edition("Next", "2027-03-10", :switch, 3, 15)))
+    (address, button) = each(
+      (Text("/containers"), "Depart CSQU3054383"),
+      (Text("/containers?filter=kind:dry_20"), "Depart CSQU3054383"),
+      (Text("/containers/MER-0001"), "Record departure"),
+      (Text("/containers/MER-0001"), "Correct"),
+      (Text("/containers/MER-0001"), "Void"),
+      (Text("/drafts/{id}"), "CSQU3054383"),
+    )
+    tab = director.open_tab(address)
+    tab.click(button)
+    was = Details { kind: :dry_20, arrived: on("2027-02-18") }
+    correction = Edit.of(was, Details { kind: :reefer, arrived: on("2027-02-20") })
+    _ = director.send(Server.gate.correct("MER-0001", correction, "Two slips"))
+    _ = director.send(Server.lines.rename("MER", Edit.of("Merlion Line", "Lion City")))
+    wait(3s)
+    left_open = tab.texts(css("dialog"))
+
+    tab.reload()
+    tab.click(button)
+    expect tab.has_text(css("dialog"), "Lion City") and left_open == tab.texts(css("dialog"))
   })
 }
 
