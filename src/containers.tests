@@ -132,6 +132,7 @@ test "each open dialog about a stay shows what one that's opened afresh does"
     wait(3s)
     left_open = tab.texts(css("dialog"))
 
+    tab.visit(address.cut('?').0)
     tab.reload()
     tab.click(button)
     expect tab.has_text(css("dialog"), "Lion City") and left_open == tab.texts(css("dialog"))

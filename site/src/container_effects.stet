@@ -27,7 +27,7 @@ pub view ContainerEffects(draft_id: Text, days: Horizon, containers: List<Contai
     default_sort: "-yard.change",
     on.query: @query = value,
   )
-  var opened: ContainerEffect? = none
+  var opened: Text? = none
 
   <section>
     <h2>"Container by container"</h2>
@@ -35,7 +35,7 @@ pub view ContainerEffects(draft_id: Text, days: Horizon, containers: List<Contai
       view cell(row, field) {
         match field {
           "number" => <div>
-            <button class="link container-number" on.click={@opened = row}>{row.number}</button>
+            <button class="link container-number" on.click={@opened = row.reference}>{row.number}</button>
             <small>{row.kind.label}</small>
           </div>
           "line_name" => "{row.line_name}"
@@ -47,7 +47,7 @@ pub view ContainerEffects(draft_id: Text, days: Horizon, containers: List<Contai
       }
     </data_table.DataTable>
   </section>
-  if @opened is some(container) {
+  if containers.first_where(it => it.reference == @opened) is some(container) {
     <StaySheet draft_id={draft_id} days={days} container={container} on.close={@opened = none}/>
   }
 }

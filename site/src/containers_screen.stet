@@ -1,5 +1,6 @@
 // The containers that are in the yard, and those that have left.
 import icons { Icon }
+import time { Date }
 import extra/data_table { Column, FilterOption, Query }
 import widgets/tabs
 import ../../share/dates { written }
@@ -8,6 +9,7 @@ import ../../share/tariff { Kind }
 import ../../src/account
 import ../../src/containers { Container, Status }
 import ../../src/editions
+import ../../src/estimates
 import ../../src/lines { Line }
 import ./gate_forms { ArrivalDialog, DepartureDialog }
 import ./layout { Shell }
@@ -92,9 +94,17 @@ view ContainersScreen(
   if @is_arriving {
     <ArrivalDialog all_lines={@all_lines} today={@today} on.close={@is_arriving = false}/>
   }
-  if @leaving is some(container) {
-    <DepartureDialog container={container} today={@today} on.close={@leaving = none}/>
+  if @leaving is some(row) {
+    <RowDeparture clicked={row} today={@today} on.close={@leaving = none}/>
   }
+}
+
+// This follows the stay by a query of its own, since other people's changes can take the row off
+// the page.
+view RowDeparture(clicked: Container, today: Date, on.close) {
+  live latest = Server.estimates.for_stay(clicked.reference, none)
+
+  <DepartureDialog container={@latest?.container else clicked} today={today} on.close={on.close()}/>
 }
 
 table tab_label(status: Status) -> Str {
