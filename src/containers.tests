@@ -151,3 +151,13 @@ test "a search finds a departure that's too old to be listed" with scenarios {
     expect director.send(Server.containers.list(:departed, Query { search: "CSQU" })).total == 1
   })
 }
+
+test "a list's filter can name a thousand lines, but can't be made much longer" with scenarios {
+  play(() => {
+    (_, (ann, _)) = (fill_the_yard(), invited("ann"))
+    filter = List.filled_by(999, i => "line:{i.zero_pad(4)},").join("") + "line:MER"
+    expect ann.send(Server.containers.list(:in_yard, Query { filter })).total == 2
+    expect ann.send(Server.containers.list(:in_yard, Query { filter: filter.repeat(2) })) fails e
+      and e.message == "That search is too long."
+  })
+}
