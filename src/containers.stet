@@ -56,6 +56,11 @@ export query list(
   status: Status,
   query: Query,
 ) -> ServerPage<Container> {
+  // Reading these can take time that grows with the square of their length.
+  claim before Query.filter_values(asked, _) { asked.filter.size <= 12_000 }
+  claim before Query.order(asked, _) { asked.sort.size <= 12_000 }
+  claim before Query.search_words(asked) { asked.search.size <= 12_000 }
+
   (viewer, today) = (access.viewer_for(db, user), in_singapore(now))
   var found = stays_with(status, db, viewer, today, is_search: not query.search.is_blank())
   (words, codes, kinds) =
