@@ -49,6 +49,7 @@ The brief leaves these open. Each has the answer that the app gives today.
 - A stay that's already over can be recorded with both of its dates, even if its container has been back since.
 - A departure is recorded once. To change it, staff correct the stay.
 - A stay with the wrong number or line is voided and recorded again. A void stay costs nothing, is seen only by staff, and can't be restored.
+- A list's search, filters and order can have up to 12,000 bytes in all.
 - A line can read its stays' histories, with the names of the staff who made each change.
 - No two lines have the same code or name. A line can be renamed, but not removed.
 - The sample data can only be loaded while there are no lines or editions, and can't be removed.

@@ -1,4 +1,5 @@
 // The containers that someone may see, with what they cost.
+import calls
 import fields
 import text_search
 import time { Date }
@@ -60,6 +61,11 @@ export query list(
   claim before Query.filter_values(asked, _) { asked.filter.size <= 12_000 }
   claim before Query.order(asked, _) { asked.sort.size <= 12_000 }
   claim before Query.search_words(asked) { asked.search.size <= 12_000 }
+
+  // This leaves room for a filter that names a thousand lines.
+  if query.search.size + query.filter.size + query.sort.size > 12_000 {
+    fail calls.invalid("That search is too long.")
+  }
 
   (viewer, today) = (access.viewer_for(db, user), in_singapore(now))
   var found = stays_with(status, db, viewer, today, is_search: not query.search.is_blank())
