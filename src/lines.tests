@@ -37,3 +37,12 @@ test "no two lines have the same code or name" with scenarios {
       and e.message == "There's already a line with that name."
   })
 }
+
+test "an extra space doesn't make a line's name a new one" with scenarios {
+  play(() => {
+    director = signed_in("director")
+    director.send(Server.lines.add("Merlion Line", "MER"))
+    expect director.send(Server.lines.add("Merlion  Line", "MRL")) fails e
+      and e.message == "There's already a line with that name."
+  })
+}
