@@ -46,3 +46,35 @@ test "an extra space doesn't make a line's name a new one" with scenarios {
       and e.message == "There's already a line with that name."
   })
 }
+
+// These come along when a name is pasted from a mail or a spreadsheet.
+table Blank        | text: Str {
+  space            | " "
+  tab              | "\t"
+  no_break_space   | "\u{a0}"
+  wide_space       | "\u{3000}"
+  zero_width_space | "\u{200b}"
+  soft_hyphen      | "\u{ad}"
+  byte_order_mark  | "\u{feff}"
+}
+
+test "a name is taken just when its visible letters are another line's" (
+  blanks: List<(u8, Blank)>,
+) {
+  var db = State {}
+  db.lines.insert("MER", state.Line { name: "Merlion Line" })
+  for (name, is_taken) in [
+    ("Merlion Line", true), ("MERLION line", true), ("Merlion Lines", false),
+  ] {
+    var pieces = List.filled_by(name.size, i => "{Char(name[i])}")
+    for (place, blank) in blanks {
+      pieces.insert(Int(place) % (pieces.size + 1), Text(blank.text))
+    }
+
+    if is_taken {
+      expect check_name_is_free(db, "MRL", pieces.join("")) fails _
+    } else {
+      expect check_name_is_free(db, "MRL", pieces.join("")) succeeds
+    }
+  }
+}
