@@ -51,5 +51,5 @@ The brief leaves these open. Each has the answer that the app gives today.
 - A stay with the wrong number or line is voided and recorded again. A void stay costs nothing, is seen only by staff, and can't be restored.
 - A list's search, filters and order can have up to 12,000 bytes in all.
 - A line can read its stays' histories, with the names of the staff who made each change.
-- No two lines have the same code or name. A line can be renamed, but not removed.
+- No two lines have the same code or name. Case, spaces and invisible characters don't make a name different. A line can be renamed, but not removed.
 - The sample data can only be loaded while there are no lines or editions, and can't be removed.

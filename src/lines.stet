@@ -39,8 +39,19 @@ export mutation rename(_: Staff, edit db: State, code: Text, name: Edit<LineName
 // Staff choose a line by its name, so two that look alike could get each other's containers.
 fn check_name_is_free(db: State, code: Str, name: Str) {
   for row in db.lines.all() {
-    if row.key() != code and unicode.name_key(row.value().name) == unicode.name_key(name) {
+    if row.key() != code and visible_key(row.value().name) == visible_key(name) {
       fail calls.invalid("There's already a line with that name.")
     }
   }
+}
+
+fn visible_key(name: Str) -> Text {
+  var visible = ""
+  for symbol in name.chars {
+    if not symbol.is_space() and not unicode.is_default_ignorable(symbol) {
+      visible.push_char(symbol)
+    }
+  }
+
+  unicode.name_key(visible)
 }
