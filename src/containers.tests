@@ -161,3 +161,10 @@ test "a list's filter can name a thousand lines, but can't be made much longer" 
       and e.message == "That search is too long."
   })
 }
+
+test "a search finds a number that's written with its space and hyphen" with scenarios {
+  play(() => {
+    searching = Server.containers.list(:in_yard, Query { search: "CSQU 305438-3" })
+    expect fill_the_yard().send(searching).rows.map(row => row.reference) == ["MER-0001"]
+  })
+}
