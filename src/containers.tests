@@ -5,6 +5,7 @@ import test_tabs { BrowserTab, css }
 import server/scenarios { TestClient, becomes_true, wait }
 import ../share/price_book { edition, on }
 import ./account { signed_in }
+import ./container_number { read_all }
 import ./drafts
 import ./editions { draft_and_publish }
 import ./gate { open_the_yard, record_stay }
@@ -166,5 +167,25 @@ test "a search finds a number that's written with its space and hyphen" with sce
   play(() => {
     searching = Server.containers.list(:in_yard, Query { search: "CSQU 305438-3" })
     expect fill_the_yard().send(searching).rows.map(row => row.reference) == ["MER-0001"]
+  })
+}
+
+table Gap | text: Str {
+  nothing | ""
+  space   | " "
+  hyphen  | "-"
+  both    | " - "
+}
+
+test "a search finds a container by any spelling that the gate takes" (
+  gaps: [Gap; 11],
+  is_lower: Bool,
+) with scenarios {
+  number = if is_lower { "csqu3054383" } else { "CSQU3054383" }
+  search = List.filled_by(11, i => "{Char(number[i])}{gaps[i].text}").join("")
+  expect read_all(search) == ["CSQU3054383"]
+  play(() => {
+    found = fill_the_yard().send(Server.containers.list(:in_yard, Query { search }))
+    expect found.rows.map(row => row.reference) == ["MER-0001"]
   })
 }
