@@ -71,13 +71,19 @@ export query list(
   var found = stays_with(status, db, viewer, today, is_search: not query.search.is_blank())
   (words, codes, kinds) =
     (query.search_words(), query.filter_values("line"), query.filter_values("kind"))
-  found.retain(it => words.all(word => text_search.contains("{it.number} {it.reference}", word)))
+  found.retain(it => words.all(word => is_found_by(it, word)))
   found.retain(it => codes.is_empty() or codes.has(it.line))
   found.retain(it => kinds.is_empty() or kinds.has(it.details.kind.name))
 
   var rows = found.map(it => describe(db, it, today))
   sort(edit rows, query.order("-arrived"))
   query.page_of(rows)
+}
+
+// A number is saved without the hyphens that people write in it.
+fn is_found_by(saved: Stay, word: Str) -> Bool {
+  text_search.contains(saved.number, word.replace("-", ""))
+    or text_search.contains(saved.reference, word)
 }
 
 // Older departures pile up, so only a search goes back more than 90 days.

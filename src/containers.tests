@@ -45,6 +45,7 @@ test "staff see every line's containers, and can sort, filter and search"
       ("filter=line:KES", "MSKU"),
       ("filter=kind:dry_40", "TOLU"),
       ("search=csqu", "CSQU"),
+      ("search=kes-0001", "MSKU"),
     ] {
       tab.visit("/containers?{address}")
       expect tab.texts(css("a.container-number")).map(it => Text(it.first_bytes(4))).join(" ")
