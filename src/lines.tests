@@ -2,6 +2,7 @@ import test_tabs { css }
 import server/scenarios { TestClient }
 import ./account { signed_in }
 import ./main { play }
+import ./people { invited }
 
 // Adds Merlion Line (MER) or Kestrel (KES), unless it's there already.
 pub fn add_line(staff: TestClient, code: Str) {
@@ -21,6 +22,13 @@ test "staff add a line and rename it" with scenarios, test_tabs {
     tab.type("Name", "Merlion Line")
     tab.click("Save")
     expect tab.texts(css("tbody td")) == ["Merlion Line", "MER", "Rename"]
+  })
+}
+
+test "a customer isn't offered a way to add or rename a line" with scenarios, test_tabs {
+  play(() => {
+    tab = invited("ann").0.open_tab("/lines")
+    expect not tab.is_visible("Add a line") and not tab.is_visible("Rename Merlion Line")
   })
 }
 
