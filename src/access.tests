@@ -1,4 +1,5 @@
 import calls { Edit, Seen }
+import test_tabs { css }
 import extra/data_table { Query }
 import server/access_test { Customer }
 import server/scenarios { TestClient, anonymous }
@@ -7,7 +8,7 @@ import ../share/price_book { Edition, edition, on }
 import ./account { signed_in }
 import ./containers { Status, fill_the_yard }
 import ./drafts
-import ./editions { publishing }
+import ./editions { draft_and_publish, publishing }
 import ./estimates
 import ./gate { open_the_yard, record_stay }
 import ./impact { Proposal }
@@ -140,6 +141,33 @@ test "only staff can tell what a member's email address is" with scenarios {
     )
 
     for outsider in [copy bo, anonymous()] { try_staff_calls(outsider) }
+  })
+}
+
+// These page through a table, filter it and choose its columns.
+const table_controls: List<Text> = ["", "1", "Type", "Columns"]
+
+test "no screen offers a customer a command that changes the terminal's data"
+    with scenarios, test_tabs {
+  set_time_limit(5m)
+  play(() => {
+    draft_and_publish(fill_the_yard(), next_edition())
+    tab = invited("ann").0.open_tab("/")
+    for (address, commands) in [
+      ("/", ""),
+      ("/account", "Change password"),
+      ("/containers", ""),
+      ("/containers/MER-0001", "Print"),
+      ("/editions?number=2", ""),
+      ("/lines", ""),
+      ("/new-draft", "Go to the overview"),
+      ("/people", "Go to the overview"),
+      ("/statement", "CSV"),
+    ] {
+      tab.visit(address)
+      buttons = tab.texts(css("main :is(button, .button):not([role=tab], th *)"))
+      expect buttons.filter(it => not table_controls.has(it)).join(", ") == commands
+    }
   })
 }
 
