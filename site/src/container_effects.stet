@@ -35,7 +35,9 @@ pub view ContainerEffects(draft_id: Text, days: Horizon, containers: List<Contai
       view cell(row, field) {
         match field {
           "number" => <div>
-            <button class="link container-number" on.click={@opened = row.reference}>{row.number}</button>
+            <button class="link container-number" on.click={@opened = row.reference}>
+              {row.number}
+            </button>
             <small>{row.kind.label}</small>
           </div>
           "line_name" => "{row.line_name}"

@@ -1,18 +1,16 @@
 // The staff's list of shipping lines.
 import editing { Draft }
 import icons { Icon }
-import extra/data_table
+import extra/data_table { Column }
+import ../../src/account
 import ../../src/lines { Line }
 import ./layout { Field, Shell }
 import ./parts { FormButtons, TitledDialog }
 
 view LinesScreen() at "/lines" in Shell {
   live all_lines = await Server.lines.list()
-  live columns = [
-    data_table.column("name", "Shipping line"),
-    data_table.column("code", "Line code"),
-    data_table.actions_column("Actions", width: 110),
-  ]
+  live me = await Server.account.me()
+  live columns = columns_for(@me.is_staff)
   live table =
     data_table.table(@all_lines, line => line.code, @columns, default_sort: "name", is_paged: false)
   var is_adding = false
@@ -24,9 +22,11 @@ view LinesScreen() at "/lines" in Shell {
       <h1>"Shipping lines"</h1>
       <p>"The terminal's customers. Each sees only its own containers."</p>
     </hgroup>
-    <button class="primary" on.click={@is_adding = true}>
-      <Icon name={icons.plus}/>"Add a line"
-    </button>
+    if @me.is_staff {
+      <button class="primary" on.click={@is_adding = true}>
+        <Icon name={icons.plus}/>"Add a line"
+      </button>
+    }
   </header>
   <data_table.Table table={@table} label="Shipping lines" empty="No shipping lines yet.">
     view cell(line, field) {
@@ -47,6 +47,18 @@ view LinesScreen() at "/lines" in Shell {
   if @all_lines.first_where(it => it.code == @renaming) is some(line) {
     <RenameLine line={line} on.close={@renaming = none}/>
   }
+}
+
+fn columns_for(is_staff: Bool) -> List<Column> {
+  var columns: List<Column> = [
+    data_table.column("name", "Shipping line"),
+    data_table.column("code", "Line code"),
+  ]
+  if is_staff {
+    columns.push(data_table.actions_column("Actions", width: 110))
+  }
+
+  columns
 }
 
 view AddLine(on.close) {
