@@ -57,27 +57,32 @@ export query list(
   status: Status,
   query: Query,
 ) -> ServerPage<Container> {
-  // Reading these can take time that grows with the square of their length.
-  claim before Query.filter_values(asked, _) { asked.filter.size <= 12_000 }
-  claim before Query.order(asked, _) { asked.sort.size <= 12_000 }
-  claim before Query.search_words(asked) { asked.search.size <= 12_000 }
-
-  // This leaves room for a filter that names a thousand lines.
-  if query.search.size + query.filter.size + query.sort.size > 12_000 {
-    fail calls.invalid("That search is too long.")
-  }
-
+  short = ShortQuery.of(query) else fail calls.invalid("That search is too long.")
+  Wanted { words, codes, kinds, order } = wanted_by(short)
   (viewer, today) = (access.viewer_for(db, user), in_singapore(now))
   var found = stays_with(status, db, viewer, today, is_search: not query.search.is_blank())
-  (words, codes, kinds) =
-    (query.search_words(), query.filter_values("line"), query.filter_values("kind"))
   found.retain(it => words.all(word => is_found_by(it, word)))
   found.retain(it => codes.is_empty() or codes.has(it.line))
   found.retain(it => kinds.is_empty() or kinds.has(it.details.kind.name))
 
   var rows = found.map(it => describe(db, it, today))
-  sort(edit rows, query.order("-arrived"))
+  sort(edit rows, order)
   query.page_of(rows)
+}
+
+// Reading a query can take time that grows with the square of its length. This leaves room for a
+// filter that names a thousand lines.
+type ShortQuery = Query where it.search.size + it.filter.size + it.sort.size <= 12_000
+
+data Wanted { words: List<Text>, codes: List<Text>, kinds: List<Text>, order: data_table.Sort }
+
+fn wanted_by(query: ShortQuery) -> Wanted {
+  Wanted {
+    words: query.search_words(),
+    codes: query.filter_values("line"),
+    kinds: query.filter_values("kind"),
+    order: query.order("-arrived"),
+  }
 }
 
 // A number is saved without the hyphens that people write in it.
