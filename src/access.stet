@@ -19,7 +19,13 @@ pub fn viewer_for(db: State, user: User) -> Viewer {
   Viewer { is_staff: user.role >= Role.staff.rank(), line: db.employers.get(user.id) }
 }
 
-pub fn as_staff(_staff: Staff) -> Viewer { Viewer { is_staff: true, line: none } }
+// This tests the rank again, since no claim covers the setting that says who gets a `Staff`.
+pub fn as_staff(staff: Staff) -> Viewer {
+  claim result.is_staff and staff.role >= Role.staff.rank()
+
+  if staff.role < Role.staff.rank() { panic("`staff_role` lets in only the terminal's people") }
+  Viewer { is_staff: true, line: none }
+}
 
 // This is the only way for a query to look inside a private row.
 pub fn open<T>(viewer: Viewer, stored: Private<T>) -> read T? {
@@ -91,6 +97,12 @@ pub fn void_stays(db: State, viewer: Viewer) -> List<Stay> {
 
 // Another line's stay gets the same answer as one that doesn't exist.
 pub fn one_stay(db: State, viewer: Viewer, reference: Str) -> Stay {
+  claim if db.stay_at(reference) is some(saved)
+      and not saved.is_void
+      and db.stays.row(reference)?.owner == viewer.line {
+    succeeds
+  }
+
   claim if succeeds and not viewer.is_staff {
     db.stays.row(reference)?.owner == viewer.line and not result.is_void
   }

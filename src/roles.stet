@@ -11,6 +11,11 @@ pub table Role.rank(self) -> Int {
   :director => 5
 }
 
+// The claims about who may do what go by rank, so they'd miss a role that had another's.
+pub proof fn each_role_outranks_the_last() {
+  claim 0 == Role.customer.rank() < Role.staff.rank() < Role.director.rank()
+}
+
 pub fn with_rank(rank: Int) -> Role {
   Role.all.filter(role => role.rank() <= rank).max_by(role => role.rank()) else :customer
 }
