@@ -2,7 +2,13 @@
 import time { Date }
 
 // Singapore is eight hours ahead of UTC all year.
-pub fn in_singapore(at: Moment) -> Date { time.date(at + 8h) }
+pub fn in_singapore(at: Moment) -> Date {
+  claim if 1970 <= time.date(at).year < 9999 {
+    result.start_of_day() - 8h <= at < result.start_of_day() + 16h
+  }
+
+  time.date(at + 8h)
+}
 
 pub fn shifted(date: Date, days: Int) -> Date {
   date.plus_days(days) else panic("the dates that are shifted are all near today")

@@ -30,6 +30,11 @@ pub data Container {
 pub Container is fields.Fields
 
 pub fn describe(db: State, saved: Stay, today: Date) -> Container {
+  claim if saved.details.arrived <= today {
+    result.charged
+      == saved.charges(db.book, saved.details.departed else today).sum(day => day.amount)
+  }
+
   Details { kind, arrived, .. } = saved.details
   last_day = saved.details.last_day(today)
   latest = db.book.charge_on(kind, arrived, last_day)

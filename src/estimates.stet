@@ -24,6 +24,18 @@ export query for_stay(user: User, now: Now, db: State, reference: Text, leaves: 
     db.stay_at(reference) is some(asked) and result.days == asked.charges(db.book, result.last)
   }
 
+  // No day that has been charged is left out, and a departure that's in range is the one supposed.
+  claim if succeeds and db.stay_at(reference) is some(asked) {
+    if asked.details.departed is some(left) {
+      result.last == left
+    } else {
+      result.last >= in_singapore(now)
+        and if leaves is some(chosen) and 0 <= time.days_between(in_singapore(now), chosen) <= 366 {
+          result.last == chosen
+        }
+    }
+  }
+
   // The page itemizes these days, and `itemize` claims the most about consecutive ones.
   claim if succeeds { are_consecutive(result.days) }
 
