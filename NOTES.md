@@ -1,7 +1,17 @@
 # Notes
 
 ## Open questions
-The brief leaves these open. Each has the answer that the app gives today.
+Each of these can do harm as it's built, so please answer them before a release.
+
+- **Should the app guard against a clock that's set back?** It trusts the server's. If that goes back past midnight, a director can withdraw an edition that had started, which reprices a day that was charged. The app could save the latest day that it has seen, but a clock that once ran ahead would then lock the price book until that day.
+- **Should work at the gate stop a director from publishing?** Any arrival or departure between seeing the preview and confirming does, even if the draft keeps old terms. At a busy gate, they may never get through. The alternative is to stop them only if the draft or the price book has changed.
+- **May the first edition be replaced while there are no stays?** Not once it has started, and its form suggests today. A container that arrived before it can then never be recorded with its true date, and nor can one that arrived over a year before it was published. The alternative is to allow a withdrawal until the first stay, and any earlier start.
+- **How far ahead should a preview look?** The page offers 7, 14 or 30 days. A new rate that no container reaches by then, such as S$1,000 from day 60, shows as "No change" for every customer. The alternative is to look as far as the draft's last step.
+- **Should a container that returns on the day that it left get new free days?** It does, and that day counts in both stays. So a line can restart its free days with a trip through the gate. The alternative is to go on with the old count.
+- **May a past month's statement change?** Any of the staff can change one, by a correction, a late record or a void. The line can read a correction's reason, but a void stay just vanishes. The alternatives are to close each month, or to show lines their void stays.
+- **Should a director's invitations end when they're disabled?** They still work for their week, so a director can come back by one that they sent to a second address. For now, whoever disables them has to withdraw those in People.
+
+The brief leaves these open too. Each has the answer that the app gives today.
 
 - **Whose free days does a container have after it switches?** Those that it was given on arrival. A new edition neither adds to them nor takes any away. If they're used up, and the new edition would still have been free, it pays the new edition's first rate.
 - **Do the days of arrival and departure count?** Both do, as whole calendar days in Singapore.
@@ -11,6 +21,7 @@ The brief leaves these open. Each has the answer that the app gives today.
 - **Is GST included?** No. The figures are estimates before tax, and aren't invoices.
 
 ## Rules that always hold
+Those about today and the past rely on the server's clock.
 
 ### Who may see and do what
 - A visitor can only sign in or choose a password. Nobody gets an account without an invitation.
