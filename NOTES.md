@@ -7,18 +7,7 @@ Each of these can do harm as it's built, so please answer them before a release.
 - **Should work at the gate stop a director from publishing?** Any arrival or departure between seeing the preview and confirming does, even if the draft keeps old terms. At a busy gate, they may never get through. The alternative is to stop them only if the draft or the price book has changed.
 - **May the first edition be replaced while there are no stays?** Not once it has started, and its form suggests today. A container that arrived before it can then never be recorded with its true date, and nor can one that arrived over a year before it was published. The alternative is to allow a withdrawal until the first stay, and any earlier start.
 - **How far ahead should a preview look?** The page offers 7, 14 or 30 days. A new rate that no container reaches by then, such as S$1,000 from day 60, shows as "No change" for every customer. The alternative is to look as far as the draft's last step.
-- **Should a container that returns on the day that it left get new free days?** It does, and that day counts in both stays. So a line can restart its free days with a trip through the gate. The alternative is to go on with the old count.
-- **May a past month's statement change?** Any of the staff can change one, by a correction, a late record or a void. The line can read a correction's reason, but a void stay just vanishes. The alternatives are to close each month, or to show lines their void stays.
 - **Should a director's invitations end when they're disabled?** They still work for their week, so a director can come back by one that they sent to a second address. For now, whoever disables them has to withdraw those in People.
-
-The brief leaves these open too. Each has the answer that the app gives today.
-
-- **Whose free days does a container have after it switches?** Those that it was given on arrival. A new edition neither adds to them nor takes any away. If they're used up, and the new edition would still have been free, it pays the new edition's first rate.
-- **Do the days of arrival and departure count?** Both do, as whole calendar days in Singapore.
-- **Is today a past day?** Yes, since it has been charged already. A new edition starts tomorrow at the earliest. Only the first may start earlier, as there's nothing to reprice.
-- **May staff correct a stay's dates?** Yes, and that changes its charges. They have to give a reason, which the shipping line can read.
-- **Is a withdrawn edition a secret?** Lines saw it while it was published, so they can guess that it's a draft again. What becomes of it after that is hidden.
-- **Is GST included?** No. The figures are estimates before tax, and aren't invoices.
 
 ## Rules that always hold
 Those about today and the past rely on the server's clock.
@@ -50,15 +39,22 @@ Those about today and the past rely on the server's clock.
 ## Other rules
 - An edition prices four types of container: 20 ft dry, 40 ft dry, reefer and dangerous goods. Each has 0 to 90 free days, and one or more rates from S$0.01 to S$100,000, each higher than the last.
 - An edition starts after the one before it, and within a year of the day that it's published. A draft whose date doesn't fit is kept, but can't be previewed or published.
+- The days of arrival and departure both count, as whole calendar days in Singapore.
+- Today has been charged already, so a new edition starts tomorrow at the earliest. Only the first may start earlier, as there's nothing to reprice.
 - A switch reaches every container in the yard, including one that had kept older terms.
+- A container that switches has the free days that it was given on arrival, no more and no fewer. If they're used up, and the new edition would still have been free, it pays the new edition's first rate.
 - A director may publish a draft that they wrote themselves.
 - Lines see an edition as soon as it's published, and it's in their estimates for the days to come. Until the newest edition starts, a director can turn it back into a draft, and the next one takes its number.
+- Lines saw a withdrawn edition while it was published, so they can guess that it's a draft again. What becomes of it after that is hidden.
 - A preview supposes that every container now in the yard stays for the whole period. If an arrival or a departure changes a customer's figures, the director is told, and has to press Publish again.
 - An estimate supposes a departure in a week, or on a chosen day up to a year ahead. This month's statement runs through today.
+- The figures are estimates before GST, and aren't invoices.
 - A container's number needs a correct ISO 6346 check digit. Up to 500 arrivals are recorded together, and if one is refused, none is saved.
 - A container can come back on the day that it left, unless it also arrived that day. That's a new stay with its own free days, and the day counts in both.
 - A stay that's already over can be recorded with both of its dates, even if its container has been back since.
 - A departure is recorded once. To change it, staff correct the stay.
+- Staff may correct a stay's dates, which changes its charges. They have to give a reason, which the shipping line can read.
+- A month is never closed. Any of the staff can change a past month's statement, by a correction, a late record or a void. A void stay just vanishes from it.
 - A stay with the wrong number or line is voided and recorded again. A void stay costs nothing, is seen only by staff, and can't be restored.
 - A list's search, filters and order can have up to 12,000 bytes in all.
 - A line can read its stays' histories, with the names of the staff who made each change.
