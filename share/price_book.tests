@@ -31,6 +31,13 @@ pub fn edition(
 
 pub fn opening_edition() -> Edition { edition("Opening rates", "2027-01-01", :keep, 3, 10) }
 
+// Every kind has five free days, and then pays `rate` until the first of `steps`.
+pub fn flat(starts: Str, transition: Transition, rate: Sgd, steps: List<Step> = []) -> Edition {
+  prices = Tariff { free_days: 5, first_rate: rate, steps }
+  schedule = Schedule { dry_20: prices, dry_40: prices, reefer: prices, dangerous: prices }
+  Edition { title: "Flat", starts: on(starts), transition, schedule }
+}
+
 // Gives "edition:amount" for each day of a 20 ft container's stay, up to March 8.
 fn priced(later: [Edition], arrived: Str = "2027-03-01") -> Text {
   var book = PriceBook { editions: [opening_edition()] }

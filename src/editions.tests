@@ -1,10 +1,13 @@
 // A scene starts on 1 March 2027, just after 17:00 in Singapore.
 import calls { Edit }
 import tasks
-import server/scenarios { TestClient, wait }
-import ../share/price_book { edition, opening_edition }
+import server/scenarios { TestClient, kill, move_clock, start, wait }
+import ../share/money { Sgd }
+import ../share/price_book { edition, flat, opening_edition }
 import ./account { signed_in }
 import ./drafts
+import ./estimates
+import ./gate { open_the_flat_yard }
 import ./main { play }
 import ./people { invited }
 
@@ -115,5 +118,56 @@ test "of two directors who publish for the same day at once, one succeeds" with 
     })
 
     expect directors[0].send(Server.editions.book()).editions.size == 2
+  })
+}
+
+// ## A clock that's set back
+
+const clock_is_behind = "The server's clock is behind"
+
+// From a scene's start, this is until 00:05 on 2 March.
+const until_past_midnight = 7h + 5m
+
+fn restart_with_clock_moved(by: Duration) {
+  kill()
+  move_clock(by)
+  start([])
+}
+
+fn charged_so_far(client: TestClient) -> Sgd {
+  client.send(Server.estimates.for_stay("MER-0001", none)).container.charged
+}
+
+test "an edition that has started isn't withdrawn once the clock is set back" with scenarios {
+  play(() => {
+    (_, _, next) = (open_the_flat_yard(), invited("ann"), flat("2027-03-02", :switch, 30))
+    has_run_in_2037 = each(false, true)
+    if has_run_in_2037 {
+      restart_with_clock_moved(24h * 3653)
+      wait(1m)
+      restart_with_clock_moved(24h * -3653)
+    }
+
+    (director, ann) = (signed_in("director"), signed_in("ann"))
+    draft_and_publish(director, next)
+    wait(until_past_midnight)
+    expect charged_so_far(ann) == 80
+    restart_with_clock_moved(-10m)
+    expect director.send(Server.editions.withdraw(Seen.of(next))) fails e
+      and e.message.starts_with(clock_is_behind)
+    expect charged_so_far(ann) == 50
+    wait(10m)
+    expect charged_so_far(ann) == 80
+  })
+}
+
+test "no edition is published for a day that the clock has gone back from" with scenarios {
+  play(() => {
+    director = open_the_flat_yard()
+    wait(until_past_midnight)
+    restart_with_clock_moved(-10m)
+    expect draft_and_publish(director, flat("2027-03-02", :switch, 30)) fails e
+      and e.message.starts_with(clock_is_behind)
+    draft_and_publish(director, flat("2027-03-03", :switch, 30))
   })
 }

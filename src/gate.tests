@@ -1,8 +1,9 @@
 import tasks
 import test_tabs { css }
 import server/scenarios { TestClient, wait }
-import ../share/price_book { on }
-import ./editions { open_the_book }
+import ../share/price_book { flat, on }
+import ./account { signed_in }
+import ./editions { draft_and_publish, open_the_book }
 import ./lines { add_line }
 import ./main { play }
 import ./people { invited }
@@ -12,6 +13,15 @@ pub fn open_the_yard() -> TestClient {
   director = open_the_book()
   add_line(director, "MER")
   add_line(director, "KES")
+  director
+}
+
+// Edition 1 charges 10 a day, and Merlion's one container has run up 50. Returns the director.
+pub fn open_the_flat_yard() -> TestClient {
+  director = signed_in("director")
+  draft_and_publish(director, flat("2027-01-01", :keep, 10))
+  add_line(director, "MER")
+  _ = record_stay(director, "MER", box, :dry_20, "2027-02-20")
   director
 }
 
