@@ -3,7 +3,7 @@
 import calls { Edit, Seen }
 import time { Date }
 import extra/data_table { Query }
-import server/scenarios { Reply, TestClient, kill, start, wait }
+import server/scenarios { Reply, TestClient, kill, move_clock, start, wait }
 import ../share/money { Sgd }
 import ../share/price_book { DayCharge, Edition, Transition, on, opening_edition }
 import ../share/tariff { Kind, Schedule, Tariff }
@@ -65,6 +65,59 @@ test "previews and lists go back just 90 days" with scenarios {
   ])
 }
 
+// From 1 March. Two of these may be over 30 days apart.
+type ClockOffset = Int where -18 <= it <= 22
+
+type ClockStep = set_clock(offset: ClockOffset, restarts: Bool) | publish(terms: Terms) | withdraw
+
+type ClockSteps = List<ClockStep> where 15 <= it.size <= 25
+
+test "the price book follows a plain yard's, however the clock is set" (steps: ClockSteps)
+    with scenarios {
+  set_time_limit(5m)
+  compare_as_clock_moves(steps)
+}
+
+test "a date is remembered at 30 days ahead of the clock, and forgotten for good at 31"
+    with scenarios {
+  terms = Terms { notice: 1, transition: :switch, free_days: 0, rate: 1, step_gap: 0 }
+  restarts = each(false, true)
+  compare_as_clock_moves([
+    :set_clock(22, restarts),
+    :set_clock(-8, restarts),
+    :publish(terms),
+    :set_clock(-9, restarts),
+    :set_clock(-8, restarts),
+    :publish(terms),
+  ])
+}
+
+fn compare_as_clock_moves(steps: [ClockStep]) {
+  play(() => {
+    var director = open_the_yard()
+    var yard = PlainYard { today: on("2027-03-01"), editions: [opening_edition()] }
+    take_step(edit director, edit yard, :arrive(0, 0, :reefer, 20))
+    take_step(edit director, edit yard, :arrive(1, 1, :dry_20, 0))
+    for step in steps {
+      match step {
+        :set_clock(offset, restarts) => {
+          date = plus(on("2027-03-01"), offset)
+          if restarts { kill() }
+          move_clock(24h * time.days_between(yard.today, date))
+          if restarts { start([]) }
+          wait(1m)
+          director = signed_in("director")
+          yard.set_clock(date)
+        }
+        :publish(terms) => take_step(edit director, edit yard, :publish(terms, 7, none))
+        :withdraw => take_step(edit director, edit yard, :withdraw)
+      }
+
+      expect director.send(Server.editions.book()).editions == yard.editions
+    }
+  })
+}
+
 fn compare_after(steps: [Step]) {
   play(() => {
     var director = open_the_yard()
@@ -115,14 +168,14 @@ fn take_step(edit director: TestClient, edit yard: PlainYard, step: Step) {
     :withdraw => {
       newest = copy (yard.editions.last() else never)
       reply = director.post_call(Server.editions.withdraw(Seen.of(newest)))
-      if is_accepted(reply, expected: newest.starts > yard.today) { _ = yard.editions.pop() }
+      if is_accepted(reply, expected: yard.may_withdraw()) { _ = yard.editions.pop() }
     }
     :pass(days) => {
       kill()
       wait(24h * days)
       start([])
       director = signed_in("director")
-      yard.today = plus(yard.today, days)
+      yard.set_clock(plus(yard.today, days))
     }
   }
 }
@@ -282,7 +335,7 @@ fn expect_preview(
   expect effects.map(it => it.reference) == in_yard.map(it => it.reference)
   for i, plain in in_yard {
     expect effects[i].yard == yard.effect_on([plain], next, days)
-    expect effects[i].day_at_start == plain.arrived.through(next.starts).size
+    expect effects[i].day_at_start == time.days_between(plain.arrived, next.starts) + 1
     shown = director.send(Server.impact.on_stay(id, days, plain.reference))
     expect shown.current == yard.days_of(plain, last)
     expect shown.drafted == yard.with_edition(next).days_of(plain, last)

@@ -17,7 +17,19 @@ pub data PlainStay {
   is_void: Bool = false,
 }
 
-pub data PlainYard { today: Date, editions: List<Edition>, stays: List<PlainStay> = [] }
+// `dates_left` are those that the clock has shown before, and that haven't been forgotten.
+pub data PlainYard {
+  today: Date,
+  dates_left: List<Date> = [],
+  editions: List<Edition>,
+  stays: List<PlainStay> = [],
+}
+
+pub fn PlainYard.set_clock(edit self, date: Date) {
+  @dates_left.push(@today)
+  if @dates_left.any(left => left > plus(date, 30)) { @dates_left.clear() }
+  @today = date
+}
 
 pub fn plus(date: Date, days: Int) -> Date { date.plus_days(days) else never }
 
@@ -86,8 +98,16 @@ fn PlainYard.busy_days(self, stay: PlainStay) -> List<Date> {
     .filter(date => date == stay.arrived or date != stay.departed)
 }
 
+fn PlainYard.is_still_to_come(self, date: Date) -> Bool {
+  date > @today and @dates_left.all(left => date > left)
+}
+
 pub fn PlainYard.may_publish(self, next: Edition) -> Bool {
-  next.starts > @today and @editions.all(edition => edition.starts < next.starts)
+  @is_still_to_come(next.starts) and @editions.all(edition => edition.starts < next.starts)
+}
+
+pub fn PlainYard.may_withdraw(self) -> Bool {
+  @editions.last() is some(newest) and @is_still_to_come(newest.starts)
 }
 
 // ## Previews

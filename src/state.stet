@@ -3,6 +3,7 @@
 part overlap
 part valid_state
 
+import time { Date }
 import server/members
 import server/private_rows { Private }
 import server/saved_state
@@ -42,8 +43,9 @@ pub type State {
   // The code of the line that a customer works for, by user id.
   pub employers: store.Table<Text, Text> = store.Table(),
   pub book: PriceBook = PriceBook {},
+  pub latest_date: Date? = none,  // the latest that the server has run on, in Singapore
   pub drafts: store.Table<Text, Private<DraftEdition>> = store.Table(),  // by id
-  pub decisions: store.Table<Text, Private<Event>> = store.Table(),      // oldest first
+  pub decisions: store.Table<Text, Private<Event>> = store.Table(),  // oldest first
   // By reference. A stay's owner is its line's code.
   pub stays: store.Table<Text, Private<Stay>, store.InMemory, StayIndexes> = store.Table(),
 }
@@ -52,6 +54,21 @@ pub State is store.Tables
 
 pub fn State.line_name(self, code: Str) -> LineName {
   @lines.get(code)?.name else panic("a line is never removed")
+}
+
+// A later date than this is forgotten, so that a clock that once ran ahead can't lock the book.
+const max_days_ahead = 30
+
+// The last day that has been charged. That's `today`, unless the clock has been set back.
+pub fn State.charged_through(self, today: Date) -> Date {
+  claim if @latest_date is some(latest) and 0 <= time.days_between(today, latest) <= 30 {
+    result == latest
+  } else {
+    result == today
+  }
+
+  latest = @latest_date else return today
+  if time.days_between(today, latest) > max_days_ahead { today } else { max(today, latest) }
 }
 
 pub fn State.save_draft(edit self, tx: saved_state.Tx, id: Str, edition: Edition) {
@@ -83,7 +100,7 @@ pub State is saved_state.Stored {
   // This runs after every change, whichever mutation, job or sign-up made it. If a rule is broken,
   // nothing is saved. To add a rule, copy one of these, and test it in state.tests.
   fn rules(before: State, after: State, edit tx: saved_state.Tx) {
-    State { names, lines, employers, book, drafts, decisions, stays: _ } = after
+    State { names, lines, employers, book, latest_date, drafts, decisions, stays: _ } = after
     is_staff = tx.role >= Role.staff.rank()
 
     only_own_name = names.all_changes(before.names, (member_id, _, _) => member_id == tx.user_id)
@@ -112,9 +129,14 @@ pub State is saved_state.Stored {
     kept_director = tx.keeps_rule("only a director publishes or withdraws", director_decides)
     proved require kept_director
 
+    last_charged = before.charged_through(in_singapore(tx.now))
+    date_is_kept = latest_date == before.latest_date or latest_date == last_charged
+    kept_date = tx.keeps_rule("the latest date only moves to the last day charged", date_is_kept)
+    proved require kept_date
+
     // While the book is empty there are no stays, so there's nothing to reprice.
     past_is_fixed =
-      before.book.editions.is_empty() or keeps_the_past(before.book, book, in_singapore(tx.now))
+      before.book.editions.is_empty() or keeps_the_past(before.book, book, last_charged)
     kept_past = tx.keeps_rule("only editions that haven't started come or go", past_is_fixed)
     proved require kept_past
 
@@ -127,7 +149,7 @@ pub State is saved_state.Stored {
 
   // These also run after every change. A new release tests them on all the rows before it starts.
   fn invariants(before: State, after: State, edit checks: saved_state.Checks) {
-    State { names: _, lines, employers, book, drafts, decisions, stays } = after
+    State { names: _, lines, employers, book, latest_date: _, drafts, decisions, stays } = after
 
     has_codes =
       lines.all_changes(before.lines, (code, _, line) => code != terminal and line is not none)

@@ -9,9 +9,10 @@ fn is_allowed(
   user_id: Str,
   role: Int = 0,
   today: Str = "2027-03-01",
+  latest: Str = "2027-03-01",
   make_edit: fn(edit State),
 ) -> Bool {
-  var before = State { book: PriceBook { editions: [opening_edition()] } }
+  var before = State { book: PriceBook { editions: [opening_edition()] }, latest_date: on(latest) }
   before.lines.insert("MER", Line { name: "Merlion Line" })
   put(edit before, stay_from("MER-1", "2027-02-10", "2027-02-20"))
   put(edit before, Stay { ..stay_from("MER-0", "2027-01-10", "2027-01-20"), is_void: true })
@@ -68,6 +69,32 @@ test "an edition that has started is never changed or removed" {
   expect not may_set_book(:director, [])
   expect not may_set_book(:director, [edition("Opening rates", "2027-01-01", :keep, 3, 10.01)])
   expect not may_set_book(:director, [Edition { ..opening_edition(), starts: on("2027-04-01") }])
+}
+
+test "a day that the server has run on keeps its price, unless it's over 30 days ahead" {
+  for (latest, starts, is_free_to_price) in [
+    ("2027-03-02", "2027-03-02", false),
+    ("2027-03-02", "2027-03-03", true),
+    ("2027-03-31", "2027-03-31", false),
+    ("2027-04-01", "2027-03-02", true),
+    ("2027-04-01", "2027-03-01", false),
+    ("2027-02-27", "2027-03-01", false),
+  ] {
+    book = PriceBook { editions: [opening_edition(), edition("Next", starts, :switch, 3, 15)] }
+    expect is_allowed("bo", Role.director.rank(), latest: latest, it => { it.book = book })
+      == is_free_to_price
+  }
+}
+
+fn may_move_latest_date(from: Str, to: Str) -> Bool {
+  is_allowed("", latest: from, it => { it.latest_date = on(to) })
+}
+
+test "the latest date moves only to today, and back only from over 30 days ahead" {
+  expect may_move_latest_date(each("2027-02-28", "2027-04-01"), "2027-03-01")
+  expect not may_move_latest_date(each("2027-03-02", "2027-03-31"), "2027-03-01")
+  expect not may_move_latest_date("2027-03-01", "2027-03-02")
+  expect not is_allowed("", it => { it.latest_date = none })
 }
 
 const noted = Event { what: "Something", user_id: "bo", at: Moment.epoch() }
