@@ -3,14 +3,13 @@
 ## Open questions
 Each of these can do harm as it's built, so please answer them before a release.
 
-- **Should the app guard against a clock that's set back?** It trusts the server's. If that goes back past midnight, a director can withdraw an edition that had started, which reprices a day that was charged. The app could save the latest day that it has seen, but a clock that once ran ahead would then lock the price book until that day.
 - **Should work at the gate stop a director from publishing?** Any arrival or departure between seeing the preview and confirming does, even if the draft keeps old terms. At a busy gate, they may never get through. The alternative is to stop them only if the draft or the price book has changed.
 - **May the first edition be replaced while there are no stays?** Not once it has started, and its form suggests today. A container that arrived before it can then never be recorded with its true date, and nor can one that arrived over a year before it was published. The alternative is to allow a withdrawal until the first stay, and any earlier start.
 - **How far ahead should a preview look?** The page offers 7, 14 or 30 days. A new rate that no container reaches by then, such as S$1,000 from day 60, shows as "No change" for every customer. The alternative is to look as far as the draft's last step.
 - **Should a director's invitations end when they're disabled?** They still work for their week, so a director can come back by one that they sent to a second address. For now, whoever disables them has to withdraw those in People.
 
 ## Rules that always hold
-Those about today and the past rely on the server's clock.
+Those about today and the past hold even if the server's clock is set back, within the limits that README.md gives.
 
 ### Who may see and do what
 - A visitor can only sign in or choose a password. Nobody gets an account without an invitation.
@@ -41,6 +40,7 @@ Those about today and the past rely on the server's clock.
 - An edition starts after the one before it, and within a year of the day that it's published. A draft whose date doesn't fit is kept, but can't be previewed or published.
 - The days of arrival and departure both count, as whole calendar days in Singapore.
 - Today has been charged already, so a new edition starts tomorrow at the earliest. Only the first may start earlier, as there's nothing to reprice.
+- A draft's date doesn't fit while the clock is behind a date that the server has run on, if it starts by then. Its screen says so.
 - A switch reaches every container in the yard, including one that had kept older terms.
 - A container that switches has the free days that it was given on arrival, no more and no fewer. If they're used up, and the new edition would still have been free, it pays the new edition's first rate.
 - A director may publish a draft that they wrote themselves.

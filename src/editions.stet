@@ -16,22 +16,30 @@ export query book(_: User, db: State) -> PriceBook { db.book }
 export query today(_: User, now: Now) -> Date { in_singapore(now) }
 
 // Why an edition can't start on some date.
-pub type Obstacle = too_early | not_after(Date) | too_far
+pub type Obstacle = clock_behind(Date) | too_early | not_after(Date) | too_far
 
-pub fn obstacle(prices: PriceBook, starts: Date, date_today: Date) -> Obstacle? {
+pub fn obstacle(db: State, starts: Date, date_today: Date) -> Obstacle? {
+  spec is_to_come = db.charged_through(date_today) < starts
   claim (result is none)
     == (time.days_between(date_today, starts).abs() <= 366
-      and prices.editions.all(other => other.starts < starts and date_today < starts))
+      and db.book.editions.all(other => other.starts < starts and is_to_come))
 
   if time.days_between(date_today, starts).abs() > 366 { return :too_far }
-  newest = try prices.editions.last()
+  newest = try db.book.editions.last()
+  if clock_obstacle(db, starts, date_today) is some(found) { return found }
   if starts <= date_today { return :too_early }
   if starts <= newest.starts { return :not_after(newest.starts) }
   none
 }
 
+fn clock_obstacle(db: State, starts: Date, date_today: Date) -> Obstacle? {
+  latest = db.charged_through(date_today)
+  if date_today < latest and starts <= latest { :clock_behind(latest) } else { none }
+}
+
 pub fn Obstacle.explained(self) -> Text {
   match self {
+    :clock_behind(latest) => "The server's clock is behind. It has already run on {written(latest)}, so no edition that starts by then can be published or withdrawn."
     :too_early =>
       "It has to start tomorrow or later, since today and earlier days have already been priced."
     :not_after(date) => "It has to start after {written(date)}, when the newest edition does."
@@ -53,7 +61,7 @@ export mutation publish(
 
   access.check_director(staff, "publish an edition")
   edition = access.draft(db, staff, id).edition
-  if obstacle(db.book, edition.starts, in_singapore(tx.now)) is some(found) {
+  if obstacle(db, edition.starts, in_singapore(tx.now)) is some(found) {
     fail calls.invalid(found.explained())
   }
 
@@ -76,6 +84,10 @@ export mutation withdraw(staff: Staff, edit db: State, edit tx: Tx, seen: Seen<E
   var editions = copy db.book.editions
   newest = editions.pop() else fail calls.invalid("That edition has already been withdrawn.")
   seen.check_unchanged(newest, message: "That's no longer the newest edition.")
+  if clock_obstacle(db, newest.starts, in_singapore(tx.now)) is some(found) {
+    fail calls.invalid(found.explained())
+  }
+
   if newest.starts <= in_singapore(tx.now) {
     fail calls.invalid("That edition has started, so it can only be replaced by a new one.")
   }

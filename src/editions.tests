@@ -1,7 +1,8 @@
 // A scene starts on 1 March 2027, just after 17:00 in Singapore.
 import calls { Edit }
 import tasks
-import server/scenarios { TestClient, kill, move_clock, start, wait }
+import test_tabs { css }
+import server/scenarios { TestClient, kill, move_clock, power_loss, start, wait }
 import ../share/money { Sgd }
 import ../share/price_book { edition, flat, opening_edition }
 import ./account { signed_in }
@@ -169,5 +170,44 @@ test "no edition is published for a day that the clock has gone back from" with 
     expect draft_and_publish(director, flat("2027-03-02", :switch, 30)) fails e
       and e.message.starts_with(clock_is_behind)
     draft_and_publish(director, flat("2027-03-03", :switch, 30))
+  })
+}
+
+test "the date is on the disk within a minute of midnight, though nobody calls" with scenarios {
+  play(() => {
+    director = open_the_flat_yard()
+    wait(7h - 2m)
+    wait(2m + 30s)
+    power_loss()
+    move_clock(-10m)
+    start([])
+    expect draft_and_publish(director, flat("2027-03-02", :switch, 30)) fails e
+      and e.message.starts_with(clock_is_behind)
+  })
+}
+
+test "a first edition is published while the clock is behind" with scenarios {
+  play(() => {
+    wait(until_past_midnight)
+    restart_with_clock_moved(-10m)
+    expect open_the_book() succeeds
+  })
+}
+
+test "a director is told that the clock is behind" with scenarios, test_tabs {
+  play(() => {
+    (director, next) = (open_the_flat_yard(), flat("2027-03-02", :switch, 30))
+    id = director.send(Server.drafts.add(next))
+    draft_and_publish(director, next)
+    wait(until_past_midnight)
+    restart_with_clock_moved(-10m)
+    refusal = "{clock_is_behind}. It has already run on 2 Mar 2027"
+
+    tab = director.open_tab("/editions?number=2")
+    tab.click("Withdraw")
+    tab.click("Withdraw edition")
+    expect tab.has_text(css("body"), refusal)
+    tab.visit("/drafts/{id}")
+    expect tab.has_text(css(".alert.warning"), refusal) and not tab.is_visible("Publish")
   })
 }

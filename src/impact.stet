@@ -48,7 +48,7 @@ pub type Preview =
 export query preview(staff: Staff, now: Now, db: State, id: Text, days: Horizon) -> Preview {
   (edition, today, viewer) =
     (access.draft(db, staff, id).edition, in_singapore(now), access.as_staff(staff))
-  if obstacle(db.book, edition.starts, today) is some(found) { return :blocked(found.explained()) }
+  if obstacle(db, edition.starts, today) is some(found) { return :blocked(found.explained()) }
 
   trial = Trial(db.book, edition, days)
   var lines = List<LineEffect>(), containers = List<ContainerEffect>()
@@ -76,9 +76,7 @@ export query on_stay(
   reference: Text,
 ) -> StayPreview {
   (edition, today) = (access.draft(db, staff, id).edition, in_singapore(now))
-  if obstacle(db.book, edition.starts, today) is some(found) {
-    fail calls.invalid(found.explained())
-  }
+  if obstacle(db, edition.starts, today) is some(found) { fail calls.invalid(found.explained()) }
 
   (trial, saved) =
     (Trial(db.book, edition, days), access.one_stay(db, access.as_staff(staff), reference))

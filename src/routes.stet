@@ -9,6 +9,7 @@ import ./editions
 import ./estimates
 import ./gate
 import ./impact
+import ./latest_date
 import ./lines
 import ./overview
 import ./people
@@ -42,6 +43,7 @@ pub fn add(edit router: backend.Router) {
   backend.add_sign_out(edit router, database)
   router.background(() => account_mail.send_codes(database))
   router.background(() => account_mail.send_links(database))
+  router.background(() => latest_date.keep_up())
 }
 
 // Says who sent each request.
