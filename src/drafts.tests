@@ -58,6 +58,23 @@ test "the first draft is written from nothing, and can be deleted" with scenario
   })
 }
 
+test "the first edition's form suggests no date, and says how early it has to start"
+    with scenarios, test_tabs {
+  play(() => {
+    advice = "It has to start no later than the earliest arrival still in the yard."
+    director = signed_in("director")
+    tab = director.open_tab("/new-draft")
+    expect tab.value("Starting date") == "" and tab.is_visible(advice)
+    id = director.send(Server.drafts.add(edition("First", "2027-03-01", :keep, 3, 10)))
+    tab.visit("/drafts/{id}/edit")
+    expect tab.is_visible(advice)
+
+    _ = open_the_book()
+    tab.visit("/new-draft")
+    expect tab.value("Starting date") == "2027-03-15" and not tab.is_visible(advice)
+  })
+}
+
 test "a rate that falls, or has part of a cent, is explained and not saved"
     with scenarios, test_tabs {
   play(() => {

@@ -4,13 +4,15 @@ import tasks
 import test_tabs { css }
 import server/scenarios { TestClient, kill, move_clock, power_loss, start, wait }
 import ../share/money { Sgd }
-import ../share/price_book { edition, flat, opening_edition }
+import ../share/price_book { edition, flat, on, opening_edition }
 import ./account { signed_in }
 import ./drafts
 import ./estimates
-import ./gate { open_the_flat_yard }
+import ./gate { open_the_flat_yard, record_stay }
+import ./lines { add_line }
 import ./main { play }
 import ./people { invited }
+import ./stay { Details }
 
 // The call that a director's page would make, having just shown the draft.
 pub fn publishing(staff: TestClient, id: Str) -> calls.ExportCall<Int> {
@@ -119,6 +121,37 @@ test "of two directors who publish for the same day at once, one succeeds" with 
     })
 
     expect directors[0].send(Server.editions.book()).editions.size == 2
+  })
+}
+
+// ## Before the first stay
+
+test "a first edition that starts too late is replaced, until there's a stay"
+    with scenarios, test_tabs {
+  play(() => {
+    director = signed_in("director")
+    draft_and_publish(director, flat("2027-03-01", :keep, 10))
+    tab = director.open_tab("/editions")
+    tab.click("Withdraw")
+    tab.click("Withdraw edition")
+    tab.click("Edit")
+    tab.type("Starting date", "2027-02-01")
+    tab.click("Save draft")
+    tab.click("Publish")
+    tab.click("Publish edition")
+    first = flat("2027-02-01", :keep, 10)
+    expect tab.is_visible("Edition 1 is published.") and tab.is_visible("Withdraw")
+    expect director.send(Server.editions.book()).editions == [first]
+
+    add_line(director, "MER")
+    reference = record_stay(director, "MER", "CSQU3054383", :dry_20, "2027-02-20")
+    withdrawing = Server.editions.withdraw(Seen.of(first))
+    expect director.send(withdrawing) fails e and e.message.starts_with("That edition has started")
+    details = Details { kind: :dry_20, arrived: on("2027-02-20") }
+    director.send(Server.gate.void(reference, Seen.of(details), "A slip"))
+    expect director.send(withdrawing) fails e and e.message.starts_with("That edition has started")
+    wait(3s)
+    expect not tab.is_visible("Withdraw")
   })
 }
 
