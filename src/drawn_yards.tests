@@ -78,6 +78,14 @@ test "the price book follows a plain yard's, however the clock is set" (steps: C
   compare_as_clock_moves(steps)
 }
 
+test "the price book follows a plain yard's before the first stay, and after it" (
+  before_any_stay: ClockSteps,
+  steps: ClockSteps,
+) with scenarios {
+  set_time_limit(5m)
+  compare_as_clock_moves(steps, before_any_stay: before_any_stay)
+}
+
 test "a date is remembered at 30 days ahead of the clock, and forgotten for good at 31"
     with scenarios {
   terms = Terms { notice: 1, transition: :switch, free_days: 0, rate: 1, step_gap: 0 }
@@ -92,29 +100,14 @@ test "a date is remembered at 30 days ahead of the clock, and forgotten for good
   ])
 }
 
-fn compare_as_clock_moves(steps: [ClockStep]) {
+fn compare_as_clock_moves(steps: [ClockStep], before_any_stay: [ClockStep] = []) {
   play(() => {
     var director = open_the_yard()
     var yard = PlainYard { today: on("2027-03-01"), editions: [opening_edition()] }
+    for step in before_any_stay { take_clock_step(edit director, edit yard, step) }
     take_step(edit director, edit yard, :arrive(0, 0, :reefer, 20))
     take_step(edit director, edit yard, :arrive(1, 1, :dry_20, 0))
-    for step in steps {
-      match step {
-        :set_clock(offset, restarts) => {
-          date = plus(on("2027-03-01"), offset)
-          if restarts { kill() }
-          move_clock(24h * time.days_between(yard.today, date))
-          if restarts { start([]) }
-          wait(1m)
-          director = signed_in("director")
-          yard.set_clock(date)
-        }
-        :publish(terms) => take_step(edit director, edit yard, :publish(terms, 7, none))
-        :withdraw => take_step(edit director, edit yard, :withdraw)
-      }
-
-      expect director.send(Server.editions.book()).editions == yard.editions
-    }
+    for step in steps { take_clock_step(edit director, edit yard, step) }
   })
 }
 
@@ -158,15 +151,10 @@ fn take_step(edit director: TestClient, edit yard: PlainYard, step: Step) {
     :depart(pick, _) | :correct(pick, _, _, _) | :void(pick) => if not yard.stays.is_empty() {
       change_stay(director, edit yard, pick % yard.stays.size, step)
     }
-    :publish(terms, days, meanwhile) => preview_and_publish(
-      edit director,
-      edit yard,
-      edition_from(terms, yard.today),
-      days,
-      meanwhile,
-    )
+    :publish(terms, days, meanwhile) =>
+      preview_and_publish(edit director, edit yard, edition_from(terms, yard), days, meanwhile)
     :withdraw => {
-      newest = copy (yard.editions.last() else never)
+      newest = copy (yard.editions.last() else opening_edition())
       reply = director.post_call(Server.editions.withdraw(Seen.of(newest)))
       if is_accepted(reply, expected: yard.may_withdraw()) { _ = yard.editions.pop() }
     }
@@ -178,6 +166,24 @@ fn take_step(edit director: TestClient, edit yard: PlainYard, step: Step) {
       yard.set_clock(plus(yard.today, days))
     }
   }
+}
+
+fn take_clock_step(edit director: TestClient, edit yard: PlainYard, step: ClockStep) {
+  match step {
+    :set_clock(offset, restarts) => {
+      date = plus(on("2027-03-01"), offset)
+      if restarts { kill() }
+      move_clock(24h * time.days_between(yard.today, date))
+      if restarts { start([]) }
+      wait(1m)
+      director = signed_in("director")
+      yard.set_clock(date)
+    }
+    :publish(terms) => take_step(edit director, edit yard, :publish(terms, 7, none))
+    :withdraw => take_step(edit director, edit yard, :withdraw)
+  }
+
+  expect director.send(Server.editions.book()).editions == yard.editions
 }
 
 fn next_stay(
@@ -257,7 +263,8 @@ fn details_of(plain: PlainStay) -> Details {
   Details { kind: plain.kind, arrived: plain.arrived, departed: plain.departed }
 }
 
-fn edition_from(terms: Terms, today: Date) -> Edition {
+// A first edition starts in the past, so that most arrivals have a price.
+fn edition_from(terms: Terms, yard: PlainYard) -> Edition {
   schedule = Schedule {
     dry_20: tariff_from(terms, 1),
     dry_40: tariff_from(terms, 2),
@@ -267,7 +274,10 @@ fn edition_from(terms: Terms, today: Date) -> Edition {
 
   Edition {
     title: "Drawn",
-    starts: plus(today, terms.notice),
+    starts: plus(
+      yard.today,
+      if yard.editions.is_empty() { terms.notice - 65 } else { terms.notice },
+    ),
     transition: terms.transition,
     schedule,
   }

@@ -8,6 +8,7 @@ import ../share/price_book { Edition, PriceBook }
 import ./access
 import ./history
 import ./impact { Proposal }
+import ./roles { Role }
 import ./state { Event, State }
 
 export query book(_: User, db: State) -> PriceBook { db.book }
@@ -79,6 +80,13 @@ export mutation publish(
 // Turns the newest edition back into a draft, whose id is returned.
 export mutation withdraw(staff: Staff, edit db: State, edit tx: Tx, seen: Seen<Edition>) -> Text {
   claim if succeeds { db.book.editions + [seen.value] == old db.book.editions }
+
+  // Until there's a stay, a director can always undo the newest edition.
+  claim if staff.role >= Role.director.rank()
+      and old db.stays.size() == 0
+      and old db.book.editions.last() == seen.value {
+    succeeds
+  }
 
   access.check_director(staff, "withdraw an edition")
   var editions = copy db.book.editions

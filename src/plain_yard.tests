@@ -83,7 +83,8 @@ pub fn PlainYard.lately_left(self, line: Str) -> List<PlainStay> {
 // Whether a stay may be added, or replace the one that has its reference.
 pub fn PlainYard.allows(self, stay: PlainStay) -> Bool {
   last = stay.departed else @today
-  if stay.is_void or not (@editions[0].starts <= stay.arrived <= last <= @today) { return false }
+  first = @editions.first() else return false
+  if stay.is_void or not (first.starts <= stay.arrived <= last <= @today) { return false }
   @stays.all(other => {
     other.is_void
       or other.number != stay.number
@@ -103,11 +104,12 @@ fn PlainYard.is_still_to_come(self, date: Date) -> Bool {
 }
 
 pub fn PlainYard.may_publish(self, next: Edition) -> Bool {
+  if @editions.is_empty() { return true }
   @is_still_to_come(next.starts) and @editions.all(edition => edition.starts < next.starts)
 }
 
 pub fn PlainYard.may_withdraw(self) -> Bool {
-  @editions.last() is some(newest) and @is_still_to_come(newest.starts)
+  @editions.last() is some(newest) and (@stays.is_empty() or @is_still_to_come(newest.starts))
 }
 
 // ## Previews
