@@ -23,11 +23,12 @@ export query one(staff: Staff, db: State, id: Text) -> ShownDraft {
 }
 
 // What a new draft begins from: the newest edition's rates, and two weeks' notice.
-pub data Suggestion { starts: Date, schedule: Schedule? }
+pub data Suggestion { starts: Date, schedule: Schedule }
 
-export query suggestion(_: Staff, now: Now, db: State) -> Suggestion {
+// There's none for the first edition, whose date depends on arrivals that aren't recorded yet.
+export query suggestion(_: Staff, now: Now, db: State) -> Suggestion? {
   today = in_singapore(now)
-  newest = db.book.editions.last() else return Suggestion { starts: today, schedule: none }
+  newest = try db.book.editions.last()
   Suggestion { starts: shifted(max(today, newest.starts), 14), schedule: newest.schedule }
 }
 

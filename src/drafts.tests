@@ -40,6 +40,7 @@ test "the first draft is written from nothing, and can be deleted" with scenario
   play(() => {
     tab = signed_in("director").open_tab("/new-draft")
     tab.type("Title", "Flat rates")
+    tab.type("Starting date", "2027-03-01")
     for i, kind in Kind.all {
       tab.type("{kind.label}: free days", "{i}")
       tab.type("{kind.label}: first rate", "{i + 1}.5")

@@ -92,19 +92,23 @@ export mutation withdraw(staff: Staff, edit db: State, edit tx: Tx, seen: Seen<E
   var editions = copy db.book.editions
   newest = editions.pop() else fail calls.invalid("That edition has already been withdrawn.")
   seen.check_unchanged(newest, message: "That's no longer the newest edition.")
-  if clock_obstacle(db, newest.starts, in_singapore(tx.now)) is some(found) {
-    fail calls.invalid(found.explained())
-  }
-
-  if newest.starts <= in_singapore(tx.now) {
-    fail calls.invalid("That edition has started, so it can only be replaced by a new one.")
-  }
+  if db.has_had_a_stay() { check_not_started(db, newest, in_singapore(tx.now)) }
 
   record(edit db, edit tx, "Withdrew", db.book.editions.size, newest)
   db.book = PriceBook { editions }
   id = tx.new_id()
   db.save_draft(tx, id, newest)
   id
+}
+
+fn check_not_started(db: State, edition: Edition, date_today: Date) {
+  if clock_obstacle(db, edition.starts, date_today) is some(found) {
+    fail calls.invalid(found.explained())
+  }
+
+  if edition.starts <= date_today {
+    fail calls.invalid("That edition has started, so it can only be replaced by a new one.")
+  }
 }
 
 fn record(edit db: State, edit tx: Tx, verb: Str, number: Int, edition: Edition) {

@@ -6,6 +6,7 @@ import server/scenarios { TestClient, kill, move_clock, power_loss, start, wait 
 import ../share/money { Sgd }
 import ../share/price_book { edition, flat, on, opening_edition }
 import ./account { signed_in }
+import ./containers { fill_the_yard }
 import ./drafts
 import ./estimates
 import ./gate { open_the_flat_yard, record_stay }
@@ -95,9 +96,9 @@ test "a draft that has been edited isn't published or deleted unread" with scena
   })
 }
 
-test "an edition can be withdrawn until it starts" with scenarios {
+test "once there's a stay, an edition can be withdrawn until it starts" with scenarios {
   play(() => {
-    (director, next) = (open_the_book(), starting("2027-03-02"))
+    (director, next) = (fill_the_yard(), starting("2027-03-02"))
     draft_and_publish(director, next)
     id = director.send(Server.editions.withdraw(Seen.of(next)))
     expect director.send(Server.editions.book()).editions == [opening_edition()]
@@ -152,6 +153,15 @@ test "a first edition that starts too late is replaced, until there's a stay"
     expect director.send(withdrawing) fails e and e.message.starts_with("That edition has started")
     wait(3s)
     expect not tab.is_visible("Withdraw")
+  })
+}
+
+test "a first edition starts up to a year back" with scenarios {
+  play(() => {
+    director = signed_in("director")
+    expect draft_and_publish(director, starting("2026-02-27")) fails e
+      and e.message == "It has to start within a year of today."
+    draft_and_publish(director, starting("2026-02-28"))
   })
 }
 
@@ -219,11 +229,11 @@ test "the date is on the disk within a minute of midnight, though nobody calls" 
   })
 }
 
-test "a first edition is published while the clock is behind" with scenarios {
+test "a first edition is published and withdrawn while the clock is behind" with scenarios {
   play(() => {
     wait(until_past_midnight)
     restart_with_clock_moved(-10m)
-    expect open_the_book() succeeds
+    expect open_the_book().send(Server.editions.withdraw(Seen.of(opening_edition()))) succeeds
   })
 }
 

@@ -13,6 +13,9 @@ import ./stay { Details, Stay }
 pub type Reason = Text
   where not it.is_blank() and it.char_count() <= 200, "Give a reason, in up to 200 characters."
 
+// This is only for staff, since it would tell a line of another's stay.
+export query has_had_a_stay(_: Staff, db: State) -> Bool { db.has_had_a_stay() }
+
 // Records all of the containers or none, and returns their stays' references. `departed` is for
 // stays that are already over, which would otherwise overlap any later stay of their containers.
 export mutation arrive(

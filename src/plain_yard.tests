@@ -145,8 +145,8 @@ pub fn PlainYard.line_effect(self, code: Str, name: Str, next: Edition, days: In
 
 // What stays as long as these would cost if they began with the newest edition.
 fn PlainYard.cost_afresh(self, stays: [PlainStay]) -> Sgd {
-  arrived = @editions.last()?.starts else never
   stays.sum(stay => {
+    arrived = @editions.last()?.starts else never
     length = stay.arrived.through(stay.departed else never).size
     @cost([PlainStay { ..stay, arrived, departed: none }], arrived, length)
   })

@@ -56,7 +56,11 @@ pub fn State.line_name(self, code: Str) -> LineName {
   @lines.get(code)?.name else panic("a line is never removed")
 }
 
-// A later date than this is forgotten, so that a clock that once ran ahead can't lock the book.
+// A void stay counts too.
+pub fn State.has_had_a_stay(self) -> Bool { @stays.size() > 0 }
+
+// A date that's further ahead of the clock is forgotten, so that a clock that once ran ahead can't
+// lock the book for long.
 const max_days_ahead = 30
 
 // The last day that has been charged. That's `today`, unless the clock has been set back.
@@ -134,10 +138,12 @@ pub State is saved_state.Stored {
     kept_date = tx.keeps_rule("the latest date only moves to the last day charged", date_is_kept)
     proved require kept_date
 
-    // While the book is empty there are no stays, so there's nothing to reprice.
-    past_is_fixed =
-      before.book.editions.is_empty() or keeps_the_past(before.book, book, last_charged)
-    kept_past = tx.keeps_rule("only editions that haven't started come or go", past_is_fixed)
+    // While the book is empty there are no stays, and without stays there's nothing to reprice.
+    past_is_fixed = before.book.editions.is_empty()
+      or keeps_the_past(before.book, book, last_charged)
+      or (before.stays.size() == 0
+        and book.editions == before.book.editions[..before.book.editions.size - 1])
+    kept_past = tx.keeps_rule("no day that has been charged is repriced", past_is_fixed)
     proved require kept_past
 
     tx.guard_rule(

@@ -65,10 +65,24 @@ test "only a director publishes, and only for a day that's still to come" {
   expect not may_set_book(:director, [first, Edition { ..tomorrow, starts: on("2027-03-01") }])
 }
 
-test "an edition that has started is never changed or removed" {
+test "once there's a stay, an edition that has started is never changed or removed" {
   expect not may_set_book(:director, [])
   expect not may_set_book(:director, [edition("Opening rates", "2027-01-01", :keep, 3, 10.01)])
   expect not may_set_book(:director, [Edition { ..opening_edition(), starts: on("2027-04-01") }])
+}
+
+fn may_set_book_of_empty_yard(editions: List<Edition>) -> Bool {
+  before = State { book: PriceBook { editions: [opening_edition()] } }
+  var tx = saved_state.fake_tx("bo", on("2027-03-01").start_of_day(), Role.director.rank())
+  saved_state.run_rules(before, State { book: PriceBook { editions } }, edit tx)
+  tx.broken_rule is none
+}
+
+test "before the first stay, an edition that has started can go, but can't come or change" {
+  expect may_set_book_of_empty_yard([])
+  expect not may_set_book_of_empty_yard([edition("Opening rates", "2027-01-01", :keep, 3, 10.01)])
+  started = edition("Next", "2027-03-01", :switch, 3, 15)
+  expect not may_set_book_of_empty_yard([opening_edition(), started])
 }
 
 test "a day that the server has run on keeps its price, unless it's over 30 days ahead" {

@@ -17,7 +17,7 @@ pub view PublishButton(draft_id: Text, proposal: Proposal) {
     class="primary"
     on.click={
       question = "Publish edition {proposal.number}, starting {written(proposal.edition.starts)}?"
-      detail = "{transition_sentence(proposal.number, proposal.edition)} Shipping lines will see it at once. Once it has started, it can't be changed or withdrawn."
+      detail = "{transition_sentence(proposal.number, proposal.edition)} Shipping lines will see it at once. Once it has started and any stay has been recorded, it can't be changed or withdrawn."
       if await dialog.confirm(question, detail, accept: "Publish edition") {
         number = await Server.editions.publish(draft_id, @decision.seen)
         toasts.show("Edition {number} is published.", kind: :success)

@@ -5,6 +5,7 @@ import router
 import ../../share/price_book { Edition }
 import ../../share/tariff { Kind, Tariff }
 import ../../src/drafts
+import ../../src/editions
 import ./layout { Field, Shell }
 import ./parts { FormButtons }
 
@@ -12,8 +13,10 @@ view NewDraft() at "/new-draft" in Shell {
   live suggestion = await Server.drafts.suggestion()
   var draft = Draft<Edition>.blank().preset((edit new) => {
     new.transition.set(:keep)
-    new.starts.set(@suggestion.starts)
-    if @suggestion.schedule is some(schedule) { new.schedule.set(schedule) }
+    if @suggestion is some(suggestion) {
+      new.starts.set(suggestion.starts)
+      new.schedule.set(suggestion.schedule)
+    }
   })
 
   <title>"New draft"</title>
@@ -31,13 +34,14 @@ view NewDraft() at "/new-draft" in Shell {
       router.push("/drafts/{id}")
     }
   >
-    <EditionFields edition={edit @draft}/>
+    <EditionFields edition={edit @draft} is_first={@suggestion is none}/>
     <FormButtons submit="Save draft" on.cancel={router.push("/editions")}/>
   </form>
 }
 
 view EditDraft(id: Text) at "/drafts/{id}/edit" in Shell {
   live saved = await Server.drafts.one(id)
+  live book = await Server.editions.book()
   var draft = Draft.of(@saved.edition)
 
   <title>"Edit draft"</title>
@@ -50,15 +54,17 @@ view EditDraft(id: Text) at "/drafts/{id}/edit" in Shell {
       router.push("/drafts/{id}")
     }
   >
-    <EditionFields edition={edit @draft}/>
+    <EditionFields edition={edit @draft} is_first={@book.editions.is_empty()}/>
     <FormButtons submit="Save draft" on.cancel={router.push("/drafts/{id}")}/>
   </form>
 }
 
-view EditionFields(edit edition: Draft<Edition>) {
+const first_date_hint = "It has to start no later than the earliest arrival still in the yard."
+
+view EditionFields(edit edition: Draft<Edition>, is_first: Bool) {
   <div class="pair">
     <Field label="Title" value={edit @edition.title} required/>
-    <Field label="Starting date" type="date" value={edit @edition.starts} required/>
+    <Field label="Starting date" hint={if is_first { first_date_hint } else { "" }} type="date" value={edit @edition.starts} required/>
   </div>
   <fieldset>
     <legend>"Containers that are already in the yard"</legend>

@@ -2,10 +2,11 @@
 import icons { Icon }
 import widgets/tabs
 import ../../share/dates { written, written_time }
-import ../../share/price_book { PriceBook }
+import ../../share/price_book { Edition, PriceBook }
 import ../../src/account
 import ../../src/drafts
 import ../../src/editions
+import ../../src/gate
 import ./decision_buttons { WithdrawButton }
 import ./edition_parts { transition_sentence }
 import ./layout { Shell }
@@ -19,7 +20,6 @@ view PriceBookScreen(edit number: Int? = none) at "/editions" in Shell {
   live numbers = List.filled_by(@book.editions.size, i => @book.editions.size - i)
   live current = @book.count_started(@today)
   live selected = @numbers.first_where(it => it == @number) else max(1, @current)
-  live may_withdraw = @me.is_director and @selected == @numbers.size and @selected > @current
 
   <title>"Price book"</title>
   <header>
@@ -50,13 +50,13 @@ view PriceBookScreen(edit number: Int? = none) at "/editions" in Shell {
       }
     </tabs.Tabs>
     <tabs.Panel id="editions" class="stack">
-      <EditionTerms book={@book} number={@selected} may_withdraw={@may_withdraw}/>
+      <EditionTerms book={@book} number={@selected} has_started={@selected <= @current} is_director={@me.is_director}/>
     </tabs.Panel>
   }
   if @me.is_staff { <BackOffice/> }
 }
 
-view EditionTerms(book: PriceBook, number: Int, may_withdraw: Bool) {
+view EditionTerms(book: PriceBook, number: Int, has_started: Bool, is_director: Bool) {
   edition = book.editions.get(number - 1) else return
   until = if book.editions.get(number) is some(next) {
     " to {written(dates.shifted(next.starts, -1))}"
@@ -72,9 +72,19 @@ view EditionTerms(book: PriceBook, number: Int, may_withdraw: Bool) {
         {transition_sentence(number, edition)}
       </p>
     </hgroup>
-    if may_withdraw { <div class="end"><WithdrawButton edition={edition}/></div> }
+    if is_director and number == book.editions.size {
+      <Withdrawal edition={edition} has_started={has_started}/>
+    }
   </div>
   <ScheduleCards schedule={edition.schedule}/>
+}
+
+view Withdrawal(edition: Edition, has_started: Bool) {
+  live has_had_a_stay = Server.gate.has_had_a_stay()
+
+  if not has_started or @has_had_a_stay == false {
+    <div class="end"><WithdrawButton edition={edition}/></div>
+  }
 }
 
 view BackOffice() {
