@@ -1,10 +1,12 @@
+import calls { Edit, Seen }
 import test_tabs { css }
 import server/scenarios { TestClient, wait }
-import ../share/price_book { Transition, edition, on }
-import ./container_number { with_check_digit }
+import ../share/price_book { Transition, edition, flat, on }
+import ../share/tariff { Step, StepDay }
 import ./containers { fill_the_yard, table_rows }
 import ./editions { draft_and_publish, publishing }
-import ./gate { record_stay }
+import ./gate { open_the_flat_yard, record_stay }
+import ./lines { add_line }
 import ./main { play }
 import ./people { invited }
 import ./estimates { figures }
@@ -26,18 +28,6 @@ test "once it's published, each estimate changes by just what the preview said" 
     _ = director.send(publishing(director, id))
     expect containers.size == 3
     expect containers.map(it => cost_to_march_8(director, it.reference)) == foreseen
-  })
-}
-
-test "a draft isn't published if its effect has changed since the director saw it" with scenarios {
-  play(() => {
-    director = fill_the_yard()
-    id = director.send(Server.drafts.add(dearer(:switch)))
-    call = publishing(director, id)
-    _ = record_stay(director, "KES", with_check_digit("KESU000001"), :dangerous, "2027-02-01")
-    expect director.send(call) fails e
-      and e.message.starts_with("The draft or its effect has changed")
-    expect director.send(publishing(director, id)) == 2
   })
 }
 
@@ -127,7 +117,7 @@ test "a director whose draft is edited while they confirm is stopped, and can lo
     id = sam.send(Server.drafts.add(dearer(:keep)))
     tab = director.open_tab("/drafts/{id}")
     tab.click("Publish")
-    _ = sam.send(Server.drafts.change(id, calls.Edit.of(dearer(:keep), dearer(:switch))))
+    _ = sam.send(Server.drafts.change(id, Edit.of(dearer(:keep), dearer(:switch))))
     wait(5s)
     tab.click("Publish edition")
     expect tab.has_text(css("body"), "has changed")
@@ -154,5 +144,80 @@ test "a draft is compared with each stay's own terms, and with the newest editio
     expect table_rows(tab, "Customers")
       .has("Merlion Line | 2 | S$840.00 | S$420.00 | −S$420.00 −50.0% | −S$150.00 −75.0%")
     expect rates_shown(tab, :dry_20).ends_with("Day 11 on S$80.00 S$20.00")
+  })
+}
+
+// This has the flat yard's rates, until they rise to 1,000 a day.
+fn late_rise(from_day: StepDay = 60, transition: Transition = :switch) -> Edition {
+  flat("2027-03-15", transition, 10, steps: [Step { from_day, rate: 1_000 }])
+}
+
+// ## What may happen while a director confirms
+
+test "work at the gate updates a director's figures, and doesn't stop them"
+    with scenarios, test_tabs {
+  play(() => {
+    (director, (sam, _)) = (open_the_flat_yard(), invited("sam", :staff))
+    tab = director.open_tab("/drafts/{sam.send(Server.drafts.add(late_rise()))}")
+    tab.click("Publish")
+    add_line(sam, "KES")
+    _ = record_stay(sam, "KES", "TOLU4734787\nMSKU9070323", :reefer, "2027-03-01")
+    leaving = Seen.of(Details { kind: :dry_20, arrived: on("2027-02-20") })
+    sam.send(Server.gate.depart("MER-0001", leaving, on("2027-03-01")))
+    has_caught_up = each(false, true)
+    if has_caught_up {
+      wait(5s)
+      expect figures(tab)[1] == "Their charges, 15–21 Mar | S$140.00 | S$140.00 on their old terms"
+    }
+
+    tab.click("Publish edition")
+    expect sam.send(Server.editions.book()).editions.last() == late_rise()
+    expect tab.is_visible("Edition 2 is published.")
+  })
+}
+
+// Edition 2 keeps old terms, so the draft's figures are the same whatever its rates are.
+test "a director is stopped if an edition is replaced while they confirm"
+    with scenarios, test_tabs {
+  play(() => {
+    (director, (dee, _)) = (open_the_flat_yard(), invited("dee", :director))
+    draft_and_publish(dee, flat("2027-03-10", :keep, 20))
+    tab = director.open_tab("/drafts/{dee.send(Server.drafts.add(late_rise()))}")
+    tab.click("Publish")
+    _ = dee.send(Server.editions.withdraw(Seen.of(flat("2027-03-10", :keep, 20))))
+    draft_and_publish(dee, flat("2027-03-10", :keep, 25))
+    wait(each(0s, 5s))
+    tab.click("Publish edition")
+    expect dee.send(Server.editions.book()).editions.size == 2
+    expect tab.has_text(css("body"), "has changed")
+  })
+}
+
+test "a director is stopped if one of the draft's rates changes while they confirm"
+    with scenarios, test_tabs {
+  play(() => {
+    (director, (sam, _)) = (open_the_flat_yard(), invited("sam", :staff))
+    id = sam.send(Server.drafts.add(late_rise()))
+    tab = director.open_tab("/drafts/{id}")
+    tab.click("Publish")
+    var edited = late_rise()
+    edited.schedule.reefer.first_rate = 11
+    _ = sam.send(Server.drafts.change(id, Edit.of(late_rise(), edited)))
+    wait(each(0s, 5s))
+    tab.click("Publish edition")
+    expect sam.send(Server.editions.book()).editions.size == 1
+    expect tab.has_text(css("body"), "has changed")
+  })
+}
+
+test "the confirmation closes if the draft's date stops fitting" with scenarios, test_tabs {
+  play(() => {
+    director = open_the_flat_yard()
+    tab = director.open_tab("/drafts/{director.send(Server.drafts.add(late_rise()))}")
+    tab.click("Publish")
+    draft_and_publish(invited("dee", :director).0, flat("2027-03-20", :keep, 20))
+    wait(5s)
+    expect tab.has_text(css("body"), "This page changed before you could answer")
+    expect tab.has_text(css(".alert.warning"), "It has to start after 20 Mar 2027")
   })
 }
