@@ -42,6 +42,7 @@ type Step =
   | void(stay: Pick)
   | publish(terms: Terms, days: Horizon, meanwhile: Step?)
   | withdraw
+  | replace_newest(terms: Terms)
   | pass(days: Days)
 
 type Steps = List<Step> where 30 <= it.size <= 50
@@ -158,6 +159,11 @@ fn take_step(edit director: TestClient, edit yard: PlainYard, step: Step) {
       reply = director.post_call(Server.editions.withdraw(Seen.of(newest)))
       if is_accepted(reply, expected: yard.may_withdraw()) { _ = yard.editions.pop() }
     }
+    :replace_newest(terms) => if yard.editions.last()?.starts is some(starts) {
+      take_step(edit director, edit yard, :withdraw)
+      other = Edition { ..edition_from(terms, yard), starts }
+      preview_and_publish(edit director, edit yard, other, 7, none)
+    }
     :pass(days) => {
       kill()
       wait(24h * days)
@@ -237,19 +243,21 @@ fn preview_and_publish(
     return
   }
 
-  seen = expect_preview(director, yard, id, next, days)
+  (seen, editions_seen) = (expect_preview(director, yard, id, next, days), copy yard.editions)
   if meanwhile is some(step) { take_step(edit director, edit yard, step) }
 
   last = plus(next.starts, days - 1)
   before = line_codes.map(line => estimated_total(director, yard, line, last))
   reply = director.post_call(Server.editions.publish(id, Seen.of(seen)))
-  if yard.may_publish(next) and seen != proposal_for(yard, next, days) {
+  if yard.may_publish(next) and yard.editions != editions_seen {
     expect reply.text_at("code") == "changed_elsewhere"
   } else if is_accepted(reply, expected: yard.may_publish(next)) {
-    yard.editions.push(next)
     for i, line in line_codes {
-      expect estimated_total(director, yard, line, last) - before[i] == seen.lines[i].yard.change
+      expect estimated_total(director, yard, line, last) - before[i]
+        == yard.effect_on(yard.in_yard(line), next, days).change
     }
+
+    yard.editions.push(next)
   }
 }
 

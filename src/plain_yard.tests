@@ -104,7 +104,7 @@ fn PlainYard.is_still_to_come(self, date: Date) -> Bool {
 }
 
 pub fn PlainYard.may_publish(self, next: Edition) -> Bool {
-  if @editions.is_empty() { return true }
+  if @editions.is_empty() { return next.starts >= plus(@today, -366) }
   @is_still_to_come(next.starts) and @editions.all(edition => edition.starts < next.starts)
 }
 
