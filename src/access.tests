@@ -4,14 +4,14 @@ import extra/data_table { Query }
 import server/access_test { Customer }
 import server/scenarios { TestClient, anonymous }
 import server/two_worlds
-import ../share/price_book { Edition, edition, on }
+import ../share/price_book { Edition, PriceBook, edition, on, opening_edition }
 import ./account { signed_in }
 import ./containers { Status, fill_the_yard }
 import ./drafts
-import ./editions { draft_and_publish, publishing }
+import ./editions { Publication, draft_and_publish, publishing }
 import ./estimates
 import ./gate { open_the_yard, record_stay }
-import ./impact { Proposal }
+import ./impact
 import ./main { play }
 import ./people { invited }
 import ./stay { Details }
@@ -197,11 +197,11 @@ fn try_staff_calls(
   number: Str = handed_on,
 ) {
   next = next_edition()
-  proposal = Proposal { number: 2, edition: next, days: 7, lines: [] }
+  publication = Publication { book: PriceBook { editions: [opening_edition()] }, edition: next }
   _ = outsider.post_call(Server.drafts.add(next))
   _ = outsider.post_call(Server.drafts.change(draft_id, Edit.of(next, next)))
   _ = outsider.post_call(Server.drafts.delete(draft_id, Seen.of(next)))
-  _ = outsider.post_call(Server.editions.publish(draft_id, Seen.of(proposal)))
+  _ = outsider.post_call(Server.editions.publish(draft_id, Seen.of(publication)))
   _ = outsider.post_call(Server.editions.withdraw(Seen.of(next)))
   _ = outsider.post_call(Server.impact.preview(draft_id, 7))
   _ = outsider.post_call(Server.impact.on_stay(draft_id, 7, reference))

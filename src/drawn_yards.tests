@@ -5,12 +5,12 @@ import time { Date }
 import extra/data_table { Query }
 import server/scenarios { Reply, TestClient, kill, move_clock, start, wait }
 import ../share/money { Sgd }
-import ../share/price_book { DayCharge, Edition, Transition, on, opening_edition }
+import ../share/price_book { DayCharge, Edition, PriceBook, Transition, on, opening_edition }
 import ../share/tariff { Kind, Schedule, Tariff }
 import ./account { signed_in }
 import ./containers { Status }
 import ./drafts
-import ./editions { publishing }
+import ./editions { Publication, publishing }
 import ./estimates
 import ./gate { open_the_yard }
 import ./impact { Horizon, Proposal }
@@ -243,13 +243,14 @@ fn preview_and_publish(
     return
   }
 
-  (seen, editions_seen) = (expect_preview(director, yard, id, next, days), copy yard.editions)
+  shown = expect_preview(director, yard, id, next, days)
+  seen = Publication { book: shown.book, edition: shown.edition }
   if meanwhile is some(step) { take_step(edit director, edit yard, step) }
 
   last = plus(next.starts, days - 1)
   before = line_codes.map(line => estimated_total(director, yard, line, last))
   reply = director.post_call(Server.editions.publish(id, Seen.of(seen)))
-  if yard.may_publish(next) and yard.editions != editions_seen {
+  if yard.may_publish(next) and yard.editions != seen.book.editions {
     expect reply.text_at("code") == "changed_elsewhere"
   } else if is_accepted(reply, expected: yard.may_publish(next)) {
     for i, line in line_codes {
@@ -334,7 +335,7 @@ fn proposal_for(yard: PlainYard, next: Edition, days: Horizon) -> Proposal {
     yard.line_effect("KES", "Kestrel", next, days),
     yard.line_effect("MER", "Merlion Line", next, days),
   ]
-  Proposal { number: yard.editions.size + 1, edition: next, days, lines }
+  Proposal { book: PriceBook { editions: yard.editions }, edition: next, days, lines }
 }
 
 // Returns what the director saw.

@@ -7,7 +7,6 @@ import ../share/dates { in_singapore, written }
 import ../share/price_book { Edition, PriceBook }
 import ./access
 import ./history
-import ./impact { Proposal }
 import ./roles { Role }
 import ./state { Event, State }
 
@@ -48,17 +47,30 @@ pub fn Obstacle.explained(self) -> Text {
   }
 }
 
+// All that a director decides on: a draft, and the book that they saw it against. Its effect on the
+// yard is left out, since every arrival changes that.
+pub data Publication { book: PriceBook, edition: Edition }
+
 // Returns the new edition's number.
+// allow(mass-assignment): The book that's sent is only compared with the saved one.
 export mutation publish(
   staff: Staff,
   edit db: State,
   edit tx: Tx,
   id: Text,
-  seen: Seen<Proposal>,
+  seen: Seen<Publication>,
 ) -> Int {
   claim if succeeds {
-    db.book.editions == old db.book.editions + [seen.value.edition] and result == seen.value.number
+    db.book.editions == seen.value.book.editions + [seen.value.edition]
+      and result == db.book.editions.size
   }
+
+  // Nothing else stops a director, so no work at the gate can.
+  claim succeeds
+    == (staff.role >= Role.director.rank()
+      and (old db).draft_at(id) == seen.value.edition
+      and old db.book == seen.value.book
+      and obstacle(old db, seen.value.edition.starts, in_singapore(old tx.now)) is none)
 
   access.check_director(staff, "publish an edition")
   edition = access.draft(db, staff, id).edition
@@ -66,10 +78,9 @@ export mutation publish(
     fail calls.invalid(found.explained())
   }
 
-  :ready(proposal, _) = impact.preview(staff, tx.now, db, id, seen.value.days) else never
   seen.check_unchanged(
-    proposal,
-    message: "The draft or its effect has changed. Look it over, and publish again.",
+    Publication { book: db.book, edition },
+    message: "The draft or the price book has changed. Look it over, and publish again.",
   )
   db.book = db.book.followed_by(edition)
   db.drafts.remove(id)

@@ -17,18 +17,12 @@ import ./stay { Details }
 
 // The call that a director's page would make, having just shown the draft.
 pub fn publishing(staff: TestClient, id: Str) -> calls.ExportCall<Int> {
-  proposal = match staff.send(Server.impact.preview(id, 7)) {
-    :ready(shown, _) => shown
-    // The page has no button then, but anyone can make the call.
-    :blocked(_) => Proposal {
-      number: 2,
-      edition: staff.send(Server.drafts.one(id)).edition,
-      days: 7,
-      lines: [],
-    }
+  shown = Publication {
+    book: staff.send(Server.editions.book()),
+    edition: staff.send(Server.drafts.one(id)).edition,
   }
 
-  Server.editions.publish(id, Seen.of(proposal))
+  Server.editions.publish(id, Seen.of(shown))
 }
 
 pub fn draft_and_publish(director: TestClient, terms: Edition) {

@@ -38,8 +38,8 @@ pub data LineEffect { code: Text, name: Text, in_yard: Int, yard: YardEffect, fu
 
 pub LineEffect is fields.Fields
 
-// All that a director decides on. `number` is the one that the edition would get.
-pub data Proposal { number: Int, edition: Edition, days: Horizon, lines: List<LineEffect> }
+// A draft, and what it would do to each line if it were added to `book`.
+pub data Proposal { book: PriceBook, edition: Edition, days: Horizon, lines: List<LineEffect> }
 
 pub type Preview =
   | ready(proposal: Proposal, containers: List<ContainerEffect>)
@@ -61,7 +61,7 @@ export query preview(staff: Staff, now: Now, db: State, id: Text, days: Horizon)
     containers.append(in_yard)
   }
 
-  :ready(Proposal { number: db.book.editions.size + 1, edition, days, lines }, containers)
+  :ready(Proposal { book: db.book, edition, days, lines }, containers)
 }
 
 // One container's whole stay, to the end of the preview, without the draft and with it.

@@ -75,6 +75,11 @@ pub fn State.charged_through(self, today: Date) -> Date {
   if time.days_between(today, latest) > max_days_ahead { today } else { max(today, latest) }
 }
 
+pub spec fn State.draft_at(self, id: Str) -> Edition? {
+  row = try @drafts.row(id)
+  copy row.read(private_rows.read_as(row.owner))?.edition
+}
+
 pub fn State.save_draft(edit self, tx: saved_state.Tx, id: Str, edition: Edition) {
   @drafts.put(id, Private(terminal, DraftEdition {
     edition,

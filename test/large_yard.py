@@ -54,7 +54,7 @@ def flat_edition(starts, rate):
 def publish(client, edition):
     draft = client.call("drafts/add", edition=edition)
     proposal, _ = client.timed("impact/preview", id=draft, days=30)["ready"]
-    client.timed("editions/publish", id=draft, seen=proposal)
+    client.timed("editions/publish", id=draft, seen={"book": proposal["book"], "edition": edition})
     return proposal
 
 

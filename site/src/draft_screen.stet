@@ -15,9 +15,12 @@ import ./schedule_cards { ScheduleCards }
 view DraftScreen(id: Text, edit days: Horizon = 7) at "/drafts/{id}" in Shell {
   live draft = await Server.drafts.one(id)
   live preview = await Server.impact.preview(id, @days)
-  live book = await Server.editions.book()
+  live published = await Server.editions.book()
   live me = await Server.account.me()
-  live edition = @draft.edition
+
+  // Each query is answered at its own moment, so all that's decided on comes from the preview.
+  live book = if @preview is :ready(proposal, _) { proposal.book } else { @published }
+  live edition = if @preview is :ready(proposal, _) { proposal.edition } else { @draft.edition }
   live newest = @book.editions.size
 
   <title>{@edition.title}</title>
@@ -30,9 +33,8 @@ view DraftScreen(id: Text, edit days: Horizon = 7) at "/drafts/{id}" in Shell {
     </hgroup>
     <DeleteButton draft_id={id} edition={@edition}/>
     <a class="button" href="/drafts/{id}/edit"><Icon name={icons.pencil}/>"Edit"</a>
-    if @me.is_director and @preview is :ready(proposal, _) {
-      // The key keeps a change of days from being taken for someone else's edit.
-      <PublishButton key={proposal.days} draft_id={id} proposal={proposal}/>
+    if @me.is_director and @preview is :ready(_, _) {
+      <PublishButton draft_id={id} book={@book} edition={@edition}/>
     }
   </header>
   <p class="alert">

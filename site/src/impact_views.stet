@@ -63,7 +63,7 @@ pub view LineEffects(proposal: Proposal, edit days: Horizon) {
     </data_table.Table>
     <p class="muted">
       <small>
-        "“Future stays” takes those that ended in the last 90 days, and compares their cost under this draft with their cost under edition {proposal.number - 1}."
+        "“Future stays” takes those that ended in the last 90 days, and compares their cost under this draft with their cost under edition {proposal.book.editions.size}."
       </small>
     </p>
   </section>
