@@ -147,9 +147,49 @@ test "a draft is compared with each stay's own terms, and with the newest editio
   })
 }
 
+// ## The first change
+
 // This has the flat yard's rates, until they rise to 1,000 a day.
 fn late_rise(from_day: StepDay = 60, transition: Transition = :switch) -> Edition {
   flat("2027-03-15", transition, 10, steps: [Step { from_day, rate: 1_000 }])
+}
+
+// The container's day 60 is 20 April, which leaves 54 of the 90 days from 15 March.
+test "every period gives the date of a late rise, and 90 days shows its cost"
+    with scenarios, test_tabs {
+  play(() => {
+    director = open_the_flat_yard()
+    tab = director.open_tab("/drafts/{director.send(Server.drafts.add(late_rise()))}")
+    for (days, amounts) in [
+      (7, "S$70.00 | S$70.00 | No change"),
+      (14, "S$140.00 | S$140.00 | No change"),
+      (30, "S$300.00 | S$300.00 | No change"),
+      (90, "S$900.00 | S$54,360.00 | +S$53,460.00 +5940.0%"),
+    ] {
+      tab.click("{days} days")
+      expect table_rows(tab, "Customers")
+        == ["Merlion Line | 1 | {amounts} | 20 Apr 2027 | No recent stays"]
+    }
+  })
+}
+
+test "the first change may be a fall, or a year away, or never come" with scenarios, test_tabs {
+  play(() => {
+    director = open_the_flat_yard()
+    add_line(director, "KES")
+    tab = director.open_tab("/")
+    for (draft, first_change) in [
+      (late_rise(from_day: 365), "19 Feb 2028"),
+      (late_rise(transition: :keep), "Never"),
+      (flat("2027-03-15", :switch, 10), "Never"),
+      (flat("2027-03-15", :switch, 9), "15 Mar 2027"),
+    ] {
+      tab.visit("/drafts/{director.send(Server.drafts.add(draft))}")
+      [kestrel, merlion] = table_rows(tab, "Customers").sorted() else panic("there are two lines")
+      expect merlion.ends_with("| {first_change} | No recent stays")
+      expect kestrel.ends_with("| Never | No recent stays")
+    }
+  })
 }
 
 // ## What may happen while a director confirms
