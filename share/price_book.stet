@@ -28,6 +28,10 @@ pub fn PriceBook.followed_by(take self, next: Edition) -> PriceBook {
   PriceBook { editions: @editions + [next] }
 }
 
+pub spec fn PriceBook.is_next_after(self, earlier: PriceBook) -> Bool {
+  @editions.last() is some(added) and @editions == earlier.editions + [added]
+}
+
 // One day of a stay. `day` is 1 on the day of arrival, and `edition` is an edition's number.
 pub data DayCharge { key date: Date, day: Int, edition: Int, amount: Sgd }
 

@@ -34,7 +34,15 @@ pub ContainerEffect is fields.Fields
 // under the newest edition.
 pub data FutureEffect { stays: Int, current: Sgd, change: Sgd }
 
-pub data LineEffect { code: Text, name: Text, in_yard: Int, yard: YardEffect, future: FutureEffect }
+// `first_change` is none if the draft never changes an amount for the containers in the yard.
+pub data LineEffect {
+  code: Text,
+  name: Text,
+  in_yard: Int,
+  yard: YardEffect,
+  first_change: Date?,
+  future: FutureEffect,
+}
 
 pub LineEffect is fields.Fields
 
@@ -55,9 +63,18 @@ export query preview(staff: Staff, now: Now, db: State, id: Text, days: Horizon)
   for code in access.line_codes(db, viewer) {
     (name, stays) =
       (db.line_name(code), access.stays_of_line(db, viewer, code, since: shifted(today, -89)))
-    in_yard = stays.filter(it => it.details.departed is none).map(it => trial.effect_on(it, name))
+    staying = stays.filter(it => it.details.departed is none)
+    in_yard = staying.map(it => trial.effect_on(it, name))
     future = future_effect(db.book, edition, stays)
-    lines.push(LineEffect { code, name, in_yard: in_yard.size, yard: sum_of(in_yard), future })
+    lines.push(LineEffect {
+      code,
+      name,
+      in_yard: in_yard.size,
+      yard: sum_of(in_yard),
+      first_change: trial.first_change(staying),
+      future,
+    })
+
     containers.append(in_yard)
   }
 
@@ -88,7 +105,8 @@ export query on_stay(
 }
 
 // The books that a preview compares, and the days that it compares them over.
-data Trial { current: PriceBook, drafted: PriceBook, switched: PriceBook, first: Date, last: Date }
+type Trial { current: PriceBook, drafted: PriceBook, switched: PriceBook, first: Date, last: Date }
+  claim @drafted.is_next_after(@current)
 
 fn Trial.new(book: PriceBook, edition: Edition, days: Horizon) -> Trial {
   Trial {
@@ -119,6 +137,33 @@ fn Trial.effect_on(self, saved: Stay, line_name: Str) -> ContainerEffect {
       change: @cost(@drafted, details) - kept,
     },
   }
+}
+
+spec fn Trial.changes_amount(self, details: Details, date: Date) -> Bool {
+  Details { kind, arrived, .. } = details
+  @current.covers(arrived)
+    and arrived <= date
+    and @current.charge_on(kind, arrived, date).amount
+      != @drafted.charge_on(kind, arrived, date).amount
+}
+
+// This supposes that the containers stay for ever.
+fn Trial.first_change(self, stays: [Stay]) -> Date? {
+  claim if result is some(date) {
+    any saved in stays { @changes_amount(saved.details, date) }
+  }
+
+  // No amount changes before the date that's given, and none at all if there's no date.
+  claim every saved in stays {
+    every date: Date {
+      if @changes_amount(saved.details, date) { result is some(given) and given <= date }
+    }
+  }
+
+  copy @first.through(@last).first_where(date => stays.any(saved => {
+    Details { kind, arrived, .. } = saved.details
+    @current.charge_on(kind, arrived, date).amount != @drafted.charge_on(kind, arrived, date).amount
+  }))
 }
 
 fn sum_of(containers: [ContainerEffect]) -> YardEffect {

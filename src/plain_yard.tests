@@ -140,7 +140,21 @@ pub fn PlainYard.line_effect(self, code: Str, name: Str, next: Edition, days: In
     change: @with_edition(next).cost_afresh(left) - current,
   }
 
-  LineEffect { code, name, in_yard: in_yard.size, yard: @effect_on(in_yard, next, days), future }
+  LineEffect {
+    code,
+    name,
+    in_yard: in_yard.size,
+    yard: @effect_on(in_yard, next, days),
+    first_change: in_yard.flat_map(stay => @changed_dates(stay, next)).min(),
+    future,
+  }
+}
+
+// No rate starts after a stay's day 365, so every day after these is like the last.
+fn PlainYard.changed_dates(self, stay: PlainStay, next: Edition) -> List<Date> {
+  last = plus(max(stay.arrived, next.starts), 365)
+  drafted = @with_edition(next).days_of(stay, last)
+  @days_of(stay, last).filter(it => it.amount != drafted[it.day - 1].amount).map(it => it.date)
 }
 
 // What stays as long as these would cost if they began with the newest edition.

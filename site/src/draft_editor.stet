@@ -64,7 +64,13 @@ const first_date_hint = "It has to start no later than the earliest arrival stil
 view EditionFields(edit edition: Draft<Edition>, is_first: Bool) {
   <div class="pair">
     <Field label="Title" value={edit @edition.title} required/>
-    <Field label="Starting date" hint={if is_first { first_date_hint } else { "" }} type="date" value={edit @edition.starts} required/>
+    <Field
+      label="Starting date"
+      hint={if is_first { first_date_hint } else { "" }}
+      type="date"
+      value={edit @edition.starts}
+      required
+    />
   </div>
   <fieldset>
     <legend>"Containers that are already in the yard"</legend>

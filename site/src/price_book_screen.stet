@@ -50,7 +50,12 @@ view PriceBookScreen(edit number: Int? = none) at "/editions" in Shell {
       }
     </tabs.Tabs>
     <tabs.Panel id="editions" class="stack">
-      <EditionTerms book={@book} number={@selected} has_started={@selected <= @current} is_director={@me.is_director}/>
+      <EditionTerms
+        book={@book}
+        number={@selected}
+        has_started={@selected <= @current}
+        is_director={@me.is_director}
+      />
     </tabs.Panel>
   }
   if @me.is_staff { <BackOffice/> }
