@@ -3,7 +3,6 @@
 ## Open questions
 Each of these can do harm as it's built, so please answer them before a release.
 
-- **How far ahead should a preview look?** The page offers 7, 14 or 30 days. A new rate that no container reaches by then, such as S$1,000 from day 60, shows as "No change" for every customer. The alternative is to look as far as the draft's last step.
 - **Should a director's invitations end when they're disabled?** They still work for their week, so a director can come back by one that they sent to a second address. For now, whoever disables them has to withdraw those in People.
 
 ## Rules that always hold
@@ -26,6 +25,7 @@ Those about today and the past hold even if the server's clock is set back, with
 - An item of an estimate or a statement has one edition and one rate. A stay's monthly statements add up to its charges so far, with each day once.
 - Once a stay has been recorded, even one that's now void, an edition that has started is never changed or removed.
 - A director publishes only the draft that they saw, onto the price book that they saw it against.
+- For a line's containers now in the yard, publishing changes no amount before the date that the preview gives, and none at all if it gives none.
 
 ### Stays
 - A container is never in the yard twice at once, and never leaves before it arrives.
@@ -45,7 +45,8 @@ Those about today and the past hold even if the server's clock is set back, with
 - Lines see an edition as soon as it's published, and it's in their estimates for the days to come. Until the newest edition starts, a director can turn it back into a draft, and the next one takes its number. Before the first stay, they can do that even if it has started.
 - The first edition's form suggests no date, and says that it has to start no later than the earliest arrival still in the yard.
 - Lines saw a withdrawn edition while it was published, so they can guess that it's a draft again. What becomes of it after that is hidden.
-- A preview supposes that every container now in the yard stays for the whole period. Its figures keep up with the yard.
+- A preview covers 7, 14, 30 or 90 days from the starting date, and supposes that every container now in the yard stays for the whole period. Its figures keep up with the yard.
+- Whatever its period, a preview gives each line the first date on which the draft would raise or lower a day's amount for any of its containers now in the yard, however long they stayed, or else says "Never". A new edition number with the same amount is no change.
 - Publishing is only stopped by a change to that draft or to the published editions since the director looked, or by a starting date that no longer fits. Arrivals, departures, corrections, voids and changes to lines don't stop it.
 - An estimate supposes a departure in a week, or on a chosen day up to a year ahead. This month's statement runs through today.
 - The figures are estimates before GST, and aren't invoices.

@@ -2,6 +2,7 @@
 import fields
 import json { Json }
 import time { Date }
+import ./dates { shifted }
 import ./money { Sgd }
 import ./tariff { Kind, Schedule }
 
@@ -92,6 +93,41 @@ pub fn PriceBook.charges(self, kind: Kind, arrived: Date, last: Date) -> List<Da
   }
 
   arrived.through(last).map(date => @charge_on(kind, arrived, date))
+}
+
+// Whether this day of a stay has another amount in `drafted`. Its edition doesn't matter.
+pub spec fn PriceBook.differs_on(
+  self,
+  drafted: PriceBook,
+  kind: Kind,
+  arrived: Date,
+  date: Date,
+) -> Bool {
+  @covers(arrived)
+    and arrived <= date
+    and @charge_on(kind, arrived, date).amount != drafted.charge_on(kind, arrived, date).amount
+}
+
+// The first date on which the edition that `drafted` adds changes an endless stay's amount.
+pub fn PriceBook.first_change(self, drafted: PriceBook, kind: Kind, arrived: Date) -> Date? {
+  require @covers(arrived)
+  proved require drafted.is_next_after(self)
+  claim if result is some(date) { @differs_on(drafted, kind, arrived, date) }
+  claim every date: Date {
+    if @differs_on(drafted, kind, arrived, date) { result is some(first) and first <= date }
+  }
+
+  // These only differ for a stay that arrives under the new edition.
+  (old_free, new_free) = (@free_days(kind, arrived), drafted.free_days(kind, arrived))
+  if old_free != new_free { return shifted(arrived, min(old_free, new_free)) }
+
+  // The books agree until this date, and after it neither moves the stay to another edition.
+  starts = max(arrived, drafted.editions[@editions.size].starts)
+  from = max(time.days_between(arrived, starts), old_free) + 1
+  old_terms = @editions[@position_for(arrived, starts)].schedule.tariff(kind)
+  new_terms = drafted.editions[drafted.position_for(arrived, starts)].schedule.tariff(kind)
+  day = try old_terms.first_difference(new_terms, from)
+  shifted(arrived, day - 1)
 }
 
 pub fn total(charges: [DayCharge]) -> Sgd { charges.sum(charge => charge.amount) }

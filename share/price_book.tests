@@ -101,3 +101,31 @@ test "a switch prices a stay until the next switch, whatever is kept in between"
   expect priced(later, arrived: "2027-03-05") == "3:0 3:50 4:7 4:7"
   expect priced(later, arrived: "2027-03-08") == "5:90"
 }
+
+fn first_change_by(next: Edition, arrived: Str) -> Date? {
+  book = PriceBook { editions: [opening_edition()] }
+  drafted = book.followed_by(next)
+  book.first_change(drafted, :dry_20, on(arrived))
+}
+
+test "a switch first changes a stay once its own free days are over" {
+  next = edition("Next", "2027-03-02", :switch, each(0, 3, 5), 15)
+  expect first_change_by(next, "2027-03-01") == on("2027-03-04")
+}
+
+test "rates that differ only on days that a stay has passed never change it" {
+  next = flat("2027-03-11", :switch, 40)
+  expect first_change_by(next, "2027-03-01") is none
+  expect first_change_by(next, "2027-03-02") == on("2027-03-11")
+}
+
+test "a rise that a switch leaves out is a change" {
+  next = flat("2027-03-02", :switch, 10, steps: [Step { from_day: 7, rate: 20 }])
+  expect first_change_by(next, "2027-03-01") == on("2027-03-11")
+}
+
+test "an edition's free days only change a stay that arrives under it" {
+  next = edition("Next", "2027-03-02", each(:keep, :switch), 1, 10)
+  expect first_change_by(next, "2027-03-01") is none
+  expect first_change_by(next, "2027-03-02") == on("2027-03-03")
+}

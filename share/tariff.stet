@@ -43,6 +43,38 @@ pub fn Tariff.rate_on(self, day: Int) -> Rate {
   @steps[reached].rate
 }
 
+// The first day, from `from` on, for which the two have different rates.
+pub fn Tariff.first_difference(self, other: Tariff, from: Int) -> Int? {
+  claim if result is some(day) { from <= day and @rate_on(day) != other.rate_on(day) }
+  claim every day: Int {
+    if from <= day and @rate_on(day) != other.rate_on(day) {
+      result is some(first) and first <= day
+    }
+  }
+
+  if @rate_on(from) != other.rate_on(from) { return from }
+
+  // Every step changes the rate, so the two part at the first step that they don't share.
+  var mine = @steps.partition_point(step => step.from_day <= from)
+  var theirs = other.steps.partition_point(step => step.from_day <= from)
+  spec var reached: Int = from
+  while @steps.get(mine) is some(step) and other.steps.get(theirs) is some(other_step) {
+    invariant 0 <= mine <= @steps.size and 0 <= theirs <= other.steps.size and from <= reached
+    invariant every i, it in @steps { (i < mine) == (it.from_day <= reached) }
+    invariant every i, it in other.steps { (i < theirs) == (it.from_day <= reached) }
+    invariant every day in from..=reached { @rate_on(day) == other.rate_on(day) }
+
+    if step != other_step { return min(step.from_day, other_step.from_day) }
+    mine += 1
+    theirs += 1
+    spec reached = step.from_day
+  }
+
+  if mine < @steps.size { return @steps[mine].from_day }
+  if theirs < other.steps.size { return other.steps[theirs].from_day }
+  none
+}
+
 // What a container that arrives under this tariff, and keeps it, pays for one day.
 pub fn Tariff.price_on(self, day: Int) -> Sgd {
   if day <= @free_days { 0 } else { @rate_on(day) }

@@ -140,11 +140,7 @@ fn Trial.effect_on(self, saved: Stay, line_name: Str) -> ContainerEffect {
 }
 
 spec fn Trial.changes_amount(self, details: Details, date: Date) -> Bool {
-  Details { kind, arrived, .. } = details
-  @current.covers(arrived)
-    and arrived <= date
-    and @current.charge_on(kind, arrived, date).amount
-      != @drafted.charge_on(kind, arrived, date).amount
+  @current.differs_on(@drafted, details.kind, details.arrived, date)
 }
 
 // This supposes that the containers stay for ever.
@@ -160,10 +156,13 @@ fn Trial.first_change(self, stays: [Stay]) -> Date? {
     }
   }
 
-  copy @first.through(@last).first_where(date => stays.any(saved => {
-    Details { kind, arrived, .. } = saved.details
-    @current.charge_on(kind, arrived, date).amount != @drafted.charge_on(kind, arrived, date).amount
-  }))
+  var earliest: Date? = none
+  for Stay { details, .. } in stays {
+    date = @current.first_change(@drafted, details.kind, details.arrived) else continue
+    earliest = min(date, earliest else date)
+  }
+
+  earliest
 }
 
 fn sum_of(containers: [ContainerEffect]) -> YardEffect {

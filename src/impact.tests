@@ -45,8 +45,8 @@ test "staff see a switch's effect on each customer and container" with scenarios
       "Future stays | +80.0% | Going by the last 90 days",
     ]
     expect table_rows(tab, "Customers") == [
-      "Kestrel | 1 | S$510.00 | S$765.00 | +S$255.00 +50.0% | No recent stays",
-      "Merlion Line | 2 | S$460.00 | S$690.00 | +S$230.00 +50.0% | +S$80.00 +80.0%",
+      "Kestrel | 1 | S$510.00 | S$765.00 | +S$255.00 +50.0% | 2 Mar 2027 | No recent stays",
+      "Merlion Line | 2 | S$460.00 | S$690.00 | +S$230.00 +50.0% | 2 Mar 2027 | +S$80.00 +80.0%",
     ]
     expect table_rows(tab, "Containers") == [
       "MSKU9070323 Reefer | Kestrel | 6 | S$510.00 | S$765.00 | +S$255.00 +50.0%",
@@ -68,7 +68,7 @@ test "a draft that keeps old terms changes nothing in the yard, and shows what a
     tab = director.open_tab("/drafts/{director.send(Server.drafts.add(dearer(:keep)))}")
     tab.click("14 days")
     expect table_rows(tab, "Customers")
-      .has("Kestrel | 1 | S$1,350.00 | S$2,025.00 | No change | No recent stays")
+      .has("Kestrel | 1 | S$1,350.00 | S$2,025.00 | No change | Never | No recent stays")
     expect figures(tab)[2] == "Change for them | No change | No earlier day changes"
   })
 }
@@ -141,8 +141,9 @@ test "a draft is compared with each stay's own terms, and with the newest editio
     expect tab.has_text(css("body"), "For arrivals from 1 Jan 2027 to 1 Mar 2027.")
     tab.click("Half")
     expect tab.address() == "/drafts/{id}"
-    expect table_rows(tab, "Customers")
-      .has("Merlion Line | 2 | S$840.00 | S$420.00 | −S$420.00 −50.0% | −S$150.00 −75.0%")
+    expect table_rows(tab, "Customers").has(
+      "Merlion Line | 2 | S$840.00 | S$420.00 | −S$420.00 −50.0% | 20 Mar 2027 | −S$150.00 −75.0%"
+    )
     expect rates_shown(tab, :dry_20).ends_with("Day 11 on S$80.00 S$20.00")
   })
 }

@@ -45,8 +45,8 @@ def container_number(line, serial):
     return first_ten + str(sum(SYMBOLS.index(c) << i for i, c in enumerate(first_ten)) % 11 % 10)
 
 
-def flat_edition(starts, rate):
-    tariff = {"free_days": 3, "first_rate": rate, "steps": []}
+def flat_edition(starts, rate, steps=()):
+    tariff = {"free_days": 3, "first_rate": rate, "steps": steps}
     schedule = dict.fromkeys(["dry_20", "dry_40", "reefer", "dangerous"], tariff)
     return {"title": "Flat", "starts": str(starts), "transition": "switch", "schedule": schedule}
 
@@ -67,6 +67,13 @@ def check(client):
         for first in (0, BATCH):
             numbers = ",".join(container_number(line, first + i) for i in range(BATCH))
             client.call("gate/arrive", numbers=numbers, line=line, kind="reefer", arrived=str(arrived))
+
+    late_rise = flat_edition(today + datetime.timedelta(days=5), 10, [{"from_day": 365, "rate": 11}])
+    draft = client.call("drafts/add", edition=late_rise)
+    for days in (7, 90):
+        proposal, _ = client.timed("impact/preview", id=draft, days=days)["ready"]
+        first_changes = [line["first_change"] for line in proposal["lines"]]
+        assert first_changes == [str(arrived + datetime.timedelta(days=364))] * 20
 
     proposal = publish(client, flat_edition(today + datetime.timedelta(days=5), 10.25))
     assert [line["yard"]["change"] for line in proposal["lines"]] == [1000 * 30 * 0.25] * 20

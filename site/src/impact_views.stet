@@ -28,11 +28,12 @@ pub view ImpactFigures(proposal: Proposal) {
 
 pub view LineEffects(proposal: Proposal, edit days: Horizon) {
   live columns = [
-    data_table.column("name", "Shipping line", width: 240, cell_class: "wrap"),
-    data_table.column("in_yard", "In the yard"),
+    data_table.column("name", "Shipping line", width: 170, cell_class: "wrap"),
+    data_table.column("in_yard", "In the yard", width: 110),
     data_table.column("yard.kept", "On old terms"),
     data_table.column("yard.switched", "If switched"),
     data_table.column("yard.change", "With this draft"),
+    data_table.column("first_change", "First change", numeric: true),
     data_table.column("future.change", "Future stays"),
   ]
   live table = data_table.table(
@@ -53,7 +54,7 @@ pub view LineEffects(proposal: Proposal, edit days: Horizon) {
         </p>
       </hgroup>
       <div class="segmented" role="group" aria-label="Days to preview">
-        for choice in [7, 14, 30] {
+        for choice in [7, 14, 30, 90] {
           <button aria-pressed={@days == choice} on.click={@days = choice}>"{choice} days"</button>
         }
       </div>
@@ -63,6 +64,7 @@ pub view LineEffects(proposal: Proposal, edit days: Horizon) {
     </data_table.Table>
     <p class="muted">
       <small>
+        "“First change” is the first date on which this draft would raise or lower a day's amount for any of the line's containers that are here now, however long they stayed. "
         "“Future stays” takes those that ended in the last 90 days, and compares their cost under this draft with their cost under edition {proposal.book.editions.size}."
       </small>
     </p>
@@ -76,6 +78,11 @@ view LineCell(line: LineEffect, field: Str) {
     "yard.kept" => "{dollars(line.yard.kept)}"
     "yard.switched" => "{dollars(line.yard.switched)}"
     "yard.change" => <Change from={line.yard.kept} change={line.yard.change}/>
+    "first_change" => if line.first_change is some(date) {
+      "{written(date)}"
+    } else {
+      <span class="muted">"Never"</span>
+    }
     else => if line.future.stays == 0 {
       <span class="muted">"No recent stays"</span>
     } else {
