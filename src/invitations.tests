@@ -58,3 +58,108 @@ test "a director who is disabled or demoted can't come back by an invitation of 
     expect signed_in("ann").send(Server.account.me()).company == "Merlion Line"
   })
 }
+
+// ## Drawn steps, beside a plain list of people
+
+// The first two begin with accounts. The first director makes every change but the invitations.
+type Name = dee | sam | ann | bo | cy
+type Sender = Int where 0 <= it <= 5
+
+type Step =
+  | invite(sender: Sender, whom: Name, role: Role)
+  | accept(Name)
+  | set_role(Name, Role)
+  | set_disabled(Name, Bool)
+
+type Steps = List<Step> where 20 <= it.size <= 40
+
+// `sender` is none once they've accepted.
+data PlainPerson { name: Name, role: Role, is_disabled: Bool = false, sender: Text? = none }
+
+// `codes` has each name's newest link, even if that has been withdrawn.
+data PlainOffice { everyone: List<PlainPerson>, codes: Map<Text, Text> = Map() }
+
+test "an invitation lasts just as long as its last sender's standing" (steps: Steps)
+    with scenarios {
+  set_time_limit(5m)
+  play(() => {
+    _ = invited("dee", :director)
+    add_line(invited("sam", :staff).0, "MER")
+    director = signed_in("director")
+    var office = PlainOffice {
+      everyone: [
+        PlainPerson { name: :dee, role: :director },
+        PlainPerson { name: :sam, role: :staff },
+      ],
+    }
+
+    for step in steps + Name.all.map(name => Step.accept(name)) {
+      office.take_step(director, step)
+      office.expect_listed(director)
+    }
+  })
+}
+
+fn PlainOffice.take_step(edit self, director: TestClient, step: Step) {
+  match step {
+    :invite(sender, whom, role) => @invite(sender, whom, role)
+    :accept(name) => {
+      has_worked = accept(@codes.swap_remove(name.name) else return)
+      expect has_worked == (@position_of(name) is not none)
+      if @position_of(name) is some(at) { @everyone[at].sender = none }
+    }
+    :set_role(name, role) => {
+      at = @position_of(name) else return
+      person = listing_of(director, name)
+      change = Edit.of(person.standing, Standing { role, line: "MER" })
+      _ = director.send(Server.people.set_standing(person.id, change))
+      @everyone[at].role = role
+      if Int(role) < Int(person.standing.role) { @everyone.retain(it => it.sender != name.name) }
+    }
+    :set_disabled(name, is_disabled) => {
+      at = @position_of(name) else return
+      director.send(Server.people.set_disabled(listing_of(director, name).id, is_disabled))
+      @everyone[at].is_disabled = is_disabled
+      if is_disabled {
+        _ = @codes.swap_remove(name.name)  // Their own link ends too.
+        @everyone.retain(it => it.sender != name.name)
+      }
+    }
+  }
+}
+
+fn PlainOffice.invite(edit self, pick: Sender, whom: Name, wanted: Role) {
+  able = @everyone.filter(it => it.role != :customer and it.sender is none and not it.is_disabled)
+  chosen = copy able.get(pick % (able.size + 1))
+  sender = Text(chosen.map(it => Text(it.name.name)) else "director")
+  is_director = chosen?.role != Role.staff
+  if @everyone.first_where(it => it.name == whom) is some(there)
+      and (there.sender is none
+        or there.is_disabled
+        or not (is_director or there.role is :customer)) {
+    expect signed_in(sender).send(inviting(whom.name, :customer)) fails _
+    return
+  }
+
+  role = if is_director { wanted } else { :customer }
+  @codes[whom.name] = send_invitation(signed_in(sender), whom.name, role)
+  @everyone.retain(it => it.name != whom)
+  @everyone.push(PlainPerson { name: whom, role, sender })
+}
+
+fn PlainOffice.expect_listed(self, director: TestClient) {
+  listed = director.send(Server.people.list()).filter(it => it.name != "Director")
+  expect listed.size == @everyone.size
+  for plain in @everyone {
+    person = listed.first_where(it => it.name == plain.name.name) else panic("not listed")
+    expect person.standing.role == plain.role and person.is_disabled == plain.is_disabled
+    expect person.is_invited == (plain.sender is not none)
+  }
+}
+
+fn PlainOffice.position_of(self, name: Name) -> Int? { @everyone.find_where(it => it.name == name) }
+
+fn listing_of(staff: TestClient, name: Name) -> people.Person {
+  everyone = staff.send(Server.people.list())
+  copy (everyone.first_where(it => it.name == name.name) else panic("not listed"))
+}
