@@ -1,9 +1,7 @@
 # Notes
 
 ## Open questions
-Each of these can do harm as it's built, so please answer them before a release.
-
-- **Should a director's invitations end when they're disabled?** They still work for their week, so a director can come back by one that they sent to a second address. For now, whoever disables them has to withdraw those in People.
+- **Should raising an invitee's role make the invitation yours?** It stays with whoever sent it last. So if a director promotes someone whom another person invited, and is then disabled, that link still makes a director. The alternative is to count the promotion as sending it.
 
 ## Rules that always hold
 Those about today and the past hold even if the server's clock is set back, within the limits that README.md gives.
@@ -15,6 +13,7 @@ Those about today and the past hold even if the server's clock is set back, with
 - A customer's line is always one that exists. Drafts and decisions belong to the terminal, which is never a line.
 - Staff see every line. They add lines, invite the lines' people, record and correct stays, and write drafts.
 - A director may do all that staff may. Only a director publishes or withdraws an edition, gives out roles, or loads the sample data.
+- Disabling someone, or lowering their role, withdraws every unaccepted invitation that they were the last to send, for any role. Enabling them restores none, and accepted accounts stay.
 
 ### Prices
 - Each day of a stay is priced once, in whole cents, under exactly one edition.
@@ -60,4 +59,5 @@ Those about today and the past hold even if the server's clock is set back, with
 - A list's search, filters and order can have up to 12,000 bytes in all.
 - A line can read its stays' histories, with the names of the staff who made each change.
 - No two lines have the same code or name. Case, spaces and invisible characters don't make a name different. A line can be renamed, but not removed.
+- An invitation from before the app recorded senders belongs to nobody, and runs out its week, unless someone sends it again or withdraws it.
 - The sample data can only be loaded while there are no lines or editions, and can't be removed.

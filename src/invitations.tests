@@ -1,5 +1,6 @@
 // An invitation ends when its sender is disabled or given a lower role.
 import calls { Edit }
+import tasks
 import test_tabs { css }
 import server/scenarios { TestClient, anonymous, checkpoint, kill, start }
 import ./account { mailed_code, signed_in }
@@ -56,6 +57,24 @@ test "a director who is disabled or demoted can't come back by an invitation of 
       == ["ann", "dee", "director", "sam"]
     expect accept(sent_again)
     expect signed_in("ann").send(Server.account.me()).company == "Merlion Line"
+  })
+}
+
+test "no invitation is left open by a director who is disabled as it's sent or accepted"
+    with scenarios {
+  play(() => {
+    (director, (dee, dee_id)) = (signed_in("director"), invited("dee", :director))
+    code = send_invitation(dee, "ann", :director)
+    at_once = [
+      dee.new_call(inviting("alias", :director)),
+      anonymous().new_call(Server.reset.set_password(code, "a-password")),
+      director.new_call(Server.people.set_disabled(dee_id, true)),
+    ]
+    replies = simulate(only: [], () => tasks.map_index(3, i => at_once[i].send()))
+
+    everyone = director.send(Server.people.list())
+    expect replies[2].status() == 200 and not everyone.any(it => it.is_invited)
+    expect everyone.any(it => it.name == "ann") == (replies[1].status() == 200)
   })
 }
 

@@ -83,6 +83,7 @@ Invitation is backend.Change {
     member = password_reset.invite(edit tx, @email, members.as_staff(staff), database)
     _ = give_standing(staff, edit db, edit tx, member.id, @standing)
     db.names.put(member.id, @name)
+    db.inviters.put(member.id, tx.user_id)
   }
 }
 
@@ -91,6 +92,16 @@ export mutation withdraw(staff: Staff, edit db: State, edit tx: Tx, id: Text) {
   members.withdraw_invitation(edit tx, id, members.as_staff(staff), database)
   db.names.remove(id)
   db.employers.remove(id)
+  db.inviters.remove(id)
+}
+
+// Otherwise they could get their standing back, by an invitation to another address of theirs.
+fn withdraw_invitations_from(staff: Staff, edit db: State, edit tx: Tx, inviter_id: Str) {
+  for id in db.inviters.all().keys() {
+    if db.inviters.get(id) == inviter_id and tx.members.get(id)?.invited == true {
+      withdraw(staff, edit db, edit tx, id)
+    }
+  }
 }
 
 export mutation set_standing(
@@ -125,20 +136,23 @@ fn give_standing(
     db.employers.remove(id)
   }
 
+  is_lowered = tx.members.get(id) is some(member) and standing.role.rank() < member.role
   members.set_role(edit tx, id, standing.role.rank(), members.as_staff(staff), database)
+  if is_lowered { withdraw_invitations_from(staff, edit db, edit tx, id) }
   Standing { role: standing.role, line: db.employers.get(id) }
 }
 
 // For someone who has left. They're signed out and can't sign in, and their rows stay.
 export mutation set_disabled(
   staff: Staff,
-  edit _db: State,
+  edit db: State,
   edit tx: Tx,
   id: Text,
   is_disabled: Bool,
 ) {
   if is_disabled {
     members.disable(edit tx, id, members.as_staff(staff), database)
+    withdraw_invitations_from(staff, edit db, edit tx, id)
   } else {
     members.enable(edit tx, id, members.as_staff(staff), database)
   }

@@ -42,6 +42,8 @@ pub type State {
   pub lines: store.Table<Text, Line> = store.Table(),  // by code
   // The code of the line that a customer works for, by user id.
   pub employers: store.Table<Text, Text> = store.Table(),
+  // The id of whoever last invited someone, by user id. The oldest invitations aren't here.
+  pub inviters: store.Table<Text, Text> = store.Table(),
   pub book: PriceBook = PriceBook {},
   pub latest_date: Date? = none,  // the latest that the server has run on, in Singapore
   pub drafts: store.Table<Text, Private<DraftEdition>> = store.Table(),  // by id
@@ -109,7 +111,8 @@ pub State is saved_state.Stored {
   // This runs after every change, whichever mutation, job or sign-up made it. If a rule is broken,
   // nothing is saved. To add a rule, copy one of these, and test it in state.tests.
   fn rules(before: State, after: State, edit tx: saved_state.Tx) {
-    State { names, lines, employers, book, latest_date, drafts, decisions, stays: _ } = after
+    State { names, lines, employers, inviters, book, latest_date, drafts, decisions, stays: _ } =
+      after
     is_staff = tx.role >= Role.staff.rank()
 
     only_own_name = names.all_changes(before.names, (member_id, _, _) => member_id == tx.user_id)
@@ -125,6 +128,13 @@ pub State is saved_state.Stored {
     kept_staff_link_people =
       tx.keeps_rule("only staff say which line someone works for", staff_link_people)
     proved require kept_staff_link_people
+
+    is_own_invitation = inviters.all_changes(before.inviters, (_, _, inviter_id) => {
+      is_staff and (inviter_id is none or inviter_id == tx.user_id)
+    })
+
+    kept_inviters = tx.keeps_rule("an invitation belongs to whoever sent it", is_own_invitation)
+    proved require kept_inviters
 
     staff_write_drafts = drafts.all_changes(before.drafts, (_, _, draft) => {
       is_staff and (draft is none or draft?.owner == terminal)
@@ -160,7 +170,17 @@ pub State is saved_state.Stored {
 
   // These also run after every change. A new release tests them on all the rows before it starts.
   fn invariants(before: State, after: State, edit checks: saved_state.Checks) {
-    State { names: _, lines, employers, book, latest_date: _, drafts, decisions, stays } = after
+    State {
+      names: _,
+      lines,
+      employers,
+      inviters: _,
+      book,
+      latest_date: _,
+      drafts,
+      decisions,
+      stays,
+    } = after
 
     has_codes =
       lines.all_changes(before.lines, (code, _, line) => code != terminal and line is not none)

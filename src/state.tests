@@ -41,6 +41,12 @@ test "only staff say which line someone works for" {
   expect not is_allowed("ann", current => current.employers.put("ann", "MER"))
 }
 
+test "an invitation is only recorded by staff, as their own" {
+  expect is_allowed("bo", Role.staff.rank(), it => it.inviters.put("ann", "bo"))
+  expect not is_allowed("bo", Role.director.rank(), it => it.inviters.put("ann", "cy"))
+  expect not is_allowed("bo", it => it.inviters.put("ann", "bo"))
+}
+
 test "a customer's line exists, and is never the owner of the drafts" {
   director = Role.director.rank()
   expect not is_allowed("bo", director, it => it.employers.put("ann", each("KES", "", terminal)))
