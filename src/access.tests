@@ -197,7 +197,8 @@ fn try_staff_calls(
   number: Str = handed_on,
 ) {
   next = next_edition()
-  publication = Publication { book: PriceBook { editions: [opening_edition()] }, edition: next }
+  book_hash = editions.hash_of(PriceBook { editions: [opening_edition()] })
+  publication = Publication { book_hash, edition: next }
   _ = outsider.post_call(Server.drafts.add(next))
   _ = outsider.post_call(Server.drafts.change(draft_id, Edit.of(next, next)))
   _ = outsider.post_call(Server.drafts.delete(draft_id, Seen.of(next)))

@@ -244,13 +244,13 @@ fn preview_and_publish(
   }
 
   shown = expect_preview(director, yard, id, next, days)
-  seen = Publication { book: shown.book, edition: shown.edition }
+  seen = Publication { book_hash: shown.book_hash, edition: shown.edition }
   if meanwhile is some(step) { take_step(edit director, edit yard, step) }
 
   last = plus(next.starts, days - 1)
   before = line_codes.map(line => estimated_total(director, yard, line, last))
   reply = director.post_call(Server.editions.publish(id, Seen.of(seen)))
-  if yard.may_publish(next) and yard.editions != seen.book.editions {
+  if yard.may_publish(next) and yard.editions != shown.book.editions {
     expect reply.text_at("code") == "changed_elsewhere"
   } else if is_accepted(reply, expected: yard.may_publish(next)) {
     for i, line in line_codes {
@@ -330,14 +330,6 @@ fn estimated_total(staff: TestClient, yard: PlainYard, line: Str, last: Date) ->
     .sum(day => day.amount)
 }
 
-fn proposal_for(yard: PlainYard, next: Edition, days: Horizon) -> Proposal {
-  lines: List<impact.LineEffect> = [
-    yard.line_effect("KES", "Kestrel", next, days),
-    yard.line_effect("MER", "Merlion Line", next, days),
-  ]
-  Proposal { book: PriceBook { editions: yard.editions }, edition: next, days, lines }
-}
-
 // Returns what the director saw.
 fn expect_preview(
   director: TestClient,
@@ -348,7 +340,12 @@ fn expect_preview(
 ) -> Proposal {
   :ready(proposal, effects) =
     director.send(Server.impact.preview(id, days)) else panic("the preview is blocked")
-  expect proposal == proposal_for(yard, next, days)
+  expect proposal.book.editions == yard.editions
+  expect proposal.edition == next and proposal.days == days
+  expect proposal.lines == [
+    yard.line_effect("KES", "Kestrel", next, days),
+    yard.line_effect("MER", "Merlion Line", next, days),
+  ]
 
   (in_yard, last) = (line_codes.flat_map(line => yard.in_yard(line)), plus(next.starts, days - 1))
   expect effects.map(it => it.reference) == in_yard.map(it => it.reference)

@@ -1,5 +1,8 @@
 // The price book, which everyone may read, and only a director may change.
 import calls { Seen }
+import codec
+import json
+import sha256
 import time { Date }
 import server/backend { Now, Staff, Tx, User }
 import server/private_rows { Private }
@@ -49,10 +52,12 @@ pub fn Obstacle.explained(self) -> Text {
 
 // All that a director decides on: a draft, and the book that they saw it against. Its effect on the
 // yard is left out, since every arrival changes that.
-pub data Publication { book: PriceBook, edition: Edition }
+pub data Publication { book_hash: Text, edition: Edition }
+
+// This stands for the book in a request, which the book itself could outgrow.
+pub fn hash_of(prices: PriceBook) -> Text { codec.hex(sha256.sha256(json.encode(prices))) }
 
 // Returns the new edition's number.
-// allow(mass-assignment): The book that's sent is only compared with the saved one.
 export mutation publish(
   staff: Staff,
   edit db: State,
@@ -61,7 +66,7 @@ export mutation publish(
   seen: Seen<Publication>,
 ) -> Int {
   claim if succeeds {
-    db.book.editions == seen.value.book.editions + [seen.value.edition]
+    db.book.editions == old db.book.editions + [seen.value.edition]
       and result == db.book.editions.size
   }
 
@@ -69,7 +74,7 @@ export mutation publish(
   claim succeeds
     == (staff.role >= Role.director.rank()
       and (old db).draft_at(id) == seen.value.edition
-      and old db.book == seen.value.book
+      and hash_of(old db.book) == seen.value.book_hash
       and obstacle(old db, seen.value.edition.starts, in_singapore(old tx.now)) is none)
 
   access.check_director(staff, "publish an edition")
@@ -79,7 +84,7 @@ export mutation publish(
   }
 
   seen.check_unchanged(
-    Publication { book: db.book, edition },
+    Publication { book_hash: hash_of(db.book), edition },
     message: "The draft or the price book has changed. Look it over, and publish again.",
   )
   db.book = db.book.followed_by(edition)

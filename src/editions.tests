@@ -18,7 +18,7 @@ import ./stay { Details }
 // The call that a director's page would make, having just shown the draft.
 pub fn publishing(staff: TestClient, id: Str) -> calls.ExportCall<Int> {
   shown = Publication {
-    book: staff.send(Server.editions.book()),
+    book_hash: hash_of(staff.send(Server.editions.book())),
     edition: staff.send(Server.drafts.one(id)).edition,
   }
 

@@ -8,7 +8,7 @@ import ../share/money { Sgd }
 import ../share/price_book { DayCharge, Edition, PriceBook, total }
 import ../share/tariff { Kind }
 import ./access
-import ./editions { obstacle }
+import ./editions { hash_of, obstacle }
 import ./state { State }
 import ./stay { Details, Stay }
 
@@ -47,7 +47,13 @@ pub data LineEffect {
 pub LineEffect is fields.Fields
 
 // A draft, and what it would do to each line if it were added to `book`.
-pub data Proposal { book: PriceBook, edition: Edition, days: Horizon, lines: List<LineEffect> }
+pub data Proposal {
+  book: PriceBook,
+  book_hash: Text,
+  edition: Edition,
+  days: Horizon,
+  lines: List<LineEffect>,
+}
 
 pub type Preview =
   | ready(proposal: Proposal, containers: List<ContainerEffect>)
@@ -78,7 +84,7 @@ export query preview(staff: Staff, now: Now, db: State, id: Text, days: Horizon)
     containers.append(in_yard)
   }
 
-  :ready(Proposal { book: db.book, edition, days, lines }, containers)
+  :ready(Proposal { book: db.book, book_hash: hash_of(db.book), edition, days, lines }, containers)
 }
 
 // One container's whole stay, to the end of the preview, without the draft and with it.

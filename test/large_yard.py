@@ -54,11 +54,12 @@ def flat_edition(starts, rate, steps=()):
 def publish(client, edition):
     draft = client.call("drafts/add", edition=edition)
     proposal, _ = client.timed("impact/preview", id=draft, days=30)["ready"]
-    client.timed("editions/publish", id=draft, seen={"book": proposal["book"], "edition": edition})
+    seen = {"book_hash": proposal["book_hash"], "edition": edition}
+    client.timed("editions/publish", id=draft, seen=seen)
     return proposal
 
 
-def check(client):
+def check_large_yard(client):
     today = datetime.date.fromisoformat(client.call("editions/today"))
     arrived = today - datetime.timedelta(days=19)
     publish(client, flat_edition(arrived, 10))
@@ -86,7 +87,16 @@ def check(client):
     assert len({row["number"] for row in client.timed("statements/for_month")["rows"]}) == 1000
 
 
-def main():
+def check_large_book(client):
+    """A director can still publish once the book is too large for a request."""
+    today = datetime.date.fromisoformat(client.call("editions/today"))
+    most_steps = [{"from_day": day, "rate": 99_000 + day} for day in range(5, 366)]
+    for ahead in range(2, 47):
+        publish(client, flat_edition(today + datetime.timedelta(days=ahead), 10, most_steps))
+    assert len(json.dumps(client.call("editions/book"), separators=",:")) > 2_000_000
+
+
+def on_new_server(check):
     with tempfile.TemporaryDirectory() as folder:
         server = subprocess.Popen([os.environ["PROGRAM"]], stdout=subprocess.PIPE, env={
             "PORT": os.environ["PORT"],
@@ -104,4 +114,5 @@ def main():
             server.wait()
 
 
-main()
+on_new_server(check_large_yard)
+on_new_server(check_large_book)

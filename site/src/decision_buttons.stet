@@ -4,20 +4,23 @@ import router
 import widgets/dialog
 import widgets/toasts
 import ../../share/dates { written }
-import ../../share/price_book { Edition, PriceBook }
+import ../../share/price_book { Edition }
 import ../../src/drafts
 import ../../src/editions { Publication }
+import ../../src/impact { Proposal }
 import ./edition_parts { transition_sentence }
 
-pub view PublishButton(draft_id: Text, book: PriceBook, edition: Edition) {
-  live decision = calls.deciding_on(Publication { book, edition })
-  live next_number = book.editions.size + 1
+pub view PublishButton(draft_id: Text, proposal: Proposal) {
+  live edition = proposal.edition
+  live decision =
+    calls.deciding_on(Publication { book_hash: proposal.book_hash, edition: @edition })
+  live next_number = proposal.book.editions.size + 1
 
   <button
     class="primary"
     on.click={
-      question = "Publish edition {@next_number}, starting {written(edition.starts)}?"
-      detail = "{transition_sentence(@next_number, edition)} Shipping lines will see it at once. Once it has started and any stay has been recorded, it can't be changed or withdrawn."
+      question = "Publish edition {@next_number}, starting {written(@edition.starts)}?"
+      detail = "{transition_sentence(@next_number, @edition)} Shipping lines will see it at once. Once it has started and any stay has been recorded, it can't be changed or withdrawn."
       if await dialog.confirm(question, detail, accept: "Publish edition") {
         number = await Server.editions.publish(draft_id, @decision.seen)
         toasts.show("Edition {number} is published.", kind: :success)

@@ -33,8 +33,8 @@ view DraftScreen(id: Text, edit days: Horizon = 7) at "/drafts/{id}" in Shell {
     </hgroup>
     <DeleteButton draft_id={id} edition={@edition}/>
     <a class="button" href="/drafts/{id}/edit"><Icon name={icons.pencil}/>"Edit"</a>
-    if @me.is_director and @preview is :ready(_, _) {
-      <PublishButton draft_id={id} book={@book} edition={@edition}/>
+    if @me.is_director and @preview is :ready(proposal, _) {
+      <PublishButton draft_id={id} proposal={proposal}/>
     }
   </header>
   <p class="alert">
