@@ -1,7 +1,7 @@
 # Notes
 
 ## Open questions
-- **Should raising an invitee's role make the invitation yours?** It stays with whoever sent it last. So if a director promotes someone whom another person invited, and is then disabled, that link still makes a director. The alternative is to count the promotion as sending it.
+- **Should a corrected arrival stop an import that ends that stay?** It doesn't, since the same departure is recorded on the same stay. But the change in charges may then differ from the one that the check showed. The alternative is to refuse, and show the fresh check.
 
 ## Rules that always hold
 Those about today and the past hold even if the server's clock is set back, within the limits that README.md gives.
@@ -10,10 +10,11 @@ Those about today and the past hold even if the server's clock is set back, with
 - A visitor can only sign in or choose a password. Nobody gets an account without an invitation.
 - Someone from a shipping line sees that line's containers and charges, and the published editions. They change nothing but their own password.
 - A shipping line never sees another line's containers, and never sees a draft or learns that there is one.
+- A shipping line never sees a gate's log, its name or its counts.
 - A customer's line is always one that exists. Drafts and decisions belong to the terminal, which is never a line.
-- Staff see every line. They add lines, invite the lines' people, record and correct stays, and write drafts.
+- Staff see every line. They add lines, invite the lines' people, record and correct stays, import the gate's log, undo an import, and write drafts.
 - A director may do all that staff may. Only a director publishes or withdraws an edition, gives out roles, or loads the sample data.
-- Disabling someone, or lowering their role, withdraws every unaccepted invitation that they were the last to send, for any role. Enabling them restores none, and accepted accounts stay.
+- Disabling someone, or lowering their role, withdraws every unaccepted invitation that's theirs, for any role. An invitation belongs to whoever last sent it or raised its invitee's role. Enabling them restores none, and accepted accounts stay.
 
 ### Prices
 - Each day of a stay is priced once, in whole cents, under exactly one edition.
@@ -31,6 +32,12 @@ Those about today and the past hold even if the server's clock is set back, with
 - No arrival or departure is recorded for a day that hasn't come, or before the first edition starts.
 - A stay is never erased or given to another line or container, and every change to it is added to its history.
 - A stay always has a price. Even if the server's clock is set back, the first edition can't be withdrawn once there's a stay.
+
+### Imports
+- However logs overlap, no move is imported twice, unless an undo took it back.
+- An import records exactly the moves that its check showed, all or none, whatever the order of its rows.
+- Undoing an import straight away puts every line's charges and statements back as they were.
+- An import stays on record, and is undone at most once.
 
 ## Other rules
 - An edition prices four types of container: 20 ft dry, 40 ft dry, reefer and dangerous goods. Each has 0 to 90 free days, and one or more rates from S$0.01 to S$100,000, each higher than the last.
@@ -59,5 +66,21 @@ Those about today and the past hold even if the server's clock is set back, with
 - A list's search, filters and order can have up to 12,000 bytes in all.
 - A line can read its stays' histories, with the names of the staff who made each change.
 - No two lines have the same code or name. Case, spaces and invisible characters don't make a name different. A line can be renamed, but not removed.
-- An invitation from before the app recorded senders belongs to nobody, and runs out its week, unless someone sends it again or withdraws it.
+- An invitation from before the app recorded senders belongs to nobody, and runs out its week, unless someone sends it again, raises its invitee's role or withdraws it.
 - The sample data can only be loaded while there are no lines or editions, and can't be removed.
+
+### The gate's log
+- A log is pasted, or is a CSV file, with commas or tabs. Its headings are Container, Move, Date, Line and Type, in any order. Other columns, blank rows, case and surrounding spaces are ignored.
+- A log is refused whole if it lacks one of those headings or has one twice, or has over 5,000 rows that aren't blank, or over 1,000,000 bytes.
+- Every row needs all five values, even if it only has text in another column. Move is IN or OUT, Line is a code, and Type is 20, 40, RF, DG or the app's name for it.
+- A date is like 2027-02-20, 20/02/2027 or 1/3/2027, with the day first. A time after it is ignored, but one with a time zone can't be read, since its day may not be Singapore's.
+- Rows are numbered as in a spreadsheet, so the headings and blank rows count. Rows with the same five values are one move, and are counted once.
+- Checking saves nothing. A move is known if a stay that isn't void has it. Otherwise it's overruled, and skipped, if an import recorded it and no undo took it back. Otherwise it's a problem if it can't be read, is an OUT with no stay, or breaks a rule. Otherwise it's new.
+- OUTs are taken by date, and each ends the earliest stay that has its container, line and type, and no departure. The rules for stays apply to each container after all its moves. If two new stays overlap, both of their arrivals are problems.
+- A container with any problem is left out whole. Its known and overruled rows keep those outcomes, and its other rows are in the download, with reasons. A row whose container can't be read is left out alone.
+- New stays get references by date, and then by container number.
+- A check gives each line's arrivals and departures, the change in its charges through today, and how much of that falls before this month.
+- Recording is refused, and the fresh check is shown, if the new moves have changed or a departure would end another stay. Other gate work doesn't stop it. With nothing new, nothing is saved.
+- Undoing takes a reason. It voids the stays that the import began, and removes the departures that it added to others, and those moves can then be imported again. A stay that has been voided since is left alone, and its moves stay overruled.
+- An undo is refused whole, naming the stays, if any other's type or dates differ from how the import left them, or a container would be in the yard twice. So is one that would reopen a stay while the clock is set back to before its arrival.
+- A stay's history says that a move came from the gate's log, who imported it, and who undid that and why.
