@@ -1,4 +1,5 @@
-// An invitation ends when its sender is disabled or given a lower role.
+// An invitation ends when its sender is disabled or given a lower role. Raising an invitee's role
+// counts as sending it.
 import calls { Edit }
 import tasks
 import test_tabs { css }
@@ -57,6 +58,25 @@ test "a director who is disabled or demoted can't come back by an invitation of 
       == ["ann", "dee", "director", "sam"]
     expect accept(sent_again)
     expect signed_in("ann").send(Server.account.me()).company == "Merlion Line"
+  })
+}
+
+test "an invitation becomes that of whoever raises its invitee's role" with scenarios {
+  play(() => {
+    ((dee, dee_id), (sam, sam_id)) = (invited("dee", :director), invited("sam", :staff))
+    add_line(sam, "MER")
+    add_line(sam, "KES")
+    code = send_invitation(sam, "ann", :customer)
+
+    // A move to another line isn't a raise.
+    (is_raised, is_dee_disabled) = (each(true, false), each(true, false))
+    standing = Standing { role: if is_raised { :director } else { :customer }, line: "KES" }
+    ann = listing_of(dee, :ann)
+    _ = dee.send(Server.people.set_standing(ann.id, Edit.of(ann.standing, standing)))
+
+    disabled_id = if is_dee_disabled { dee_id } else { sam_id }
+    signed_in("director").send(Server.people.set_disabled(disabled_id, true))
+    expect accept(code) == (is_raised != is_dee_disabled)
   })
 }
 
@@ -132,6 +152,10 @@ fn PlainOffice.take_step(edit self, director: TestClient, step: Step) {
       person = listing_of(director, name)
       change = Edit.of(person.standing, Standing { role, line: "MER" })
       _ = director.send(Server.people.set_standing(person.id, change))
+      if Int(role) > Int(@everyone[at].role) and @everyone[at].sender is not none {
+        @everyone[at].sender = "director"
+      }
+
       @everyone[at].role = role
       if Int(role) < Int(person.standing.role) { @everyone.retain(it => it.sender != name.name) }
     }

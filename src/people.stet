@@ -137,8 +137,11 @@ fn give_standing(
   }
 
   is_lowered = tx.members.get(id) is some(member) and standing.role.rank() < member.role
+  raises_invitee =
+    tx.members.get(id) is some(member) and member.invited and standing.role.rank() > member.role
   members.set_role(edit tx, id, standing.role.rank(), members.as_staff(staff), database)
   if is_lowered { withdraw_invitations_from(staff, edit db, edit tx, id) }
+  if raises_invitee { db.inviters.put(id, tx.user_id) }
   Standing { role: standing.role, line: db.employers.get(id) }
 }
 

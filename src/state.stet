@@ -42,7 +42,8 @@ pub type State {
   pub lines: store.Table<Text, Line> = store.Table(),  // by code
   // The code of the line that a customer works for, by user id.
   pub employers: store.Table<Text, Text> = store.Table(),
-  // The id of whoever last invited someone, by user id. The oldest invitations aren't here.
+  // The id of whoever last invited someone or raised their role before they accepted, by user id.
+  // The oldest invitations aren't here.
   pub inviters: store.Table<Text, Text> = store.Table(),
   pub book: PriceBook = PriceBook {},
   pub latest_date: Date? = none,  // the latest that the server has run on, in Singapore
