@@ -54,6 +54,8 @@ test "staff see a switch's effect on each customer and container" with scenarios
       "TOLU4734787 40 ft dry | Merlion Line | 3 | S$180.00 | S$270.00 | +S$90.00 +50.0%",
     ]
 
+    expect tab.texts(css("th")).count(it => it == "Difference") == 2
+
     tab.click("TOLU4734787")
     expect figures(tab)[4..]
       == ["On old terms | S$180.00 | For all 9 days", "With this draft | S$270.00 | +S$90.00"]

@@ -16,7 +16,7 @@ pub view ContainerEffects(draft_id: Text, days: Horizon, containers: List<Contai
     data_table.column("day_at_start", "Day at the start"),
     data_table.column("yard.kept", "On old terms"),
     data_table.column("yard.switched", "If switched"),
-    data_table.column("yard.change", "With this draft"),
+    data_table.column("yard.change", "Difference"),
   ]
   var query = data_table.Query { page_size: 10 }
   live table = data_table.table(

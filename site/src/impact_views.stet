@@ -32,7 +32,7 @@ pub view LineEffects(proposal: Proposal, edit days: Horizon) {
     data_table.column("in_yard", "In the yard", width: 110),
     data_table.column("yard.kept", "On old terms"),
     data_table.column("yard.switched", "If switched"),
-    data_table.column("yard.change", "With this draft"),
+    data_table.column("yard.change", "Difference"),
     data_table.column("first_change", "First change", numeric: true),
     data_table.column("future.change", "Future stays"),
   ]
