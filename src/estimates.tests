@@ -42,6 +42,21 @@ test "a line reads a container's charges by edition and by day" with scenarios, 
   })
 }
 
+test "the chart's key has the color of each bar that's still to come" with scenarios, test_tabs {
+  play(() => {
+    draft_and_publish(fill_the_yard(), edition("Next", "2027-03-04", :switch, 5, 12.25))
+    tab = invited("ann").0.open_tab("/containers/MER-0001")
+    for (leaves, first, second) in [
+      ("2027-03-04", 1, 1), ("2027-03-03", 1, 0), ("2027-03-01", 0, 0),
+    ] {
+      tab.type("If it leaves on", leaves)
+      expect tab.count(css(".ahead .swatch.edition-1")) == first
+      expect tab.count(css(".ahead .swatch.edition-2")) == second
+      expect tab.is_visible("Still to come") == (first > 0)
+    }
+  })
+}
+
 test "earlier days keep their prices after a switch has begun, and after a restart" with scenarios {
   play(() => {
     director = fill_the_yard()

@@ -9,6 +9,7 @@ import ./schedule_cards { price_label }
 pub view ChargeChart(days: [DayCharge], today: Date) {
   live highest: Sgd = days.map(it => it.amount).max() else 0
   live label_every = max(1, days.size.ceil_div(16))
+  live editions_ahead = editions_of(days.filter(it => it.date > today))
 
   <figure>
     <small class="scale">"{dollars(@highest)} a day"</small>
@@ -30,10 +31,17 @@ pub view ChargeChart(days: [DayCharge], today: Date) {
     </div>
     <figcaption>
       "Day of stay"
-      for number in Set.of(days.map(it => it.edition)).into_list() key number {
-        <span class="edition-{hue(number)}">"Edition {number}"</span>
+      for number in editions_of(days) key number {
+        <span><i class="swatch edition-{hue(number)}"></i>"Edition {number}"</span>
       }
-      if days.any(it => it.date > today) { <span class="ahead">"Still to come"</span> }
+      if not @editions_ahead.is_empty() {
+        <span class="ahead">
+          for number in @editions_ahead key number { <i class="swatch edition-{hue(number)}"></i> }
+          "Still to come"
+        </span>
+      }
     </figcaption>
   </figure>
 }
+
+fn editions_of(days: [DayCharge]) -> List<Int> { Set.of(days.map(it => it.edition)).into_list() }
