@@ -36,7 +36,7 @@ pub fn read_all(typed: Str) -> List<ContainerNumber> {
   numbers
 }
 
-fn read_one(entry: Str) -> ContainerNumber {
+pub fn read_one(entry: Str) -> ContainerNumber {
   number = entry.upper_ascii().replace(" ", "").replace("-", "")
   if not has_shape(number) {
     fail mistake("“{entry.first_bytes(30)}” isn't four letters and seven digits.")

@@ -1,0 +1,111 @@
+import ../share/price_book { on }
+
+// Good container numbers, in ascending order.
+pub const box_a = "CSQU3054383"
+pub const box_b = "MSCU6639870"
+pub const box_c = "MSKU9070323"
+pub const box_d = "TCLU1234568"
+pub const box_e = "TOLU4734787"
+
+pub fn log_of(rows: [Text]) -> Text { "Container,Move,Date,Line,Type\n{rows.join("\n")}" }
+
+fn reading(row: Str) -> Reading { copy read(log_of([row]))[0].reading }
+
+fn arrival(kind: Kind = :reefer) -> Reading {
+  :move(Move { number: box_a, direction: :arrival, date: on("2027-02-03"), line: "MER", kind })
+}
+
+test "a log is read however its columns are ordered, separated, spaced and quoted" {
+  log: Text = each(
+    "Container,Move,Date,Line,Type\n{box_a},IN,2027-02-03,MER,RF",
+    "Container,Move,Date,Line,Type\r{box_a},IN,2027-02-03,MER,RF\r",
+    "container\tmove\tdate\tline\ttype\ncsqu 305438-3\tin\t2027-02-03\tmer\trf\n",
+    "\tGate, lane, and, who, was, there\tContainer\tMove\tDate\tLine\tType\n\t\"1,2\"\t{box_a}\tIN\t2027-02-03\tMER\tRF",
+    "\u{feff}\"Type\",Note,LINE,Date,Move,Container\r\nRF,\"Late, again\",MER,2027-02-03,IN,{box_a}\r\n",
+    " Container , Move,Date,Line,Type \n {box_a}\u{a0}, \"IN\" , 2027-02-03 ,\tMER, RF ",
+    "Container,Move,Date,Line,Type,Note,Note\n{box_a},IN,2027-02-03,MER,RF,a 5\" dent",
+  )
+  expect read(log).map(row => row.reading) == [arrival()]
+}
+
+test "a date is year first or day first, and its time is ignored" {
+  date = each("2027-02-03", "03/02/2027", "3/2/2027")
+  clock = each("", " 14:35", "  23:59:59", " 9:05", " 2:35 pm", "T14:35:00")
+  expect reading("{box_a},IN,{date}{clock},MER,RF") == arrival()
+}
+
+test "a date that may be another day can't be read" {
+  date = each(
+    "30/02/2027",
+    "02/20/2027",
+    "3/2/27",
+    "2027/02/03",
+    "03-02-2027",
+    "2027-02-034",
+    "2027-02-03 or so",
+    "2027-02-03T23:50:00Z",
+  )
+  expect reading("{box_a},IN,{date},MER,RF")
+    == :unreadable(box_a, "“{date}” isn't a date like 2027-02-20 or 20/02/2027.")
+}
+
+test "a type is its code or its name" {
+  for (kind, names) in [
+    (Kind.dry_20, ["20", "20 ft dry"]),
+    (Kind.dry_40, ["40", "40 FT DRY"]),
+    (Kind.reefer, ["RF", "Reefer"]),
+    (Kind.dangerous, ["dg", "dangerous goods"]),
+  ] {
+    for name in names {
+      expect reading("{box_a},IN,2027-02-03,MER,{name}") == arrival(kind)
+    }
+  }
+}
+
+test "a row that can't be read says why, and names its container if it can" {
+  expect reading("{box_a},UP,2027-02-03,MER,RF") == :unreadable(box_a, "“UP” isn't IN or OUT.")
+  expect reading("{box_a},IN,2027-02-03,MER,45")
+    == :unreadable(box_a, "“45” isn't 20, 40, RF or DG.")
+  expect reading("{box_a},IN,2027-02-03, ,RF") == :unreadable(box_a, "Its Line is missing.")
+  expect reading("{box_a},IN,2027-02-03,MER") == :unreadable(box_a, "Its Type is missing.")
+  expect reading(",IN,2027-02-03,MER,RF") == :unreadable(none, "Its Container is missing.")
+  expect reading("CSQU3054384,IN,2027-02-03,MER,RF")
+    == :unreadable(none, "CSQU3054384 fails its check digit. If the rest is right, it's {box_a}.")
+}
+
+test "rows are numbered as in a spreadsheet" {
+  row: Text = "{box_a},IN,2027-02-03,MER,RF"
+  log = log_of(["", "{row},\"two\nlines\"", " , ,,,", row])
+  expect read("\n{log}").map(it => it.position) == [4, 6]
+}
+
+test "a quote that's never closed doesn't swallow the rows after it" {
+  row: Text = "{box_a},IN,2027-02-03,MER,RF"
+  expect read(log_of(["{row},\"dented", "", row])).map(it => (it.position, it.reading))
+    == [(2, arrival()), (4, arrival())]
+}
+
+test "a log needs each heading once" {
+  expect read("Container,Move,Line,Type\n{box_a},IN,MER,20") fails e
+    and e.message == "That log has no Date column."
+  expect read("Container\tMove\tDate\tLine") fails e and e.message == "That log has no Type column."
+  expect read("Container,Move,Date,Line,Type,date") fails e
+    and e.message == "That log has more than one Date column."
+  expect read(" \n") fails e and e.message == "That log is empty."
+  expect read(log_of([])).is_empty()
+}
+
+test "a log has up to 5,000 rows and 1 MB" {
+  rows = List.filled(5_001, Text("{box_a},IN,2027-02-03,MER,RF\n"))
+  expect read(log_of(rows[1..])).size == 5_000
+  expect read(log_of(rows)) fails e
+    and e.message == "That log has over 5,000 rows. Import it in parts."
+
+  largest = log_of(["{box_a},IN,2027-02-03,MER,RF,"]).pad_end(1_000_000, 'x')
+  expect read(largest).size == 1
+  expect read("{largest}x") fails e and e.message == "That log is over 1 MB. Import it in parts."
+}
+
+test "whatever follows a row leaves it as it is" (rest: Text) {
+  expect read(log_of(["{box_a},IN,2027-02-03,MER,RF", rest]))[0].reading == arrival()
+}
