@@ -226,6 +226,7 @@ const only_for_staff: List<Text> = [
   "/_calls/editions/withdraw",
   "/_calls/gate/*",
   "/_calls/impact/*",
+  "/_calls/imports/*",
   "/_calls/lines/add",
   "/_calls/lines/rename",
   "/_calls/people/*",

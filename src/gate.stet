@@ -103,7 +103,7 @@ pub fn save(edit db: State, tx: Tx, take changed: Stay, what: Str) {
   db.stays.put(changed.reference, Private(changed.line, changed))
 }
 
-fn details_from(kind: Kind, arrived: Date, departed: Date?) -> Details {
+pub fn details_from(kind: Kind, arrived: Date, departed: Date?) -> Details {
   if departed is some(left) and left < arrived {
     fail calls.invalid("It only arrived on {written(arrived)}.", field: "departed")
   }
@@ -122,20 +122,26 @@ fn check_dates(db: State, staff: Staff, proposed: Stay, today: Date) {
   }
 
   Details { arrived, departed, .. } = proposed.details
-  if (departed else arrived) > today {
-    fail calls.invalid("That day hasn't come yet. Today is {written(today)} in Singapore.")
-  }
-
-  if not db.book.covers(arrived) {
-    fail calls.invalid("No edition had started by {written(arrived)}, so that day has no price.")
-  }
-
+  check_has_come(departed else arrived, today)
+  check_has_price(db, arrived)
   for other in access.stays_of_container(db, staff, proposed.number) {
     if other.reference != proposed.reference and other.details.overlaps(proposed.details) {
       fail calls.invalid(
         "{other.number} is already recorded in the yard then, as {other.reference}."
       )
     }
+  }
+}
+
+pub fn check_has_come(date: Date, today: Date) {
+  if date > today {
+    fail calls.invalid("That day hasn't come yet. Today is {written(today)} in Singapore.")
+  }
+}
+
+pub fn check_has_price(db: State, arrived: Date) {
+  if not db.book.covers(arrived) {
+    fail calls.invalid("No edition had started by {written(arrived)}, so that day has no price.")
   }
 }
 

@@ -2,8 +2,31 @@
 import time { Date }
 import ../share/tariff { Kind }
 import ./container_number { ContainerNumber }
+import ./stay { Details, Stay }
 
 pub type Direction = arrival | departure
 
 // `line` is a line's code.
 pub data Move { number: ContainerNumber, direction: Direction, date: Date, line: Text, kind: Kind }
+
+pub fn Move.is_in(self, saved: Stay) -> Bool {
+  Details { kind, arrived, departed } = saved.details
+  is_that_day = if @direction is :arrival { arrived == @date } else { departed == @date }
+  is_that_day and kind == @kind and saved.line == @line and saved.number == @number
+}
+
+// A stay as an import leaves it. If the stay was saved already, `ends` is its reference, and the
+// import adds only its departure.
+pub data ImportedStay { number: ContainerNumber, line: Text, details: Details, ends: Text? }
+
+// The moves that the import gives it.
+pub fn ImportedStay.moves(self) -> List<Move> {
+  var given = List<Move>()
+  if @ends is none { given.push(@move(:arrival, @details.arrived)) }
+  if @details.departed is some(date) { given.push(@move(:departure, date)) }
+  given
+}
+
+pub fn ImportedStay.move(self, direction: Direction, date: Date) -> Move {
+  Move { number: @number, direction, date, line: @line, kind: @details.kind }
+}

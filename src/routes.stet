@@ -1,6 +1,7 @@
 // The server's routes.
 import server/backend
 import server/http
+import ../share/log_limits
 import ./account
 import ./account_mail
 import ./containers
@@ -9,6 +10,7 @@ import ./editions
 import ./estimates
 import ./gate
 import ./impact
+import ./imports
 import ./latest_date
 import ./lines
 import ./overview
@@ -25,6 +27,9 @@ pub fn config() -> http.Config {
   }
 }
 
+// JSON can take six bytes for each of a log's, and the moves that were shown come with it.
+const max_import_body = 8 * log_limits.max_bytes
+
 // A file's add_routes serves its queries and mutations.
 pub fn add(edit router: backend.Router) {
   account.add_routes(edit router)
@@ -34,6 +39,7 @@ pub fn add(edit router: backend.Router) {
   estimates.add_routes(edit router)
   gate.add_routes(edit router)
   impact.add_routes(edit router)
+  router.with(http.Options { max_body: max_import_body }, group => imports.add_routes(edit group))
   lines.add_routes(edit router)
   overview.add_routes(edit router)
   people.add_routes(edit router)

@@ -1,0 +1,79 @@
+// Works out what a log's moves would do to one container's stays.
+import time { Date }
+import ../share/dates { written }
+import ./gate
+import ./moves { ImportedStay, Move }
+import ./state { State }
+import ./stay { Details, Stay }
+
+// `stays` are those that the moves would begin or end, which is only allowed if there are no
+// `problems`.
+pub data Plan { stays: List<ImportedStay>, problems: Map<Move, Text> = Map() }
+
+// `saved` are the container's stays that aren't void. None has any of `fresh`, which may be in any
+// order.
+pub fn plan(db: State, today: Date, saved: [Stay], fresh: [Move]) -> Plan {
+  var proposed = Plan { stays: saved.map(as_it_is) }
+  for move in fresh.sorted_by(turn) { proposed.add(db, today, move) }
+  proposed.find_overlaps()
+
+  untouched = Set.of(saved.map(as_it_is))
+  proposed.stays.retain(it => not untouched.has(it))
+  proposed
+}
+
+fn as_it_is(saved: Stay) -> ImportedStay {
+  Stay { number, line, details, reference, .. } = saved
+  ImportedStay { number, line, details, ends: reference }
+}
+
+// Arrivals go first, so that each departure can find its stay. No two moves tie.
+fn turn(move: Move) -> (Bool, Date, Text, Int) {
+  (move.direction is :departure, move.date, move.line, Int(move.kind))
+}
+
+// A move with a bad date still counts, so that the other end of its stay isn't blamed too.
+fn Plan.add(edit self, db: State, today: Date, move: Move) {
+  Move { number, direction, date, line, kind } = move
+  if not db.lines.has(line) {
+    return @blame(move, "No shipping line has the code “{line.first_bytes(30)}”.")
+  }
+
+  gate.check_has_come(date, today) catch mistake { @blame(move, mistake.message) }
+  if direction is :departure { return @end_earliest(move) }
+  gate.check_has_price(db, date) catch mistake { @blame(move, mistake.message) }
+  @stays.push(ImportedStay { number, line, details: Details { kind, arrived: date }, ends: none })
+}
+
+fn Plan.end_earliest(edit self, departure: Move) {
+  Move { date, line, kind, .. } = departure
+  var open = List<Int>()
+  for i, it in @stays {
+    if it.details.departed is none and it.details.kind == kind and it.line == line { open.push(i) }
+  }
+
+  earliest = open.min_by(i => @stays[i].details.arrived)
+    else return @blame(departure, "It has no stay to end with line {line} and type {kind.label}.")
+  arrived = @stays[earliest].details.arrived
+  @stays[earliest].details = gate.details_from(kind, arrived, date) catch mistake {
+    return @blame(departure, mistake.message)
+  }
+}
+
+// Ending a saved stay can't make it overlap another, so only the new ones are blamed.
+fn Plan.find_overlaps(edit self) {
+  stays = copy @stays
+  for begun in stays {
+    if begun.ends is not none { continue }
+    other = stays.first_where(it => it.details.overlaps(begun.details) and it != begun) else continue
+    @blame(begun.move(:arrival, begun.details.arrived), match other.ends {
+      some(reference) => "It's already recorded in the yard then, as {reference}."
+      none => "It would be in the yard twice, since this log also has it arriving on {written(other.details.arrived)}."
+    })
+  }
+}
+
+// A move keeps its first problem.
+fn Plan.blame(edit self, move: Move, why: Str) {
+  if not @problems.has(move) { @problems[move] = why }
+}
