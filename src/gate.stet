@@ -30,13 +30,12 @@ export mutation arrive(
 ) -> List<Text> {
   if not db.lines.has(line) { fail calls.invalid("Choose a shipping line.", field: "line") }
   details = details_from(kind, arrived, departed)
-  and_left = departed.map(date => " and left on {written(date)}") else ""
   var references = List<Text>()
   for number in container_number.read_all(numbers) {
     arrival = new_stay(db, line, number, details)
     check_dates(db, staff, arrival, in_singapore(tx.now))
     references.push(arrival.reference)
-    save(edit db, tx, arrival, "Arrived on {written(arrived)}{and_left}")
+    save(edit db, tx, arrival, arrival_in_words(details))
   }
 
   references
@@ -143,6 +142,11 @@ pub fn check_has_price(db: State, arrived: Date) {
   if not db.book.covers(arrived) {
     fail calls.invalid("No edition had started by {written(arrived)}, so that day has no price.")
   }
+}
+
+pub fn arrival_in_words(details: Details) -> Text {
+  and_left = details.departed.map(date => " and left on {written(date)}") else ""
+  "Arrived on {written(details.arrived)}{and_left}"
 }
 
 fn differences(was: Details, now: Details) -> Text {

@@ -1,14 +1,20 @@
-// Staff check a gate's log here.
+// Staff check a gate's log here, and then record its new moves.
+import calls { Seen }
 import fields
 import time { Date }
-import server/backend { Now, Staff }
-import ../share/dates { in_singapore }
+import server/backend { Now, Staff, Tx }
+import server/private_rows { Private }
+import ../share/dates { in_singapore, written }
 import ../share/money { Sgd }
 import ../share/price_book { PriceBook, total }
+import ./access
+import ./gate
 import ./log_check { CheckedRow, Findings }
-import ./moves { ImportedStay }
-import ./state { State }
-import ./stay { Details }
+import ./moves { ImportedStay, Move }
+import ./state { Import, State, terminal }
+import ./stay { Details, Stay }
+
+pub type FileName = state.FileName
 
 // `change` is in the line's charges through today, and `earlier` is the part before this month.
 pub data LineChange {
@@ -22,12 +28,74 @@ pub data LineChange {
 
 pub LineChange is fields.Fields
 
-pub data Check { today: Date, rows: List<CheckedRow>, lines: List<LineChange> }
+// `ends` is the reference of the saved stay that it ends. A new stay's reference is left out, since
+// any arrival can change that.
+pub data NewMove { move: Move, ends: Text? }
+
+pub data Check {
+  today: Date,
+  rows: List<CheckedRow>,
+  lines: List<LineChange>,
+  new_moves: List<NewMove>,
+}
 
 export query check(staff: Staff, now: Now, db: State, log: Text) -> Check {
   today = in_singapore(now)
   Findings { rows, stays } = log_check.check(db, staff, today, log)
-  Check { today, rows, lines: line_changes(db, stays, today) }
+  Check { today, rows, lines: line_changes(db, stays, today), new_moves: new_moves(stays) }
+}
+
+// Returns the import's id.
+export mutation record(
+  staff: Staff,
+  edit db: State,
+  edit tx: Tx,
+  log: Text,
+  file_name: FileName?,
+  seen: Seen<List<NewMove>>,
+) -> Text {
+  stays = log_check.check(db, staff, in_singapore(tx.now), log).stays
+  seen.check_unchanged(
+    new_moves(stays),
+    message: "Nothing was recorded, since what's new in this log has changed.",
+  )
+  if stays.is_empty() { fail calls.invalid("That log has nothing new to record.") }
+
+  id = tx.new_id()
+  db.imports.insert(id, Private(terminal, Import {
+    file_name,
+    user_id: tx.user_id,
+    at: tx.now,
+    arrivals: stays.count(it => it.ends is none),
+    departures: stays.count(it => it.details.departed is not none),
+  }))
+
+  for planned in stays { save_stay(staff, edit db, tx, id, planned) }
+  id
+}
+
+fn new_moves(stays: [ImportedStay]) -> List<NewMove> {
+  stays.flat_map(it => it.moves().map(move => NewMove { move, ends: it.ends }))
+}
+
+fn save_stay(staff: Staff, edit db: State, tx: Tx, id: Str, planned: ImportedStay) {
+  ImportedStay { number, line, details, ends } = planned
+  changed = match ends {
+    some(reference) => Stay { ..access.stay_to_change(db, staff, reference), details }
+    none => gate.new_stay(db, line, number, details)
+  }
+
+  db.imported_stays.insert((id, changed.reference), Private(terminal, planned))
+  for move in planned.moves() { db.imported_moves.insert(move.key(), id) }
+
+  // The line reads this, so it mustn't name the log.
+  what = if ends is none {
+    gate.arrival_in_words(details)
+  } else {
+    "Left on {written(details.ends())}"
+  }
+
+  gate.save(edit db, tx, changed, "{what}, imported from the gate's log")
 }
 
 fn line_changes(db: State, stays: [ImportedStay], today: Date) -> List<LineChange> {

@@ -1,6 +1,12 @@
 // Each of these starts on 1 March, with container A in the yard since 20 February as MER-0001.
-import server/scenarios { TestClient }
-import ./gate { open_the_flat_yard }
+import calls { Edit }
+import tasks
+import extra/data_table { Query }
+import server/scenarios { TestClient, kill, start }
+import ../share/price_book { on }
+import ./containers { Status }
+import ./estimates
+import ./gate { open_the_flat_yard, record_stay }
 import ./gate_log { box_a, box_b, box_c, box_d, box_e, log_of }
 import ./lines { add_line }
 import ./main { play }
@@ -132,5 +138,186 @@ test "a log of 1 MB is checked, even if it's far larger as it's sent" with scena
   play(() => {
     log = log_of(["{box_b},IN,2027-02-18,KES,RF,"]).pad_end(1_000_000, '\u{1}')
     expect open_the_gate().send(Server.imports.check(log)).rows.size == 1
+  })
+}
+
+// ## Recording
+
+// Checks a log, and returns the call that records what the check showed.
+pub fn recording(staff: TestClient, log: Str) -> calls.ExportCall<Text> {
+  shown = staff.send(Server.imports.check(log)).new_moves
+  Server.imports.record(log, "gate.csv", Seen.of(shown))
+}
+
+// Returns the import's id.
+pub fn import_rows(staff: TestClient, rows: [Text]) -> Text {
+  staff.send(recording(staff, log_of(rows)))
+}
+
+// Each stay that isn't void, with its charges so far.
+pub fn yard(staff: TestClient) -> List<Text> {
+  [Status.in_yard, :departed]
+    .flat_map(status => {
+      staff.send(Server.containers.list(status, Query {})).rows
+        .map(it => "{it.reference} {it.number} {status.name} {it.charged}")
+    })
+    .sorted()
+}
+
+pub const usual_yard: List<Text> = [
+  "KES-0001 {box_b} departed 60.00",
+  "MER-0001 {box_a} departed 20.00",
+  "MER-0002 {box_c} in_yard 0.00",
+]
+
+fn details_of(staff: TestClient, reference: Str) -> Details {
+  staff.send(Server.estimates.for_stay(reference, none)).container.details
+}
+
+pub fn correct(staff: TestClient, reference: Str, mend: fn(Details) -> Details) {
+  was = details_of(staff, reference)
+  _ = staff.send(Server.gate.correct(reference, Edit.of(was, mend(was)), "The log was wrong"))
+}
+
+pub fn void(staff: TestClient, reference: Str) {
+  staff.send(Server.gate.void(reference, Seen.of(details_of(staff, reference)), "It never came"))
+}
+
+test "a log records the same stays, whatever its order and its form" with scenarios {
+  from_sheet = usual_rows.map(row => {
+    [container, move, date, line, kind] = row.split(',').list() else never
+    "{kind},\"Late, again\",{date},{container},{line},{move}\r\n"
+  })
+
+  log = each(
+    log_of(usual_rows),
+    log_of(usual_rows.reversed()),
+    log_of(usual_rows).replace(",", "\t"),
+    log_of(usual_rows).lower_ascii(),
+    "\u{feff}Type,Remark,Date,Container,Line,Move\r\n{from_sheet.join("")}",
+  )
+  play(() => {
+    sam = open_the_gate()
+    _ = sam.send(recording(sam, log))
+    expect yard(sam) == usual_yard
+  })
+}
+
+test "a departure ends the earliest stay that fits, and a repeated row is recorded once"
+    with scenarios {
+  play(() => {
+    sam = open_the_gate()
+    expect checked(sam, returning_rows).new_moves.size == 6
+    _ = import_rows(sam, returning_rows)
+    expect yard(sam) == [
+      "KES-0001 {box_a} departed 50.00",
+      "KES-0002 {box_a} in_yard 0.00",
+      "MER-0001 {box_a} departed 30.00",
+      "MER-0002 {box_b} departed 0.00",
+    ]
+    expect details_of(sam, "KES-0001").departed == on("2027-02-10")
+    days = sam.send(Server.estimates.for_stay("KES-0002", none)).days
+    expect days.last_where(day => day.amount == 0)?.date == on("2027-03-03")
+    expect sam.send(Server.estimates.for_stay("MER-0002", none)).days.size == 1
+  })
+}
+
+test "new stays get references by date, and then by container number" with scenarios {
+  play(() => {
+    sam = open_the_gate()
+    _ = import_rows(sam, [
+      "{box_b},IN,2027-03-01,MER,20",
+      "{box_d},IN,2027-02-28,MER,20",
+      "{box_c},IN,2027-02-28,MER,40",
+    ])
+    expect yard(sam)[1..].map(it => Text(it.first_bytes(20)))
+      == ["MER-0002 {box_c}", "MER-0003 {box_d}", "MER-0004 {box_b}"]
+  })
+}
+
+test "no move is imported twice, even once staff have corrected or voided it away" with scenarios {
+  play(() => {
+    sam = open_the_gate()
+    _ = import_rows(sam, usual_rows)
+    expect outcomes(sam, usual_rows) == "known known known known known"
+    expect import_rows(sam, usual_rows) fails e
+      and e.message == "That log has nothing new to record."
+
+    correct(sam, "MER-0001", was => Details { ..was, departed: none })
+    void(sam, "MER-0002")
+    kill()
+    start([])
+    expect outcomes(sam, usual_rows) == "known overruled overruled known known"
+
+    for_kestrel = usual_rows.map(row => row.replace("MER,40", "KES,40"))
+    expect outcomes(sam, for_kestrel) == "known overruled new known known"
+    _ = import_rows(sam, for_kestrel)
+    expect yard(sam)[1..] == ["KES-0002 {box_c} in_yard 0.00", "MER-0001 {box_a} in_yard 50.00"]
+  })
+}
+
+test "other work at the gate doesn't stop an import" with scenarios {
+  play(() => {
+    sam = open_the_gate()
+    importing = recording(sam, log_of(usual_rows))
+    _ = record_stay(sam, "MER", box_e, :dry_20, "2027-03-01")
+    _ = sam.send(importing)
+    expect yard(sam)[2..] == ["MER-0002 {box_e} in_yard 0.00", "MER-0003 {box_c} in_yard 0.00"]
+  })
+}
+
+test "an import keeps a correction that was made to an arrival since the check" with scenarios {
+  play(() => {
+    sam = open_the_gate()
+    importing = recording(sam, log_of(usual_rows[1..2]))
+    correct(sam, "MER-0001", was => Details { ..was, arrived: on("2027-02-19") })
+    _ = sam.send(importing)
+    expect yard(sam) == ["MER-0001 {box_a} departed 30.00"]
+  })
+}
+
+type Meanwhile = departed | replaced | line_added
+
+test "nothing is recorded if there are fewer new moves than were shown, or more, or others"
+    with scenarios {
+  play(() => {
+    sam = open_the_gate()
+    importing = recording(sam, log_of(usual_rows + ["{box_d},IN,2027-02-25,XYZ,20"]))
+    match each(Meanwhile.departed, :replaced, :line_added) {
+      :departed => correct(sam, "MER-0001", was => Details { ..was, departed: on("2027-02-27") })
+      :replaced => {
+        void(sam, "MER-0001")
+        _ = record_stay(sam, "MER", box_a, :dry_20, "2027-02-20")
+      }
+      :line_added => sam.send(Server.lines.add("Xyz Lines", "XYZ"))
+    }
+
+    before = yard(sam)
+    expect sam.send(importing) fails e and e.message.starts_with("Nothing was recorded")
+    expect yard(sam) == before
+  })
+}
+
+test "when two people record the same log at once, it's saved once" with scenarios {
+  play(() => {
+    clerks = [open_the_gate(), invited("tia", :staff).0]
+    importing = recording(clerks[0], log_of(usual_rows))
+    simulate(only: [], () => {
+      replies = tasks.map_index(2, i => clerks[i].post_call(importing))
+      expect replies.count(reply => reply.status() == 200) == 1
+    })
+
+    expect yard(clerks[0]) == usual_yard
+  })
+}
+
+test "an import is saved whole and once, even if the server crashes" with scenarios {
+  play(() => {
+    sam = open_the_gate()
+    importing = recording(sam, log_of(usual_rows))
+    same_call = sam.with_header("idempotency-key", "first-log")
+    _ = simulate(() => same_call.post_call(importing))
+    _ = same_call.send(importing)
+    expect yard(sam) == usual_yard
   })
 }

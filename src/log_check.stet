@@ -61,6 +61,9 @@ fn judge(
     :move(move) = row.reading else continue
     if saved.first_where(it => move.is_in(it)) is some(holder) {
       verdicts[move] = Verdict { outcome: :known, note: "{holder.reference} has it." }
+    } else if db.imported_moves.has(move.key()) {
+      note = "It was imported, and staff have since corrected or voided it."
+      verdicts[move] = Verdict { outcome: :overruled, note }
     } else {
       fresh.add(move)
     }

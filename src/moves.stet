@@ -9,6 +9,11 @@ pub type Direction = arrival | departure
 // `line` is a line's code.
 pub data Move { number: ContainerNumber, direction: Direction, date: Date, line: Text, kind: Kind }
 
+pub type MoveKey = (Text, Text, Date, Text, Text)
+
+// This is saved, so a direction or a kind can't be renamed without changing the saved keys.
+pub fn Move.key(self) -> MoveKey { (@number, @direction.name, @date, @line, @kind.name) }
+
 pub fn Move.is_in(self, saved: Stay) -> Bool {
   Details { kind, arrived, departed } = saved.details
   is_that_day = if @direction is :arrival { arrived == @date } else { departed == @date }

@@ -11,6 +11,7 @@ import server/store
 import ../share/dates { in_singapore }
 import ../share/guarantees { keeps_the_past }
 import ../share/price_book { Edition, PriceBook }
+import ./moves { ImportedStay, MoveKey }
 import ./roles { Role }
 import ./stay { Details, Stay, StayIndexes, are_at_once }
 
@@ -32,6 +33,11 @@ pub data Event { what: Text, user_id: Text, at: Moment }
 
 pub data DraftEdition { edition: Edition, editor_id: Text, edited_at: Moment }
 
+pub type FileName = Text where it.char_count() <= 255
+
+// `file_name` is none if the log was pasted.
+pub data Import { file_name: FileName?, user_id: Text, at: Moment, arrivals: Int, departures: Int }
+
 // The owner of the private rows that only staff may see. It's in lower case, so it's no line's
 // code.
 pub const terminal = "terminal"
@@ -51,6 +57,11 @@ pub type State {
   pub decisions: store.Table<Text, Private<Event>> = store.Table(),  // oldest first
   // By reference. A stay's owner is its line's code.
   pub stays: store.Table<Text, Private<Stay>, store.InMemory, StayIndexes> = store.Table(),
+  pub imports: store.Table<Text, Private<Import>> = store.Table(),  // by id, oldest first
+  // By the import's id and the stay's reference.
+  pub imported_stays: store.Table<(Text, Text), Private<ImportedStay>> = store.Table(),
+  // The id of the import that recorded each move.
+  pub imported_moves: store.Table<MoveKey, Text> = store.Table(),
 }
 
 pub State is store.Tables
@@ -112,8 +123,21 @@ pub State is saved_state.Stored {
   // This runs after every change, whichever mutation, job or sign-up made it. If a rule is broken,
   // nothing is saved. To add a rule, copy one of these, and test it in state.tests.
   fn rules(before: State, after: State, edit tx: saved_state.Tx) {
-    State { names, lines, employers, inviters, book, latest_date, drafts, decisions, stays: _ } =
-      after
+    State {
+      names,
+      lines,
+      employers,
+      inviters,
+      book,
+      latest_date,
+      drafts,
+      decisions,
+      stays: _,
+      imports: _,
+      imported_stays: _,
+      imported_moves: _,
+    } = after
+
     is_staff = tx.role >= Role.staff.rank()
 
     only_own_name = names.all_changes(before.names, (member_id, _, _) => member_id == tx.user_id)
@@ -167,6 +191,7 @@ pub State is saved_state.Stored {
       decisions.all_old_rows(before.decisions, _ => false),
     )
     stay_rules(before, after, edit tx)
+    import_rules(before, after, edit tx)
   }
 
   // These also run after every change. A new release tests them on all the rows before it starts.
@@ -181,6 +206,9 @@ pub State is saved_state.Stored {
       drafts,
       decisions,
       stays,
+      imports,
+      imported_stays,
+      imported_moves: _,
     } = after
 
     has_codes =
@@ -195,6 +223,10 @@ pub State is saved_state.Stored {
     are_hidden =
       are_the_terminals(before.drafts, drafts) and are_the_terminals(before.decisions, decisions)
     checks.guard_rule("drafts and decisions belong to the terminal", are_hidden)
+
+    are_imports_hidden = are_the_terminals(before.imports, imports)
+      and are_the_terminals(before.imported_stays, imported_stays)
+    checks.guard_rule("imports belong to the terminal", are_imports_hidden)
 
     is_filed_right = stays.all_changes(before.stays, (reference, _, new_row) => {
       row = new_row else return true
@@ -267,9 +299,27 @@ fn stay_rules(before: State, after: State, edit tx: saved_state.Tx) {
   tx.guard_rule("a stay's dates have come", has_real_dates)
 }
 
-fn are_the_terminals<T: Owned + Copy + Equal>(
-  before: store.Table<Text, Private<T>>,
-  after: store.Table<Text, Private<T>>,
+fn import_rules(before: State, after: State, edit tx: saved_state.Tx) {
+  State { imports, imported_stays, imported_moves, .. } = after
+  is_staff = tx.role >= Role.staff.rank()
+
+  staff_import = imports.all_changes(before.imports, (_, _, _) => is_staff)
+    and imported_stays.all_changes(before.imported_stays, (_, _, _) => is_staff)
+    and imported_moves.all_changes(before.imported_moves, (_, _, _) => is_staff)
+  kept_staff_import = tx.keeps_rule("only staff record or change an import", staff_import)
+  proved require kept_staff_import
+
+  is_on_record = imports.all_old_rows(before.imports, _ => false)
+    and imported_stays.all_old_rows(before.imported_stays, _ => false)
+  tx.guard_rule("an import stays on record", is_on_record)
+
+  is_imported_once = imported_moves.all_old_rows(before.imported_moves, _ => false)
+  tx.guard_rule("no move is imported twice", is_imported_once)
+}
+
+fn are_the_terminals<K: store.SavedKey, T: Owned + Copy + Equal>(
+  before: store.Table<K, Private<T>>,
+  after: store.Table<K, Private<T>>,
 ) -> Bool {
   after.all_changes(before, (_, _, row) => row is none or row?.owner == terminal)
 }

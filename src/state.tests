@@ -4,7 +4,7 @@
 import ../share/price_book { edition, on, opening_edition }
 
 // Returns whether the rules let `user_id` make this edit, starting from a State that has
-// one line, one edition, one stay and one void stay.
+// one line, one edition, one stay, one void stay and one import.
 fn is_allowed(
   user_id: Str,
   role: Int = 0,
@@ -17,6 +17,7 @@ fn is_allowed(
   put(edit before, stay_from("MER-1", "2027-02-10", "2027-02-20"))
   put(edit before, Stay { ..stay_from("MER-0", "2027-01-10", "2027-01-20"), is_void: true })
   before.decisions.insert("1", Private(terminal, noted))
+  add_import(edit before, "1", "2027-02-10")
   var after = copy before, tx = saved_state.fake_tx(user_id, on(today).start_of_day(), role)
   make_edit(edit after)
   saved_state.run_rules(before, after, edit tx)
@@ -228,4 +229,47 @@ test "a stay's only edition isn't withdrawn, even if the clock is set back to be
   expect not is_allowed("bo", Role.director.rank(), today: "2026-12-31", it => {
     it.book = PriceBook {}
   })
+}
+
+const one_arrival = Import {
+  file_name: none,
+  user_id: "bo",
+  at: Moment.epoch(),
+  arrivals: 1,
+  departures: 0,
+}
+
+fn imported_on(arrived: Str) -> ImportedStay {
+  details = Details { kind: :reefer, arrived: on(arrived) }
+  ImportedStay { number: "CSQU3054383", line: "MER", details, ends: none }
+}
+
+fn add_import(edit current: State, id: Str, arrived: Str) {
+  current.imports.put(id, Private(terminal, one_arrival))
+  current.imported_stays.put((id, "MER-1"), Private(terminal, imported_on(arrived)))
+  current.imported_moves.put(imported_on(arrived).moves()[0].key(), id)
+}
+
+fn staff_may(make_edit: fn(edit State)) -> Bool { is_allowed("bo", Role.staff.rank(), make_edit) }
+
+test "only staff record an import, and it belongs to no line" {
+  expect staff_may(it => add_import(edit it, "2", "2027-02-11"))
+  expect not is_allowed("ann", it => add_import(edit it, "2", "2027-02-11"))
+  expect not staff_may(it => it.imports.put("2", Private("MER", one_arrival)))
+  merlions = Private("MER", imported_on("2027-02-11"))
+  expect not staff_may(it => it.imported_stays.put(("2", "MER-1"), merlions))
+}
+
+test "an import stays on record" {
+  expect not staff_may(it => it.imports.remove("1"))
+  expect not staff_may(it => it.imported_stays.remove(("1", "MER-1")))
+  expect not staff_may(it => it.imports.put("1", Private(terminal, Import {
+    ..one_arrival,
+    user_id: "cy",
+  })))
+}
+
+test "no move is imported twice" {
+  expect not staff_may(it => add_import(edit it, "2", "2027-02-10"))
+  expect not staff_may(it => it.imported_moves.remove(imported_on("2027-02-10").moves()[0].key()))
 }
