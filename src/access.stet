@@ -4,8 +4,9 @@ import calls
 import time { Date }
 import server/backend { Staff, User }
 import server/private_rows { Private }
+import ./moves { ImportedStay }
 import ./roles { Role }
-import ./state { Event, DraftEdition, State }
+import ./state { Event, DraftEdition, Import, State }
 import ./stay { Stay, open_ended }
 
 // Only this module can make one, so a query can't skip the check, or ask as someone else. `line` is
@@ -61,6 +62,20 @@ pub fn draft(db: State, staff: Staff, id: Str) -> DraftEdition {
 
 pub fn decisions(db: State, staff: Staff) -> List<Event> {
   open_all(as_staff(staff), db.decisions.all().values())
+}
+
+// ## Imports
+
+pub fn one_import(db: State, staff: Staff, id: Str) -> Import {
+  stored = db.imports.get(id) else fail calls.not_found("There's no such import.")
+  open(as_staff(staff), stored) else never
+}
+
+// Each comes with its reference.
+pub fn stays_of_import(db: State, staff: Staff, id: Str) -> List<(Text, ImportedStay)> {
+  db.imported_stays.all().under(id).to_list().map(((key, stored)) => {
+    (key.1, copy (open(as_staff(staff), stored) else never))
+  })
 }
 
 // ## Lines and their stays

@@ -229,6 +229,7 @@ const only_for_staff: List<Text> = [
   "/_calls/imports/*",
   "/_calls/lines/add",
   "/_calls/lines/rename",
+  "/_calls/past_imports/*",
   "/_calls/people/*",
   "/_calls/sample/*",
 ]

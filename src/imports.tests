@@ -10,6 +10,7 @@ import ./gate { open_the_flat_yard, record_stay }
 import ./gate_log { box_a, box_b, box_c, box_d, box_e, log_of }
 import ./lines { add_line }
 import ./main { play }
+import ./past_imports
 import ./people { invited }
 
 // Returns Sam, who is one of the staff.
@@ -242,6 +243,7 @@ test "no move is imported twice, even once staff have corrected or voided it awa
     expect outcomes(sam, usual_rows) == "known known known known known"
     expect import_rows(sam, usual_rows) fails e
       and e.message == "That log has nothing new to record."
+    expect sam.send(Server.past_imports.list()).size == 1
 
     correct(sam, "MER-0001", was => Details { ..was, departed: none })
     void(sam, "MER-0002")
@@ -307,7 +309,7 @@ test "when two people record the same log at once, it's saved once" with scenari
       expect replies.count(reply => reply.status() == 200) == 1
     })
 
-    expect yard(clerks[0]) == usual_yard
+    expect yard(clerks[0]) == usual_yard and clerks[0].send(Server.past_imports.list()).size == 1
   })
 }
 

@@ -35,3 +35,9 @@ pub fn ImportedStay.moves(self) -> List<Move> {
 pub fn ImportedStay.move(self, direction: Direction, date: Date) -> Move {
   Move { number: @number, direction, date, line: @line, kind: @details.kind }
 }
+
+// What undoing the import makes of the stay.
+pub fn ImportedStay.taken_from(self, saved: Stay) -> Stay {
+  if @ends is none { return Stay { ..saved, is_void: true } }
+  Stay { ..saved, details: Details { ..saved.details, departed: none } }
+}

@@ -14,6 +14,7 @@ import ./imports
 import ./latest_date
 import ./lines
 import ./overview
+import ./past_imports
 import ./people
 import ./reset
 import ./sample
@@ -42,6 +43,7 @@ pub fn add(edit router: backend.Router) {
   router.with(http.Options { max_body: max_import_body }, group => imports.add_routes(edit group))
   lines.add_routes(edit router)
   overview.add_routes(edit router)
+  past_imports.add_routes(edit router)
   people.add_routes(edit router)
   reset.add_routes(edit router)
   sample.add_routes(edit router)

@@ -35,8 +35,15 @@ pub data DraftEdition { edition: Edition, editor_id: Text, edited_at: Moment }
 
 pub type FileName = Text where it.char_count() <= 255
 
-// `file_name` is none if the log was pasted.
-pub data Import { file_name: FileName?, user_id: Text, at: Moment, arrivals: Int, departures: Int }
+// `file_name` is none if the log was pasted. An undoing's `what` is its reason.
+pub data Import {
+  file_name: FileName?,
+  user_id: Text,
+  at: Moment,
+  arrivals: Int,
+  departures: Int,
+  undoing: Event? = none,
+}
 
 // The owner of the private rows that only staff may see. It's in lower case, so it's no line's
 // code.
@@ -60,7 +67,7 @@ pub type State {
   pub imports: store.Table<Text, Private<Import>> = store.Table(),  // by id, oldest first
   // By the import's id and the stay's reference.
   pub imported_stays: store.Table<(Text, Text), Private<ImportedStay>> = store.Table(),
-  // The id of the import that recorded each move.
+  // The id of the import that recorded each move. An undo removes those that it takes back.
   pub imported_moves: store.Table<MoveKey, Text> = store.Table(),
 }
 
@@ -309,12 +316,24 @@ fn import_rules(before: State, after: State, edit tx: saved_state.Tx) {
   kept_staff_import = tx.keeps_rule("only staff record or change an import", staff_import)
   proved require kept_staff_import
 
-  is_on_record = imports.all_old_rows(before.imports, _ => false)
-    and imported_stays.all_old_rows(before.imported_stays, _ => false)
-  tx.guard_rule("an import stays on record", is_on_record)
+  is_on_record = imported_stays.all_old_rows(before.imported_stays, _ => false)
+    and imports.all_changes(before.imports, (_, old_row, new_row) => {
+      unsealed(old_row else return true)
+        == Import { ..unsealed(new_row else return false), undoing: none }
+    })
 
-  is_imported_once = imported_moves.all_old_rows(before.imported_moves, _ => false)
-  tx.guard_rule("no move is imported twice", is_imported_once)
+  tx.guard_rule("an import stays on record, and is undone at most once", is_on_record)
+
+  is_imported_once = imported_moves.all_changes(before.imported_moves, (_, old_id, new_id) => {
+    id = old_id else return true
+    new_id is none and not is_undone(before, id) and is_undone(after, id)
+  })
+
+  tx.guard_rule("no move is imported twice, unless an undo took it back", is_imported_once)
+}
+
+fn is_undone(db: State, id: Str) -> Bool {
+  db.imports.get(id) is some(row) and unsealed(row).undoing is not none
 }
 
 fn are_the_terminals<K: store.SavedKey, T: Owned + Copy + Equal>(
@@ -325,6 +344,4 @@ fn are_the_terminals<K: store.SavedKey, T: Owned + Copy + Equal>(
 }
 
 // A claim in main.stet keeps this for the rules and invariants alone.
-fn unsealed(row: Private<Stay>) -> read Stay {
-  row.read(private_rows.read_as(row.owner)) else never
-}
+fn unsealed<T>(row: Private<T>) -> read T { row.read(private_rows.read_as(row.owner)) else never }

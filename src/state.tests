@@ -4,7 +4,7 @@
 import ../share/price_book { edition, on, opening_edition }
 
 // Returns whether the rules let `user_id` make this edit, starting from a State that has
-// one line, one edition, one stay, one void stay and one import.
+// one line, one edition, one stay, one void stay, one import and one that's undone.
 fn is_allowed(
   user_id: Str,
   role: Int = 0,
@@ -17,6 +17,8 @@ fn is_allowed(
   put(edit before, stay_from("MER-1", "2027-02-10", "2027-02-20"))
   put(edit before, Stay { ..stay_from("MER-0", "2027-01-10", "2027-01-20"), is_void: true })
   before.decisions.insert("1", Private(terminal, noted))
+  add_import(edit before, "0", "2027-01-10")
+  mark_undone(edit before, "0")
   add_import(edit before, "1", "2027-02-10")
   var after = copy before, tx = saved_state.fake_tx(user_id, on(today).start_of_day(), role)
   make_edit(edit after)
@@ -269,7 +271,28 @@ test "an import stays on record" {
   })))
 }
 
-test "no move is imported twice" {
-  expect not staff_may(it => add_import(edit it, "2", "2027-02-10"))
-  expect not staff_may(it => it.imported_moves.remove(imported_on("2027-02-10").moves()[0].key()))
+fn mark_undone(edit current: State, id: Str) {
+  current.imports.put(id, Private(terminal, Import { ..one_arrival, undoing: noted }))
+}
+
+test "an import is undone at most once" {
+  expect staff_may(it => mark_undone(edit it, "1"))
+  rewritten = Import { ..one_arrival, undoing: each(none, some(Event { ..noted, what: "Else" })) }
+  expect not staff_may(it => it.imports.put("0", Private(terminal, rewritten)))
+}
+
+fn forget_move(edit current: State, arrived: Str) {
+  current.imported_moves.remove(imported_on(arrived).moves()[0].key())
+}
+
+test "no move is imported twice, and only its import's undo takes it back" {
+  arrived = each("2027-01-10", "2027-02-10")
+  expect not staff_may(it => add_import(edit it, "2", arrived))
+  expect not staff_may(it => forget_move(edit it, arrived))
+  is_taken_back = staff_may(it => {
+    mark_undone(edit it, "1")
+    forget_move(edit it, arrived)
+  })
+
+  expect is_taken_back == (arrived == "2027-02-10")
 }

@@ -1,0 +1,121 @@
+// Staff look back over the imports here, and undo one.
+import calls
+import fields
+import time { Date }
+import server/backend { Staff, Tx }
+import server/private_rows { Private }
+import ../share/dates { in_singapore, written }
+import ./access
+import ./account
+import ./gate { Reason }
+import ./history
+import ./moves { ImportedStay, Move }
+import ./state { Event, State, terminal }
+import ./stay { Details, Stay }
+
+// An undoing's `what` is its reason.
+pub data PastImport {
+  key id: Text,
+  name: Text,
+  who: Text,
+  at: Moment,
+  arrivals: Int,
+  departures: Int,
+  undoing: history.Entry?,
+}
+
+pub PastImport is fields.Fields
+
+pub data PastMove { reference: Text, move: Move }
+
+pub PastMove is fields.Fields
+
+// Gives the newest first.
+export query list(staff: Staff, db: State) -> List<PastImport> {
+  db.imports.all().reversed().keys().map(id => one(staff, db, id))
+}
+
+export query one(staff: Staff, db: State, id: Text) -> PastImport {
+  saved = access.one_import(db, staff, id)
+  PastImport {
+    id,
+    name: saved.file_name else "Pasted log",
+    who: account.name_of(db, saved.user_id),
+    at: saved.at,
+    arrivals: saved.arrivals,
+    departures: saved.departures,
+    undoing: saved.undoing.map(event => history.entry_for(db, event)),
+  }
+}
+
+export query moves_of(staff: Staff, db: State, id: Text) -> List<PastMove> {
+  access.stays_of_import(db, staff, id)
+    .flat_map(((reference, imported)) => imported.moves().map(move => PastMove { reference, move }))
+}
+
+// A stay as an import left it, and as it is now.
+data Touched { imported: ImportedStay, saved: Stay }
+
+export mutation undo(staff: Staff, edit db: State, edit tx: Tx, id: Text, reason: Reason) {
+  var undone = access.one_import(db, staff, id)
+  if undone.undoing is not none { fail calls.invalid("That import has already been undone.") }
+
+  var stays = access.stays_of_import(db, staff, id).map(((reference, imported)) => Touched {
+    imported,
+    saved: access.one_stay(db, access.as_staff(staff), reference),
+  })
+
+  stays.retain(it => not it.saved.is_void)
+  check_can_undo(db, staff, stays, in_singapore(tx.now))
+  for touched in stays { take_back(edit db, tx, touched, reason) }
+
+  undone.undoing = Event { what: reason, user_id: tx.user_id, at: tx.now }
+  db.imports.put(id, Private(terminal, undone))
+}
+
+fn take_back(edit db: State, tx: Tx, touched: Touched, reason: Reason) {
+  Touched { imported, saved } = touched
+  for move in imported.moves() { db.imported_moves.remove(move.key()) }
+  what: Text = if imported.ends is none {
+    "Voided"
+  } else {
+    "Removed the departure on {written(saved.details.ends())}"
+  }
+
+  gate.save(edit db, tx, imported.taken_from(saved), "{what}, to undo an import: {reason}")
+}
+
+fn check_can_undo(db: State, staff: Staff, stays: [Touched], today: Date) {
+  to_void = Set.of(stays.filter(it => it.imported.ends is none).map(it => it.saved.reference))
+  var changed = List<Text>(), obstacles = List<Text>()
+  for Touched { imported, saved } in stays {
+    if saved.details != imported.details {
+      changed.push(saved.reference)
+    } else if imported.ends is not none {
+      others = access.stays_of_container(db, staff, saved.number)
+        .filter(it => it.reference != saved.reference and not to_void.has(it.reference))
+      if obstacle_to_reopening(imported.taken_from(saved), others, today) is some(found) {
+        obstacles.push(found)
+      }
+    }
+  }
+
+  if not changed.is_empty() {
+    obstacles.insert(0, "Changed since the import: {changed.join(", ")}.")
+  }
+
+  if not obstacles.is_empty() {
+    fail calls.invalid("Nothing was undone. {obstacles.join(" ")}")
+  }
+}
+
+fn obstacle_to_reopening(reopened: Stay, others: [Stay], today: Date) -> Text? {
+  Stay { reference, number, details, .. } = reopened
+  if details.arrived > today {
+    return "The server's clock is behind the arrival of {reference}."
+  }
+
+  rivals = others.filter(it => it.details.overlaps(details)).map(it => it.reference)
+  if rivals.is_empty() { return none }
+  "{number} would be in the yard twice, as {reference} and {rivals.join(", ")}."
+}

@@ -1,0 +1,150 @@
+import tasks
+import server/scenarios { TestClient, kill, move_clock, start }
+import ../share/money { Sgd }
+import ../share/price_book { on }
+import ./account { signed_in }
+import ./estimates
+import ./gate_log { box_a, box_b, box_c, log_of }
+import ./imports {
+  correct, import_rows, open_the_gate, outcomes, recording, returning_rows, usual_rows, usual_yard,
+  void, yard,
+}
+import ./main { play }
+import ./people { invited }
+import ./statements
+
+const first_yard: List<Text> = ["MER-0001 {box_a} in_yard 50.00"]
+
+pub fn undoing(id: Str) -> calls.ExportCall<()> { Server.past_imports.undo(id, "The wrong week") }
+
+fn february(staff: TestClient, line: Text) -> Sgd {
+  statement =
+    staff.send(Server.statements.for_month(line, on("2027-02-01").year_month())) else never
+  statement.rows.sum(row => row.item.amount)
+}
+
+test "an undo puts the charges back, once, and its moves can be imported again" with scenarios {
+  play(() => {
+    sam = open_the_gate()
+    id = import_rows(sam, usual_rows)
+    kill()
+    start([])
+    sam.send(undoing(id))
+    expect yard(sam) == first_yard
+    expect february(sam, "MER") == 40 and february(sam, "KES") == 0
+    for reference in ["KES-0001", "MER-0002"] {
+      expect sam.send(Server.estimates.for_stay(reference, none)).container.is_void
+    }
+
+    expect outcomes(sam, usual_rows) == "new new new new known"
+    _ = import_rows(sam, usual_rows)
+    expect sam.send(undoing(id)) fails e and e.message == "That import has already been undone."
+    expect yard(sam) == [
+      "KES-0002 {box_b} departed 60.00",
+      "MER-0001 {box_a} departed 20.00",
+      "MER-0003 {box_c} in_yard 0.00",
+    ]
+    expect sam.send(Server.past_imports.list()).map(it => it.undoing is none) == [true, false]
+  })
+}
+
+test "an undo leaves alone a stay that has been voided, whose move stays overruled" with scenarios {
+  play(() => {
+    sam = open_the_gate()
+    id = import_rows(sam, usual_rows)
+    correct(sam, "MER-0002", was => Details { ..was, kind: :reefer })
+    void(sam, "MER-0002")
+    sam.send(undoing(id))
+    expect yard(sam) == first_yard
+    expect outcomes(sam, usual_rows) == "new new overruled new known"
+  })
+}
+
+test "a container's return doesn't stop the undo of the import that brought it back"
+    with scenarios {
+  play(() => {
+    sam = open_the_gate()
+    sam.send(undoing(import_rows(sam, returning_rows)))
+    expect yard(sam) == first_yard
+  })
+}
+
+test "an undo is refused whole, and names each stay that has changed" with scenarios {
+  play(() => {
+    sam = open_the_gate()
+    id = import_rows(sam, usual_rows)
+    correct(sam, "MER-0002", was => Details { ..was, kind: :reefer })
+    expect sam.send(undoing(id)) fails e
+      and e.message == "Nothing was undone. Changed since the import: MER-0002."
+    correct(sam, "MER-0001", was => Details { ..was, kind: :reefer })
+    expect sam.send(undoing(id)) fails e and e.message.ends_with(": MER-0001, MER-0002.")
+    expect yard(sam) == usual_yard and sam.send(Server.past_imports.one(id)).undoing is none
+  })
+}
+
+test "an import that a later one builds on can be undone once that one is" with scenarios {
+  (row, why): (Text, Text) = each(
+    (
+      "{box_a},IN,2027-02-28,MER,20",
+      "{box_a} would be in the yard twice, as MER-0001 and MER-0003.",
+    ),
+    ("{box_c},OUT,2027-03-01,MER,40", "Changed since the import: MER-0002."),
+  )
+  play(() => {
+    sam = open_the_gate()
+    (first, second) = (import_rows(sam, usual_rows), import_rows(sam, [row]))
+    before = yard(sam)
+    expect sam.send(undoing(first)) fails e and e.message == "Nothing was undone. {why}"
+    expect yard(sam) == before
+    sam.send(undoing(second))
+    sam.send(undoing(first))
+    expect yard(sam) == first_yard
+  })
+}
+
+test "a stay isn't reopened while the clock is set back to before its arrival" with scenarios {
+  play(() => {
+    id = import_rows(open_the_gate(), usual_rows)
+    move_clock(-240h)
+    expect signed_in("sam").send(undoing(id)) fails e
+      and e.message == "Nothing was undone. The server's clock is behind the arrival of MER-0001."
+  })
+}
+
+test "when two people undo an import at once, it's undone once" with scenarios {
+  play(() => {
+    clerks = [open_the_gate(), invited("tia", :staff).0]
+    id = import_rows(clerks[0], usual_rows)
+    simulate(only: [], () => {
+      replies = tasks.map_index(2, i => clerks[i].post_call(undoing(id)))
+      expect replies.count(reply => reply.status() == 200) == 1
+    })
+
+    expect yard(clerks[0]) == first_yard
+  })
+}
+
+test "a line reads who imported a move and who undid it, and nothing else of an import"
+    with scenarios {
+  play(() => {
+    (sam, (tia, _), (ann, _)) = (open_the_gate(), invited("tia", :staff), invited("ann"))
+    importing = recording(sam, log_of(usual_rows))
+    expect ann.send(Server.imports.check(log_of(usual_rows))) fails e and e.kind is :forbidden
+    expect ann.send(importing) fails e and e.kind is :forbidden
+
+    id = sam.send(importing)
+    expect ann.send(Server.past_imports.list()) fails e and e.kind is :forbidden
+    expect ann.send(Server.past_imports.one(id)) fails e and e.kind is :forbidden
+    expect ann.send(Server.past_imports.moves_of(id)) fails e and e.kind is :forbidden
+    expect ann.send(undoing(id)) fails e and e.kind is :forbidden
+    expect ann.send(Server.estimates.for_stay("KES-0001", none)) fails e and e.kind is :not_found
+
+    tia.send(undoing(id))
+    entries = ann.send(Server.estimates.for_stay("MER-0001", none)).history
+    expect entries.map(it => "{it.who}: {it.what}") == [
+      "tia: Removed the departure on 26 Feb 2027, to undo an import: The wrong week",
+      "sam: Left on 26 Feb 2027, imported from the gate's log",
+      "Director: Arrived on 20 Feb 2027",
+    ]
+  })
+}
