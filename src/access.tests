@@ -159,6 +159,8 @@ test "no screen offers a customer a command that changes the terminal's data"
       ("/containers", ""),
       ("/containers/MER-0001", "Print"),
       ("/editions?number=2", ""),
+      ("/imports", "Go to the overview"),
+      ("/imports/1", "Go to the overview"),
       ("/lines", ""),
       ("/new-draft", "Go to the overview"),
       ("/people", "Go to the overview"),

@@ -1,6 +1,7 @@
 // Works out what a log's moves would do to one container's stays.
 import time { Date }
 import ../share/dates { written }
+import ./container_number { ContainerNumber }
 import ./gate
 import ./moves { ImportedStay, Move }
 import ./state { State }
@@ -34,7 +35,7 @@ fn turn(move: Move) -> (Bool, Date, Text, Int) {
 
 // A move with a bad date still counts, so that the other end of its stay isn't blamed too.
 fn Plan.add(edit self, db: State, today: Date, move: Move) {
-  Move { number, direction, date, line, kind } = move
+  Move { direction, date, line, kind, .. } = move
   if not db.lines.has(line) {
     return @blame(move, "No shipping line has the code “{line.first_bytes(30)}”.")
   }
@@ -42,6 +43,7 @@ fn Plan.add(edit self, db: State, today: Date, move: Move) {
   gate.check_has_come(date, today) catch mistake { @blame(move, mistake.message) }
   if direction is :departure { return @end_earliest(move) }
   gate.check_has_price(db, date) catch mistake { @blame(move, mistake.message) }
+  number = ContainerNumber.of(move.number) else panic("it was checked as the log was read")
   @stays.push(ImportedStay { number, line, details: Details { kind, arrived: date }, ends: none })
 }
 

@@ -6,8 +6,8 @@ import ./stay { Details, Stay }
 
 pub type Direction = arrival | departure
 
-// `line` is a line's code.
-pub data Move { number: ContainerNumber, direction: Direction, date: Date, line: Text, kind: Kind }
+// `line` is a line's code. `number` is plain text, since the page gets this and can't check one.
+pub data Move { number: Text, direction: Direction, date: Date, line: Text, kind: Kind }
 
 pub type MoveKey = (Text, Text, Date, Text, Text)
 

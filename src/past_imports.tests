@@ -1,8 +1,10 @@
 import tasks
+import test_tabs { css }
 import server/scenarios { TestClient, kill, move_clock, start }
 import ../share/money { Sgd }
 import ../share/price_book { on }
 import ./account { signed_in }
+import ./containers { table_rows }
 import ./estimates
 import ./gate_log { box_a, box_b, box_c, log_of }
 import ./imports {
@@ -146,5 +148,37 @@ test "a line reads who imported a move and who undid it, and nothing else of an 
       "sam: Left on 26 Feb 2027, imported from the gate's log",
       "Director: Arrived on 20 Feb 2027",
     ]
+  })
+}
+
+test "staff look through an import's moves, and undo it" with scenarios, test_tabs {
+  play(() => {
+    (sam, tab) = (open_the_gate(), signed_in("director").open_tab("/"))
+    tab.click("Gate log")
+    expect tab.is_visible("No log has been imported yet.")
+    _ = import_rows(sam, usual_rows[..2] + usual_rows[3..])
+    tab.reload()
+    expect table_rows(tab, "Past imports")
+      == ["gate.csv | sam | 1 Mar 2027, 17:00 | 1 | 2 | Recorded"]
+
+    tab.click("gate.csv")
+    expect tab.is_visible("sam imported 3 moves on 1 Mar 2027, 17:00.")
+    expect table_rows(tab, "Moves") == [
+      "{box_b} KES-0001 | Arrival | 18 Feb 2027 | KES | Reefer",
+      "{box_a} MER-0001 | Departure | 26 Feb 2027 | MER | 20 ft dry",
+      "{box_b} KES-0001 | Departure | 28 Feb 2027 | KES | Reefer",
+    ]
+
+    correct(sam, "KES-0001", was => Details { ..was, kind: :dry_20 })
+    tab.click("Undo")
+    tab.type("Reason", "The wrong week")
+    tab.click("Undo this import")
+    expect tab.is_visible("Nothing was undone. Changed since the import: KES-0001.")
+    void(sam, "KES-0001")
+    tab.click("Undo this import")
+    expect tab.texts(css(".alert")) == ["Undone by Director on 1 Mar 2027, 17:00: The wrong week"]
+    expect not tab.is_visible("Undo") and yard(sam) == first_yard
+    tab.click("Gate log")
+    expect table_rows(tab, "Past imports")[0].ends_with("| Undone")
   })
 }

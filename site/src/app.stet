@@ -8,6 +8,8 @@ import ./container_screen
 import ./containers_screen
 import ./draft_editor
 import ./draft_screen
+import ./import_screen
+import ./imports_screen
 import ./lines_screen
 import ./overview_screen
 import ./people_screen
