@@ -18,6 +18,7 @@ fieldset[name=code] { display: contents }
 .shell .brand svg { background: #f4a23b; color: var(--harbor) }
 .account { flex-wrap: nowrap }
 .account > a { flex: 1; min-width: 0; color: inherit; text-decoration: none; line-height: 1.25 }
+@media (width < 26rem) { .shell > header nav:has(a:nth-child(7)) a { font-size: 0.6rem } }
 .short-form { max-width: 28rem }
 
 .entrance { display: grid; grid-template-columns: 2fr 3fr; min-height: 100dvh }
@@ -46,6 +47,7 @@ label.beside { display: flex; gap: 0.6rem; align-items: center; white-space: now
 .refusal { display: grid; gap: 1.5rem; justify-items: center; padding: 20vh 1rem; text-align: center }
 dialog.wide-sheet { width: 44rem; max-width: 100vw }
 .alert { max-width: none }
+.pasted-log { min-height: 7rem; max-height: 16rem; white-space: pre }
 
 /* The figures that head a screen. They're small enough for millions of dollars to fit. */
 .stats { gap: 0.75rem; margin-block: 1.25rem }

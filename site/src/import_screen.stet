@@ -15,7 +15,9 @@ view ImportScreen(id: Text) at "/imports/{id}" in Shell {
   <header>
     <hgroup>
       <h1>{@shown.name}</h1>
-      <p>"{@shown.who} imported {@moves.size.with_noun("move", "moves")} on {written_time(@shown.at)}."</p>
+      <p>
+        "{@shown.who} imported {@moves.size.with_noun("move", "moves")} on {written_time(@shown.at)}."
+      </p>
     </hgroup>
     if @shown.undoing is none { <button on.click={@is_undoing = true}>"Undo"</button> }
   </header>
@@ -34,12 +36,21 @@ view MoveTable(moves: List<PastMove>) {
     data_table.column("move.line", "Line", filter: true),
     data_table.column("move.kind", "Type"),
   ]
-  live table = data_table.table(moves, it => "{it.reference} {it.move.direction.name}", @columns, default_sort: "move.date")
+  live table = data_table.table(
+    moves,
+    it => "{it.reference} {it.move.direction.name}",
+    @columns,
+    default_sort: "move.date",
+  )
 
   <data_table.DataTable table={@table} label="Moves">
     view cell(row, field) {
       match field {
-        "move.number" => <ContainerLink number={row.move.number} reference={row.reference} note={row.reference}/>
+        "move.number" => <ContainerLink
+          number={row.move.number}
+          reference={row.reference}
+          note={row.reference}
+        />
         "move.direction" => if row.move.direction is :arrival { "Arrival" } else { "Departure" }
         "move.date" => "{written(row.move.date)}"
         "move.line" => "{row.move.line}"
@@ -61,7 +72,12 @@ view UndoDialog(id: Text, on.close) {
         on.close()
       }
     >
-      <Field label="Reason" hint="Each shipping line whose container is put back in the yard can read this." name="reason" required/>
+      <Field
+        label="Reason"
+        hint="Each shipping line whose container is put back in the yard can read this."
+        name="reason"
+        required
+      />
       <FormButtons submit="Undo this import" on.cancel={on.close()}/>
     </form>
   </TitledDialog>

@@ -55,7 +55,9 @@ pub view Shell(children: view()) in Layout {
           <Icon name={icons.book_open}/>"Price book"
         </a>
         if @me.is_staff {
-          <a href="/imports" aria-current={current(["imports"])}><Icon name={icons.file_up}/>"Gate log"</a>
+          <a href="/imports" aria-current={current(["imports"])}>
+            <Icon name={icons.file_up}/>"Gate log"
+          </a>
           <a href="/lines" aria-current={current(["lines"])}><Icon name={icons.ship}/>"Lines"</a>
           <a href="/people" aria-current={current(["people"])}>
             <Icon name={icons.users}/>"People"

@@ -1,0 +1,139 @@
+import test_tabs { BrowserTab, css }
+import server/scenarios
+import ../share/price_book { on }
+import ./containers { table_rows }
+import ./gate { record_stay }
+import ./gate_log { box_a, box_b, box_c, box_e, log_of }
+import ./imports {
+  correct, mistaken_rows, open_the_gate, returning_rows, usual_rows, usual_yard, yard,
+}
+import ./main { play }
+import ./stay { Details }
+
+fn paste(tab: BrowserTab, log: Str) {
+  tab.type("Paste a log", log)
+  tab.click("Check")
+}
+
+fn choose_file(tab: BrowserTab, name: Str, bytes: [u8]) {
+  tab.add_file(name, "text/csv", bytes)
+  tab.type(css("input[type=file]"), name)
+}
+
+fn counts(tab: BrowserTab) -> Text {
+  tab.texts(css(".stats dt, .stats dd:first-of-type")).join(" ")
+}
+
+test "staff paste a log, see its effect on each line, and record it" with scenarios, test_tabs {
+  play(() => {
+    sam = open_the_gate()
+    tab = sam.open_tab("/imports")
+    paste(tab, log_of(usual_rows))
+    expect counts(tab) == "New 4 Known 1 Overruled 0 Problem 0 Left out 0"
+    expect tab.is_visible("Change through 1 Mar") and tab.is_visible("Before March 2027")
+    expect table_rows(tab, "Lines")
+      == ["Kestrel | 1 | 1 | +S$60.00 | +S$60.00", "Merlion Line | 1 | 1 | −S$30.00 | −S$20.00"]
+    expect table_rows(tab, "Rows") == [
+      "2 | {box_b} | OUT | 2027-02-28 | KES | RF | New",
+      "3 | {box_a} | OUT | 26/02/2027 23:50 | MER | 20 | New It ends MER-0001.",
+      "4 | {box_c} | IN | 01/03/2027 | MER | 40 | New",
+      "5 | {box_b} | IN | 2027-02-18 | KES | Reefer | New",
+      "6 | {box_a} | IN | 2027-02-20 | MER | 20 | Known MER-0001 has it.",
+    ]
+    expect yard(sam).size == 1
+
+    _ = record_stay(sam, "MER", box_e, :dry_20, "2027-03-01")
+    scenarios.wait(5s)
+    tab.click("Record 4 moves")
+    expect table_rows(tab, "Past imports")
+      == ["Pasted log | sam | 1 Mar 2027, 17:00 | 2 | 2 | Recorded"]
+    expect yard(sam).size == 4 and tab.value("Paste a log") == ""
+
+    paste(tab, log_of(usual_rows))
+    expect counts(tab) == "New 0 Known 5 Overruled 0 Problem 0 Left out 0"
+    expect tab.is_visible("There's nothing new to record.") and tab.count(css("main .primary")) == 0
+  })
+}
+
+test "a repeated row is counted once" with scenarios, test_tabs {
+  play(() => {
+    tab = open_the_gate().open_tab("/imports")
+    paste(tab, log_of(returning_rows))
+    expect counts(tab).starts_with("New 6 ") and tab.is_visible("Record 6 moves")
+    expect table_rows(tab, "Rows")[4].ends_with("New The same move as row 5.")
+    tab.click("Cancel")
+    expect tab.value("Paste a log") == log_of(returning_rows)
+  })
+}
+
+test "staff filter the rows, and download, mend and import those left out"
+    with scenarios, test_tabs {
+  play(() => {
+    sam = open_the_gate()
+    tab = sam.open_tab("/imports")
+    paste(tab, log_of(mistaken_rows))
+    expect counts(tab) == "New 1 Known 0 Overruled 0 Problem 5 Left out 1"
+    expect table_rows(tab, "Lines") == ["Merlion Line | 1 | 0 | +S$10.00 | No change"]
+    tab.click(css("button:not(th *)", text: "Outcome"))
+    tab.click("Problem")
+    expect table_rows(tab, "Rows").map(row => Text(row.first_bytes(1))) == ["2", "4", "5", "6", "7"]
+
+    tab.click("Download 6 rows to mend")
+    left_out = tab.downloads()[0].text()
+    expect left_out.lines().size == 7
+    for i, line in left_out.lines()[1..] { expect line.starts_with("{mistaken_rows[i]},{i + 2},") }
+    expect left_out.lines()[2].ends_with(",Its container has a problem in row 4.")
+    tab.click("Record 1 move")
+
+    choose_file(tab, "mended.csv", left_out.replace("2027-03-02", "2027-03-01"))
+    expect counts(tab) == "New 2 Known 0 Overruled 0 Problem 4 Left out 0"
+    tab.click("Record 2 moves")
+    expect tab.is_visible("mended.csv")
+    expect yard(sam)[1..] == ["MER-0002 {box_e} in_yard 10.00", "MER-0003 {box_b} departed 50.00"]
+  })
+}
+
+test "if what's new has changed, nothing is saved, and the fresh check is shown"
+    with scenarios, test_tabs {
+  play(() => {
+    sam = open_the_gate()
+    tab = sam.open_tab("/imports")
+    paste(tab, log_of(usual_rows))
+    correct(sam, "MER-0001", was => Details { ..was, departed: on("2027-02-27") })
+    tab.click("Record 4 moves")
+    expect tab.texts(css("main .alert"))
+      == ["Nothing was recorded, since what's new in this log has changed. This is a fresh check."]
+    expect table_rows(tab, "Rows")[1]
+      .ends_with("Problem It has no stay to end with line MER and type 20 ft dry.")
+    expect yard(sam).size == 1
+    tab.click("Record 3 moves")
+    expect yard(sam).size == 3
+  })
+}
+
+test "a spreadsheet's file is read in any of its usual encodings" with scenarios, test_tabs {
+  log: Text = "{log_of(usual_rows)},Caf"
+  var utf16 = List<u8>()
+  for unit in "\u{feff}{log}é".to_utf16() { utf16.put_le16(unit) }
+  bytes = each(concat(["\u{feff}{log}é"]), concat([log, [0xe9]]), utf16)
+  play(() => {
+    sam = open_the_gate()
+    tab = sam.open_tab("/imports")
+    choose_file(tab, "gate.csv", bytes)
+    tab.click("Record 4 moves")
+    expect yard(sam) == usual_yard
+  })
+}
+
+test "a log that's refused whole says why" with scenarios, test_tabs {
+  play(() => {
+    tab = open_the_gate().open_tab("/imports")
+    paste(tab, "Container,Move,Line,Type")
+    expect tab.is_visible("That log has no Date column.")
+    choose_file(tab, "short.csv", "Container,Move,Date,Type")
+    expect tab.is_visible("That log has no Line column.")
+    expect not tab.is_visible("That log has no Date column.")
+    choose_file(tab, "huge.csv", List.filled(1_000_001, u8('x')))
+    expect tab.is_visible("That log is over 1 MB. Import it in parts.")
+  })
+}
