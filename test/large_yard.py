@@ -1,5 +1,5 @@
 #!/usr/bin/env python3
-"""Fills the built server with 20,000 containers, checks its totals, and prints how long each took."""
+"""Fills the built server with 20,000 containers, checks its totals and imports, and times each."""
 import datetime
 import http.client
 import json
@@ -59,15 +59,19 @@ def publish(client, edition):
     return proposal
 
 
-def check_large_yard(client):
-    today = datetime.date.fromisoformat(client.call("editions/today"))
-    arrived = today - datetime.timedelta(days=19)
+def fill_yard(client, arrived):
     publish(client, flat_edition(arrived, 10))
     for line in LINES:
         client.call("lines/add", name=f"Line {line}", code=line)
         for first in (0, BATCH):
             numbers = ",".join(container_number(line, first + i) for i in range(BATCH))
             client.call("gate/arrive", numbers=numbers, line=line, kind="reefer", arrived=str(arrived))
+
+
+def check_large_yard(client):
+    today = datetime.date.fromisoformat(client.call("editions/today"))
+    arrived = today - datetime.timedelta(days=19)
+    fill_yard(client, arrived)
 
     late_rise = flat_edition(today + datetime.timedelta(days=5), 10, [{"from_day": 365, "rate": 11}])
     draft = client.call("drafts/add", edition=late_rise)
@@ -96,6 +100,37 @@ def check_large_book(client):
     assert len(json.dumps(client.call("editions/book"), separators=",:")) > 2_000_000
 
 
+def import_and_undo(client, rows, change):
+    """Imports 5,000 moves, in a log of nearly 1 MB. `change` gives what they add through a day."""
+    log = "Container,Move,Date,Line,Type,Note\n" + "\n".join(f"{row},".ljust(198, "x") for row in rows)
+    check = client.timed("imports/check", log=log)
+    assert [row["outcome"] for row in check["rows"]] == ["new"] * 5000
+    assert sum(line["change"] for line in check["lines"]) == change(datetime.date.fromisoformat(check["today"]))
+
+    recorded = client.timed("imports/record", log=log, seen=check["new_moves"])
+    assert len(client.timed("past_imports/moves_of", id=recorded)) == 5000
+    assert {row["outcome"] for row in client.timed("imports/check", log=log)["rows"]} == {"known"}
+    client.timed("past_imports/undo", id=recorded, reason="A trial")
+    assert client.call("imports/check", log=log)["new_moves"] == check["new_moves"]
+
+
+def check_large_imports(client):
+    today = datetime.date.fromisoformat(client.call("editions/today"))
+    days = [today - datetime.timedelta(days=365 - i) for i in range(250)]
+    fill_yard(client, days[0])
+
+    arrivals = [f"{container_number('NEW', i)},IN,{days[0]},LAA,RF" for i in range(5000)]
+    import_and_undo(client, arrivals, lambda last: 5000 * 10 * ((last - days[0]).days + 1 - 3))
+    departures = [f"{container_number(line, i)},OUT,{days[9]},{line},RF" for line in LINES for i in range(250)]
+    import_and_undo(client, departures, lambda last: -5000 * 10 * (last - days[9]).days)
+    daily_visits = [
+        f"{container_number('NEW', i)},{move},{day},LAA,RF"
+        for i in range(10) for day in days for move in ("OUT", "IN")
+    ]
+    import_and_undo(client, daily_visits, lambda last: 0)
+    assert client.call("containers/list", status="in_yard", query={})["total"] == 20_000
+
+
 def on_new_server(check):
     with tempfile.TemporaryDirectory() as folder:
         server = subprocess.Popen([os.environ["PROGRAM"]], stdout=subprocess.PIPE, env={
@@ -116,3 +151,4 @@ def on_new_server(check):
 
 on_new_server(check_large_yard)
 on_new_server(check_large_book)
+on_new_server(check_large_imports)
