@@ -22,19 +22,19 @@ import ./statements
 import ./stay { Details }
 
 // There are few lines, containers and rates, so that steps often meet.
-const line_codes: List<Text> = ["KES", "MER"]
-const numbers: List<Text> = ["CSQU3054383", "TOLU4734787", "MSKU9070323", "MSCU6639870"]
+pub const line_codes: List<Text> = ["KES", "MER"]
+pub const numbers: List<Text> = ["CSQU3054383", "TOLU4734787", "MSKU9070323", "MSCU6639870"]
 const rates: List<Sgd> = [10, 12.25, 7.05]
 
 // A place in a list, which wraps round.
-type Pick = Int where 0 <= it <= 11
+pub type Pick = Int where 0 <= it <= 11
 type DaysAgo = Int where -1 <= it <= 65
 type Days = Int where 0 <= it <= 20
 
 data Terms { notice: Days, transition: Transition, free_days: Pick, rate: Pick, step_gap: Pick }
 
 // `meanwhile` comes after the director has seen the preview, and before they press Publish.
-type Step =
+pub type Step =
   | arrive(line: Pick, number: Pick, kind: Kind, ago: DaysAgo)
   | record_late(line: Pick, number: Pick, kind: Kind, ago: DaysAgo, nights: Days)
   | depart(stay: Pick, ago: DaysAgo)
@@ -134,7 +134,7 @@ fn compare_after(steps: [Step]) {
 
 // ## Steps
 
-fn take_step(edit director: TestClient, edit yard: PlainYard, step: Step) {
+pub fn take_step(edit director: TestClient, edit yard: PlainYard, step: Step) {
   match step {
     :arrive(line_pick, number_pick, kind, ago) => {
       arrival = next_stay(yard, line_pick, number_pick, kind, ago)
@@ -263,7 +263,7 @@ fn preview_and_publish(
 }
 
 // A refusal has to be the export's own. One that's left to State's rules would get 500.
-fn is_accepted(reply: Reply, expected: Bool) -> Bool {
+pub fn is_accepted(reply: Reply, expected: Bool) -> Bool {
   expect reply.status() == if expected { 200 } else { 400 }
   expected
 }
@@ -309,7 +309,7 @@ fn tariff_from(terms: Terms, factor: Int) -> Tariff {
 
 fn cost_of(days: [DayCharge]) -> Sgd { days.sum(day => day.amount) }
 
-fn expect_estimates(client: TestClient, yard: PlainYard, stays: [PlainStay]) {
+pub fn expect_estimates(client: TestClient, yard: PlainYard, stays: [PlainStay]) {
   leaves = plus(yard.today, 25)
   for plain in stays {
     estimate = client.send(Server.estimates.for_stay(plain.reference, leaves))
@@ -361,7 +361,7 @@ fn expect_preview(
 }
 
 // Laid end to end, a stay's items in all the statements are its estimate, with each day once.
-fn expect_statements(customer: TestClient, yard: PlainYard, line: Str) {
+pub fn expect_statements(customer: TestClient, yard: PlainYard, line: Str) {
   var rows = List<statements.StatementRow>()
   newest = customer.send(Server.statements.for_month(none, none)) else never
   for month in newest.months.reversed() {
