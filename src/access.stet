@@ -73,9 +73,10 @@ pub fn one_import(db: State, staff: Staff, id: Str) -> Import {
 
 // Each comes with its reference.
 pub fn stays_of_import(db: State, staff: Staff, id: Str) -> List<(Text, ImportedStay)> {
-  db.imported_stays.all().under(id).to_list().map(((key, stored)) => {
-    (key.1, copy (open(as_staff(staff), stored) else never))
-  })
+  db.imported_stays.all()
+    .under(id)
+    .to_list()
+    .map(((key, stored)) => { (key.1, copy (open(as_staff(staff), stored) else never)) })
 }
 
 // ## Lines and their stays

@@ -11,8 +11,11 @@ import ./drafts
 import ./editions { Publication, draft_and_publish, publishing }
 import ./estimates
 import ./gate { open_the_yard, record_stay }
+import ./gate_log { box_a, box_b, log_of }
 import ./impact
+import ./imports { import_rows, recording }
 import ./main { play }
+import ./past_imports { undoing }
 import ./people { invited }
 import ./stay { Details }
 import ./statements
@@ -45,7 +48,7 @@ type DraftSecret = edited | deleted
 
 // Lines have seen a withdrawn edition, but mustn't learn what becomes of it as a draft.
 test "a shipping line can't tell that a draft was edited or deleted" with scenarios {
-  set_time_limit(5m)
+  set_time_limit(15m)
   (secret, was_published) = (each(DraftSecret.edited, :deleted), each(false, true))
   two_worlds.run(play, worlds => {
     (director, (ann, _), next) = (fill_the_yard(), invited("ann"), next_edition())
@@ -66,7 +69,7 @@ test "a shipping line can't tell that a draft was edited or deleted" with scenar
 }
 
 test "a shipping line can't tell that another's container has arrived" with scenarios {
-  set_time_limit(5m)
+  set_time_limit(15m)
   was_anns = each(false, true)
   two_worlds.run(play, worlds => {
     (director, (ann, _), number) = (fill_the_yard(), invited("ann"), "MSCU6639870")
@@ -93,7 +96,7 @@ type StaySecret = departed | corrected | voided
 const handed_on = "MSKU9070323"
 
 test "a line can't tell what has become of a container that it once had" with scenarios {
-  set_time_limit(5m)
+  set_time_limit(15m)
   secret = each(StaySecret.departed, :corrected, :voided)
   two_worlds.run(play, worlds => {
     (director, (ann, _)) = (fill_the_yard(), invited("ann"))
@@ -111,7 +114,7 @@ test "a line can't tell what has become of a container that it once had" with sc
 }
 
 test "a line can't tell of changes to its container's earlier stay with another" with scenarios {
-  set_time_limit(5m)
+  set_time_limit(15m)
   is_voided = each(false, true)
   two_worlds.run(play, worlds => {
     (director, (kim, _)) = (fill_the_yard(), invited("kim", line: "KES"))
@@ -126,6 +129,28 @@ test "a line can't tell of changes to its container's earlier stay with another"
     })
 
     pry_into(kim, "MER-0003", handed_on)
+  })
+}
+
+test "a line can't tell what a log was called, or what else it had" with scenarios {
+  set_time_limit(10m)
+  two_worlds.run(play, worlds => {
+    (director, (ann, _)) = (fill_the_yard(), invited("ann"))
+    own: Text = "{box_a},OUT,2027-02-26,MER,20"
+    (short, long) = (log_of([own]), log_of(["{box_b},IN,2027-02-18,KES,RF", own]))
+    shown = director.send(Server.imports.check(long)).new_moves
+    (one, other) =
+      (recording(director, short), Server.imports.record(long, "kestrel.csv", Seen.of(shown)))
+    reply = worlds.secretly_either(
+      owner: director,
+      outsiders: [ann],
+      () => director.post_call(one),
+      () => director.post_call(other),
+    )
+
+    pry_into(ann, "KES-0002", box_b)
+    director.send(undoing(one.result_in(reply.body) else never))
+    expect ann.send(Server.estimates.for_stay("MER-0001", none)).history.size == 3
   })
 }
 
@@ -213,6 +238,12 @@ fn try_staff_calls(
   details = Details { kind: :reefer, arrived: on("2027-02-25") }
   _ = outsider.post_call(Server.gate.arrive(number, "MER", :reefer, on("2027-03-01")))
   _ = outsider.post_call(Server.gate.correct(reference, Edit.of(details, details), "A guess"))
+
+  log = log_of(["{number},IN,2027-03-01,MER,RF"])
+  _ = outsider.post_call(Server.imports.check(log))
+  _ = outsider.post_call(Server.imports.record(log, none, Seen.of([])))
+  _ = outsider.post_call(Server.past_imports.one("1"))
+  _ = outsider.post_call(undoing("1"))
 }
 
 // What a role may use follows `except`, so that a route that's added later is refused too.
@@ -264,6 +295,10 @@ fn set_up_users(name: Str) -> Customer {
   _ = clerk.send(Server.gate.correct(reference, correction, "As {name} pointed out"))
   _ = user.send(Server.estimates.for_stay(reference, none))
   publish_and_withdraw(director)
+
+  visit: List<Text> = ["{number},IN,2027-01-10,{line},RF", "{number},OUT,2027-01-20,{line},RF"]
+  clerk.send(undoing(import_rows(clerk, visit)))
+  _ = import_rows(clerk, visit)
 
   Customer {
     people: [user],
