@@ -72,7 +72,14 @@ pub fn one_import(db: State, staff: Staff, id: Str) -> Import {
 }
 
 // Each comes with its reference.
-pub fn stays_of_import(db: State, staff: Staff, id: Str) -> List<(Text, ImportedStay)> {
+pub fn stays_of_import(db: State, staff: Staff, id: Text) -> List<(Text, ImportedStay)> {
+  claim every found in result { db.imported_at(id, found.0) == found.1 }
+  claim every reference: Text {
+    if db.imported_at(id, reference) is not none {
+      any found in result { found.0 == reference }
+    }
+  }
+
   db.imported_stays.all()
     .under(id)
     .to_list()

@@ -11,15 +11,63 @@ import ./stay { Details, Stay }
 // `problems`.
 pub data Plan { stays: List<ImportedStay>, problems: Map<Move, Text> = Map() }
 
+spec fn Plan.gives(self, move: Move) -> Bool {
+  any planned in @stays { planned.moves().has(move) }
+}
+
+spec fn Plan.is_all_for(self, number: Str) -> Bool {
+  every planned in @stays { planned.number == number }
+}
+
+// Whether this is `earlier`, with `move` given to a stay or blamed.
+spec fn Plan.has_taken(self, move: Move, earlier: Plan) -> Bool {
+  @is_all_for(move.number)
+    and (@gives(move) or @problems.has(move))
+    and (every other: Move {
+      if other != move { @gives(other) == earlier.gives(other) }
+    })
+    and every other: Move {
+      if earlier.problems.has(other) { @problems.has(other) }
+    }
+}
+
 // `saved` are the container's stays that aren't void. None has any of `fresh`, which may be in any
 // order.
 pub fn plan(db: State, today: Date, saved: [Stay], fresh: [Move]) -> Plan {
-  var proposed = Plan { stays: saved.map(as_it_is) }
-  for move in fresh.sorted_by(turn) { proposed.add(db, today, move) }
-  proposed.find_overlaps()
+  spec number = fresh.first()?.number else ""
+  spec is_one_container =
+    saved.all(it => it.number == number) and fresh.all(it => it.number == number)
 
-  untouched = Set.of(saved.map(as_it_is))
-  proposed.stays.retain(it => not untouched.has(it))
+  // It makes up no move, and drops none without saying why.
+  claim if is_one_container {
+    every move: Move {
+      if result.gives(move) { fresh.has(move) }
+    }
+  }
+
+  claim if is_one_container {
+    every move in fresh { result.gives(move) or result.problems.has(move) }
+  }
+
+  var proposed = Plan { stays: saved.filter(it => it.details.departed is none).map(as_it_is) }
+  in_turn = fresh.sorted_by(turn)
+  for done, move in in_turn {
+    invariant if is_one_container { proposed.is_all_for(number) }
+    invariant if is_one_container {
+      every it: Move {
+        if proposed.gives(it) { fresh.has(it) }
+      }
+    }
+
+    invariant if is_one_container {
+      every it in in_turn[..done] { proposed.gives(it) or proposed.problems.has(it) }
+    }
+
+    proposed.add(db, today, move)
+  }
+
+  proposed.find_overlaps(saved.filter(it => it.details.departed is not none).map(as_it_is))
+  proposed.stays.retain(it => not it.moves().is_empty())
   proposed
 }
 
@@ -35,6 +83,8 @@ fn turn(move: Move) -> (Bool, Date, Text, Int) {
 
 // A move with a bad date still counts, so that the other end of its stay isn't blamed too.
 fn Plan.add(edit self, db: State, today: Date, move: Move) {
+  claim if (old self).is_all_for(move.number) { @has_taken(move, old self) }
+
   Move { direction, date, line, kind, .. } = move
   if not db.lines.has(line) {
     return @blame(move, "No shipping line has the code “{line.first_bytes(30)}”.")
@@ -48,6 +98,9 @@ fn Plan.add(edit self, db: State, today: Date, move: Move) {
 }
 
 fn Plan.end_earliest(edit self, departure: Move) {
+  require departure.direction is :departure
+  claim if (old self).is_all_for(departure.number) { @has_taken(departure, old self) }
+
   Move { date, line, kind, .. } = departure
   var open = List<Int>()
   for i, it in @stays {
@@ -63,11 +116,17 @@ fn Plan.end_earliest(edit self, departure: Move) {
 }
 
 // Ending a saved stay can't make it overlap another, so only the new ones are blamed.
-fn Plan.find_overlaps(edit self) {
-  stays = copy @stays
+fn Plan.find_overlaps(edit self, ended: List<ImportedStay>) {
+  claim identical(@stays, old @stays)
+  claim every move: Move {
+    if (old @problems).has(move) { @problems.has(move) }
+  }
+
+  stays = ended + @stays
   for begun in stays {
     if begun.ends is not none { continue }
-    other = stays.first_where(it => it.details.overlaps(begun.details) and it != begun) else continue
+    other =
+      stays.first_where(it => it.details.overlaps(begun.details) and it != begun) else continue
     @blame(begun.move(:arrival, begun.details.arrived), match other.ends {
       some(reference) => "It's already recorded in the yard then, as {reference}."
       none => "It would be in the yard twice, since this log also has it arriving on {written(other.details.arrived)}."

@@ -54,12 +54,28 @@ export mutation record(
   file_name: FileName?,
   seen: Seen<List<NewMove>>,
 ) -> Text {
+  spec fresh = new_moves(
+    log_check.check(old db, staff, in_singapore(old tx.now), log).stays
+  ) catch _ {
+    []
+  }
+
+  claim if succeeds { seen.value == fresh and not fresh.is_empty() }
+
+  // Just the moves that were seen are added to those that have been imported.
+  claim if succeeds {
+    every move: Move {
+      db.has_imported(move)
+        == ((old db).has_imported(move) or any it in seen.value { it.move == move })
+    }
+  }
+
   stays = log_check.check(db, staff, in_singapore(tx.now), log).stays
   seen.check_unchanged(
     new_moves(stays),
     message: "Nothing was recorded, since what's new in this log has changed.",
   )
-  if stays.is_empty() { fail calls.invalid("That log has nothing new to record.") }
+  if seen.value.is_empty() { fail calls.invalid("That log has nothing new to record.") }
 
   id = tx.new_id()
   db.imports.insert(id, Private(terminal, Import {
@@ -70,15 +86,43 @@ export mutation record(
     departures: stays.count(it => it.details.departed is not none),
   }))
 
-  for planned in stays { save_stay(staff, edit db, tx, id, planned) }
+  spec before = db
+  for done, planned in stays {
+    invariant every move: Move {
+      db.has_imported(move)
+        == (before.has_imported(move) or any i in 0..done { stays[i].moves().has(move) })
+    }
+
+    save_stay(staff, edit db, tx, id, planned)
+  }
+
   id
 }
 
 fn new_moves(stays: [ImportedStay]) -> List<NewMove> {
+  claim every move: Move {
+    (any it in result { it.move == move }) == (any planned in stays { planned.moves().has(move) })
+  }
+
   stays.flat_map(it => it.moves().map(move => NewMove { move, ends: it.ends }))
 }
 
-fn save_stay(staff: Staff, edit db: State, tx: Tx, id: Str, planned: ImportedStay) {
+fn save_stay(staff: Staff, edit db: State, tx: Tx, id: Text, planned: ImportedStay) {
+  claim if succeeds {
+    every move: Move {
+      db.has_imported(move) == ((old db).has_imported(move) or planned.moves().has(move))
+    }
+  }
+
+  // An undo can find the stay that this changes, and finds it as the import left it.
+  claim if succeeds {
+    every key: Text {
+      if db.stay_at(key) != (old db).stay_at(key) {
+        db.imported_at(id, key) == planned and db.stay_at(key)?.details == planned.details
+      }
+    }
+  }
+
   ImportedStay { number, line, details, ends } = planned
   changed = match ends {
     some(reference) => Stay { ..access.stay_to_change(db, staff, reference), details }
@@ -86,7 +130,14 @@ fn save_stay(staff: Staff, edit db: State, tx: Tx, id: Str, planned: ImportedSta
   }
 
   db.imported_stays.insert((id, changed.reference), Private(terminal, planned))
-  for move in planned.moves() { db.imported_moves.insert(move.key(), id) }
+  given = planned.moves()
+  for done, move in given {
+    invariant every it: Move {
+      db.has_imported(it) == ((old db).has_imported(it) or given[..done].has(it))
+    }
+
+    db.imported_moves.insert(move.key(), id)
+  }
 
   // The line reads this, so it mustn't name the log.
   what = if ends is none {
@@ -115,6 +166,16 @@ fn line_changes(db: State, stays: [ImportedStay], today: Date) -> List<LineChang
 
 // How much the import adds to a stay's charges for the days up to `last`.
 fn change_through(last: Date, book: PriceBook, planned: ImportedStay) -> Sgd {
+  spec after = Stay {
+    reference: "",
+    line: planned.line,
+    number: planned.number,
+    details: planned.details,
+  }
+
+  claim result
+    == total(after.charges(book, last)) - total(planned.taken_from(after).charges(book, last))
+
   Details { kind, arrived, .. } = planned.details
   without: Sgd = if planned.ends is none { 0 } else { total(book.charges(kind, arrived, last)) }
   total(book.charges(kind, arrived, min(last, planned.details.ends()))) - without

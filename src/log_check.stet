@@ -61,7 +61,7 @@ fn judge(
     :move(move) = row.reading else continue
     if saved.first_where(it => move.is_in(it)) is some(holder) {
       verdicts[move] = Verdict { outcome: :known, note: "{holder.reference} has it." }
-    } else if db.imported_moves.has(move.key()) {
+    } else if db.has_imported(move) {
       note = "It was imported, and staff have since corrected or voided it."
       verdicts[move] = Verdict { outcome: :overruled, note }
     } else {
@@ -79,7 +79,10 @@ fn judge(
     for move in fresh {
       verdicts[move] = match plan.problems.get(move) {
         some(why) => Verdict { outcome: :problem, note: why }
-        none => Verdict { outcome: :left_out, note: "Its container has a problem in row {row.position}." }
+        none => Verdict {
+          outcome: :left_out,
+          note: "Its container has a problem in row {row.position}.",
+        }
       }
     }
 

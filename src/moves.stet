@@ -14,6 +14,11 @@ pub type MoveKey = (Text, Text, Date, Text, Text)
 // This is saved, so a direction or a kind can't be renamed without changing the saved keys.
 pub fn Move.key(self) -> MoveKey { (@number, @direction.name, @date, @line, @kind.name) }
 
+// Otherwise a move could be skipped as overruled, though it was never imported.
+pub proof fn each_move_has_its_own_key(one: Move, other: Move) {
+  claim (one.key() == other.key()) == (one == other)
+}
+
 pub fn Move.is_in(self, saved: Stay) -> Bool {
   Details { kind, arrived, departed } = saved.details
   is_that_day = if @direction is :arrival { arrived == @date } else { departed == @date }
@@ -26,6 +31,12 @@ pub data ImportedStay { number: ContainerNumber, line: Text, details: Details, e
 
 // The moves that the import gives it.
 pub fn ImportedStay.moves(self) -> List<Move> {
+  claim every it: Move {
+    result.has(it)
+      == ((@ends is none and it == @move(:arrival, @details.arrived))
+        or (@details.departed is some(date) and it == @move(:departure, date)))
+  }
+
   var given = List<Move>()
   if @ends is none { given.push(@move(:arrival, @details.arrived)) }
   if @details.departed is some(date) { given.push(@move(:departure, date)) }

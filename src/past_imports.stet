@@ -56,7 +56,30 @@ export query moves_of(staff: Staff, db: State, id: Text) -> List<PastMove> {
 // A stay as an import left it, and as it is now.
 data Touched { imported: ImportedStay, saved: Stay }
 
+// What an undo makes of any one stay. `imported` is none if the import didn't touch it.
+spec fn is_undone(imported: ImportedStay?, before: Stay?, after: Stay?) -> Bool {
+  (some(left), some(was)) = (imported, before) else return after == before
+  if was.is_void { return after == before }
+  now = after else return false
+  was.details == left.details
+    and if left.ends is none {
+      now.is_void
+    } else {
+      not now.is_void and now.details == Details { ..was.details, departed: none }
+    }
+}
+
 export mutation undo(staff: Staff, edit db: State, edit tx: Tx, id: Text, reason: Reason) {
+  claim if succeeds and (old db).has_stays_by_reference() {
+    every reference: Text {
+      is_undone(
+        (old db).imported_at(id, reference),
+        (old db).stay_at(reference),
+        db.stay_at(reference),
+      )
+    }
+  }
+
   var undone = access.one_import(db, staff, id)
   if undone.undoing is not none { fail calls.invalid("That import has already been undone.") }
 
@@ -67,13 +90,38 @@ export mutation undo(staff: Staff, edit db: State, edit tx: Tx, id: Text, reason
 
   stays.retain(it => not it.saved.is_void)
   check_can_undo(db, staff, stays, in_singapore(tx.now))
-  for touched in stays { take_back(edit db, tx, touched, reason) }
+  spec before = db
+  for done, touched in stays {
+    invariant if before.has_stays_by_reference() {
+      every reference: Text {
+        if any i in 0..done { stays[i].saved.reference == reference } {
+          is_undone(
+            before.imported_at(id, reference),
+            before.stay_at(reference),
+            db.stay_at(reference),
+          )
+        } else {
+          db.stay_at(reference) == before.stay_at(reference)
+        }
+      }
+    }
+
+    take_back(edit db, tx, touched, reason)
+  }
 
   undone.undoing = Event { what: reason, user_id: tx.user_id, at: tx.now }
   db.imports.put(id, Private(terminal, undone))
 }
 
 fn take_back(edit db: State, tx: Tx, touched: Touched, reason: Reason) {
+  claim every reference: Text {
+    if reference != touched.saved.reference { db.stay_at(reference) == (old db).stay_at(reference) }
+  }
+
+  claim if not touched.saved.is_void and touched.saved.details == touched.imported.details {
+    is_undone(touched.imported, touched.saved, db.stay_at(touched.saved.reference))
+  }
+
   Touched { imported, saved } = touched
   for move in imported.moves() { db.imported_moves.remove(move.key()) }
   what: Text = if imported.ends is none {
@@ -86,6 +134,10 @@ fn take_back(edit db: State, tx: Tx, touched: Touched, reason: Reason) {
 }
 
 fn check_can_undo(db: State, staff: Staff, stays: [Touched], today: Date) {
+  claim if succeeds {
+    every it in stays { it.saved.details == it.imported.details }
+  }
+
   to_void = Set.of(stays.filter(it => it.imported.ends is none).map(it => it.saved.reference))
   var changed = List<Text>(), obstacles = List<Text>()
   for Touched { imported, saved } in stays {

@@ -13,9 +13,10 @@ import ./containers { Status }
 import ./editions
 import ./estimates
 import ./lines
+import ./moves { ImportedStay, MoveKey }
 import ./overview
 import ./roles { Role }
-import ./state { DraftEdition, Event, State }
+import ./state { DraftEdition, Event, Import, State }
 import ./statements
 import ./stay { Stay }
 
@@ -75,6 +76,26 @@ pub fn drafts_change_no_reply(
   before = answer(user, now, db, question)
   db.drafts = other_drafts
   db.decisions = other_decisions
+  after = answer(user, now, db, question)
+  proof_only(identical(before, after))
+}
+
+pub fn past_imports_change_no_reply(
+  user: User,
+  now: Now,
+  edit db: State,
+  question: Question,
+  take other_imports: store.Table<Text, Private<Import>>,
+  take other_stays: store.Table<(Text, Text), Private<ImportedStay>>,
+  take other_moves: store.Table<MoveKey, Text>,
+) -> ProofOnly<Bool> fails nothing {
+  claim result
+
+  if user.role >= Role.staff.rank() { return proof_only(true) }
+  before = answer(user, now, db, question)
+  db.imports = other_imports
+  db.imported_stays = other_stays
+  db.imported_moves = other_moves
   after = answer(user, now, db, question)
   proof_only(identical(before, after))
 }

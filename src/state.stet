@@ -11,7 +11,7 @@ import server/store
 import ../share/dates { in_singapore }
 import ../share/guarantees { keeps_the_past }
 import ../share/price_book { Edition, PriceBook }
-import ./moves { ImportedStay, MoveKey }
+import ./moves { ImportedStay, Move, MoveKey }
 import ./roles { Role }
 import ./stay { Details, Stay, StayIndexes, are_at_once }
 
@@ -80,6 +80,8 @@ pub fn State.line_name(self, code: Str) -> LineName {
 // A void stay counts too.
 pub fn State.has_had_a_stay(self) -> Bool { @stays.size() > 0 }
 
+pub fn State.has_imported(self, move: Move) -> Bool { @imported_moves.has(move.key()) }
+
 // A date that's further ahead of the clock is forgotten, so that a clock that once ran ahead can't
 // lock the book for long.
 const max_days_ahead = 30
@@ -99,6 +101,10 @@ pub fn State.charged_through(self, today: Date) -> Date {
 pub spec fn State.draft_at(self, id: Str) -> Edition? {
   row = try @drafts.row(id)
   copy row.read(private_rows.read_as(row.owner))?.edition
+}
+
+pub spec fn State.imported_at(self, id: Text, reference: Text) -> ImportedStay? {
+  copy unsealed(try @imported_stays.row((id, reference)))
 }
 
 pub fn State.save_draft(edit self, tx: saved_state.Tx, id: Str, edition: Edition) {
