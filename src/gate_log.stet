@@ -47,7 +47,7 @@ data SplitRow { position: Int, cells: List<Text> }
 fn split_rows(log: Str, separator: Separator) -> List<SplitRow> {
   if as_csv(log, separator) is some(rows) { return rows }
   var rows = List<SplitRow>()
-  for i, line in log.lines() {
+  for i, line in log.replace("\r\n", "\n").replace("\r", "\n").lines() {
     cells = as_csv(line, separator)?.first()?.cells
       else trimmed(line.replace("\"", "").split(separator).list().map(cell => Text(cell)))
     if not is_blank(cells) { rows.push(SplitRow { position: i + 1, cells }) }

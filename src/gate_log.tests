@@ -85,6 +85,11 @@ test "a quote that's never closed doesn't swallow the rows after it" {
     == [(2, arrival()), (4, arrival())]
 }
 
+test "no row is lost from a log that mixes its line endings" {
+  row: Text = "{box_a},IN,2027-02-03,MER,RF"
+  expect read(log_of(["{row}\r{row}\r", row])).map(it => it.position) == [2, 3, 4]
+}
+
 test "a log needs each heading once" {
   expect read("Container,Move,Line,Type\n{box_a},IN,MER,20") fails e
     and e.message == "That log has no Date column."
