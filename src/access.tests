@@ -294,11 +294,11 @@ fn set_up_users(name: Str) -> Customer {
   correction = Edit.of(details, Details { ..details, kind: :dry_20 })
   _ = clerk.send(Server.gate.correct(reference, correction, "As {name} pointed out"))
   _ = user.send(Server.estimates.for_stay(reference, none))
-  publish_and_withdraw(director)
 
   visit: List<Text> = ["{number},IN,2027-01-10,{line},RF", "{number},OUT,2027-01-20,{line},RF"]
   clerk.send(undoing(import_rows(clerk, visit)))
   _ = import_rows(clerk, visit)
+  publish_and_withdraw(director)
 
   Customer {
     people: [user],
