@@ -47,6 +47,8 @@ label.beside { display: flex; gap: 0.6rem; align-items: center; white-space: now
 .refusal { display: grid; gap: 1.5rem; justify-items: center; padding: 20vh 1rem; text-align: center }
 dialog.wide-sheet { width: 44rem; max-width: 100vw }
 .alert { max-width: none }
+/* A refused undo may name thousands of stays. */
+dialog form [role=alert] { max-height: 12rem; overflow-y: auto }
 .pasted-log { min-height: 7rem; max-height: 16rem; white-space: pre }
 
 /* The figures that head a screen. They're small enough for millions of dollars to fit. */
