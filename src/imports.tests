@@ -223,6 +223,18 @@ test "a departure ends the earliest stay that fits, and a repeated row is record
   })
 }
 
+test "a second identical departure in one day is left to be recorded by hand" with scenarios {
+  play(() => {
+    sam = open_the_gate()
+    _ = import_rows(sam, [
+      "{box_a},OUT,2027-02-27 08:00,MER,20",
+      "{box_a},IN,2027-02-27 12:00,MER,20",
+      "{box_a},OUT,2027-02-27 16:00,MER,20",
+    ])
+    expect yard(sam) == ["MER-0001 {box_a} departed 30.00", "MER-0002 {box_a} in_yard 0.00"]
+  })
+}
+
 test "new stays get references by date, and then by container number" with scenarios {
   play(() => {
     sam = open_the_gate()
