@@ -1,7 +1,7 @@
 # Notes
 
 ## Open questions
-- **Should a corrected arrival stop an import that ends that stay?** It doesn't, since the same departure is recorded on the same stay. But the change in charges may then differ from the one that the check showed. The alternative is to refuse, and show the fresh check.
+- **Should a container that has already paid for a day get a switch's extra free days?** It doesn't, though the request for that choice made no exception. Say it has 5 free days, and an edition with 8 starts on its day 7. Freeing day 6 would reprice the past, and freeing just days 7 and 8 would give it free days after a paid one. Each breaks a rule that always holds, so it keeps its 5. The alternative is to relax the second rule, and free days 7 and 8.
 
 ## Rules that always hold
 Those about today and the past hold even if the server's clock is set back, within the limits that README.md gives.
@@ -20,11 +20,14 @@ Those about today and the past hold even if the server's clock is set back, with
 - Each day of a stay is priced once, in whole cents, under exactly one edition.
 - A new edition never changes the price of today or of an earlier day.
 - A new edition never restarts the free days. Once a container has paid for a day, it never gets another free one.
+- No switch ever takes a free day away from a container.
+- In a price book where no switch passes on extra free days, a container has just the free days that it was given on arrival.
 - Within an edition, the daily rate never falls as a stay gets longer.
 - If an edition lets current stays keep their terms, it changes nothing for a container that arrived before it starts. If it switches them, it prices every container from its starting date, until a later one takes over.
 - An item of an estimate or a statement has one edition and one rate. A stay's monthly statements add up to its charges so far, with each day once.
 - Once a stay has been recorded, even one that's now void, an edition that has started is never changed or removed.
 - A director publishes only the draft that they saw, onto the price book that they saw it against.
+- For the yard as it stands, publishing changes each line's charges by just what the preview shows.
 - For a line's containers now in the yard, publishing changes no amount before the date that the preview gives, and none at all if it gives none.
 
 ### Stays
@@ -45,13 +48,18 @@ Those about today and the past hold even if the server's clock is set back, with
 - The days of arrival and departure both count, as whole calendar days in Singapore.
 - Today has been charged already, so a new edition starts tomorrow at the earliest. Only the first may start earlier, as there's nothing to reprice.
 - A draft's date doesn't fit while the clock is behind a date that the server has run on, if it starts by then. Its screen says so.
-- A switch reaches every container in the yard, including one that had kept older terms.
-- A container that switches has the free days that it was given on arrival, no more and no fewer. If they're used up, and the new edition would still have been free, it pays the new edition's first rate.
+- A draft has three choices for the containers in the yard: keep their old terms, a plain switch, or a switch with any extra free days. Every screen that describes the choice tells the three apart.
+- Either switch reaches every container in the yard, including one that had kept older terms. One that leaves before the starting date isn't switched, and gets nothing.
+- A plain switch leaves a container the free days that it has, no more and no fewer.
+- A switch with any extra free days gives a container the edition's number for its type, counted from its arrival, if that's more than it has and every day before the starting date was free. So it still gets them if its own run out the day before, and a later switch can raise them again.
+- If a container's free days are used up, and the edition that it switched to would still have been free, it pays that edition's first rate.
+- A container's screen shows its extra free days as soon as the edition is published. Recording a departure before the starting date takes them off, but only supposing one in an estimate doesn't.
 - A director may publish a draft that they wrote themselves.
 - Lines see an edition as soon as it's published, and it's in their estimates for the days to come. Until the newest edition starts, a director can turn it back into a draft, and the next one takes its number. Before the first stay, they can do that even if it has started.
 - The first edition's form suggests no date, and says that it has to start no later than the earliest arrival still in the yard.
 - Lines saw a withdrawn edition while it was published, so they can guess that it's a draft again. What becomes of it after that is hidden.
 - A preview covers 7, 14, 30 or 90 days from the starting date, and supposes that every container now in the yard stays for the whole period. Its figures keep up with the yard.
+- A preview's “If switched” includes the extra free days if the draft passes them on. For any other draft it's a plain switch.
 - Whatever its period, a preview gives each line the first date on which the draft would raise or lower a day's amount for any of its containers now in the yard, however long they stayed, or else says "Never". A new edition number with the same amount is no change.
 - Publishing is only stopped by a change to that draft or to the published editions since the director looked, or by a starting date that no longer fits. Arrivals, departures, corrections, voids and changes to lines don't stop it.
 - An estimate supposes a departure in a week, or on a chosen day up to a year ahead. This month's statement runs through today.
@@ -80,7 +88,7 @@ Those about today and the past hold even if the server's clock is set back, with
 - A container with any problem is left out whole. Its known and overruled rows keep those outcomes, and its other rows are in the download, with reasons. A row whose container can't be read is left out alone.
 - New stays get references by date, and then by container number.
 - A check gives each line's arrivals and departures, the change in its charges through today, and how much of that falls before this month.
-- Recording is refused, and the fresh check is shown, if the new moves have changed or a departure would end another stay. Other gate work doesn't stop it. With nothing new, nothing is saved.
+- Recording is refused, and the fresh check is shown, if the new moves have changed or a departure would end another stay. Other gate work doesn't stop it. Nor does a corrected arrival of a stay that it ends, though the change in charges may then differ from the check's. With nothing new, nothing is saved.
 - Undoing takes a reason. It voids the stays that the import began, and removes the departures that it added to others, and those moves can then be imported again. A stay that has been voided since is left alone, and its moves stay overruled.
 - An undo is refused whole, naming the stays, if any other's type or dates differ from how the import left them, or a container would be in the yard twice. So is one that would reopen a stay while the clock is set back to before its arrival.
 - A stay's history says that a move came from the gate's log, who imported it, and who undid that and why.
