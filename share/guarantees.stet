@@ -91,7 +91,7 @@ pub proof fn a_day_is_priced_by_the_edition_that_it_names(
 spec fn has_taken_over(edition: Edition, arrived: Date, date: Date) -> Bool {
   match edition.transition {
     :keep => edition.starts <= arrived
-    :switch => edition.starts <= date
+    :switch | :switch_with_free_days => edition.starts <= date
   }
 }
 

@@ -10,7 +10,7 @@ pub type Title = Text
   where not it.is_blank() and it.char_count() <= 60, "Enter a title of up to 60 characters."
 
 // What an edition does to the containers that arrived before it starts.
-pub type Transition = keep | switch
+pub type Transition = keep | switch | switch_with_free_days
 
 pub data Edition { title: Title, starts: Date, transition: Transition, schedule: Schedule }
 
@@ -56,15 +56,26 @@ fn PriceBook.position_for(self, arrived: Date, date: Date) -> Int {
   require @covers(arrived)
 
   @editions.find_last_where(edition => {
-    edition.starts <= arrived or (edition.transition is :switch and edition.starts <= date)
+    edition.starts <= arrived or (edition.transition is not :keep and edition.starts <= date)
   }) else never
 }
 
-// A stay's free days are settled when it arrives, and no later edition changes them.
-pub fn PriceBook.free_days(self, kind: Kind, arrived: Date) -> Int {
+// A stay's free days, if it lasts until `last`: those of the edition that it arrived under, or more
+// if a switch passes them on. Once it has paid for a day, it never gets another free one.
+pub fn PriceBook.free_days(self, kind: Kind, arrived: Date, last: Date) -> Int {
   require @covers(arrived)
 
-  @editions[@position_for(arrived, arrived)].schedule.tariff(kind).free_days
+  position = @position_for(arrived, arrived)
+  var days: Int = @editions[position].schedule.tariff(kind).free_days
+  for later in position + 1..@editions.size {
+    edition = @editions[later]
+    if edition.transition is not :switch_with_free_days { continue }
+    has_paid = time.days_between(arrived, edition.starts) > days
+    if has_paid or last < edition.starts { break }
+    days = max(days, edition.schedule.tariff(kind).free_days)
+  }
+
+  days
 }
 
 pub fn PriceBook.charge_on(self, kind: Kind, arrived: Date, date: Date) -> DayCharge {
@@ -72,7 +83,7 @@ pub fn PriceBook.charge_on(self, kind: Kind, arrived: Date, date: Date) -> DayCh
 
   day = time.days_between(arrived, date) + 1
   position = @position_for(arrived, date)
-  amount: Sgd = if day <= @free_days(kind, arrived) {
+  amount: Sgd = if day <= @free_days(kind, arrived, date) {
     0
   } else {
     @editions[position].schedule.tariff(kind).rate_on(day)
@@ -117,12 +128,14 @@ pub fn PriceBook.first_change(self, drafted: PriceBook, kind: Kind, arrived: Dat
     if @differs_on(drafted, kind, arrived, date) { result is some(first) and first <= date }
   }
 
-  // These only differ for a stay that arrives under the new edition.
-  (old_free, new_free) = (@free_days(kind, arrived), drafted.free_days(kind, arrived))
+  // The books agree until this date, and after it neither changes the stay's terms.
+  starts = max(arrived, drafted.editions[@editions.size].starts)
+
+  // These only differ for a stay that arrives under the new edition, or gets its extra free days.
+  (old_free, new_free) =
+    (@free_days(kind, arrived, starts), drafted.free_days(kind, arrived, starts))
   if old_free != new_free { return shifted(arrived, min(old_free, new_free)) }
 
-  // The books agree until this date, and after it neither moves the stay to another edition.
-  starts = max(arrived, drafted.editions[@editions.size].starts)
   from = max(time.days_between(arrived, starts), old_free) + 1
   old_terms = @editions[@position_for(arrived, starts)].schedule.tariff(kind)
   new_terms = drafted.editions[drafted.position_for(arrived, starts)].schedule.tariff(kind)

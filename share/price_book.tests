@@ -69,7 +69,7 @@ test "a stay that switches goes on counting its days" {
   expect priced([next]) == "1:0 1:0 1:0 1:10 1:10 2:15 2:30 2:30"
 }
 
-test "a switch neither adds free days nor takes any away" {
+test "a plain switch neither adds free days nor takes any away" {
   next = edition("Next", "2027-03-03", :switch, each(0, 5), 15)
   expect priced([next]) == "1:0 1:0 2:0 2:15 2:15 2:15 2:30 2:30"
 }
@@ -102,6 +102,38 @@ test "a switch prices a stay until the next switch, whatever is kept in between"
   expect priced(later, arrived: "2027-03-08") == "5:90"
 }
 
+test "a switch can pass on extra free days, which are counted from the arrival" {
+  next = edition("Next", "2027-03-03", :switch_with_free_days, 5, 15)
+  expect priced([next]) == "1:0 1:0 2:0 2:0 2:0 2:15 2:30 2:30"
+}
+
+test "a switch that has no extra free days to pass on takes none away" {
+  next = edition("Next", "2027-03-03", :switch_with_free_days, each(0, 2, 3), 15)
+  expect priced([next]) == "1:0 1:0 2:0 2:15 2:15 2:15 2:30 2:30"
+}
+
+test "extra free days follow on from a stay's last free day, but never from a paid one" {
+  next = edition("Next", "2027-03-04", :switch_with_free_days, 5, 15)
+  expect priced([next]) == "1:0 1:0 1:0 2:0 2:0 2:15 2:30 2:30"
+  expect priced([next], arrived: "2027-02-28") == "1:0 1:0 1:0 1:10 2:15 2:15 2:30 2:30 2:30"
+}
+
+test "extra free days can carry a stay to a second switch's, but a plain switch's can't" {
+  two = edition("Two", "2027-03-03", :switch_with_free_days, 4, 15)
+  three = edition("Three", "2027-03-05", :switch_with_free_days, 5, 7)
+  expect priced([two, three]) == "1:0 1:0 2:0 2:0 3:0 3:7 3:14 3:14"
+  expect priced([Edition { ..two, transition: :switch }, three])
+    == "1:0 1:0 2:0 2:15 3:7 3:7 3:14 3:14"
+}
+
+test "a stay gets no free days from a switch that an edition replaced before it arrived" {
+  later = [
+    edition("Two", "2027-03-02", :switch_with_free_days, 5, 15),
+    edition("Three", "2027-03-04", :keep, 1, 7),
+  ]
+  expect priced(later, arrived: "2027-03-04") == "3:0 3:7 3:7 3:7 3:7"
+}
+
 fn first_change_by(next: Edition, arrived: Str) -> Date? {
   book = PriceBook { editions: [opening_edition()] }
   drafted = book.followed_by(next)
@@ -124,8 +156,15 @@ test "a rise that a switch leaves out is a change" {
   expect first_change_by(next, "2027-03-01") == on("2027-03-11")
 }
 
-test "an edition's free days only change a stay that arrives under it" {
+test "free days that aren't passed on only change a stay that arrives under them" {
   next = edition("Next", "2027-03-02", each(:keep, :switch), 1, 10)
   expect first_change_by(next, "2027-03-01") is none
   expect first_change_by(next, "2027-03-02") == on("2027-03-03")
+}
+
+test "extra free days first change a stay on the first of them, even if the rates are the same" {
+  next = edition("Next", "2027-03-04", :switch_with_free_days, 5, 10)
+  expect first_change_by(next, "2027-03-01") == on("2027-03-04")
+  expect first_change_by(next, "2027-03-03") == on("2027-03-06")
+  expect first_change_by(next, "2027-02-28") is none
 }

@@ -298,6 +298,7 @@ fn set_up_users(name: Str) -> Customer {
   visit: List<Text> = ["{number},IN,2027-01-10,{line},RF", "{number},OUT,2027-01-20,{line},RF"]
   clerk.send(undoing(import_rows(clerk, visit)))
   _ = import_rows(clerk, visit)
+  _ = clerk.send(Server.drafts.add(edition("Longer", "2027-04-01", :switch_with_free_days, 5, 15)))
   publish_and_withdraw(director)
 
   Customer {

@@ -319,8 +319,7 @@ pub fn expect_estimates(client: TestClient, yard: PlainYard, stays: [PlainStay])
     expect shown.charged == cost_of(so_far)
     latest = so_far.last() else continue
     expect (shown.day, shown.edition, shown.rate) == (latest.day, latest.edition, latest.amount)
-    unending = yard.days_of(PlainStay { ..plain, departed: none }, leaves)
-    expect shown.free_days == unending.count(day => day.amount == 0)
+    expect shown.free_days == yard.free_days_of(plain)
   }
 }
 

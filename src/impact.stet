@@ -5,7 +5,7 @@ import time { Date }
 import server/backend { Now, Staff }
 import ../share/dates { in_singapore, shifted }
 import ../share/money { Sgd }
-import ../share/price_book { DayCharge, Edition, PriceBook, total }
+import ../share/price_book { DayCharge, Edition, PriceBook, Transition, total }
 import ../share/tariff { Kind }
 import ./access
 import ./editions { hash_of, obstacle }
@@ -16,7 +16,8 @@ import ./stay { Details, Stay }
 pub type Horizon = Int where 1 <= it <= 90
 
 // What containers in the yard would pay over those days: with the book as it is, if they switched,
-// and how much more with the draft as it's written.
+// and how much more with the draft as it's written. The switch is a plain one unless the draft
+// passes on extra free days.
 pub data YardEffect { kept: Sgd, switched: Sgd, change: Sgd }
 
 pub data ContainerEffect {
@@ -115,10 +116,11 @@ type Trial { current: PriceBook, drafted: PriceBook, switched: PriceBook, first:
   claim @drafted.is_next_after(@current)
 
 fn Trial.new(book: PriceBook, edition: Edition, days: Horizon) -> Trial {
+  switch: Transition = if edition.transition is :keep { :switch } else { edition.transition }
   Trial {
     current: book,
     drafted: book.followed_by(edition),
-    switched: book.followed_by(Edition { ..edition, transition: :switch }),
+    switched: book.followed_by(Edition { ..edition, transition: switch }),
     first: edition.starts,
     last: shifted(edition.starts, days - 1),
   }

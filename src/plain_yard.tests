@@ -46,7 +46,12 @@ pub fn PlainYard.days_of(self, stay: PlainStay, last: Date) -> List<DayCharge> {
   var days = List<DayCharge>()
   for date in stay.arrived.through(last) {
     for i, edition in @editions {
-      if edition.starts == date and edition.transition is :switch { terms = i }
+      if edition.starts != date or edition.transition is :keep { continue }
+      terms = i
+      if edition.transition is :switch_with_free_days and days.all(it => it.amount == 0) {
+        offered = tariff_in(edition, stay.kind).free_days
+        if offered > days.size + free_days_left { free_days_left = offered - days.size }
+      }
     }
 
     (day, tariff) = (days.size + 1, tariff_in(@editions[terms], stay.kind))
@@ -65,6 +70,13 @@ pub fn PlainYard.days_of(self, stay: PlainStay, last: Date) -> List<DayCharge> {
   }
 
   days
+}
+
+// No stay has over 90 free days. One that has left only knows of the editions that it was here for.
+pub fn PlainYard.free_days_of(self, stay: PlainStay) -> Int {
+  known = @editions.filter(edition => edition.starts <= (stay.departed else edition.starts))
+  (yard, unending) = (PlainYard { ..self, editions: known }, PlainStay { ..stay, departed: none })
+  yard.days_of(unending, plus(stay.arrived, 90)).count(day => day.amount == 0)
 }
 
 // The line's stays, without the void ones.
@@ -127,7 +139,9 @@ fn PlainYard.cost(self, stays: [PlainStay], first: Date, days: Int) -> Sgd {
 
 pub fn PlainYard.effect_on(self, stays: [PlainStay], next: Edition, days: Int) -> YardEffect {
   kept = @cost(stays, next.starts, days)
-  switched = @with_edition(Edition { ..next, transition: :switch }).cost(stays, next.starts, days)
+  var switching = copy next
+  if next.transition is not :switch_with_free_days { switching.transition = :switch }
+  switched = @with_edition(switching).cost(stays, next.starts, days)
   YardEffect { kept, switched, change: @with_edition(next).cost(stays, next.starts, days) - kept }
 }
 
