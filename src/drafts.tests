@@ -36,6 +36,28 @@ test "a new draft begins from the newest rates, and shows what it changes"
   })
 }
 
+test "a draft can pass on its extra free days, and then says so" with scenarios, test_tabs {
+  play(() => {
+    director = open_the_book()
+    tab = director.open_tab("/new-draft")
+    tab.type("Title", "Longer")
+    tab.click("Switch, with any extra free days")
+    tab.click("Save draft")
+    expect director.send(Server.drafts.list())[0].edition.transition is :switch_with_free_days
+    expect tab.texts(css(".alert")) == [
+      "Starts on 15 Mar 2027. Containers in the yard switch to it on 15 Mar 2027, with any extra free days, counted from their arrival. One that's charged for a day before then gets no extra.",
+    ]
+
+    tab.click("Edit")
+    expect tab.is_checked("Switch, with any extra free days")
+    tab.click("Switch on the starting date")
+    tab.click("Save draft")
+    expect tab.texts(css(".alert")) == [
+      "Starts on 15 Mar 2027. Containers in the yard switch to it on 15 Mar 2027, with their free days and day count unchanged.",
+    ]
+  })
+}
+
 test "the first draft is written from nothing, and can be deleted" with scenarios, test_tabs {
   play(() => {
     tab = signed_in("director").open_tab("/new-draft")

@@ -1,6 +1,7 @@
 form { max-width: none }
-.pair { display: grid; gap: 1rem; width: 100%; grid-template-columns: 1fr 1fr }
-@media (width < 56rem) { .pair { grid-template-columns: 1fr } }
+.pair, .choices { display: grid; gap: 1rem; width: 100%; grid-template-columns: 1fr 1fr }
+.choices { grid-template-columns: 1fr 1fr 1fr }
+@media (width < 56rem) { .pair, .choices { grid-template-columns: 1fr } }
 
 .choice { padding: 0.85rem 1rem; cursor: pointer; font-weight: 550 }
 .choice small { display: block; font-weight: 400; color: var(--muted-foreground) }

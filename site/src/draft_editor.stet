@@ -74,7 +74,7 @@ view EditionFields(edit edition: Draft<Edition>, is_first: Bool) {
   </div>
   <fieldset>
     <legend>"Containers that are already in the yard"</legend>
-    <div class="pair">
+    <div class="choices">
       <label class="card choice">
         <input
           type="radio"
@@ -97,6 +97,20 @@ view EditionFields(edit edition: Draft<Edition>, is_first: Bool) {
         <span>
           "Switch on the starting date"
           <small>"They keep their free days, and go on counting from their arrival."</small>
+        </span>
+      </label>
+      <label class="card choice">
+        <input
+          type="radio"
+          aria-label="Switch, with any extra free days"
+          value="switch_with_free_days"
+          checked={edit @edition.transition}
+        />
+        <span>
+          "Switch, with any extra free days"
+          <small>
+            "They get this edition's free days if it has more, counted from their arrival, unless they're charged for a day before it starts."
+          </small>
         </span>
       </label>
     </div>
