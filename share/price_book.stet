@@ -60,9 +60,9 @@ fn PriceBook.position_for(self, arrived: Date, date: Date) -> Int {
   }) else never
 }
 
-// A stay's free days, if it lasts until `last`: those of the edition that it arrived under, or more
-// if a switch passes them on. Once it has paid for a day, it never gets another free one.
-pub fn PriceBook.free_days(self, kind: Kind, arrived: Date, last: Date) -> Int {
+// A stay's free days: those of the edition that it arrived under, or more if a switch passes them
+// on while it's in the yard. Once it has paid for a day, it never gets another free one.
+pub fn PriceBook.free_days(self, kind: Kind, arrived: Date, departed: Date? = none) -> Int {
   require @covers(arrived)
 
   position = @position_for(arrived, arrived)
@@ -70,8 +70,9 @@ pub fn PriceBook.free_days(self, kind: Kind, arrived: Date, last: Date) -> Int {
   for later in position + 1..@editions.size {
     edition = @editions[later]
     if edition.transition is not :switch_with_free_days { continue }
+    has_left = departed is some(left) and left < edition.starts
     has_paid = time.days_between(arrived, edition.starts) > days
-    if has_paid or last < edition.starts { break }
+    if has_left or has_paid { break }
     days = max(days, edition.schedule.tariff(kind).free_days)
   }
 
@@ -81,14 +82,16 @@ pub fn PriceBook.free_days(self, kind: Kind, arrived: Date, last: Date) -> Int {
 pub fn PriceBook.charge_on(self, kind: Kind, arrived: Date, date: Date) -> DayCharge {
   require @covers(arrived)
 
+  @charge_given(@free_days(kind, arrived), kind, arrived, date)
+}
+
+// This lets a run of days share the work of finding the stay's free days.
+fn PriceBook.charge_given(self, free: Int, kind: Kind, arrived: Date, date: Date) -> DayCharge {
+  require @covers(arrived)
+
   day = time.days_between(arrived, date) + 1
   position = @position_for(arrived, date)
-  amount: Sgd = if day <= @free_days(kind, arrived, date) {
-    0
-  } else {
-    @editions[position].schedule.tariff(kind).rate_on(day)
-  }
-
+  amount: Sgd = if day <= free { 0 } else { @editions[position].schedule.tariff(kind).rate_on(day) }
   DayCharge { date, day, edition: position + 1, amount }
 }
 
@@ -103,7 +106,16 @@ pub fn PriceBook.charges(self, kind: Kind, arrived: Date, last: Date) -> List<Da
       and charge == @charge_on(kind, arrived, charge.date)
   }
 
-  arrived.through(last).map(date => @charge_on(kind, arrived, date))
+  free = @free_days(kind, arrived)
+  arrived.through(last).map(date => @charge_given(free, kind, arrived, date))
+}
+
+pub fn PriceBook.cost_of(self, kind: Kind, arrived: Date, dates: [Date]) -> Sgd {
+  require @covers(arrived)
+  claim result == dates.sum(date => @charge_on(kind, arrived, date).amount)
+
+  free = @free_days(kind, arrived)
+  dates.sum(date => @charge_given(free, kind, arrived, date).amount)
 }
 
 // Whether this day of a stay has another amount in `drafted`. Its edition doesn't matter.
@@ -128,14 +140,12 @@ pub fn PriceBook.first_change(self, drafted: PriceBook, kind: Kind, arrived: Dat
     if @differs_on(drafted, kind, arrived, date) { result is some(first) and first <= date }
   }
 
-  // The books agree until this date, and after it neither changes the stay's terms.
-  starts = max(arrived, drafted.editions[@editions.size].starts)
-
   // These only differ for a stay that arrives under the new edition, or gets its extra free days.
-  (old_free, new_free) =
-    (@free_days(kind, arrived, starts), drafted.free_days(kind, arrived, starts))
+  (old_free, new_free) = (@free_days(kind, arrived), drafted.free_days(kind, arrived))
   if old_free != new_free { return shifted(arrived, min(old_free, new_free)) }
 
+  // The books agree until this date, and after it neither moves the stay to another edition.
+  starts = max(arrived, drafted.editions[@editions.size].starts)
   from = max(time.days_between(arrived, starts), old_free) + 1
   old_terms = @editions[@position_for(arrived, starts)].schedule.tariff(kind)
   new_terms = drafted.editions[drafted.position_for(arrived, starts)].schedule.tariff(kind)

@@ -45,7 +45,7 @@ pub fn describe(db: State, saved: Stay, today: Date) -> Container {
     line_name: db.line_name(saved.line),
     details: saved.details,
     is_void: saved.is_void,
-    free_days: db.book.free_days(kind, arrived, saved.details.ends()),
+    free_days: db.book.free_days(kind, arrived, departed: saved.details.departed),
     day: latest.day,
     edition: latest.edition,
     rate: latest.amount,

@@ -127,7 +127,7 @@ fn Trial.new(book: PriceBook, edition: Edition, days: Horizon) -> Trial {
 }
 
 fn Trial.cost(self, book: PriceBook, details: Details) -> Sgd {
-  @first.through(@last).sum(date => book.charge_on(details.kind, details.arrived, date).amount)
+  book.cost_of(details.kind, details.arrived, @first.through(@last))
 }
 
 fn Trial.effect_on(self, saved: Stay, line_name: Str) -> ContainerEffect {
