@@ -45,10 +45,14 @@ def container_number(line, serial):
     return first_ten + str(sum(SYMBOLS.index(c) << i for i, c in enumerate(first_ten)) % 11 % 10)
 
 
-def flat_edition(starts, rate, steps=()):
-    tariff = {"free_days": 3, "first_rate": rate, "steps": steps}
+def flat_edition(starts, rate, steps=(), free_days=3):
+    tariff = {"free_days": free_days, "first_rate": rate, "steps": steps}
     schedule = dict.fromkeys(["dry_20", "dry_40", "reefer", "dangerous"], tariff)
     return {"title": "Flat", "starts": str(starts), "transition": "switch", "schedule": schedule}
+
+
+def extra_days_edition(starts, free_days):
+    return {**flat_edition(starts, 10.25, free_days=free_days), "transition": "switch_with_free_days"}
 
 
 def publish(client, edition):
@@ -83,12 +87,31 @@ def check_large_yard(client):
     proposal = publish(client, flat_edition(today + datetime.timedelta(days=5), 10.25))
     assert [line["yard"]["change"] for line in proposal["lines"]] == [1000 * 30 * 0.25] * 20
 
+    # Every container has paid for a day, so none gets these.
+    longer = extra_days_edition(today + datetime.timedelta(days=6), 90)
+    assert [line["yard"]["change"] for line in publish(client, longer)["lines"]] == [0] * 20
+
     # The day is read again, in case midnight has passed.
     overview = client.timed("overview/get")
     paid_days = (datetime.date.fromisoformat(overview["today"]) - arrived).days + 1 - 3
     assert sum(line["so_far"] for line in overview["lines"]) == 20_000 * paid_days * 10
     assert client.timed("containers/list", status="in_yard", query={})["total"] == 20_000
     assert len({row["number"] for row in client.timed("statements/for_month")["rows"]}) == 1000
+
+
+def check_extra_free_days(client):
+    """Each of a dozen editions gives the whole yard a week more."""
+    today = datetime.date.fromisoformat(client.call("editions/today"))
+    fill_yard(client, today)
+    for weeks in range(12):
+        starts = today + datetime.timedelta(days=3 + 7 * weeks)
+        proposal = publish(client, extra_days_edition(starts, 10 + 7 * weeks))
+        assert [line["first_change"] for line in proposal["lines"]] == [str(starts)] * 20
+        saving = 7 * 10.25 if weeks else 30 * 10 - 23 * 10.25
+        assert [line["yard"]["change"] for line in proposal["lines"]] == [-1000 * saving] * 20
+
+    rows = client.timed("containers/list", status="in_yard", query={})["rows"]
+    assert {row["free_days"] for row in rows} == {87}
 
 
 def check_large_book(client):
@@ -150,5 +173,6 @@ def on_new_server(check):
 
 
 on_new_server(check_large_yard)
+on_new_server(check_extra_free_days)
 on_new_server(check_large_book)
 on_new_server(check_large_imports)
