@@ -26,10 +26,34 @@ pub proof fn the_past_is_never_repriced(
   require before.covers(arrived) and arrived <= date <= today
   claim after.covers(arrived)
     and after.charge_on(kind, arrived, date) == before.charge_on(kind, arrived, date)
+
+  free_days_carry_over(before, after, today, kind, arrived)
+  free_days_carry_over(after, before, today, kind, arrived)
+}
+
+// The only free days that a change can take back are those of a switch that hasn't started.
+proof fn free_days_carry_over(
+  before: PriceBook,
+  after: PriceBook,
+  today: Date,
+  kind: Kind,
+  arrived: Date,
+) {
+  require keeps_the_past(before, after, today)
+  require before.covers(arrived) and after.covers(arrived) and arrived <= today
+
+  spec kept = after.free_days(kind, arrived)
+  claim if kept < before.free_days(kind, arrived) {
+    time.days_between(arrived, today) < kept and not passes_none_on_after(before, today)
+  }
+
+  if kept < before.free_days(kind, arrived) {
+    prove before.offers_free(kind, arrived, none, kept + 1)
+  }
 }
 
 // The edition at `position` is the one that was in force when the container arrived.
-pub proof fn free_days_are_those_given_on_arrival(
+pub proof fn free_days_are_those_given_on_arrival_unless_a_switch_adds_more(
   book: PriceBook,
   position: Int,
   kind: Kind,
@@ -38,12 +62,23 @@ pub proof fn free_days_are_those_given_on_arrival(
 ) {
   require 0 <= position < book.editions.size and book.editions[position].starts <= arrived
   require position + 1 == book.editions.size or arrived < book.editions[position + 1].starts
+
+  spec is_free = book.charge_on(kind, arrived, date).amount == 0
+  spec was_given =
+    time.days_between(arrived, date) < book.editions[position].schedule.tariff(kind).free_days
   claim book.charge_on(kind, arrived, arrived).edition == position + 1
-  claim (book.charge_on(kind, arrived, date).amount == 0)
-    == (time.days_between(arrived, date) < book.editions[position].schedule.tariff(kind).free_days)
+  claim if was_given { is_free }
+  claim if passes_none_on_after(book, arrived) { is_free == was_given }
 }
 
-// This covers the days that are still to come, too.
+spec fn passes_none_on_after(book: PriceBook, date: Date) -> Bool {
+  every edition in book.editions {
+    edition.starts <= date or edition.transition is not :switch_with_free_days
+  }
+}
+
+// This covers the days that are still to come, too. Only a switch that passes on extra free days,
+// and hasn't started, can be published to add some or withdrawn to take them back.
 pub proof fn a_stay_keeps_its_free_days(
   before: PriceBook,
   after: PriceBook,
@@ -55,8 +90,102 @@ pub proof fn a_stay_keeps_its_free_days(
   require keeps_the_past(before, after, today)
   require before.covers(arrived) and arrived <= today
   claim after.covers(arrived)
-    and (after.charge_on(kind, arrived, date).amount == 0)
-      == (before.charge_on(kind, arrived, date).amount == 0)
+  claim if passes_none_on_after(before, today)
+      and before.charge_on(kind, arrived, date).amount == 0 {
+    after.charge_on(kind, arrived, date).amount == 0
+  }
+
+  claim if passes_none_on_after(after, today) and before.charge_on(kind, arrived, date).amount > 0 {
+    after.charge_on(kind, arrived, date).amount > 0
+  }
+
+  free_days_carry_over(before, after, today, kind, arrived)
+  free_days_carry_over(after, before, today, kind, arrived)
+}
+
+pub proof fn no_switch_takes_a_free_day_away(
+  before: PriceBook,
+  after: PriceBook,
+  kind: Kind,
+  arrived: Date,
+  date: Date,
+) {
+  require before.covers(arrived) and after.is_next_after(before)
+  require arrived < after.editions[before.editions.size].starts
+  require before.charge_on(kind, arrived, date).amount == 0
+  claim after.charge_on(kind, arrived, date).amount == 0
+
+  one_more_edition(before, after, kind, arrived, none)
+}
+
+proof fn one_more_edition(
+  before: PriceBook,
+  after: PriceBook,
+  kind: Kind,
+  arrived: Date,
+  departed: Date?,
+) {
+  require before.covers(arrived) and after.is_next_after(before)
+  require arrived < after.editions[before.editions.size].starts
+
+  spec added = after.editions[before.editions.size]
+  spec own = before.free_days(kind, arrived, departed: departed)
+  spec now = after.free_days(kind, arrived, departed: departed)
+  spec gets_extra = added.transition is :switch_with_free_days
+    and added.starts <= (departed else added.starts)
+    and time.days_between(arrived, added.starts) <= own
+  claim now == if gets_extra { max(own, added.schedule.tariff(kind).free_days) } else { own }
+
+  if now < own { prove before.offers_free(kind, arrived, departed, now + 1) }
+  if own < now {
+    prove after.offers_free(kind, arrived, departed, own + 1)
+    prove after.offers_free(kind, arrived, departed, now)
+  }
+}
+
+// This settles a stay's free days an edition at a time. `eve` is the day before the new one starts.
+pub proof fn extra_free_days_go_to_a_stay_that_is_here_and_has_not_paid(
+  before: PriceBook,
+  after: PriceBook,
+  kind: Kind,
+  arrived: Date,
+  departed: Date?,
+  eve: Date,
+) {
+  require before.covers(arrived) and after.is_next_after(before)
+  require arrived <= eve
+    and time.days_between(eve, after.editions[before.editions.size].starts) == 1
+
+  spec added = after.editions[before.editions.size]
+  spec own = before.free_days(kind, arrived, departed: departed)
+  spec gets_extra = added.transition is :switch_with_free_days
+    and added.starts <= (departed else added.starts)
+    and before.charge_on(kind, arrived, eve).amount == 0
+  claim after.free_days(kind, arrived, departed: departed)
+    == if gets_extra { max(own, added.schedule.tariff(kind).free_days) } else { own }
+
+  one_more_edition(before, after, kind, arrived, departed)
+  if added.starts <= (departed else added.starts) {
+    the_free_days_shown_are_those_not_charged(before, kind, arrived, departed, eve)
+  }
+}
+
+// A container's screen shows `free_days`.
+pub proof fn the_free_days_shown_are_those_not_charged(
+  book: PriceBook,
+  kind: Kind,
+  arrived: Date,
+  departed: Date?,
+  date: Date,
+) {
+  require book.covers(arrived) and arrived <= date <= (departed else date)
+  claim (book.charge_on(kind, arrived, date).amount == 0)
+    == (time.days_between(arrived, date) < book.free_days(kind, arrived, departed: departed))
+
+  spec shown = book.free_days(kind, arrived, departed: departed)
+  spec endless = book.free_days(kind, arrived)
+  if shown < endless { prove book.offers_free(kind, arrived, none, shown + 1) }
+  if endless < shown { prove book.offers_free(kind, arrived, departed, endless + 1) }
 }
 
 pub proof fn no_free_day_follows_a_paid_one(
@@ -126,7 +255,7 @@ pub proof fn a_stay_changes_edition_only_when_a_switch_starts(
   spec now = book.charge_on(kind, arrived, later).edition
   claim was <= now
   claim if was != now {
-    book.editions[now - 1].transition is :switch and date < book.editions[now - 1].starts <= later
+    book.editions[now - 1].transition is not :keep and date < book.editions[now - 1].starts <= later
   }
 }
 
@@ -142,6 +271,11 @@ pub proof fn a_stay_on_its_first_terms_pays_the_listed_price(
   spec charge = book.charge_on(kind, arrived, date)
   claim if charge.edition == book.charge_on(kind, arrived, arrived).edition {
     charge.amount == book.editions[charge.edition - 1].schedule.tariff(kind).price_on(charge.day)
+  }
+
+  spec listed = book.editions[charge.edition - 1].schedule.tariff(kind).free_days
+  if listed < book.free_days(kind, arrived) {
+    prove book.offers_free(kind, arrived, none, listed + 1)
   }
 }
 
@@ -159,12 +293,14 @@ pub proof fn kept_terms_never_change(
     and arrived < added.starts
   claim after.covers(arrived)
     and after.charge_on(kind, arrived, date) == before.charge_on(kind, arrived, date)
+
+  one_more_edition(before, after, kind, arrived, none)
 }
 
 pub proof fn a_switch_reaches_every_stay(book: PriceBook, kind: Kind, arrived: Date, date: Date) {
   require book.covers(arrived)
   require book.editions.last() is some(newest)
-    and newest.transition is :switch
+    and newest.transition is not :keep
     and newest.starts <= date
   claim book.charge_on(kind, arrived, date).edition == book.editions.size
 }

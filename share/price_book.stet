@@ -65,6 +65,10 @@ fn PriceBook.position_for(self, arrived: Date, date: Date) -> Int {
 pub fn PriceBook.free_days(self, kind: Kind, arrived: Date, departed: Date? = none) -> Int {
   require @covers(arrived)
 
+  // They run from the arrival for as long as each day is offered, without a gap.
+  claim result >= 0 and every day in 1..=result { @offers_free(kind, arrived, departed, day) }
+  claim not @offers_free(kind, arrived, departed, result + 1)
+
   position = @position_for(arrived, arrived)
   var days: Int = @editions[position].schedule.tariff(kind).free_days
   for later in position + 1..@editions.size {
@@ -77,6 +81,27 @@ pub fn PriceBook.free_days(self, kind: Kind, arrived: Date, departed: Date? = no
   }
 
   days
+}
+
+// Whether this day of a stay is among the free days of the edition that it arrived under, or of a
+// switch that passes them on, and that has started by that day and before the container left.
+pub spec fn PriceBook.offers_free(
+  self,
+  kind: Kind,
+  arrived: Date,
+  departed: Date?,
+  day: Int,
+) -> Bool {
+  any i, edition in @editions {
+    day <= edition.schedule.tariff(kind).free_days
+      and if edition.starts <= arrived {
+        i + 1 == @editions.size or arrived < @editions[i + 1].starts
+      } else {
+        edition.transition is :switch_with_free_days
+          and time.days_between(arrived, edition.starts) < day
+          and edition.starts <= (departed else edition.starts)
+      }
+  }
 }
 
 pub fn PriceBook.charge_on(self, kind: Kind, arrived: Date, date: Date) -> DayCharge {

@@ -2,7 +2,6 @@
 // MER-0001 and KES-0001. Edition 1 gives them five free days, and then charges 10 a day.
 import calls { Edit, Seen }
 import test_tabs { BrowserTab, css }
-import time
 import server/scenarios { TestClient, kill, start, wait }
 import ../share/price_book { Edition, Transition, flat, on }
 import ../share/tariff { FreeDays, Schedule, Step, Tariff }
