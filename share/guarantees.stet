@@ -118,6 +118,7 @@ pub proof fn no_switch_takes_a_free_day_away(
   one_more_edition(before, after, kind, arrived, none)
 }
 
+// Free days end at the first day that isn't offered, so the steps look for it in the other book.
 proof fn one_more_edition(
   before: PriceBook,
   after: PriceBook,
