@@ -45,7 +45,7 @@ test "a draft can pass on its extra free days, and then says so" with scenarios,
     tab.click("Save draft")
     expect director.send(Server.drafts.list())[0].edition.transition is :switch_with_free_days
     expect tab.texts(css(".alert")) == [
-      "Starts on 15 Mar 2027. Containers in the yard switch to it on 15 Mar 2027, with any extra free days, counted from their arrival. One that's charged for a day before then gets no extra.",
+      "Starts on 15 Mar 2027. Containers in the yard switch to it on 15 Mar 2027, with any extra free days, counted from their arrival. Those charged for a day before then get no extra.",
     ]
 
     tab.click("Edit")

@@ -17,6 +17,6 @@ pub fn transition_sentence(number: Int, edition: Edition) -> Text {
   match edition.transition {
     :keep => "Containers that arrive before {written(edition.starts)} keep their old terms."
     :switch => "Containers in the yard switch to it on {written(edition.starts)}, with their free days and day count unchanged."
-    :switch_with_free_days => "Containers in the yard switch to it on {written(edition.starts)}, with any extra free days, counted from their arrival. One that's charged for a day before then gets no extra."
+    :switch_with_free_days => "Containers in the yard switch to it on {written(edition.starts)}, with any extra free days, counted from their arrival. Those charged for a day before then get no extra."
   }
 }
