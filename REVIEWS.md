@@ -37,3 +37,44 @@ I also saw two gaps that the owner has already settled. One member of staff can 
 - **Logs:** odd dates, times, quotes and encodings, the download to mend, and 1 MB of quotes, commas or blank rows.
 - **The page, in Chromium:** two people editing one draft, stale dialogs, a reload while typing, oddly written rates, midnight, a phone's width, and printing a 200-day estimate.
 - **Size:** with 361,000 stays, about 20,000 of them in the yard, no query took over 0.6 s. The screens for a yard of 20,000 opened in about a second.
+
+## 8 January 2027, a second look, of commit d29e1c2
+I looked where the review above didn't, and found two more bugs, both in the page. Neither is in the prices. Today and edition 1 are as above.
+
+### Bugs, worst first
+**1. While Record is waiting, Cancel seems to work. The log is recorded anyway, and the next one that was pasted is erased.** In Gate log, paste and check this:
+
+    Container,Move,Date,Line,Type
+    CSQU3054383,IN,2026-12-01,MER,20
+
+Go offline, press Record, and then press Cancel. Back in the paste box, replace the log with one that has KES for MER. Go online again.
+
+- **Right:** either Cancel stops the import, or it can't be pressed once it's too late, as in the dialog that voids a stay. Text that was entered since stays in the box.
+- **Seen:** Cancel closes the check as usual. Once the network is back, the cancelled log is recorded, and MER is charged S$340. The box is emptied, and the page says "Recorded 1 move", though the log that was on the screen wasn't the one recorded.
+- A link with 4 seconds of delay is enough. The import can be undone, if staff notice.
+
+**2. Minor: large amounts are cut off in a window 1,024 or 1,180 pixels wide.** A line has 1,000 reefers that arrived on 19 December. Preview 90 days of a switch to S$120 a day from 13 January.
+
+- **Right:** "If switched" shows S$10,800,000.00, as it does at 390 and 1,280 pixels.
+- **Seen:** "S$10,800,00…", with no tooltip. At 1,024 pixels, the overview's table also drops the cents from S$2,880,270.00.
+
+The first review's bug 2 reaches two more tables. An import's moves miss `CSQU 305438-3`, and a check's rows miss `MSCU6639870` if the log wrote it as `MSCU 663987-0`.
+
+### For the owner to decide
+None of these breaks a written rule, but each could overcharge a line.
+- **Voiding a stay so that the log can put it right leaves it open.** An arrival is typed as 2 December, and a log ends the stay on 5 December. A fuller log has the true arrival, 1 December, which overlaps. Staff void the stay and import that log. The IN is new and the OUT is overruled, so the check has no problem, and the line owes S$340 so far instead of nothing. Undoing the first import doesn't free the OUT. Should a check warn when it begins a stay whose departure it skips?
+- **An undo takes back a move that a later log also had.** One log ends a stay of 1 to 5 December. The next overlaps it, shows that OUT as known, and is recorded. Undoing the first puts the container back in the yard at S$340. Nothing says that the second log needs importing again.
+- **A log with the month first is partly recorded, on the wrong days.** IN on `12/01/2026` and OUT on `12/05/2026`, meant as five free days of December, are new, at S$1,160. A row with `12/24/2026` is a problem, but only for its own container. The check shows dates as they were written, and not as they were read.
+- **A row that runs into the one before it vanishes.** If the last column is Note, and a second piece of log is pasted with no line break before it, its first row is taken for more columns. An OUT was lost that way, with no problem shown, and left S$340. Should a row with more cells than headings be a problem?
+- **A gate's dialog changes its suggested date at midnight.** In a scene under the tests' opening edition, Record departure was opened at 23:55 on 1 March and sent at 00:05. It saved 2 March, at S$230 instead of S$190. Arrivals do the same. An earlier date that was typed is kept.
+
+### What I tried, and found right
+- **The page, in Chromium:** Back with a dialog or a confirmation open, double clicks, removing a draft's rates, two corrections that clash, odd addresses, dates and searches typed over a slow link, a server killed under a form, and filters on oddly named lines.
+- **A shared browser:** after a director signs out, or a member of staff's session ends, a customer who signs in finds no draft or log in the page, its history, its storage or another tab.
+- **Accounts and mail:** replaced, withdrawn and expired links, odd addresses, and restarting with a demoted director's ADMIN_EMAIL. Invitations got through a relay that was down, a killed server, and other addresses that were refused or hung.
+- **Upgrades:** data from adbca65 and e26faa3 gave the same figures. An old tab couldn't overwrite the new choice, and the old releases refused it without harming the data.
+- **Damage:** each saved file cut short, changed, emptied or removed, a linked folder, and a second server on one folder. The server either refused to start or had everything.
+- **Logs:** a row cut at each byte, a log inside a quoted note, two logs joined, and a file replaced after its check.
+- **Size:** one line's statement of 114,000 items opened in 1.4 s, and its CSV had the same total.
+
+I couldn't try out/backup, since this toolchain lacks the tool that `stet deploy docker` needs.
