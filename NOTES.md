@@ -1,7 +1,7 @@
 # Notes
 
 ## Open questions
-- **Should a container that has already paid for a day get a switch's extra free days?** It doesn't, though the request for that choice made no exception. Say it has 5 free days, and an edition with 8 starts on its day 7. Freeing day 6 would reprice the past, and freeing just days 7 and 8 would give it free days after a paid one. Each breaks a rule that always holds, so it keeps its 5. The alternative is to relax the second rule, and free days 7 and 8.
+None.
 
 ## Rules that always hold
 Those about today and the past hold even if the server's clock is set back, within the limits that README.md gives.
@@ -51,7 +51,7 @@ Those about today and the past hold even if the server's clock is set back, with
 - A draft has three choices for the containers in the yard: keep their old terms, a plain switch, or a switch with any extra free days. Every screen that describes the choice tells the three apart.
 - Either switch reaches every container in the yard, including one that had kept older terms. One that leaves before the starting date isn't switched, and gets nothing.
 - A plain switch leaves a container the free days that it has, no more and no fewer.
-- A switch with any extra free days gives a container the edition's number for its type, counted from its arrival, if that's more than it has and every day before the starting date was free. So it still gets them if its own run out the day before, and a later switch can raise them again.
+- A switch with any extra free days gives a container the edition's number for its type, counted from its arrival, if that's more than it has and every day before the starting date was free. So it still gets them if its own run out the day before, and a later switch can raise them again. One that's charged for a day before the starting date gets none.
 - If a container's free days are used up, and the edition that it switched to would still have been free, it pays that edition's first rate.
 - A container's screen shows its extra free days as soon as the edition is published. Recording a departure before the starting date takes them off, but only supposing one in an estimate doesn't.
 - A director may publish a draft that they wrote themselves.
