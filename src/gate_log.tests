@@ -9,6 +9,8 @@ pub const box_e = "TOLU4734787"
 
 pub fn log_of(rows: [Text]) -> Text { "Container,Move,Date,Line,Type\n{rows.join("\n")}" }
 
+pub fn log_with_notes(rows: [Text]) -> Text { log_of(rows).replace("Type\n", "Type,Note\n") }
+
 fn reading(row: Str) -> Reading { copy read(log_of([row]))[0].reading }
 
 fn arrival(kind: Kind = :reefer) -> Reading {

@@ -7,7 +7,7 @@ import ../share/price_book { on }
 import ./containers { Status }
 import ./estimates
 import ./gate { open_the_flat_yard, record_stay }
-import ./gate_log { box_a, box_b, box_c, box_d, box_e, log_of }
+import ./gate_log { box_a, box_b, box_c, box_d, box_e, log_of, log_with_notes }
 import ./lines { add_line }
 import ./main { play }
 import ./past_imports
@@ -201,6 +201,53 @@ test "a log records the same stays, whatever its order and its form" with scenar
     sam = open_the_gate()
     _ = sam.send(recording(sam, log))
     expect yard(sam) == usual_yard
+  })
+}
+
+fn departures_noted(notes: [Text]) -> List<Text> {
+  List.filled_by(3, i => "{[box_a, box_b, box_c][i]},OUT,2027-02-24,MER,20,{notes[i]}")
+}
+
+// A, B and C have been in the yard since 20 February.
+fn open_the_gate_for_three() -> TestClient {
+  sam = open_the_gate()
+  _ = record_stay(sam, "MER", "{box_b},{box_c}", :dry_20, "2027-02-20")
+  sam
+}
+
+test "a log whose stray quotes join two moves is refused, and can't be recorded" with scenarios {
+  dittos = departures_noted(["by rail", `"`, `"`])
+  note_first = dittos.map(row => "{row.cut_last(',').1 else never},{row.cut_last(',').0}")
+  (log, row) = each(
+    (log_with_notes(dittos), 3),
+    (log_with_notes(dittos).replace(",", "\t"), 3),
+    ("Note," + log_of(note_first), 3),
+    (log_with_notes(departures_noted([`"dented`, "", `hole 5"`])), 2),
+  )
+  why: Text = "Quotes join several lines into row {row}, which could hide a move. Look for a stray quote (\") there."
+  play(() => {
+    sam = open_the_gate_for_three()
+    expect sam.send(Server.imports.check(log)) fails e and e.message == why
+    shown = checked(sam, departures_noted(["", "", ""])[..2]).new_moves
+    expect sam.send(Server.imports.record(log, none, Seen.of(shown))) fails e and e.message == why
+    expect yard(sam).count(it => it.ends_with("in_yard 50.00")) == 3
+  })
+}
+
+test "a log is recorded with one stray quote, or with a note of two lines" with scenarios {
+  log = log_with_notes(
+    each(
+      departures_noted(["by rail", `"`, ""]),
+      departures_noted(["\"dented, wet\nsee photo\"", "", ""]),
+    )
+  )
+  play(() => {
+    sam = open_the_gate_for_three()
+    found = sam.send(Server.imports.check(log))
+    expect found.rows.map(row => "{row.position} {row.outcome.name}") == ["2 new", "3 new", "4 new"]
+    expect effects(found) == ["MER 0 in, 3 out, -150.00, -120.00"]
+    _ = sam.send(recording(sam, log))
+    expect yard(sam).count(it => it.ends_with("departed 0.00")) == 3
   })
 }
 
