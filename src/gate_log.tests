@@ -87,6 +87,42 @@ test "a quote that's never closed doesn't swallow the rows after it" {
     == [(2, arrival()), (4, arrival())]
 }
 
+// In `text`, ; stands for the log's separator.
+table Note   | text: Str      | is_stray: Bool {
+  blank      | ""             | false
+  quoted     | `"late; wet"`  | false
+  with_quote | `"a 5"" dent"` | false
+  ditto      | `"`            | true
+  spaced     | ` " `          | true
+  opening    | `"dented`      | true
+  closing    | `hole 5"`      | true
+}
+
+type Notes = List<Note> where 2 <= it.size <= 6
+type NoteColumn = Int where 0 <= it <= 5
+
+// The first note is among the headings.
+test "whatever quotes its notes have, a log gives every move or is refused" (
+  notes: Notes,
+  column: NoteColumn,
+) {
+  (separator, line_end) = (each(",", "\t"), each("\n", "\r\n", "\r"))
+  var lines = List<Text>()
+  for i, note in notes {
+    var cells: List<Text> = if i == 0 { headings } else { [box_a, "IN", "{i}/2/2027", "MER", "RF"] }
+    cells.insert(column, note.text)
+    lines.push(cells.join(";").replace(";", separator))
+  }
+
+  rows = read(lines.join(line_end)) catch _ {
+    expect notes.count(note => note.is_stray) >= 2
+    return
+  }
+
+  expect rows.size == notes.size - 1
+  for i, row in rows { expect row.reading is :move(move) and move.date.day == i + 1 }
+}
+
 test "no row is lost from a log that mixes its line endings" {
   row: Text = "{box_a},IN,2027-02-03,MER,RF"
   expect read(log_of(["{row}\r{row}\r", row])).map(it => it.position) == [2, 3, 4]
