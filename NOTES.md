@@ -37,6 +37,7 @@ Those about today and the past hold even if the server's clock is set back, with
 - A stay always has a price. Even if the server's clock is set back, the first edition can't be withdrawn once there's a stay.
 
 ### Imports
+- Quotes never hide a log's move without staff being told, within the limit that README.md gives.
 - However logs overlap, no move is imported twice, unless an undo took it back.
 - An import records exactly the moves that its check showed, all or none, whatever the order of its rows.
 - Undoing an import straight away puts every line's charges and statements back as they were.
@@ -80,6 +81,7 @@ Those about today and the past hold even if the server's clock is set back, with
 ### The gate's log
 - A log is pasted, or is a CSV file, with commas or tabs. Its headings are Container, Move, Date, Line and Type, in any order. Other columns, blank rows, case and surrounding spaces are ignored.
 - A log is refused whole if it lacks one of those headings or has one twice, or has over 5,000 rows that aren't blank, or over 1,000,000 bytes.
+- A log is also refused whole if quotes join into one row two lines that each have four or more of its separators. The refusal names the first such row. If a quote is never closed, each line is a row, so nothing is joined.
 - Every row needs all five values, even if it only has text in another column. Move is IN or OUT, Line is a code, and Type is 20, 40, RF, DG or the app's name for it.
 - A date is like 2027-02-20, 20/02/2027 or 1/3/2027, with the day first. A time after it is ignored, but one with a time zone can't be read, since its day may not be Singapore's.
 - Rows are numbered as in a spreadsheet, so the headings and blank rows count. Rows with the same five values are one move, and are counted once.

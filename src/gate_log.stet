@@ -24,6 +24,12 @@ pub fn read(log: Str) -> List<LogRow> {
   (by_commas, by_tabs) = (split_rows(log, ','), split_rows(log, '\t'))
   rows = if count_headings(by_tabs) > count_headings(by_commas) { by_tabs } else { by_commas }
   top = rows.first() else fail calls.invalid("That log is empty.")
+  if rows.first_where(row => row.may_hide_move) is some(row) {
+    fail calls.invalid(
+      "Quotes join several lines into row {row.position}, which could hide a move. Look for a stray quote (\") there."
+    )
+  }
+
   columns = headings.map(heading => column_of(heading, top))
   if are_too_many(rows) {
     fail calls.invalid("That log has over {max_rows.with_commas()} rows. Import it in parts.")
@@ -40,7 +46,7 @@ pub fn read(log: Str) -> List<LogRow> {
 
 // ## Rows and columns
 
-data SplitRow { position: Int, cells: List<Text> }
+data SplitRow { position: Int, cells: List<Text>, may_hide_move: Bool = false }
 
 // This leaves out blank rows, and stops once there are too many. If a quote is never closed, each
 // line is taken as a row, so that the quote doesn't swallow the rest.
@@ -62,12 +68,23 @@ fn as_csv(text: Str, separator: Separator) -> List<SplitRow>? {
   repaired = csv.repair(text, separator, leniency)
   var reader = csv.reader(repaired, separator), rows = List<SplitRow>()
   while (reader.next() catch _ { return none }) {
-    cells = trimmed(reader.row)
-    if not is_blank(cells) { rows.push(SplitRow { position: reader.row_number, cells }) }
+    (cells, may_hide_move) = (trimmed(reader.row), joins_full_lines(reader.row, separator))
+    if may_hide_move or not is_blank(cells) {
+      rows.push(SplitRow { position: reader.row_number, cells, may_hide_move })
+    }
+
     if are_too_many(rows) { break }
   }
 
   rows
+}
+
+// Whether two of the lines that a row was written on each have enough separators for a move.
+// Nothing else tells two stray quotes from those around one long note.
+fn joins_full_lines(cells: [Text], separator: Separator) -> Bool {
+  if not cells.any(cell => cell.has('\n') or cell.has('\r')) { return false }
+  lines = cells.join("{Char(separator)}").replace("\r", "\n").lines()
+  lines.count(line => line.bytes.count(byte => byte == separator) >= headings.size - 1) >= 2
 }
 
 // The headings don't count.

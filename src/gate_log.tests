@@ -123,6 +123,23 @@ test "whatever quotes its notes have, a log gives every move or is refused" (
   for i, row in rows { expect row.reading is :move(move) and move.date.day == i + 1 }
 }
 
+test "a row is refused once two of its lines each have four of the log's own separators" {
+  (separator, other) = each((",", "\t"), ("\t", ","))
+  row: Text = "{box_a},IN,2027-02-03,MER,RF,\"dented\nNOTE\""
+  log = log_of([row, "", row]).replace(",", separator)
+  for note in [separator.repeat(3), other.repeat(9)] {
+    expect read(log.replace("NOTE", note)).map(it => it.position) == [2, 4]
+  }
+
+  expect read(log.replace("NOTE", separator.repeat(4))) fails e
+    and e.message.starts_with("Quotes join several lines into row 2,")
+}
+
+test "a stray quote among the headings can't swallow the first move" {
+  expect read("Container,Move,Date,Line,Type,\"\n{box_a},IN,2027-02-03,MER,RF,\"") fails e
+    and e.message.starts_with("Quotes join several lines into row 1,")
+}
+
 test "no row is lost from a log that mixes its line endings" {
   row: Text = "{box_a},IN,2027-02-03,MER,RF"
   expect read(log_of(["{row}\r{row}\r", row])).map(it => it.position) == [2, 3, 4]
