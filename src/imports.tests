@@ -1,10 +1,12 @@
-// Each of these starts on 1 March, with container A in the yard since 20 February as MER-0001.
+// These start on 1 March, most of them with container A in the yard since 20 February as MER-0001.
 import calls { Edit }
 import tasks
 import extra/data_table { Query }
 import server/scenarios { TestClient, kill, start }
-import ../share/price_book { on }
+import ../share/price_book { flat, on }
+import ./account { signed_in }
 import ./containers { Status }
+import ./editions { draft_and_publish }
 import ./estimates
 import ./gate { open_the_flat_yard, record_stay }
 import ./gate_log { box_a, box_b, box_c, box_d, box_e, log_of, log_with_notes }
@@ -16,6 +18,14 @@ import ./people { invited }
 // Returns Sam, who is one of the staff.
 pub fn open_the_gate() -> TestClient {
   add_line(open_the_flat_yard(), "KES")
+  invited("sam", :staff).0
+}
+
+// The same, without container A.
+pub fn open_the_empty_gate() -> TestClient {
+  director = signed_in("director")
+  draft_and_publish(director, flat("2027-01-01", :keep, 10))
+  for code in ["MER", "KES"] { add_line(director, code) }
   invited("sam", :staff).0
 }
 
@@ -314,6 +324,54 @@ test "no move is imported twice, even once staff have corrected or voided it awa
     expect outcomes(sam, for_kestrel) == "known overruled new known known"
     _ = import_rows(sam, for_kestrel)
     expect yard(sam)[1..] == ["KES-0002 {box_c} in_yard 0.00", "MER-0001 {box_a} in_yard 50.00"]
+  })
+}
+
+const overruled_departure: Text = "{box_a},OUT,2027-02-05,MER,20"
+
+// A's arrival is typed as 2 February, a log ends that stay on the 5th, and staff void it.
+fn void_a_mistyped_stay() -> TestClient {
+  sam = open_the_empty_gate()
+  reference = record_stay(sam, "MER", box_a, :dry_20, "2027-02-02")
+  _ = import_rows(sam, [overruled_departure])
+  void(sam, reference)
+  sam
+}
+
+test "an arrival whose departure is overruled is left to be recorded by hand" with scenarios {
+  rows: List<Text> = [
+    "{box_a},IN,2027-02-01,MER,20",
+    overruled_departure,
+    "{box_b},IN,2027-02-20,MER,20",
+  ]
+  play(() => {
+    sam = void_a_mistyped_stay()
+    expect outcomes(sam, rows) == "problem overruled new"
+    expect notes(sam, rows)[0]
+      == "2 problem: Its departure on 5 Feb 2027 is overruled, so it would be left in the yard. Record the stay by hand."
+    _ = import_rows(sam, rows)
+    expect yard(sam) == ["MER-0002 {box_b} in_yard 50.00"]
+
+    _ = record_stay(sam, "MER", box_a, :dry_20, "2027-02-01", "2027-02-05")
+    expect yard(sam)[1..] == ["MER-0003 {box_a} departed 0.00"]
+    expect outcomes(sam, rows) == "known known known"
+  })
+}
+
+test "an overruled departure only stops an arrival that it could have ended" with scenarios {
+  play(() => {
+    sam = void_a_mistyped_stay()
+    for (moves, expected) in [
+      ("IN,2027-02-06,MER,20", "overruled new MER 190.00"),
+      ("IN,2027-02-01,MER,20 OUT,2027-02-07,MER,20", "overruled new new MER 20.00"),
+      ("IN,2027-02-01,KES,20", "overruled new KES 240.00"),
+      ("IN,2027-02-01,MER,40", "overruled new MER 240.00"),
+      ("IN,2027-02-05,MER,20", "overruled problem"),
+    ] {
+      rows = [overruled_departure] + moves.words().list().map(move => "{box_a},{move}")
+      changes = checked(sam, rows).lines.map(it => " {it.code} {it.change}")
+      expect outcomes(sam, rows) + changes.join("") == expected
+    }
   })
 }
 
