@@ -21,11 +21,13 @@ import ./statements { Statement }
 type DaysAgo = Int where -1 <= it <= 14
 type Nights = Int where 0 <= it <= 5
 
-// `again` is a row of an earlier log, or of this one.
+// `again` is a row of an earlier log, or of this one. `mended` is a departure that has been
+// imported, with an arrival that may not be the one that it had.
 type Rows =
   | visit(line: Pick, number: Pick, is_reefer: Bool, ago: DaysAgo, nights: Nights?)
   | departure(stay: Pick, nights: Nights)
   | again(Pick)
+  | mended(departure: Pick, nights: Nights)
 
 type DrawnLog = List<Rows> where 2 <= it.size <= 6
 
@@ -112,6 +114,12 @@ fn Trial.moves_for(self, rows: Rows) -> List<Move> {
       if open.is_empty() { [] } else { [leaving_after(open[pick % open.size], nights)] }
     }
     :again(pick) => [@past_rows.get(pick) else return []]
+    :mended(pick, nights) => {
+      imported = @plain.imported.filter(it => it.direction is :departure)
+      if imported.is_empty() { return [] }
+      departure = imported[pick % imported.size]
+      [Move { ..departure, direction: :arrival, date: plus(departure.date, -nights) }, departure]
+    }
   }
 }
 
@@ -150,6 +158,7 @@ fn Trial.undo(edit self, pick: Pick) {
 
 fn Trial.expect_check(self, log: [Move]) -> Check {
   found = @staff.send(Server.imports.check(text_of(log)))
+  @expect_no_skipped_departure(log, found.new_moves.map(it => it.move))
   expect found.rows.map(row => if row.outcome is :problem { Outcome.left_out } else { row.outcome })
     == log.map(move => @plain.outcome(move, log))
   for row in found.rows.filter(it => it.outcome is :left_out) {
@@ -174,6 +183,19 @@ fn Trial.expect_check(self, log: [Move]) -> Check {
   }
 
   found
+}
+
+// If a new arrival is followed in the log by a departure that no stay will have, another has to end
+// its stay. This doesn't rely on the plain gate's rules for a log.
+fn Trial.expect_no_skipped_departure(self, log: [Move], new_moves: [Move]) {
+  kept = moves_in(@plain.yard.stays) + new_moves
+  for arrival in new_moves.filter(it => it.direction is :arrival) {
+    later = log.filter(it => {
+      it.date >= arrival.date and it == Move { ..arrival, direction: :departure, date: it.date }
+    })
+
+    expect later.all(it => kept.has(it)) or later.any(it => new_moves.has(it))
+  }
 }
 
 fn are_the_same(moves: [Move], others: [Move]) -> Bool {

@@ -46,6 +46,12 @@ fn by_container(rows: [LogRow]) -> Map<Text, List<LogRow>> {
   groups
 }
 
+spec fn is_recorded(db: State, move: Move) -> Bool {
+  any key: Text {
+    db.stay_at(key) is some(saved) and not saved.is_void and move.is_in(saved)
+  }
+}
+
 // Gives each of one container's moves a verdict, and returns the stays that the new ones make.
 fn judge(
   db: State,
@@ -55,6 +61,21 @@ fn judge(
   rows: [LogRow],
   edit verdicts: Map<Move, Verdict>,
 ) -> List<ImportedStay> {
+  spec is_one_container = every row in rows {
+    if row.reading is :move(move) { move.number == number }
+  }
+
+  // A stay is only begun and left in the yard if each departure that could end it is another's.
+  claim if is_one_container and db.has_stays_by_reference() {
+    every planned in result {
+      every row in rows {
+        if row.reading is :move(move) and planned.awaits(move) {
+          is_recorded(db, move) or any other in result { other.moves().has(move) }
+        }
+      }
+    }
+  }
+
   saved = access.stays_of_container(db, staff, number)
   var fresh = Set<Move>()
   for row in rows {

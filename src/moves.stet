@@ -47,6 +47,14 @@ pub fn ImportedStay.move(self, direction: Direction, date: Date) -> Move {
   Move { number: @number, direction, date, line: @line, kind: @details.kind }
 }
 
+// Whether the import begins this stay and leaves it in the yard, though `move` could end it.
+pub spec fn ImportedStay.awaits(self, move: Move) -> Bool {
+  @ends is none
+    and @details.departed is none
+    and move == @move(:departure, move.date)
+    and move.date >= @details.arrived
+}
+
 // What undoing the import makes of the stay.
 pub fn ImportedStay.taken_from(self, saved: Stay) -> Stay {
   if @ends is none { return Stay { ..saved, is_void: true } }
