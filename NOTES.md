@@ -40,6 +40,7 @@ Those about today and the past hold even if the server's clock is set back, with
 - Quotes never hide a log's move without staff being told, within the limit that README.md gives.
 - However logs overlap, no move is imported twice, unless an undo took it back.
 - An import records exactly the moves that its check showed, all or none, whatever the order of its rows.
+- An import never begins a stay and leaves it in the yard while skipping its departure in the same log. A row that repeats another's five values isn't a second departure.
 - Undoing an import straight away puts every line's charges and statements back as they were.
 - An import stays on record, and is undone at most once.
 
@@ -87,6 +88,7 @@ Those about today and the past hold even if the server's clock is set back, with
 - Rows are numbered as in a spreadsheet, so the headings and blank rows count. Rows with the same five values are one move, and are counted once.
 - Checking saves nothing. A move is known if a stay that isn't void has it. Otherwise it's overruled, and skipped, if an import recorded it and no undo took it back. Otherwise it's a problem if it can't be read, is an OUT with no stay, or breaks a rule. Otherwise it's new.
 - OUTs are taken by date, and each ends the earliest stay that has its container, line and type, and no departure. The rules for stays apply to each container after all its moves. If two new stays overlap, both of their arrivals are problems.
+- An IN is a problem if it would begin a stay that's left in the yard, while the same log has an overruled OUT for that container, line and type, on or after that day. Its reason tells staff to record the stay by hand, even if it would also overlap another.
 - A container with any problem is left out whole. Its known and overruled rows keep those outcomes, and its other rows are in the download, with reasons. A row whose container can't be read is left out alone.
 - New stays get references by date, and then by container number.
 - A check gives each line's arrivals and departures, the change in its charges through today, and how much of that falls before this month.

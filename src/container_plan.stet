@@ -31,10 +31,17 @@ spec fn Plan.has_taken(self, move: Move, earlier: Plan) -> Bool {
     }
 }
 
+// Whether the stay's arrival is a problem, if one of `skipped` could end it.
+spec fn Plan.blames_if_awaiting(self, planned: ImportedStay, skipped: [Move]) -> Bool {
+  every move in skipped {
+    if planned.awaits(move) { @problems.has(planned.move(:arrival, planned.details.arrived)) }
+  }
+}
+
 // `saved` are the container's stays that aren't void. None has any of `fresh`, which may be in any
-// order.
-pub fn plan(db: State, today: Date, saved: [Stay], fresh: [Move]) -> Plan {
-  spec number = fresh.first()?.number else ""
+// order. `overruled` are the container's moves that the same log has and the import skips.
+pub fn plan(db: State, today: Date, saved: [Stay], fresh: [Move], overruled: [Move]) -> Plan {
+  spec number = fresh.first()?.number else saved.first()?.number else ""
   spec is_one_container =
     saved.all(it => it.number == number) and fresh.all(it => it.number == number)
 
@@ -48,6 +55,8 @@ pub fn plan(db: State, today: Date, saved: [Stay], fresh: [Move]) -> Plan {
   claim if is_one_container {
     every move in fresh { result.gives(move) or result.problems.has(move) }
   }
+
+  claim every planned in result.stays { result.blames_if_awaiting(planned, overruled) }
 
   var proposed = Plan { stays: saved.filter(it => it.details.departed is none).map(as_it_is) }
   in_turn = fresh.sorted_by(turn)
@@ -66,6 +75,7 @@ pub fn plan(db: State, today: Date, saved: [Stay], fresh: [Move]) -> Plan {
     proposed.add(db, today, move)
   }
 
+  proposed.find_left_open(overruled)
   proposed.find_overlaps(saved.filter(it => it.details.departed is not none).map(as_it_is))
   proposed.stays.retain(it => not it.moves().is_empty())
   proposed
@@ -112,6 +122,31 @@ fn Plan.end_earliest(edit self, departure: Move) {
   arrived = @stays[earliest].details.arrived
   @stays[earliest].details = gate.details_from(kind, arrived, date) catch mistake {
     return @blame(departure, mistake.message)
+  }
+}
+
+// Such a stay would go on being charged, though the log says that its container has left.
+fn Plan.find_left_open(edit self, overruled: [Move]) {
+  claim identical(@stays, old @stays)
+  claim every move: Move {
+    if (old @problems).has(move) { @problems.has(move) }
+  }
+
+  claim every planned in @stays { @blames_if_awaiting(planned, overruled) }
+
+  for done, begun in copy @stays {
+    invariant every planned in @stays[..done] { @blames_if_awaiting(planned, overruled) }
+
+    Details { kind, arrived, departed } = begun.details
+    if begun.ends is not none or departed is not none { continue }
+    skipped = overruled
+      .filter(it => it.direction is :departure and it.line == begun.line and it.kind == kind)
+      .filter(it => it.date >= arrived)
+      .min_by(it => it.date) else continue
+    @blame(
+      begun.move(:arrival, arrived),
+      "Its departure on {written(skipped.date)} is overruled, so it would be left in the yard. Record the stay by hand.",
+    )
   }
 }
 

@@ -5,7 +5,8 @@ import ./containers { table_rows }
 import ./gate { record_stay }
 import ./gate_log { box_a, box_b, box_c, box_e, log_of }
 import ./imports {
-  correct, mistaken_rows, open_the_gate, returning_rows, usual_rows, usual_yard, yard,
+  correct, mistaken_rows, open_the_gate, overruled_departure, returning_rows, usual_rows,
+  usual_yard, void_a_mistyped_stay, yard,
 }
 import ./main { play }
 import ./stay { Details }
@@ -90,6 +91,20 @@ test "staff filter the rows, and download, mend and import those left out"
     tab.click("Record 2 moves")
     expect tab.is_visible("mended.csv")
     expect yard(sam)[1..] == ["MER-0002 {box_e} in_yard 10.00", "MER-0003 {box_b} departed 50.00"]
+  })
+}
+
+test "an arrival whose departure is overruled is in the download, with its reason"
+    with scenarios, test_tabs {
+  arrival: Text = "{box_a},IN,2027-02-01,MER,20"
+  play(() => {
+    tab = void_a_mistyped_stay().open_tab("/imports")
+    paste(tab, log_of([arrival, overruled_departure, "{box_b},IN,2027-02-20,MER,20"]))
+    expect counts(tab) == "New 1 Known 0 Overruled 1 Problem 1 Left out 0"
+    tab.click("Download 1 row to mend")
+    expect tab.downloads()[0].text().lines()[1..] == [
+      "{arrival},2,\"Its departure on 5 Feb 2027 is overruled, so it would be left in the yard. Record the stay by hand.\"",
+    ]
   })
 }
 

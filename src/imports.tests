@@ -327,10 +327,10 @@ test "no move is imported twice, even once staff have corrected or voided it awa
   })
 }
 
-const overruled_departure: Text = "{box_a},OUT,2027-02-05,MER,20"
+pub const overruled_departure: Text = "{box_a},OUT,2027-02-05,MER,20"
 
 // A's arrival is typed as 2 February, a log ends that stay on the 5th, and staff void it.
-fn void_a_mistyped_stay() -> TestClient {
+pub fn void_a_mistyped_stay() -> TestClient {
   sam = open_the_empty_gate()
   reference = record_stay(sam, "MER", box_a, :dry_20, "2027-02-02")
   _ = import_rows(sam, [overruled_departure])

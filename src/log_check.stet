@@ -77,20 +77,33 @@ fn judge(
   }
 
   saved = access.stays_of_container(db, staff, number)
-  var fresh = Set<Move>()
-  for row in rows {
+  var fresh = Set<Move>(), overruled = List<Move>()
+  for done, row in rows {
+    invariant every it in fresh {
+      any earlier in rows { earlier.reading == :move(it) }
+    }
+
+    invariant if db.has_stays_by_reference() {
+      every earlier in rows[..done] {
+        if earlier.reading is :move(it) {
+          is_recorded(db, it) or overruled.has(it) or fresh.has(it)
+        }
+      }
+    }
+
     :move(move) = row.reading else continue
     if saved.first_where(it => move.is_in(it)) is some(holder) {
       verdicts[move] = Verdict { outcome: :known, note: "{holder.reference} has it." }
     } else if db.has_imported(move) {
       note = "It was imported, and staff have since corrected or voided it."
       verdicts[move] = Verdict { outcome: :overruled, note }
+      overruled.push(move)
     } else {
       fresh.add(move)
     }
   }
 
-  plan = container_plan.plan(db, today, saved, fresh.into_list())
+  plan = container_plan.plan(db, today, saved, fresh.into_list(), overruled)
   first_problem = rows.first_where(row => match row.reading {
     :move(move) => plan.problems.has(move)
     :unreadable(_, _) => true

@@ -42,10 +42,21 @@ pub fn PlainGate.outcome(self, move: Move, log: [Move]) -> Outcome {
 pub fn PlainGate.with_log(self, log: [Move]) -> PlainYard {
   skipped = moves_in(@yard.stays) + @imported
   fresh = Set.of(log).into_list().filter(move => not skipped.has(move))
-  sound = fresh.filter(
-    move => live_through(@yard, fresh.filter(it => it.number == move.number)) is not none
-  )
+  overruled = log.filter(move => @imported.has(move) and not moves_in(@yard.stays).has(move))
+  sound = fresh.filter(move => {
+    after = live_through(@yard, fresh.filter(it => it.number == move.number)) else return false
+    not after.stays[@yard.stays.size..].any(begun => misses_departure(begun, overruled))
+  })
+
   live_through(@yard, sound) else panic("one container can't affect another")
+}
+
+fn misses_departure(stay: PlainStay, overruled: [Move]) -> Bool {
+  stay.departed is none
+    and overruled.any(it => {
+      (it.direction, it.number, it.line, it.kind) == (:departure, stay.number, stay.line, stay.kind)
+        and it.date >= stay.arrived
+    })
 }
 
 // Takes the moves as they happened. It's none if any is a problem.
