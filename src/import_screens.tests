@@ -5,8 +5,8 @@ import ./containers { table_rows }
 import ./gate { record_stay }
 import ./gate_log { box_a, box_b, box_c, box_e, log_of }
 import ./imports {
-  correct, mistaken_rows, open_the_gate, overruled_departure, returning_rows, usual_rows,
-  usual_yard, void_a_mistyped_stay, yard,
+  correct, mistaken_rows, open_the_empty_gate, open_the_gate, overruled_departure, returning_rows,
+  usual_rows, usual_yard, void_a_mistyped_stay, yard,
 }
 import ./main { play }
 import ./stay { Details }
@@ -137,6 +137,43 @@ test "a spreadsheet's file is read in any of its usual encodings" with scenarios
     choose_file(tab, "gate.csv", bytes)
     tab.click("Record 4 moves")
     expect yard(sam) == usual_yard
+  })
+}
+
+fn january_visit_and(date: Str) -> Text {
+  log_of([
+    "{box_a},IN,01/02/2027,MER,20",
+    "{box_a},OUT,01/03/2027,MER,20",
+    "{box_b},IN,{date},MER,20",
+  ])
+}
+
+test "a log with the month first is refused" with scenarios, test_tabs {
+  play(() => {
+    tab = open_the_empty_gate().open_tab("/imports")
+    for date in ["01/24/2027", "01/24/2027 2:35 PM"] {
+      paste(tab, january_visit_and(date))
+      expect tab.texts(css("main .alert")) == [
+        "Row 4 has the month first, in “{date}”. The day goes first in every date, as in 20/02/2027.",
+      ]
+    }
+  })
+}
+
+test "a date that's real in neither order is a problem for its row, and the rest show as they're read"
+    with scenarios, test_tabs {
+  date = each("02/30/2027", "31/02/2027")
+  play(() => {
+    tab = open_the_empty_gate().open_tab("/imports")
+    paste(tab, january_visit_and(date))
+    expect table_rows(tab, "Rows") == [
+      "2 | {box_a} | IN | 1 Feb 2027 01/02/2027 | MER | 20 | New",
+      "3 | {box_a} | OUT | 1 Mar 2027 01/03/2027 | MER | 20 | New",
+      "4 | {box_b} | IN | {date} | MER | 20 | Problem “{date}” isn't a date like 2027-02-20 or 20/02/2027.",
+    ]
+    expect table_rows(tab, "Lines") == ["Merlion Line | 1 | 1 | +S$240.00 | +S$230.00"]
+    tab.click("Download 1 row to mend")
+    expect tab.downloads()[0].text().lines()[1].starts_with("{box_b},IN,{date},MER,20,4,")
   })
 }
 
