@@ -51,6 +51,36 @@ test "a date that may be another day can't be read" {
     == :unreadable(box_a, "“{date}” isn't a date like 2027-02-20 or 20/02/2027.")
 }
 
+type DayOfYear = Int where 0 <= it <= 365
+
+data Dated { day: DayOfYear, is_padded: Bool, has_bad_number: Bool }
+
+test "a log's dates are read as they were meant, unless none shows that the month is first" (
+  drawn: List<Dated>,
+  is_month_first: Bool,
+) {
+  clock = each("", " 2:35 pm", "t14:35:00", " 14:35 SGT")
+  meant = drawn.map(it => on("2028-01-01").plus_days(it.day) else never)
+  var rows = List<Text>()
+  for i, Dated { is_padded, has_bad_number, .. } in drawn {
+    var parts = [meant[i].day, meant[i].month].map(it => it.zero_pad(if is_padded { 2 } else { 1 }))
+    if is_month_first { parts.reverse() }
+    rows.push(
+      "{if has_bad_number { "CSQU" } else { box_a }},IN,{parts.join("/")}/2028{clock},MER,RF"
+    )
+  }
+
+  if not is_month_first {
+    for i, row in read(log_of(rows)) {
+      if row.reading is :move(move) { expect move.date == meant[i] }
+    }
+  } else if meant.find_where(date => date.day > 12) is some(i) {
+    expect read(log_of(rows)) fails e and e.message.starts_with("Row {i + 2} has the month first")
+  } else {
+    expect read(log_of(rows)).size == rows.size
+  }
+}
+
 test "a type is its code or its name" {
   for (kind, names) in [
     (Kind.dry_20, ["20", "20 ft dry"]),
