@@ -85,6 +85,8 @@ Those about today and the past hold even if the server's clock is set back, with
 - A log is also refused whole if quotes join into one row two lines that each have four or more of its separators. The refusal names the first such row. If a quote is never closed, each line is a row, so nothing is joined.
 - Every row needs all five values, even if it only has text in another column. Move is IN or OUT, Line is a code, and Type is 20, 40, RF, DG or the app's name for it.
 - A date is like 2027-02-20, 20/02/2027 or 1/3/2027, with the day first. A time after it is ignored, but one with a time zone can't be read, since its day may not be Singapore's.
+- A log is refused whole if any row's date is a real one only with the month first, whatever else is wrong with that row or its time. The refusal names the first such row.
+- A check shows each date as it was read, above what was written. Its search and its download use what was written.
 - Rows are numbered as in a spreadsheet, so the headings and blank rows count. Rows with the same five values are one move, and are counted once.
 - Checking saves nothing. A move is known if a stay that isn't void has it. Otherwise it's overruled, and skipped, if an import recorded it and no undo took it back. Otherwise it's a problem if it can't be read, is an OUT with no stay, or breaks a rule. Otherwise it's new.
 - OUTs are taken by date, and each ends the earliest stay that has its container, line and type, and no departure. The rules for stays apply to each container after all its moves. If two new stays overlap, both of their arrivals are problems.

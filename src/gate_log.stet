@@ -14,8 +14,9 @@ pub data Cells { container: Text, move: Text, date: Text, line: Text, kind: Text
 // A row that can't be read may still say which container it's about.
 pub type Reading = move(Move) | unreadable(number: ContainerNumber?, why: Text)
 
-// `position` is the number that a spreadsheet shows beside the row.
-pub data LogRow { position: Int, cells: Cells, reading: Reading }
+// `position` is the number that a spreadsheet shows beside the row. It has a `date` if that cell
+// can be read, whatever is wrong with the others.
+pub data LogRow { position: Int, cells: Cells, date: Date?, reading: Reading }
 
 const headings: List<Text> = ["Container", "Move", "Date", "Line", "Type"]
 
@@ -40,7 +41,14 @@ pub fn read(log: Str) -> List<LogRow> {
     [container, move, date, line, kind] =
       columns.map(at => Text(row.cells.get(at) else "")) else never
     cells = Cells { container, move, date, line, kind }
-    LogRow { position: row.position, cells, reading: reading_of(cells) }
+    if is_month_first(date.upper_ascii()) {
+      fail calls.invalid(
+        "Row {row.position} has the month first, in “{date.first_bytes(30)}”. The day goes first in every date, as in 20/02/2027."
+      )
+    }
+
+    day = date_in(date.upper_ascii())
+    LogRow { position: row.position, cells, date: day, reading: reading_of(cells) }
   })
 }
 
@@ -158,6 +166,16 @@ fn date_in(cell: Str) -> Date? {
   (written, after) = cell.cut(if cell.has('T') { 'T' } else { ' ' })
   if after is some(rest) and not is_time(rest) { return none }
   [day, month, year] = written.split('/').list() else return Date.parse(written)
+  date_of(day, month, year)
+}
+
+// Whether it's a real date only with the month first, whatever follows it.
+fn is_month_first(cell: Str) -> Bool {
+  [first, second, year] = cell.cut(' ').0.cut('T').0.split('/').list() else return false
+  date_of(first, second, year) is none and date_of(second, first, year) is not none
+}
+
+fn date_of(day: Str, month: Str, year: Str) -> Date? {
   if day.size > 2 or month.size > 2 or year.size != 4 { return none }
   Date.of(try year.parse_digits(10), try month.parse_digits(10), try day.parse_digits(10))
 }

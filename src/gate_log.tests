@@ -39,7 +39,7 @@ test "a date is year first or day first, and its time is ignored" {
 test "a date that may be another day can't be read" {
   date = each(
     "30/02/2027",
-    "02/20/2027",
+    "02/30/2027",
     "3/2/27",
     "2027/02/03",
     "03-02-2027",
@@ -72,6 +72,7 @@ test "a log's dates are read as they were meant, unless none shows that the mont
 
   if not is_month_first {
     for i, row in read(log_of(rows)) {
+      expect row.date == if clock.ends_with("SGT") { none } else { some(meant[i]) }
       if row.reading is :move(move) { expect move.date == meant[i] }
     }
   } else if meant.find_where(date => date.day > 12) is some(i) {

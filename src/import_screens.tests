@@ -35,11 +35,11 @@ test "staff paste a log, see its effect on each line, and record it" with scenar
     expect table_rows(tab, "Lines")
       == ["Kestrel | 1 | 1 | +S$60.00 | +S$60.00", "Merlion Line | 1 | 1 | −S$30.00 | −S$20.00"]
     expect table_rows(tab, "Rows") == [
-      "2 | {box_b} | OUT | 2027-02-28 | KES | RF | New",
-      "3 | {box_a} | OUT | 26/02/2027 23:50 | MER | 20 | New It ends MER-0001.",
-      "4 | {box_c} | IN | 01/03/2027 | MER | 40 | New",
-      "5 | {box_b} | IN | 2027-02-18 | KES | Reefer | New",
-      "6 | {box_a} | IN | 2027-02-20 | MER | 20 | Known MER-0001 has it.",
+      "2 | {box_b} | OUT | 28 Feb 2027 2027-02-28 | KES | RF | New",
+      "3 | {box_a} | OUT | 26 Feb 2027 26/02/2027 23:50 | MER | 20 | New It ends MER-0001.",
+      "4 | {box_c} | IN | 1 Mar 2027 01/03/2027 | MER | 40 | New",
+      "5 | {box_b} | IN | 18 Feb 2027 2027-02-18 | KES | Reefer | New",
+      "6 | {box_a} | IN | 20 Feb 2027 2027-02-20 | MER | 20 | Known MER-0001 has it.",
     ]
     expect yard(sam).size == 1
 

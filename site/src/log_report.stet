@@ -3,7 +3,7 @@ import browser
 import csv
 import icons { Icon }
 import extra/data_table { FilterOption }
-import ../../share/dates { day_and_month, month_name }
+import ../../share/dates { day_and_month, month_name, written }
 import ../../share/money { difference }
 import ../../src/imports { Check }
 import ../../src/log_check { CheckedRow, Outcome }
@@ -102,12 +102,21 @@ view RowTable(rows: List<CheckedRow>) {
       view cell(row, field) {
         match field {
           "position" => "{row.position}"
+          "cells.date" => <DateCell row={row}/>
           "outcome" => <OutcomeCell row={row}/>
           else => "{@table.cell_text(row, field)}"
         }
       }
     </data_table.DataTable>
   </section>
+}
+
+view DateCell(row: CheckedRow) {
+  if row.date is some(date) {
+    <div><span>{written(date)}</span><small>{row.cells.date}</small></div>
+  } else {
+    "{row.cells.date}"
+  }
 }
 
 view OutcomeCell(row: CheckedRow) {
