@@ -126,6 +126,46 @@ test "if what's new has changed, nothing is saved, and the fresh check is shown"
   })
 }
 
+const arrival_of_b: Text = log_of(["{box_b},IN,2027-02-01,MER,20"])
+
+test "Cancel can't be pressed while Record is waiting" with scenarios, test_tabs {
+  play(() => {
+    sam = open_the_empty_gate()
+    tab = sam.open_tab("/imports")
+    paste(tab, arrival_of_b)
+    tab.set_network(:offline)
+    tab.click("Record 1 move")
+    scenarios.wait(10s)
+    expect tab.is_disabled("Cancel")
+    tab.set_network(:ok)
+    scenarios.wait(1m)
+    expect yard(sam) == ["MER-0001 {box_b} in_yard 240.00"]
+    expect table_rows(tab, "Past imports").size == 1
+  })
+}
+
+test "Cancel saves nothing, and keeps the log, before Record or after it's refused"
+    with scenarios, test_tabs {
+  play(() => {
+    sam = open_the_empty_gate()
+    tab = sam.open_tab("/imports")
+    log: Text = "{arrival_of_b}\n{box_c},IN,2027-03-01,MER,20"
+    paste(tab, log)
+    tab.set_network(:offline)
+    tab.click("Cancel")
+    tab.set_network(:ok)
+    scenarios.wait(1m)
+    expect yard(sam).is_empty() and tab.value("Paste a log") == log
+
+    tab.click("Check")
+    _ = record_stay(sam, "MER", box_c, :dry_20, "2027-03-01")
+    tab.click("Record 2 moves")
+    expect tab.is_visible("Record 1 move")
+    tab.click("Cancel")
+    expect yard(sam).size == 1 and tab.value("Paste a log") == log
+  })
+}
+
 test "a spreadsheet's file is read in any of its usual encodings" with scenarios, test_tabs {
   log: Text = "{log_of(usual_rows)},Caf"
   var utf16 = List<u8>()
