@@ -1,3 +1,4 @@
+import test_server { NetworkMode }
 import test_tabs { BrowserTab, css }
 import server/scenarios
 import ../share/price_book { on }
@@ -163,6 +164,41 @@ test "Cancel saves nothing, and keeps the log, before Record or after it's refus
     expect tab.is_visible("Record 1 move")
     tab.click("Cancel")
     expect yard(sam).size == 1 and tab.value("Paste a log") == log
+  })
+}
+
+const bad_networks: List<(NetworkMode, Text)> = [
+  (:offline, ""),
+  (:late_request(20s), ""),
+  (:late_reply(20s), ""),
+  (:lost_request(test_server.every_time), ""),
+  (:lost_reply(test_server.every_time), ""),
+  (:lost_reply(test_server.every_time), "/_calls/"),
+]
+
+// The page stops trying after 30 seconds.
+test "however Record fares, a cancelled log isn't recorded, and the next one isn't erased"
+    with scenarios, test_tabs {
+  set_time_limit(3m)
+  ((mode, only), patience) = (each(bad_networks), each(1s, 1m))
+  corrected = arrival_of_b.replace("MER", "KES")
+  play(() => {
+    sam = open_the_empty_gate()
+    tab = sam.open_tab("/imports")
+    paste(tab, arrival_of_b)
+    tab.set_network(mode, only: only)
+    tab.click("Record 1 move")
+    scenarios.wait(patience)
+    is_cancelled = tab.is_visible("Cancel") and not tab.is_disabled("Cancel")
+    if is_cancelled { tab.click("Cancel") }
+    is_corrected = tab.is_visible("Paste a log")
+    if is_corrected { tab.type("Paste a log", corrected) }
+
+    tab.set_network(:ok)
+    scenarios.wait(1m)
+    if is_cancelled { expect yard(sam).is_empty() }
+    if is_corrected { expect tab.value("Paste a log") == corrected }
+    if not is_corrected { expect yard(sam) == ["MER-0001 {box_b} in_yard 240.00"] }
   })
 }
 
