@@ -42,6 +42,7 @@ Those about today and the past hold even if the server's clock is set back, with
 - An import records exactly the moves that its check showed, all or none, whatever the order of its rows.
 - An import never begins a stay and leaves it in the yard while skipping its departure in the same log. A row that repeats another's five values isn't a second departure.
 - Undoing an import straight away puts every line's charges and statements back as they were.
+- A log that staff have cancelled is never recorded.
 - An import stays on record, and is undone at most once.
 
 ## Other rules
@@ -95,6 +96,8 @@ Those about today and the past hold even if the server's clock is set back, with
 - New stays get references by date, and then by container number.
 - A check gives each line's arrivals and departures, the change in its charges through today, and how much of that falls before this month.
 - Recording is refused, and the fresh check is shown, if the new moves have changed or a departure would end another stay. Other gate work doesn't stop it. Nor does a corrected arrival of a stay that it ends, though the change in charges may then differ from the check's. With nothing new, nothing is saved.
+- Cancel can't be pressed while Record is waiting. If Record ends without knowing whether the log was saved, the page says so, and closes the check instead of offering Cancel.
+- Recording empties the paste box only if it still has the log that was recorded, so no reply erases text that was entered after Record was pressed.
 - Undoing takes a reason. It voids the stays that the import began, and removes the departures that it added to others, and those moves can then be imported again. A stay that has been voided since is left alone, and its moves stay overruled.
 - An undo is refused whole, naming the stays, if any other's type or dates differ from how the import left them, or a container would be in the yard twice. So is one that would reopen a stay while the clock is set back to before its arrival.
 - A stay's history says that a move came from the gate's log, who imported it, and who undid that and why.

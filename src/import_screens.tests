@@ -202,6 +202,42 @@ test "however Record fares, a cancelled log isn't recorded, and the next one isn
   })
 }
 
+test "Cancel works again once Record has failed for certain" with scenarios, test_tabs {
+  play(() => {
+    tab = open_the_empty_gate().open_tab("/imports")
+    paste(tab, arrival_of_b)
+    tab.set_network(:offline)
+    tab.click("Record 1 move")
+    scenarios.wait(1m)
+    expect tab.is_visible("The server can't be reached. Please try again.")
+    tab.click("Cancel")
+    expect tab.value("Paste a log") == arrival_of_b
+  })
+}
+
+test "if a log may have been recorded, its check gives way to the past imports"
+    with scenarios, test_tabs {
+  play(() => {
+    tab = open_the_empty_gate().open_tab("/imports")
+    paste(tab, arrival_of_b)
+    tab.set_network(:lost_reply(test_server.every_time))
+    tab.click("Record 1 move")
+    scenarios.wait(1m)
+    expect tab.is_visible("This may or may not have been saved. Please check.")
+    expect table_rows(tab, "Past imports").size == 1 and tab.value("Paste a log") == arrival_of_b
+  })
+}
+
+test "recording a log leaves any other in the box" with scenarios, test_tabs {
+  play(() => {
+    tab = open_the_empty_gate().open_tab("/imports")
+    tab.type("Paste a log", log_of(usual_rows))
+    choose_file(tab, "gate.csv", arrival_of_b)
+    tab.click("Record 1 move")
+    expect tab.value("Paste a log") == log_of(usual_rows)
+  })
+}
+
 test "a spreadsheet's file is read in any of its usual encodings" with scenarios, test_tabs {
   log: Text = "{log_of(usual_rows)},Caf"
   var utf16 = List<u8>()

@@ -23,18 +23,23 @@ view ImportsScreen() at "/imports" in Shell {
     @checked = Checked { log, check, refusal }
   }
 
-  fn record(shown: Checked) {
+  action record(shown: Checked) {
+    skip if running
+
     Checked { log, check, .. } = shown
 
     // allow(unchecked-edit): a check is kept in a var, so no refresh changes it.
     seen = Seen.of(check.new_moves)
     _ = await Server.imports.record(log.text, log.file_name, seen) catch refusal {
+      // The log may have been saved, so it's too late to offer Cancel. Past imports will show.
+      if refusal.kind is :uncertain { @checked = none }
       if refusal.code != "changed_elsewhere" { fail refusal }
       return await check_log(log, refusal: refusal.message)
     }
 
     toasts.show("Recorded {check.new_moves.size.with_noun("move", "moves")}.", kind: :success)
-    (@pasted, @checked) = ("", none)
+    if @pasted == log.text { @pasted = "" }
+    @checked = none
   }
 
   <title>"Gate log"</title>
@@ -44,9 +49,9 @@ view ImportsScreen() at "/imports" in Shell {
         <h1>"Check of {shown.log.file_name else "the pasted log"}"</h1>
         <p>"Nothing is saved yet. A container with any problem is left out whole."</p>
       </hgroup>
-      <button on.click={@checked = none}>"Cancel"</button>
+      <button disabled={record.running} on.click={@checked = none}>"Cancel"</button>
       if not shown.check.new_moves.is_empty() {
-        <button class="primary" on.click={await record(shown)}>
+        <button class="primary" aria-busy={record.running} on.click={record(shown)}>
           "Record {shown.check.new_moves.size.with_noun("move", "moves")}"
         </button>
       }
