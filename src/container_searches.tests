@@ -1,9 +1,10 @@
 // Searches each list of containers. A and B arrived on 20 February, from a log that wrote B with a
 // space and a hyphen.
+import random
 import test_tabs { BrowserTab, css }
 import server/scenarios { TestClient, wait }
 import ../share/price_book { flat }
-import ./containers { table_rows }
+import ./containers { Gap, spelled, table_rows }
 import ./drafts
 import ./gate_log { box_a, box_b, log_of }
 import ./imports { import_rows, open_the_empty_gate }
@@ -17,11 +18,10 @@ table Screen | label: Str {
   containers | "Containers"
 }
 
-const arrivals: List<Text> = ["{box_a},IN,2027-02-20,MER,20", "MSCU 663987-0,IN,2027-02-20,MER,40"]
-
 data Listing { tab: BrowserTab, screen: Screen }
 
-fn open(screen: Screen) -> Listing {
+fn open(screen: Screen, a_in_log: Str = box_a) -> Listing {
+  arrivals: List<Text> = ["{a_in_log},IN,2027-02-20,MER,20", "MSCU 663987-0,IN,2027-02-20,MER,40"]
   sam = open_the_empty_gate()
   import_id = import_rows(sam, arrivals)
   tab = sam.open_tab(match screen {
@@ -45,8 +45,8 @@ fn Listing.finds(self, search: Str) -> Text {
   @tab.type(css("input[type=search]"), search)
   wait(1s)
   expect @tab.value(css("input[type=search]")) == search
-  rows = table_rows(@tab, @screen.label).join("\n")
-  "{if rows.contains("CSQU") { "A" } else { "" }}{if rows.contains("MSCU") { "B" } else { "" }}"
+  rows = table_rows(@tab, @screen.label).join("\n").upper_ascii().replace(" ", "").replace("-", "")
+  "{if rows.contains(box_a) { "A" } else { "" }}{if rows.contains(box_b) { "B" } else { "" }}"
 }
 
 test "a number is found with or without its space and hyphen" with scenarios, test_tabs {
@@ -57,4 +57,37 @@ test "a number is found with or without its space and hyphen" with scenarios, te
     expect listing.finds(box_b) == "B"
     if listing.screen is :moves | :containers { expect listing.finds("MER-0001") == "A" }
   })
+}
+
+// The spellings are drawn inside one scene, since opening a screen is slow.
+test "each list finds a number by any spelling that the gate takes, however the log wrote it"
+    with scenarios, test_tabs {
+  set_time_limit(3m)
+  screen = each(Screen.all)
+  var dice = random.new(Int(screen))
+  spellings = List.filled_by(
+    13,
+    i => spelled(
+      if i % 2 == 0 { box_a.lower_ascii() } else { box_a },
+      List.filled_by(11, _ => Gap.all[dice.below(Gap.all.size)]),
+    ),
+  )
+
+  play(() => {
+    listing = open(screen, a_in_log: spellings[0])
+    for search in spellings + [box_a, "305438-3"] { expect listing.finds(search) == "A" }
+    for search in ["CSQU 305438-4", "CSQU 663987-0"] { expect listing.finds(search) == "" }
+  })
+}
+
+// The draft takes S$63 off each container, and B's number has a 63.
+test "other words are searched for as they're written" with scenarios, test_tabs {
+  set_time_limit(3m)
+  (screen, search, expected) = each(
+    (Screen.check, "2027-02-20 known", "AB"),
+    (Screen.moves, "MER0001", ""),
+    (Screen.statement, "-63", ""),
+    (Screen.draft, "merlion -63", "AB"),
+  )
+  play(() => { expect open(screen).finds(search) == expected })
 }

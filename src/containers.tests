@@ -171,11 +171,16 @@ test "a search finds a number that's written with its space and hyphen" with sce
   })
 }
 
-table Gap | text: Str {
+pub table Gap | text: Str {
   nothing | ""
   space   | " "
   hyphen  | "-"
   both    | " - "
+  leading | " -"
+}
+
+pub fn spelled(number: Str, gaps: [Gap]) -> Text {
+  List.filled_by(11, i => "{Char(number[i])}{gaps[i].text}").join("")
 }
 
 test "a search finds a container by any spelling that the gate takes" (
@@ -183,7 +188,7 @@ test "a search finds a container by any spelling that the gate takes" (
   is_lower: Bool,
 ) with scenarios {
   number = if is_lower { "csqu3054383" } else { "CSQU3054383" }
-  search = List.filled_by(11, i => "{Char(number[i])}{gaps[i].text}").join("")
+  search = spelled(number, gaps)
   expect read_all(search) == ["CSQU3054383"]
   play(() => {
     found = fill_the_yard().send(Server.containers.list(:in_yard, Query { search }))
