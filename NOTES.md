@@ -74,6 +74,7 @@ Those about today and the past hold even if the server's clock is set back, with
 - Staff may correct a stay's dates, which changes its charges. They have to give a reason, which the shipping line can read.
 - A month is never closed. Any of the staff can change a past month's statement, by a correction, a late record or a void. A void stay just vanishes from it.
 - A stay with the wrong number or line is voided and recorded again. A void stay costs nothing, is seen only by staff, and can't be restored.
+- Every search among containers finds a number whatever its case, spaces or hyphens, in the search or in a log. Part of a number will do. In a statement, a draft, an import or a check, a word that starts with a hyphen, like -30, is only taken for part of a number if the search has all of that number.
 - A list's search, filters and order can have up to 12,000 bytes in all.
 - A line can read its stays' histories, with the names of the staff who made each change.
 - No two lines have the same code or name. Case, spaces and invisible characters don't make a name different. A line can be renamed, but not removed.

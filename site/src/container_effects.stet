@@ -7,6 +7,7 @@ import ../../share/price_book { total }
 import ../../src/impact { ContainerEffect, Horizon }
 import ./charge_chart { ChargeChart }
 import ./charge_tables { ItemTable }
+import ./container_table { ContainerTable }
 import ./parts { Change, Stat }
 
 pub view ContainerEffects(draft_id: Text, days: Horizon, containers: List<ContainerEffect>) {
@@ -18,20 +19,20 @@ pub view ContainerEffects(draft_id: Text, days: Horizon, containers: List<Contai
     data_table.column("yard.switched", "If switched"),
     data_table.column("yard.change", "Difference"),
   ]
-  var query = data_table.Query { page_size: 10 }
-  live table = data_table.table(
-    containers,
-    it => it.reference,
-    @columns,
-    @query,
-    default_sort: "-yard.change",
-    on.query: @query = value,
-  )
   var opened: Text? = none
 
   <section>
     <h2>"Container by container"</h2>
-    <data_table.DataTable table={@table} label="Containers" empty="The yard is empty.">
+    <ContainerTable
+      rows={containers}
+      id_of={it => it.reference}
+      number_of={it => it.number}
+      columns={@columns}
+      default_sort="-yard.change"
+      page_size={10}
+      label="Containers"
+      empty="The yard is empty."
+    >
       view cell(row, field) {
         match field {
           "number" => <div>
@@ -47,7 +48,7 @@ pub view ContainerEffects(draft_id: Text, days: Horizon, containers: List<Contai
           else => <Change from={row.yard.kept} change={row.yard.change}/>
         }
       }
-    </data_table.DataTable>
+    </ContainerTable>
   </section>
   if containers.first_where(it => it.reference == @opened) is some(container) {
     <StaySheet draft_id={draft_id} days={days} container={container} on.close={@opened = none}/>

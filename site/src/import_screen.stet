@@ -3,6 +3,7 @@ import extra/data_table
 import widgets/toasts
 import ../../share/dates { written, written_time }
 import ../../src/past_imports { PastMove }
+import ./container_table { ContainerTable }
 import ./layout { Field, Shell }
 import ./parts { ContainerLink, FormButtons, TitledDialog }
 
@@ -36,14 +37,15 @@ view MoveTable(moves: List<PastMove>) {
     data_table.column("move.line", "Line", filter: true),
     data_table.column("move.kind", "Type"),
   ]
-  live table = data_table.table(
-    moves,
-    it => "{it.reference} {it.move.direction.name}",
-    @columns,
-    default_sort: "move.date",
-  )
 
-  <data_table.DataTable table={@table} label="Moves">
+  <ContainerTable
+    rows={moves}
+    id_of={it => "{it.reference} {it.move.direction.name}"}
+    number_of={it => it.move.number}
+    columns={@columns}
+    default_sort="move.date"
+    label="Moves"
+  >
     view cell(row, field) {
       match field {
         "move.number" => <ContainerLink
@@ -57,7 +59,7 @@ view MoveTable(moves: List<PastMove>) {
         else => "{row.move.kind.label}"
       }
     }
-  </data_table.DataTable>
+  </ContainerTable>
 }
 
 view UndoDialog(id: Text, on.close) {

@@ -7,6 +7,7 @@ import ../../share/dates { day_and_month, month_name, written }
 import ../../share/money { difference }
 import ../../src/imports { Check }
 import ../../src/log_check { CheckedRow, Outcome }
+import ./container_table { ContainerTable }
 import ./parts { Stat }
 
 table label(outcome: Outcome) -> Str {
@@ -86,7 +87,6 @@ view RowTable(rows: List<CheckedRow>) {
       "note",
     ]),
   ]
-  live table = data_table.table(rows, row => "{row.position}", @columns, default_sort: "position")
   live left_out = rows.filter(row => row.outcome is :problem | :left_out)
 
   <section>
@@ -98,16 +98,27 @@ view RowTable(rows: List<CheckedRow>) {
         </button>
       }
     </header>
-    <data_table.DataTable table={@table} label="Rows" empty="This log has only its headings.">
+    <ContainerTable
+      rows={rows}
+      id_of={row => "{row.position}"}
+      number_of={row => row.cells.container}
+      columns={@columns}
+      default_sort="position"
+      label="Rows"
+      empty="This log has only its headings."
+    >
       view cell(row, field) {
         match field {
           "position" => "{row.position}"
+          "cells.container" => "{row.cells.container}"
+          "cells.move" => "{row.cells.move}"
           "cells.date" => <DateCell row={row}/>
-          "outcome" => <OutcomeCell row={row}/>
-          else => "{@table.cell_text(row, field)}"
+          "cells.line" => "{row.cells.line}"
+          "cells.kind" => "{row.cells.kind}"
+          else => <OutcomeCell row={row}/>
         }
       }
-    </data_table.DataTable>
+    </ContainerTable>
   </section>
 }
 

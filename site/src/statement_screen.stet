@@ -8,6 +8,7 @@ import ../../share/dates { month_name, span }
 import ../../share/money { dollars }
 import ../../src/lines
 import ../../src/statements { Statement, StatementRow }
+import ./container_table { ContainerTable }
 import ./edition_parts { EditionBadge }
 import ./layout { Shell }
 import ./parts { ContainerLink, Stat }
@@ -89,15 +90,13 @@ view StatementTable(rows: List<StatementRow>) {
     data_table.column("item.rate", "Rate"),
     data_table.column("item.amount", "Amount"),
   ]
-  live table = data_table.table(
-    rows,
-    row => "{row.reference} {row.item.first}",
-    @columns,
-    default_sort: "number",
-  )
 
-  <data_table.DataTable
-    table={@table}
+  <ContainerTable
+    rows={rows}
+    id_of={row => "{row.reference} {row.item.first}"}
+    number_of={row => row.number}
+    columns={@columns}
+    default_sort="number"
     label="Statement"
     empty="No container was in the yard in this month."
   >
@@ -115,7 +114,7 @@ view StatementTable(rows: List<StatementRow>) {
         else => "{dollars(row.item.amount)}"
       }
     }
-  </data_table.DataTable>
+  </ContainerTable>
 }
 
 fn download(statement: Statement) {
