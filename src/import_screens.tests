@@ -134,10 +134,11 @@ test "Cancel can't be pressed while Record is waiting" with scenarios, test_tabs
     sam = open_the_empty_gate()
     tab = sam.open_tab("/imports")
     paste(tab, arrival_of_b)
+    expect tab.attribute("Record 1 move", "aria-busy") is none
     tab.set_network(:offline)
     tab.click("Record 1 move")
     scenarios.wait(10s)
-    expect tab.is_disabled("Cancel")
+    expect tab.is_disabled("Cancel") and tab.attribute("Record 1 move", "aria-busy") == "true"
     tab.set_network(:ok)
     scenarios.wait(1m)
     expect yard(sam) == ["MER-0001 {box_b} in_yard 240.00"]

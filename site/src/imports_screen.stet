@@ -51,7 +51,7 @@ view ImportsScreen() at "/imports" in Shell {
       </hgroup>
       <button disabled={record.running} on.click={@checked = none}>"Cancel"</button>
       if not shown.check.new_moves.is_empty() {
-        <button class="primary" aria-busy={record.running} on.click={record(shown)}>
+        <button class="primary" aria-busy={if record.running { true }} on.click={record(shown)}>
           "Record {shown.check.new_moves.size.with_noun("move", "moves")}"
         </button>
       }
