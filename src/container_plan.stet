@@ -34,7 +34,9 @@ spec fn Plan.has_taken(self, move: Move, earlier: Plan) -> Bool {
 // Whether the stay's arrival is a problem, if one of `skipped` could end it.
 spec fn Plan.blames_if_awaiting(self, planned: ImportedStay, skipped: [Move]) -> Bool {
   every move in skipped {
-    if planned.awaits(move) { @problems.has(planned.move(:arrival, planned.details.arrived)) }
+    if planned.awaits(move) {
+      @problems.has(planned.move(:arrival, planned.details.arrived))
+    }
   }
 }
 
@@ -140,9 +142,14 @@ fn Plan.find_left_open(edit self, overruled: [Move]) {
     Details { kind, arrived, departed } = begun.details
     if begun.ends is not none or departed is not none { continue }
     skipped = overruled
-      .filter(it => it.direction is :departure and it.line == begun.line and it.kind == kind)
-      .filter(it => it.date >= arrived)
-      .min_by(it => it.date) else continue
+        .filter(it => {
+          it.direction is :departure
+            and it.line == begun.line
+            and it.kind == kind
+            and it.date >= arrived
+        })
+        .min_by(it => it.date)
+      else continue
     @blame(
       begun.move(:arrival, arrived),
       "Its departure on {written(skipped.date)} is overruled, so it would be left in the yard. Record the stay by hand.",

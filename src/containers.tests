@@ -172,11 +172,11 @@ test "a search finds a number that's written with its space and hyphen" with sce
 }
 
 pub table Gap | text: Str {
-  nothing | ""
-  space   | " "
-  hyphen  | "-"
-  both    | " - "
-  leading | " -"
+  nothing     | ""
+  space       | " "
+  hyphen      | "-"
+  both        | " - "
+  leading     | " -"
 }
 
 pub fn spelled(number: Str, gaps: [Gap]) -> Text {

@@ -11,8 +11,16 @@ import ./state { State }
 // A move is `left_out` if it would be new, but another of its container's is a problem.
 pub type Outcome = new | known | overruled | problem | left_out
 
-// `date` is how its date was read. `repeats` is the position of an earlier row that has the same five values.
-pub data CheckedRow { key position: Int, cells: Cells, date: Date?, outcome: Outcome, note: Text, repeats: Int? }
+// `date` is how its date was read. `repeats` is the position of an earlier row that has the same
+// five values.
+pub data CheckedRow {
+  key position: Int,
+  cells: Cells,
+  date: Date?,
+  outcome: Outcome,
+  note: Text,
+  repeats: Int?,
+}
 
 pub CheckedRow is fields.Fields
 
@@ -141,7 +149,14 @@ fn with_verdicts(rows: [LogRow], verdicts: Map<Move, Verdict>) -> List<CheckedRo
 
     repeats = copy first_positions.get(values_of(row))
     if repeats is none { first_positions[values_of(row)] = row.position }
-    checked.push(CheckedRow { position: row.position, cells: row.cells, date: row.date, outcome, note, repeats })
+    checked.push(CheckedRow {
+      position: row.position,
+      cells: row.cells,
+      date: row.date,
+      outcome,
+      note,
+      repeats,
+    })
   }
 
   checked

@@ -52,11 +52,10 @@ pub fn PlainGate.with_log(self, log: [Move]) -> PlainYard {
 }
 
 fn misses_departure(stay: PlainStay, overruled: [Move]) -> Bool {
-  stay.departed is none
-    and overruled.any(it => {
-      (it.direction, it.number, it.line, it.kind) == (:departure, stay.number, stay.line, stay.kind)
-        and it.date >= stay.arrived
-    })
+  stay.departed is none and overruled.any(it => {
+    (it.direction, it.number, it.line, it.kind) == (:departure, stay.number, stay.line, stay.kind)
+      and it.date >= stay.arrived
+  })
 }
 
 // Takes the moves as they happened. It's none if any is a problem.
