@@ -1,7 +1,7 @@
 # Notes
 
 ## Open questions
-None.
+- **Should the download also have the overruled OUT that made an IN a problem?** It has just the IN, whose reason says to record the stay by hand. If staff import the download anyway, that IN is new, since its log no longer has the OUT, and the stay is left in the yard. With the OUT in the download, the IN would be a problem again.
 
 ## Rules that always hold
 Those about today and the past hold even if the server's clock is set back, within the limits that README.md gives.
