@@ -1,7 +1,7 @@
 # Notes
 
 ## Open questions
-- **Should the download also have the overruled OUT that made an IN a problem?** It has just the IN, whose reason says to record the stay by hand. If staff import the download anyway, that IN is new, since its log no longer has the OUT, and the stay is left in the yard. With the OUT in the download, the IN would be a problem again.
+There are none.
 
 ## Rules that always hold
 Those about today and the past hold even if the server's clock is set back, within the limits that README.md gives.
@@ -93,7 +93,7 @@ Those about today and the past hold even if the server's clock is set back, with
 - Checking saves nothing. A move is known if a stay that isn't void has it. Otherwise it's overruled, and skipped, if an import recorded it and no undo took it back. Otherwise it's a problem if it can't be read, is an OUT with no stay, or breaks a rule. Otherwise it's new.
 - OUTs are taken by date, and each ends the earliest stay that has its container, line and type, and no departure. The rules for stays apply to each container after all its moves. If two new stays overlap, both of their arrivals are problems.
 - An IN is a problem if it would begin a stay that's left in the yard, while the same log has an overruled OUT for that container, line and type, on or after that day. Its reason tells staff to record the stay by hand, even if it would also overlap another.
-- A container with any problem is left out whole. Its known and overruled rows keep those outcomes, and its other rows are in the download, with reasons. A row whose container can't be read is left out alone.
+- A container with any problem is left out whole. Its known and overruled rows keep those outcomes, and only its other rows are in the download, with reasons. So an overruled OUT isn't there, even if it made an IN a problem. A row whose container can't be read is left out alone.
 - New stays get references by date, and then by container number.
 - A check gives each line's arrivals and departures, the change in its charges through today, and how much of that falls before this month.
 - Recording is refused, and the fresh check is shown, if the new moves have changed or a departure would end another stay. Other gate work doesn't stop it. Nor does a corrected arrival of a stay that it ends, though the change in charges may then differ from the check's. With nothing new, nothing is saved.
