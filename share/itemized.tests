@@ -1,4 +1,5 @@
-import ./price_book { PriceBook, edition, on, opening_edition }
+import ./helpers { edition, on, opening_edition }
+import ./price_book { PriceBook }
 
 fn described(item: Item) -> Text {
   "{item.first} to {item.last}, edition {item.edition}: {item.days} × {item.rate} = {item.amount}"

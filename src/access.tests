@@ -4,22 +4,24 @@ import extra/data_table { Query }
 import server/access_test { Customer }
 import server/scenarios { TestClient, anonymous }
 import server/two_worlds
-import ../share/price_book { Edition, PriceBook, edition, on, opening_edition }
-import ./account { signed_in }
+import ../share/helpers { edition, on, opening_edition }
+import ../share/price_book { Edition, PriceBook }
 import ./containers { Status, fill_the_yard }
 import ./drafts
-import ./editions { Publication, draft_and_publish, publishing }
+import ./editions { Publication }
 import ./estimates
-import ./gate { open_the_yard, record_stay }
+import ./gate { open_the_yard }
 import ./gate_log { box_a, box_b, log_of }
+import ./helpers/accounts { invited, signed_in }
+import ./helpers/staff_work { draft_and_publish, publishing, record_stay }
 import ./impact
 import ./imports { import_rows, recording }
 import ./main { play }
 import ./past_imports { undoing }
-import ./people { invited }
-import ./stay { Details }
-import ./statements
+import ./people
 import ./sample
+import ./statements
+import ./stay { Details }
 
 // This fails if a user can see or change what's another line's, or use what's only for staff. It
 // finds each export by itself. What the app is meant to share is listed here.

@@ -2,11 +2,12 @@
 // space and a hyphen.
 import random
 import test_tabs { BrowserTab, css }
-import server/scenarios { TestClient, wait }
-import ../share/price_book { flat }
-import ./containers { Gap, spelled, table_rows }
+import server/scenarios { wait }
+import ../share/helpers { flat }
+import ./containers { Gap, spelled }
 import ./drafts
 import ./gate_log { box_a, box_b, log_of }
+import ./helpers/screens { table_rows }
 import ./imports { import_rows, open_the_empty_gate }
 import ./main { play }
 

@@ -1,17 +1,17 @@
 // Under the opening edition, a 20 ft container has 3 free days, and then pays 10 a day, 20 from day
 // 7 and 40 from day 11. A 40 ft one pays twice that, and a reefer three times.
 import calls { Edit }
-import test_tabs { BrowserTab, css }
+import test_tabs { css }
 import server/scenarios { TestClient, becomes_true, wait }
-import ../share/price_book { edition, on }
-import ./account { signed_in }
+import ../share/helpers { edition, on }
 import ./container_number { read_all }
 import ./drafts
-import ./editions { draft_and_publish }
-import ./gate { open_the_yard, record_stay }
-import ./lines { add_line }
+import ./gate { open_the_yard }
+import ./helpers/accounts { invited, signed_in }
+import ./helpers/screens { table_rows }
+import ./helpers/staff_work { add_line, draft_and_publish, record_stay }
+import ./lines
 import ./main { play }
-import ./people { invited }
 
 // Returns the director. On 1 March, these have run up 190, 0, 100 and 60.
 pub fn fill_the_yard() -> TestClient {
@@ -21,13 +21,6 @@ pub fn fill_the_yard() -> TestClient {
   _ = record_stay(director, "MER", "MSKU9070323", :dry_40, "2027-01-28", "2027-02-03")
   _ = record_stay(director, "KES", "MSKU9070323", :reefer, "2027-02-25")
   director
-}
-
-// Gives each row of a table, with a bar between its cells.
-pub fn table_rows(tab: BrowserTab, label: Str) -> List<Text> {
-  table: Text = "table[aria-label='{label}']"
-  cells = tab.texts(css("{table} tbody td"))
-  cells.chunks(tab.count(css("{table} thead th"))).map(row => row.join(" | "))
 }
 
 test "staff see every line's containers, and can sort, filter and search"

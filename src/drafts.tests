@@ -1,15 +1,11 @@
-import test_tabs { BrowserTab, css }
+import test_tabs { css }
 import server/scenarios { wait }
-import ../share/price_book { edition, on }
+import ../share/helpers { edition, on }
 import ../share/tariff { Kind }
-import ./account { signed_in }
 import ./editions { open_the_book }
+import ./helpers/accounts { invited, signed_in }
+import ./helpers/screens { rates_shown }
 import ./main { play }
-import ./people { invited }
-
-pub fn rates_shown(tab: BrowserTab, kind: Kind) -> Text {
-  tab.texts(css("[aria-label='{kind.label}'] li > *")).join(" ")
-}
 
 test "a new draft begins from the newest rates, and shows what it changes"
     with scenarios, test_tabs {

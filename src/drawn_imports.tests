@@ -3,16 +3,16 @@ import calls { Seen }
 import random
 import time
 import server/scenarios { TestClient }
-import ../share/price_book { on, opening_edition }
+import ../share/helpers { on, opening_edition }
 import ./drawn_yards { Pick, expect_estimates, expect_statements, is_accepted, line_codes, numbers }
 import ./gate { open_the_yard }
 import ./gate_log { log_of }
+import ./helpers/accounts { invited }
 import ./imports { Check }
 import ./log_check { Outcome }
 import ./main { play }
 import ./moves { Move }
 import ./past_imports { undoing }
-import ./people { invited }
 import ./plain_imports { PlainGate, charged_through, moves_beyond, moves_in }
 import ./plain_yard { PlainYard, plus }
 import ./statements { Statement }

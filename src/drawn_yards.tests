@@ -4,19 +4,20 @@ import calls { Edit, Seen }
 import time { Date }
 import extra/data_table { Query }
 import server/scenarios { Reply, TestClient, kill, move_clock, start, wait }
+import ../share/helpers { on, opening_edition }
 import ../share/money { Sgd }
-import ../share/price_book { DayCharge, Edition, PriceBook, Transition, on, opening_edition }
+import ../share/price_book { DayCharge, Edition, Transition }
 import ../share/tariff { Kind, Schedule, Tariff }
-import ./account { signed_in }
 import ./containers { Status }
 import ./drafts
-import ./editions { Publication, publishing }
+import ./editions { Publication }
 import ./estimates
 import ./gate { open_the_yard }
+import ./helpers/accounts { invited, signed_in }
+import ./helpers/staff_work { publishing }
 import ./impact { Horizon, Proposal }
 import ./main { play }
 import ./overview
-import ./people { invited }
 import ./plain_yard { PlainStay, PlainYard, plus }
 import ./statements
 import ./stay { Details }

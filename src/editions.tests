@@ -3,31 +3,16 @@ import calls { Edit }
 import tasks
 import test_tabs { css }
 import server/scenarios { TestClient, kill, move_clock, power_loss, start, wait }
+import ../share/helpers { edition, flat, on, opening_edition }
 import ../share/money { Sgd }
-import ../share/price_book { edition, flat, on, opening_edition }
-import ./account { signed_in }
 import ./containers { fill_the_yard }
 import ./drafts
 import ./estimates
-import ./gate { open_the_flat_yard, record_stay }
-import ./lines { add_line }
+import ./gate { open_the_flat_yard }
+import ./helpers/accounts { invited, signed_in }
+import ./helpers/staff_work { add_line, draft_and_publish, publishing, record_stay }
 import ./main { play }
-import ./people { invited }
 import ./stay { Details }
-
-// The call that a director's page would make, having just shown the draft.
-pub fn publishing(staff: TestClient, id: Str) -> calls.ExportCall<Int> {
-  shown = Publication {
-    book_hash: hash_of(staff.send(Server.editions.book())),
-    edition: staff.send(Server.drafts.one(id)).edition,
-  }
-
-  Server.editions.publish(id, Seen.of(shown))
-}
-
-pub fn draft_and_publish(director: TestClient, terms: Edition) {
-  _ = director.send(publishing(director, director.send(Server.drafts.add(terms))))
-}
 
 // Publishes the opening edition, and returns the director.
 pub fn open_the_book() -> TestClient {

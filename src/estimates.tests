@@ -1,14 +1,11 @@
-import test_tabs { BrowserTab, css }
+import test_tabs { css }
 import server/scenarios { anonymous, kill, start, wait }
-import ../share/price_book { edition, on }
-import ./containers { fill_the_yard, table_rows }
-import ./editions { draft_and_publish }
+import ../share/helpers { edition, on }
+import ./containers { fill_the_yard }
+import ./helpers/accounts { invited }
+import ./helpers/screens { figures, table_rows }
+import ./helpers/staff_work { draft_and_publish }
 import ./main { play }
-import ./people { invited }
-
-pub fn figures(tab: BrowserTab) -> List<Text> {
-  tab.texts(css(".stats dt, .stats dd")).chunks(3).map(parts => parts.join(" | "))
-}
 
 test "a line reads a container's charges by edition and by day" with scenarios, test_tabs {
   play(() => {

@@ -3,20 +3,19 @@
 import calls { Edit, Seen }
 import test_tabs { BrowserTab, css }
 import server/scenarios { TestClient, kill, start, wait }
-import ../share/price_book { Edition, Transition, flat, on }
+import ../share/helpers { flat, on }
+import ../share/price_book { Edition, Transition }
 import ../share/tariff { FreeDays, Schedule, Step, Tariff }
-import ./account { signed_in }
-import ./containers { table_rows }
 import ./drafts
-import ./editions { draft_and_publish, publishing }
-import ./estimates { figures }
-import ./gate { record_stay }
+import ./editions
+import ./gate
 import ./gate_log { box_a, box_b, box_c, box_d, log_of }
+import ./helpers/accounts { invited, signed_in }
+import ./helpers/screens { figures, table_rows }
+import ./helpers/staff_work { add_line, draft_and_publish, record_stay, stays_listed }
 import ./imports
-import ./lines { add_line }
 import ./main { play }
 import ./overview
-import ./people { invited }
 import ./stay { Details }
 
 // Returns the director.
@@ -229,7 +228,7 @@ test "lists, totals and the check of a log count the extra free days" with scena
   play(() => {
     draft_and_publish(two_arrive(), longer())
     director = skip_to_march(8)
-    expect imports.yard(director)
+    expect stays_listed(director)
       == ["KES-0001 {box_b} in_yard 60.00", "MER-0001 {box_a} in_yard 0.00"]
     totals = director.send(Server.overview.get()).lines
     expect totals.map(it => "{it.code} {it.still_free} free, {it.today}, {it.this_month}")

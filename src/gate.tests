@@ -1,12 +1,11 @@
 import tasks
 import test_tabs { css }
 import server/scenarios { TestClient, wait }
-import ../share/price_book { flat, on }
-import ./account { signed_in }
-import ./editions { draft_and_publish, open_the_book }
-import ./lines { add_line }
+import ../share/helpers { flat, on }
+import ./editions { open_the_book }
+import ./helpers/accounts { invited, signed_in }
+import ./helpers/staff_work { add_line, draft_and_publish, record_stay }
 import ./main { play }
-import ./people { invited }
 
 // Publishes the opening edition, adds Merlion Line and Kestrel, and returns the director.
 pub fn open_the_yard() -> TestClient {
@@ -23,25 +22,6 @@ pub fn open_the_flat_yard() -> TestClient {
   add_line(director, "MER")
   _ = record_stay(director, "MER", box, :dry_20, "2027-02-20")
   director
-}
-
-// Returns the stay's reference.
-pub fn record_stay(
-  staff: TestClient,
-  line: Str,
-  number: Str,
-  kind: Kind,
-  arrived: Str,
-  departed: Str? = none,
-) -> Text {
-  reference = copy staff.send(Server.gate.arrive(number, line, kind, on(arrived)))[0]
-  if departed is some(date) {
-    staff.send(
-      Server.gate.depart(reference, Seen.of(Details { kind, arrived: on(arrived) }), on(date))
-    )
-  }
-
-  reference
 }
 
 const box = "CSQU3054383"

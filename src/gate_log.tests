@@ -1,4 +1,4 @@
-import ../share/price_book { on }
+import ../share/helpers { on }
 
 // Good container numbers, in ascending order.
 pub const box_a = "CSQU3054383"

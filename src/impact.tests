@@ -1,16 +1,17 @@
 import calls { Edit, Seen }
 import test_tabs { css }
 import server/scenarios { TestClient, wait }
-import ../share/price_book { Transition, edition, flat, on }
+import ../share/helpers { edition, flat, on }
+import ../share/price_book { Transition }
 import ../share/tariff { Step, StepDay }
-import ./containers { fill_the_yard, table_rows }
-import ./editions { draft_and_publish, publishing }
-import ./gate { open_the_flat_yard, record_stay }
-import ./lines { add_line }
+import ./containers { fill_the_yard }
+import ./drafts
+import ./estimates
+import ./gate { open_the_flat_yard }
+import ./helpers/accounts { invited }
+import ./helpers/screens { figures, rates_shown, table_rows }
+import ./helpers/staff_work { add_line, draft_and_publish, publishing, record_stay }
 import ./main { play }
-import ./people { invited }
-import ./estimates { figures }
-import ./drafts { rates_shown }
 
 // This has two free days in place of three, and rates that are half as high again.
 fn dearer(transition: Transition) -> Edition { edition("Dearer", "2027-03-02", transition, 2, 15) }

@@ -1,13 +1,13 @@
 import test_server { NetworkMode }
 import test_tabs { BrowserTab, css }
 import server/scenarios
-import ../share/price_book { on }
-import ./containers { table_rows }
-import ./gate { record_stay }
+import ../share/helpers { on }
 import ./gate_log { box_a, box_b, box_c, box_e, log_of }
+import ./helpers/screens { table_rows }
+import ./helpers/staff_work { correct_stay, record_stay, stays_listed }
 import ./imports {
-  correct, mistaken_rows, open_the_empty_gate, open_the_gate, overruled_departure, returning_rows,
-  usual_rows, usual_yard, void_a_mistyped_stay, yard,
+  mistaken_rows, open_the_empty_gate, open_the_gate, overruled_departure, returning_rows,
+  usual_rows, usual_yard, void_a_mistyped_stay,
 }
 import ./main { play }
 import ./stay { Details }
@@ -42,14 +42,14 @@ test "staff paste a log, see its effect on each line, and record it" with scenar
       "5 | {box_b} | IN | 18 Feb 2027 2027-02-18 | KES | Reefer | New",
       "6 | {box_a} | IN | 20 Feb 2027 2027-02-20 | MER | 20 | Known MER-0001 has it.",
     ]
-    expect yard(sam).size == 1
+    expect stays_listed(sam).size == 1
 
     _ = record_stay(sam, "MER", box_e, :dry_20, "2027-03-01")
     scenarios.wait(5s)
     tab.click("Record 4 moves")
     expect table_rows(tab, "Past imports")
       == ["Pasted log | sam | 1 Mar 2027, 17:00 | 2 | 2 | Recorded"]
-    expect yard(sam).size == 4 and tab.value("Paste a log") == ""
+    expect stays_listed(sam).size == 4 and tab.value("Paste a log") == ""
 
     paste(tab, log_of(usual_rows))
     expect counts(tab) == "New 0 Known 5 Overruled 0 Problem 0 Left out 0"
@@ -91,7 +91,8 @@ test "staff filter the rows, and download, mend and import those left out"
     expect counts(tab) == "New 2 Known 0 Overruled 0 Problem 4 Left out 0"
     tab.click("Record 2 moves")
     expect tab.is_visible("mended.csv")
-    expect yard(sam)[1..] == ["MER-0002 {box_e} in_yard 10.00", "MER-0003 {box_b} departed 50.00"]
+    expect stays_listed(sam)[1..]
+      == ["MER-0002 {box_e} in_yard 10.00", "MER-0003 {box_b} departed 50.00"]
   })
 }
 
@@ -115,15 +116,15 @@ test "if what's new has changed, nothing is saved, and the fresh check is shown"
     sam = open_the_gate()
     tab = sam.open_tab("/imports")
     paste(tab, log_of(usual_rows))
-    correct(sam, "MER-0001", was => Details { ..was, departed: on("2027-02-27") })
+    correct_stay(sam, "MER-0001", was => Details { ..was, departed: on("2027-02-27") })
     tab.click("Record 4 moves")
     expect tab.texts(css("main .alert"))
       == ["Nothing was recorded, since what's new in this log has changed. This is a fresh check."]
     expect table_rows(tab, "Rows")[1]
       .ends_with("Problem It has no stay to end with line MER and type 20 ft dry.")
-    expect yard(sam).size == 1
+    expect stays_listed(sam).size == 1
     tab.click("Record 3 moves")
-    expect yard(sam).size == 3
+    expect stays_listed(sam).size == 3
   })
 }
 
@@ -141,7 +142,7 @@ test "Cancel can't be pressed while Record is waiting" with scenarios, test_tabs
     expect tab.is_disabled("Cancel") and tab.attribute("Record 1 move", "aria-busy") == "true"
     tab.set_network(:ok)
     scenarios.wait(1m)
-    expect yard(sam) == ["MER-0001 {box_b} in_yard 240.00"]
+    expect stays_listed(sam) == ["MER-0001 {box_b} in_yard 240.00"]
     expect table_rows(tab, "Past imports").size == 1
   })
 }
@@ -157,14 +158,14 @@ test "Cancel saves nothing, and keeps the log, before Record or after it's refus
     tab.click("Cancel")
     tab.set_network(:ok)
     scenarios.wait(1m)
-    expect yard(sam).is_empty() and tab.value("Paste a log") == log
+    expect stays_listed(sam).is_empty() and tab.value("Paste a log") == log
 
     tab.click("Check")
     _ = record_stay(sam, "MER", box_c, :dry_20, "2027-03-01")
     tab.click("Record 2 moves")
     expect tab.is_visible("Record 1 move")
     tab.click("Cancel")
-    expect yard(sam).size == 1 and tab.value("Paste a log") == log
+    expect stays_listed(sam).size == 1 and tab.value("Paste a log") == log
   })
 }
 
@@ -197,9 +198,11 @@ test "however Record fares, a cancelled log isn't recorded, and the next one isn
 
     tab.set_network(:ok)
     scenarios.wait(1m)
-    if is_cancelled { expect yard(sam).is_empty() }
+    if is_cancelled { expect stays_listed(sam).is_empty() }
     if is_corrected { expect tab.value("Paste a log") == corrected }
-    if not is_corrected { expect yard(sam) == ["MER-0001 {box_b} in_yard 240.00"] }
+    if not is_corrected {
+      expect stays_listed(sam) == ["MER-0001 {box_b} in_yard 240.00"]
+    }
   })
 }
 
@@ -249,7 +252,7 @@ test "a spreadsheet's file is read in any of its usual encodings" with scenarios
     tab = sam.open_tab("/imports")
     choose_file(tab, "gate.csv", bytes)
     tab.click("Record 4 moves")
-    expect yard(sam) == usual_yard
+    expect stays_listed(sam) == usual_yard
   })
 }
 

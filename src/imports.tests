@@ -1,19 +1,17 @@
 // These start on 1 March, most of them with container A in the yard since 20 February as MER-0001.
-import calls { Edit }
 import tasks
-import extra/data_table { Query }
 import server/scenarios { TestClient, kill, start }
-import ../share/price_book { flat, on }
-import ./account { signed_in }
-import ./containers { Status }
-import ./editions { draft_and_publish }
+import ../share/helpers { flat, on }
 import ./estimates
-import ./gate { open_the_flat_yard, record_stay }
+import ./gate { open_the_flat_yard }
 import ./gate_log { box_a, box_b, box_c, box_d, box_e, log_of, log_with_notes }
-import ./lines { add_line }
+import ./helpers/accounts { invited, signed_in }
+import ./helpers/staff_work {
+  add_line, correct_stay, details_of, draft_and_publish, record_stay, stays_listed, void_stay,
+}
+import ./lines
 import ./main { play }
 import ./past_imports
-import ./people { invited }
 
 // Returns Sam, who is one of the staff.
 pub fn open_the_gate() -> TestClient {
@@ -165,34 +163,11 @@ pub fn import_rows(staff: TestClient, rows: [Text]) -> Text {
   staff.send(recording(staff, log_of(rows)))
 }
 
-// Each stay that isn't void, with its charges so far.
-pub fn yard(staff: TestClient) -> List<Text> {
-  [Status.in_yard, :departed]
-    .flat_map(status => {
-      staff.send(Server.containers.list(status, Query {})).rows
-        .map(it => "{it.reference} {it.number} {status.name} {it.charged}")
-    })
-    .sorted()
-}
-
 pub const usual_yard: List<Text> = [
   "KES-0001 {box_b} departed 60.00",
   "MER-0001 {box_a} departed 20.00",
   "MER-0002 {box_c} in_yard 0.00",
 ]
-
-fn details_of(staff: TestClient, reference: Str) -> Details {
-  staff.send(Server.estimates.for_stay(reference, none)).container.details
-}
-
-pub fn correct(staff: TestClient, reference: Str, mend: fn(Details) -> Details) {
-  was = details_of(staff, reference)
-  _ = staff.send(Server.gate.correct(reference, Edit.of(was, mend(was)), "The log was wrong"))
-}
-
-pub fn void(staff: TestClient, reference: Str) {
-  staff.send(Server.gate.void(reference, Seen.of(details_of(staff, reference)), "It never came"))
-}
 
 test "a log records the same stays, whatever its order and its form" with scenarios {
   from_sheet = usual_rows.map(row => {
@@ -210,7 +185,7 @@ test "a log records the same stays, whatever its order and its form" with scenar
   play(() => {
     sam = open_the_gate()
     _ = sam.send(recording(sam, log))
-    expect yard(sam) == usual_yard
+    expect stays_listed(sam) == usual_yard
   })
 }
 
@@ -240,7 +215,7 @@ test "a log whose stray quotes join two moves is refused, and can't be recorded"
     expect sam.send(Server.imports.check(log)) fails e and e.message == why
     shown = checked(sam, departures_noted(["", "", ""])[..2]).new_moves
     expect sam.send(Server.imports.record(log, none, Seen.of(shown))) fails e and e.message == why
-    expect yard(sam).count(it => it.ends_with("in_yard 50.00")) == 3
+    expect stays_listed(sam).count(it => it.ends_with("in_yard 50.00")) == 3
   })
 }
 
@@ -257,7 +232,7 @@ test "a log is recorded with one stray quote, or with a note of two lines" with 
     expect found.rows.map(row => "{row.position} {row.outcome.name}") == ["2 new", "3 new", "4 new"]
     expect effects(found) == ["MER 0 in, 3 out, -150.00, -120.00"]
     _ = sam.send(recording(sam, log))
-    expect yard(sam).count(it => it.ends_with("departed 0.00")) == 3
+    expect stays_listed(sam).count(it => it.ends_with("departed 0.00")) == 3
   })
 }
 
@@ -267,7 +242,7 @@ test "a departure ends the earliest stay that fits, and a repeated row is record
     sam = open_the_gate()
     expect checked(sam, returning_rows).new_moves.size == 6
     _ = import_rows(sam, returning_rows)
-    expect yard(sam) == [
+    expect stays_listed(sam) == [
       "KES-0001 {box_a} departed 50.00",
       "KES-0002 {box_a} in_yard 0.00",
       "MER-0001 {box_a} departed 30.00",
@@ -288,7 +263,7 @@ test "a second identical departure in one day is left to be recorded by hand" wi
       "{box_a},IN,2027-02-27 12:00,MER,20",
       "{box_a},OUT,2027-02-27 16:00,MER,20",
     ])
-    expect yard(sam) == ["MER-0001 {box_a} departed 30.00", "MER-0002 {box_a} in_yard 0.00"]
+    expect stays_listed(sam) == ["MER-0001 {box_a} departed 30.00", "MER-0002 {box_a} in_yard 0.00"]
   })
 }
 
@@ -300,7 +275,7 @@ test "new stays get references by date, and then by container number" with scena
       "{box_d},IN,2027-02-28,MER,20",
       "{box_c},IN,2027-02-28,MER,40",
     ])
-    expect yard(sam)[1..].map(it => Text(it.first_bytes(20)))
+    expect stays_listed(sam)[1..].map(it => Text(it.first_bytes(20)))
       == ["MER-0002 {box_c}", "MER-0003 {box_d}", "MER-0004 {box_b}"]
   })
 }
@@ -314,8 +289,8 @@ test "no move is imported twice, even once staff have corrected or voided it awa
       and e.message == "That log has nothing new to record."
     expect sam.send(Server.past_imports.list()).size == 1
 
-    correct(sam, "MER-0001", was => Details { ..was, departed: none })
-    void(sam, "MER-0002")
+    correct_stay(sam, "MER-0001", was => Details { ..was, departed: none })
+    void_stay(sam, "MER-0002")
     kill()
     start([])
     expect outcomes(sam, usual_rows) == "known overruled overruled known known"
@@ -323,7 +298,8 @@ test "no move is imported twice, even once staff have corrected or voided it awa
     for_kestrel = usual_rows.map(row => row.replace("MER,40", "KES,40"))
     expect outcomes(sam, for_kestrel) == "known overruled new known known"
     _ = import_rows(sam, for_kestrel)
-    expect yard(sam)[1..] == ["KES-0002 {box_c} in_yard 0.00", "MER-0001 {box_a} in_yard 50.00"]
+    expect stays_listed(sam)[1..]
+      == ["KES-0002 {box_c} in_yard 0.00", "MER-0001 {box_a} in_yard 50.00"]
   })
 }
 
@@ -334,7 +310,7 @@ pub fn void_a_mistyped_stay() -> TestClient {
   sam = open_the_empty_gate()
   reference = record_stay(sam, "MER", box_a, :dry_20, "2027-02-02")
   _ = import_rows(sam, [overruled_departure])
-  void(sam, reference)
+  void_stay(sam, reference)
   sam
 }
 
@@ -350,10 +326,10 @@ test "an arrival whose departure is overruled is left to be recorded by hand" wi
     expect notes(sam, rows)[0]
       == "2 problem: Its departure on 5 Feb 2027 is overruled, so it would be left in the yard. Record the stay by hand."
     _ = import_rows(sam, rows)
-    expect yard(sam) == ["MER-0002 {box_b} in_yard 50.00"]
+    expect stays_listed(sam) == ["MER-0002 {box_b} in_yard 50.00"]
 
     _ = record_stay(sam, "MER", box_a, :dry_20, "2027-02-01", "2027-02-05")
-    expect yard(sam)[1..] == ["MER-0003 {box_a} departed 0.00"]
+    expect stays_listed(sam)[1..] == ["MER-0003 {box_a} departed 0.00"]
     expect outcomes(sam, rows) == "known known known"
   })
 }
@@ -381,7 +357,8 @@ test "other work at the gate doesn't stop an import" with scenarios {
     importing = recording(sam, log_of(usual_rows))
     _ = record_stay(sam, "MER", box_e, :dry_20, "2027-03-01")
     _ = sam.send(importing)
-    expect yard(sam)[2..] == ["MER-0002 {box_e} in_yard 0.00", "MER-0003 {box_c} in_yard 0.00"]
+    expect stays_listed(sam)[2..]
+      == ["MER-0002 {box_e} in_yard 0.00", "MER-0003 {box_c} in_yard 0.00"]
   })
 }
 
@@ -389,9 +366,9 @@ test "an import keeps a correction that was made to an arrival since the check" 
   play(() => {
     sam = open_the_gate()
     importing = recording(sam, log_of(usual_rows[1..2]))
-    correct(sam, "MER-0001", was => Details { ..was, arrived: on("2027-02-19") })
+    correct_stay(sam, "MER-0001", was => Details { ..was, arrived: on("2027-02-19") })
     _ = sam.send(importing)
-    expect yard(sam) == ["MER-0001 {box_a} departed 30.00"]
+    expect stays_listed(sam) == ["MER-0001 {box_a} departed 30.00"]
   })
 }
 
@@ -403,17 +380,18 @@ test "nothing is recorded if there are fewer new moves than were shown, or more,
     sam = open_the_gate()
     importing = recording(sam, log_of(usual_rows + ["{box_d},IN,2027-02-25,XYZ,20"]))
     match each(Meanwhile.departed, :replaced, :line_added) {
-      :departed => correct(sam, "MER-0001", was => Details { ..was, departed: on("2027-02-27") })
+      :departed =>
+        correct_stay(sam, "MER-0001", was => Details { ..was, departed: on("2027-02-27") })
       :replaced => {
-        void(sam, "MER-0001")
+        void_stay(sam, "MER-0001")
         _ = record_stay(sam, "MER", box_a, :dry_20, "2027-02-20")
       }
       :line_added => sam.send(Server.lines.add("Xyz Lines", "XYZ"))
     }
 
-    before = yard(sam)
+    before = stays_listed(sam)
     expect sam.send(importing) fails e and e.message.starts_with("Nothing was recorded")
-    expect yard(sam) == before
+    expect stays_listed(sam) == before
   })
 }
 
@@ -426,7 +404,8 @@ test "when two people record the same log at once, it's saved once" with scenari
       expect replies.count(reply => reply.status() == 200) == 1
     })
 
-    expect yard(clerks[0]) == usual_yard and clerks[0].send(Server.past_imports.list()).size == 1
+    expect stays_listed(clerks[0]) == usual_yard
+      and clerks[0].send(Server.past_imports.list()).size == 1
   })
 }
 
@@ -437,6 +416,6 @@ test "an import is saved whole and once, even if the server crashes" with scenar
     same_call = sam.with_header("idempotency-key", "first-log")
     _ = simulate(() => same_call.post_call(importing))
     _ = same_call.send(importing)
-    expect yard(sam) == usual_yard
+    expect stays_listed(sam) == usual_yard
   })
 }

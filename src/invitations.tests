@@ -4,10 +4,11 @@ import calls { Edit }
 import tasks
 import test_tabs { css }
 import server/scenarios { TestClient, anonymous, checkpoint, kill, start }
-import ./account { mailed_code, signed_in }
-import ./lines { add_line }
+import ./account
+import ./helpers/accounts { invited, mailed_code, signed_in }
+import ./helpers/staff_work { add_line }
 import ./main { play }
-import ./people { Standing, invited }
+import ./people { Standing }
 import ./reset
 import ./roles { Role }
 

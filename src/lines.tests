@@ -1,14 +1,7 @@
 import test_tabs { css }
-import server/scenarios { TestClient }
-import ./account { signed_in }
+import server/scenarios
+import ./helpers/accounts { invited, signed_in }
 import ./main { play }
-import ./people { invited }
-
-// Adds Merlion Line (MER) or Kestrel (KES), unless it's there already.
-pub fn add_line(staff: TestClient, code: Str) {
-  if staff.send(Server.lines.list()).any(line => line.code == code) { return }
-  staff.send(Server.lines.add(if code == "MER" { "Merlion Line" } else { "Kestrel" }, code))
-}
 
 test "staff add a line and rename it" with scenarios, test_tabs {
   play(() => {

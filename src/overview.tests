@@ -1,12 +1,11 @@
 import test_tabs { css }
 import server/scenarios
-import ../share/price_book { edition }
-import ./containers { fill_the_yard, table_rows }
-import ./editions { draft_and_publish }
-import ./estimates { figures }
-import ./gate { record_stay }
+import ../share/helpers { edition }
+import ./containers { fill_the_yard }
+import ./helpers/accounts { invited }
+import ./helpers/screens { figures, table_rows }
+import ./helpers/staff_work { draft_and_publish, record_stay }
 import ./main { play }
-import ./people { invited }
 
 test "staff see the whole yard's totals, and each line's" with scenarios, test_tabs {
   play(() => {

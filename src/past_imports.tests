@@ -1,18 +1,17 @@
 import tasks
 import test_tabs { css }
 import server/scenarios { TestClient, kill, move_clock, start }
+import ../share/helpers { on }
 import ../share/money { Sgd }
-import ../share/price_book { on }
-import ./account { signed_in }
-import ./containers { table_rows }
 import ./estimates
 import ./gate_log { box_a, box_b, box_c, log_of }
+import ./helpers/accounts { invited, signed_in }
+import ./helpers/screens { table_rows }
+import ./helpers/staff_work { correct_stay, stays_listed, void_stay }
 import ./imports {
-  correct, import_rows, open_the_gate, outcomes, recording, returning_rows, usual_rows, usual_yard,
-  void, yard,
+  import_rows, open_the_gate, outcomes, recording, returning_rows, usual_rows, usual_yard,
 }
 import ./main { play }
-import ./people { invited }
 import ./statements
 
 const first_yard: List<Text> = ["MER-0001 {box_a} in_yard 50.00"]
@@ -32,7 +31,7 @@ test "an undo puts the charges back, once, and its moves can be imported again" 
     kill()
     start([])
     sam.send(undoing(id))
-    expect yard(sam) == first_yard
+    expect stays_listed(sam) == first_yard
     expect february(sam, "MER") == 40 and february(sam, "KES") == 0
     for reference in ["KES-0001", "MER-0002"] {
       expect sam.send(Server.estimates.for_stay(reference, none)).container.is_void
@@ -41,7 +40,7 @@ test "an undo puts the charges back, once, and its moves can be imported again" 
     expect outcomes(sam, usual_rows) == "new new new new known"
     _ = import_rows(sam, usual_rows)
     expect sam.send(undoing(id)) fails e and e.message == "That import has already been undone."
-    expect yard(sam) == [
+    expect stays_listed(sam) == [
       "KES-0002 {box_b} departed 60.00",
       "MER-0001 {box_a} departed 20.00",
       "MER-0003 {box_c} in_yard 0.00",
@@ -54,10 +53,10 @@ test "an undo leaves alone a stay that has been voided, whose move stays overrul
   play(() => {
     sam = open_the_gate()
     id = import_rows(sam, usual_rows)
-    correct(sam, "MER-0002", was => Details { ..was, kind: :reefer })
-    void(sam, "MER-0002")
+    correct_stay(sam, "MER-0002", was => Details { ..was, kind: :reefer })
+    void_stay(sam, "MER-0002")
     sam.send(undoing(id))
-    expect yard(sam) == first_yard
+    expect stays_listed(sam) == first_yard
     expect outcomes(sam, usual_rows) == "new new overruled new known"
   })
 }
@@ -67,7 +66,7 @@ test "a container's return doesn't stop the undo of the import that brought it b
   play(() => {
     sam = open_the_gate()
     sam.send(undoing(import_rows(sam, returning_rows)))
-    expect yard(sam) == first_yard
+    expect stays_listed(sam) == first_yard
   })
 }
 
@@ -75,12 +74,12 @@ test "an undo is refused whole, and names each stay that has changed" with scena
   play(() => {
     sam = open_the_gate()
     id = import_rows(sam, usual_rows)
-    correct(sam, "MER-0002", was => Details { ..was, kind: :reefer })
+    correct_stay(sam, "MER-0002", was => Details { ..was, kind: :reefer })
     expect sam.send(undoing(id)) fails e
       and e.message == "Nothing was undone. Changed since the import: MER-0002."
-    correct(sam, "MER-0001", was => Details { ..was, kind: :reefer })
+    correct_stay(sam, "MER-0001", was => Details { ..was, kind: :reefer })
     expect sam.send(undoing(id)) fails e and e.message.ends_with(": MER-0001, MER-0002.")
-    expect yard(sam) == usual_yard and sam.send(Server.past_imports.one(id)).undoing is none
+    expect stays_listed(sam) == usual_yard and sam.send(Server.past_imports.one(id)).undoing is none
   })
 }
 
@@ -95,12 +94,12 @@ test "an import that a later one builds on can be undone once that one is" with 
   play(() => {
     sam = open_the_gate()
     (first, second) = (import_rows(sam, usual_rows), import_rows(sam, [row]))
-    before = yard(sam)
+    before = stays_listed(sam)
     expect sam.send(undoing(first)) fails e and e.message == "Nothing was undone. {why}"
-    expect yard(sam) == before
+    expect stays_listed(sam) == before
     sam.send(undoing(second))
     sam.send(undoing(first))
-    expect yard(sam) == first_yard
+    expect stays_listed(sam) == first_yard
   })
 }
 
@@ -122,7 +121,7 @@ test "when two people undo an import at once, it's undone once" with scenarios {
       expect replies.count(reply => reply.status() == 200) == 1
     })
 
-    expect yard(clerks[0]) == first_yard
+    expect stays_listed(clerks[0]) == first_yard
   })
 }
 
@@ -169,15 +168,15 @@ test "staff look through an import's moves, and undo it" with scenarios, test_ta
       "{box_b} KES-0001 | Departure | 28 Feb 2027 | KES | Reefer",
     ]
 
-    correct(sam, "KES-0001", was => Details { ..was, kind: :dry_20 })
+    correct_stay(sam, "KES-0001", was => Details { ..was, kind: :dry_20 })
     tab.click("Undo")
     tab.type("Reason", "The wrong week")
     tab.click("Undo this import")
     expect tab.is_visible("Nothing was undone. Changed since the import: KES-0001.")
-    void(sam, "KES-0001")
+    void_stay(sam, "KES-0001")
     tab.click("Undo this import")
     expect tab.texts(css(".alert")) == ["Undone by Director on 1 Mar 2027, 17:00: The wrong week"]
-    expect not tab.is_visible("Undo") and yard(sam) == first_yard
+    expect not tab.is_visible("Undo") and stays_listed(sam) == first_yard
     tab.click("Gate log")
     expect table_rows(tab, "Past imports")[0].ends_with("| Undone")
   })

@@ -1,29 +1,14 @@
-import test_tabs { open_tab }
-import server/scenarios { TestClient, anonymous, checkpoint, wait }
-import ./account { mailed_code, signed_in }
+import test_tabs
+import server/scenarios { anonymous, checkpoint, wait }
 import ./containers { fill_the_yard }
 import ./drafts
 import ./estimates
-import ./lines { add_line }
+import ./helpers/accounts { id_of, invited, mailed_code, signed_in }
+import ./helpers/staff_work { add_line }
 import ./main { play }
 import ./people
 import ./reset
 import ./roles { Role }
-
-// Returns someone whom the director has invited, and their account's id. A customer's line is added
-// if it isn't there yet.
-pub fn invited(name: Str, role: Role = :customer, line: Str = "MER") -> (TestClient, Text) {
-  (director, since) = (signed_in("director"), checkpoint())
-  if role is :customer { add_line(director, line) }
-  director.send(Server.people.invite(name, "{name}@example.com", role, Text(line)))
-  anonymous().send(Server.reset.set_password(mailed_code(name, since), "a-password"))
-  (signed_in(name), id_of(director, name))
-}
-
-fn id_of(staff: TestClient, name: Str) -> Text {
-  everyone = staff.send(Server.people.list())
-  copy (everyone.first_where(it => it.email == "{name}@example.com") else panic("not listed")).id
-}
 
 test "a director invites someone as staff, demotes them, and disables them"
     with scenarios, test_tabs {

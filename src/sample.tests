@@ -1,9 +1,8 @@
 import test_tabs { css }
 import server/scenarios
-import ./account { signed_in }
 import ./editions { open_the_book }
+import ./helpers/accounts { invited, signed_in }
 import ./main { play }
-import ./people { invited }
 
 test "a director fills an empty terminal with sample data" with scenarios, test_tabs {
   play(() => {

@@ -1,7 +1,7 @@
 // These tests break each of State's rules and invariants on purpose. The mutations never do, so
 // nothing else would notice if a rule were weakened or removed.
 
-import ../share/price_book { edition, on, opening_edition }
+import ../share/helpers { edition, on, opening_edition }
 
 // Returns whether the rules let `user_id` make this edit, starting from a State that has
 // one line, one edition, one stay, one void stay, one import and one that's undone.

@@ -1,11 +1,11 @@
 import test_tabs
 import server/scenarios { wait }
-import ../share/price_book { edition }
-import ./containers { fill_the_yard, table_rows }
-import ./editions { draft_and_publish }
-import ./estimates { figures }
+import ../share/helpers { edition }
+import ./containers { fill_the_yard }
+import ./helpers/accounts { invited }
+import ./helpers/screens { figures, table_rows }
+import ./helpers/staff_work { draft_and_publish }
 import ./main { play }
-import ./people { invited }
 
 test "a line's statement has just the days that fall in its month" with scenarios, test_tabs {
   play(() => {
