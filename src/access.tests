@@ -11,8 +11,9 @@ import ./drafts
 import ./editions { Publication }
 import ./estimates
 import ./gate { open_the_yard }
-import ./gate_log { box_a, box_b, log_of }
+import ./gate_log { log_of }
 import ./helpers/accounts { invited, signed_in }
+import ./helpers/boxes { box_a, box_b, box_c, box_d, box_e }
 import ./helpers/staff_work { draft_and_publish, publishing, record_stay }
 import ./impact
 import ./imports { import_rows, recording }
@@ -74,7 +75,7 @@ test "a shipping line can't tell that another's container has arrived" with scen
   set_time_limit(15m)
   was_anns = each(false, true)
   two_worlds.run(play, worlds => {
-    (director, (ann, _), number) = (fill_the_yard(), invited("ann"), "MSCU6639870")
+    (director, (ann, _), number) = (fill_the_yard(), invited("ann"), box_b)
     if was_anns {
       _ = record_stay(director, "MER", number, :reefer, "2027-01-20", "2027-02-01")
     }
@@ -87,16 +88,14 @@ test "a shipping line can't tell that another's container has arrived" with scen
     )
 
     // A reference that counted every line's stays would give it away.
-    _ = record_stay(director, "MER", "TCLU1234568", :dry_20, "2027-03-01")
+    _ = record_stay(director, "MER", box_d, :dry_20, "2027-03-01")
     for outsider in [copy ann, anonymous()] { pry_into(outsider, "KES-0002", number) }
   })
 }
 
 type StaySecret = departed | corrected | voided
 
-// Merlion had this container until 3 February, as MER-0003, and Kestrel has it now, as KES-0001.
-const handed_on = "MSKU9070323"
-
+// Merlion had C until 3 February, as MER-0003, and Kestrel has it now, as KES-0001.
 test "a line can't tell what has become of a container that it once had" with scenarios {
   set_time_limit(15m)
   secret = each(StaySecret.departed, :corrected, :voided)
@@ -111,7 +110,7 @@ test "a line can't tell what has become of a container that it once had" with sc
       :voided => director.post_call(Server.gate.void("KES-0001", Seen.of(was), "A slip"))
     })
 
-    pry_into(ann, "KES-0001", handed_on)
+    pry_into(ann, "KES-0001", box_c)
   })
 }
 
@@ -130,7 +129,7 @@ test "a line can't tell of changes to its container's earlier stay with another"
       director.post_call(Server.gate.correct("MER-0003", correction, "It left late"))
     })
 
-    pry_into(kim, "MER-0003", handed_on)
+    pry_into(kim, "MER-0003", box_c)
   })
 }
 
@@ -223,7 +222,7 @@ fn try_staff_calls(
   outsider: TestClient,
   draft_id: Str = "1",
   reference: Str = "MER-0001",
-  number: Str = handed_on,
+  number: Str = box_c,
 ) {
   next = next_edition()
   book_hash = editions.hash_of(PriceBook { editions: [opening_edition()] })
@@ -279,11 +278,7 @@ fn play_with_an_open_yard(scene: fn()) {
 // This is called for each of two lines, on one server. If the test can't make an export work, it
 // prints a line to add here, and a release waits for that.
 fn set_up_users(name: Str) -> Customer {
-  (line, number) = if name == access_test.names[0] {
-    ("MER", "CSQU3054383")
-  } else {
-    ("KES", "TOLU4734787")
-  }
+  (line, number) = if name == access_test.names[0] { ("MER", box_a) } else { ("KES", box_e) }
 
   (user, signed_out) = (invited(name, line: line).0, invited("old-{name}", line: line).0)
   expect signed_out.post("/_calls/sign_out", "").status() == 204

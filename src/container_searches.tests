@@ -4,9 +4,9 @@ import random
 import test_tabs { BrowserTab, css }
 import server/scenarios { wait }
 import ../share/helpers { flat }
-import ./containers { Gap, spelled }
 import ./drafts
-import ./gate_log { box_a, box_b, log_of }
+import ./gate_log { log_of }
+import ./helpers/boxes { Gap, box_a, box_b, spelled }
 import ./helpers/screens { table_rows }
 import ./imports { import_rows, open_the_empty_gate }
 import ./main { play }

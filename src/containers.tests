@@ -8,6 +8,7 @@ import ./container_number { read_all }
 import ./drafts
 import ./gate { open_the_yard }
 import ./helpers/accounts { invited, signed_in }
+import ./helpers/boxes { Gap, box_a, box_c, box_e, spelled }
 import ./helpers/screens { table_rows }
 import ./helpers/staff_work { add_line, draft_and_publish, record_stay }
 import ./lines
@@ -16,10 +17,10 @@ import ./main { play }
 // Returns the director. On 1 March, these have run up 190, 0, 100 and 60.
 pub fn fill_the_yard() -> TestClient {
   director = open_the_yard()
-  _ = record_stay(director, "MER", "CSQU3054383", :dry_20, "2027-02-18")
-  _ = record_stay(director, "MER", "TOLU4734787", :dry_40, "2027-02-28")
-  _ = record_stay(director, "MER", "MSKU9070323", :dry_40, "2027-01-28", "2027-02-03")
-  _ = record_stay(director, "KES", "MSKU9070323", :reefer, "2027-02-25")
+  _ = record_stay(director, "MER", box_a, :dry_20, "2027-02-18")
+  _ = record_stay(director, "MER", box_e, :dry_40, "2027-02-28")
+  _ = record_stay(director, "MER", box_c, :dry_40, "2027-01-28", "2027-02-03")
+  _ = record_stay(director, "KES", box_c, :reefer, "2027-02-25")
   director
 }
 
@@ -28,21 +29,20 @@ test "staff see every line's containers, and can sort, filter and search"
   play(() => {
     tab = fill_the_yard().open_tab("/containers")
     expect table_rows(tab, "Containers") == [
-      "TOLU4734787 MER-0002 | Merlion Line | 40 ft dry | 28 Feb 2027 | 2 | Free Edition 1 | S$0.00 | Depart",
-      "MSKU9070323 KES-0001 | Kestrel | Reefer | 25 Feb 2027 | 5 | S$30.00 Edition 1 | S$60.00 | Depart",
-      "CSQU3054383 MER-0001 | Merlion Line | 20 ft dry | 18 Feb 2027 | 12 | S$40.00 Edition 1 | S$190.00 | Depart",
+      "{box_e} MER-0002 | Merlion Line | 40 ft dry | 28 Feb 2027 | 2 | Free Edition 1 | S$0.00 | Depart",
+      "{box_c} KES-0001 | Kestrel | Reefer | 25 Feb 2027 | 5 | S$30.00 Edition 1 | S$60.00 | Depart",
+      "{box_a} MER-0001 | Merlion Line | 20 ft dry | 18 Feb 2027 | 12 | S$40.00 Edition 1 | S$190.00 | Depart",
     ]
 
     for (address, expected) in [
-      ("sort=-charged", "CSQU MSKU TOLU"),
-      ("filter=line:KES", "MSKU"),
-      ("filter=kind:dry_40", "TOLU"),
-      ("search=csqu", "CSQU"),
-      ("search=kes-0001", "MSKU"),
+      ("sort=-charged", "{box_a} {box_c} {box_e}"),
+      ("filter=line:KES", box_c),
+      ("filter=kind:dry_40", box_e),
+      ("search=csqu", box_a),
+      ("search=kes-0001", box_c),
     ] {
       tab.visit("/containers?{address}")
-      expect tab.texts(css("a.container-number")).map(it => Text(it.first_bytes(4))).join(" ")
-        == expected
+      expect tab.texts(css("a.container-number")).join(" ") == expected
     }
   })
 }
@@ -52,11 +52,11 @@ test "a shipping line sees only its own containers, and can't record any"
   play(() => {
     _ = fill_the_yard()
     tab = invited("ann").0.open_tab("/containers")
-    expect tab.texts(css("a.container-number")) == ["TOLU4734787", "CSQU3054383"]
-    expect not tab.is_visible("Record arrivals") and not tab.is_visible("Depart CSQU3054383")
+    expect tab.texts(css("a.container-number")) == [box_e, box_a]
+    expect not tab.is_visible("Record arrivals") and not tab.is_visible("Depart {box_a}")
     tab.click("Departed")
     expect table_rows(tab, "Containers")
-      == ["MSKU9070323 MER-0003 | 40 ft dry | 28 Jan 2027 | 3 Feb 2027 | 7 | S$100.00"]
+      == ["{box_c} MER-0003 | 40 ft dry | 28 Jan 2027 | 3 Feb 2027 | 7 | S$100.00"]
   })
 }
 
@@ -69,17 +69,15 @@ test "an arrival is recorded once though its reply is lost, and its line sees it
     gate.type("Container numbers", "csqu 305438 4")
     gate.type("Shipping line", "MER")
     gate.click("Record")
-    expect gate.is_visible(
-      "CSQU3054384 fails its check digit. If the rest is right, it's CSQU3054383."
-    )
-    gate.type("Container numbers", "CSQU3054383")
+    expect gate.is_visible("CSQU3054384 fails its check digit. If the rest is right, it's {box_a}.")
+    gate.type("Container numbers", box_a)
     gate.set_network(:lost_reply(1))
     gate.click("Record")
     wait(45s)
     expect table_rows(customer, "Containers")
-      == ["CSQU3054383 MER-0001 | 20 ft dry | 1 Mar 2027 | 1 | Free Edition 1 | S$0.00"]
+      == ["{box_a} MER-0001 | 20 ft dry | 1 Mar 2027 | 1 | Free Edition 1 | S$0.00"]
 
-    gate.click("Depart CSQU3054383")
+    gate.click("Depart {box_a}")
     gate.click("Record")
     expect becomes_true(5s, () => customer.is_visible("There are no containers here."))
   })
@@ -90,7 +88,7 @@ test "a departure can be recorded after the stay was corrected under its open di
   play(() => {
     director = fill_the_yard()
     tab = invited("sam", :staff).0.open_tab("/containers")
-    tab.click("Depart CSQU3054383")
+    tab.click("Depart {box_a}")
     was = Details { kind: :dry_20, arrived: on("2027-02-18") }
     correction = Edit.of(was, Details { ..was, arrived: on("2027-02-20") })
     _ = director.send(Server.gate.correct("MER-0001", correction, "The ship was late"))
@@ -99,7 +97,7 @@ test "a departure can be recorded after the stay was corrected under its open di
     expect tab.has_text(css("dialog"), "has changed")
     wait(1s)
     tab.click("Record")
-    expect tab.is_visible("Recorded the departure of CSQU3054383.")
+    expect tab.is_visible("Recorded the departure of {box_a}.")
   })
 }
 
@@ -111,12 +109,12 @@ test "each open dialog about a stay shows what one that's opened afresh does"
     director = fill_the_yard()
     id = director.send(Server.drafts.add(edition("Next", "2027-03-10", :switch, 3, 15)))
     (address, button) = each(
-      (Text("/containers"), "Depart CSQU3054383"),
-      (Text("/containers?filter=kind:dry_20"), "Depart CSQU3054383"),
+      (Text("/containers"), "Depart {box_a}"),
+      (Text("/containers?filter=kind:dry_20"), "Depart {box_a}"),
       (Text("/containers/MER-0001"), "Record departure"),
       (Text("/containers/MER-0001"), "Correct"),
       (Text("/containers/MER-0001"), "Void"),
-      (Text("/drafts/{id}"), "CSQU3054383"),
+      (Text("/drafts/{id}"), box_a),
     )
     tab = director.open_tab(address)
     tab.click(button)
@@ -139,8 +137,8 @@ test "a search finds a departure that's too old to be listed" with scenarios {
     director = signed_in("director")
     draft_and_publish(director, edition("Old", "2026-06-01", :keep, 3, 10))
     add_line(director, "MER")
-    _ = record_stay(director, "MER", "CSQU3054383", :dry_20, "2026-11-28", "2026-12-01")
-    _ = record_stay(director, "MER", "TOLU4734787", :dry_20, "2026-11-28", "2026-12-02")
+    _ = record_stay(director, "MER", box_a, :dry_20, "2026-11-28", "2026-12-01")
+    _ = record_stay(director, "MER", box_e, :dry_20, "2026-11-28", "2026-12-02")
     listed = director.send(Server.containers.list(:departed, Query {}))
     expect listed.rows.map(row => row.reference) == ["MER-0002"]
     expect director.send(Server.containers.list(:departed, Query { search: "CSQU" })).total == 1
@@ -164,25 +162,13 @@ test "a search finds a number that's written with its space and hyphen" with sce
   })
 }
 
-pub table Gap | text: Str {
-  nothing     | ""
-  space       | " "
-  hyphen      | "-"
-  both        | " - "
-  leading     | " -"
-}
-
-pub fn spelled(number: Str, gaps: [Gap]) -> Text {
-  List.filled_by(11, i => "{Char(number[i])}{gaps[i].text}").join("")
-}
-
 test "a search finds a container by any spelling that the gate takes" (
   gaps: [Gap; 11],
   is_lower: Bool,
 ) with scenarios {
-  number = if is_lower { "csqu3054383" } else { "CSQU3054383" }
+  number = if is_lower { box_a.lower_ascii() } else { box_a }
   search = spelled(number, gaps)
-  expect read_all(search) == ["CSQU3054383"]
+  expect read_all(search) == [box_a]
   play(() => {
     found = fill_the_yard().send(Server.containers.list(:in_yard, Query { search }))
     expect found.rows.map(row => row.reference) == ["MER-0001"]

@@ -14,6 +14,7 @@ import ./editions { Publication }
 import ./estimates
 import ./gate { open_the_yard }
 import ./helpers/accounts { invited, signed_in }
+import ./helpers/boxes { box_a, box_b, box_c, box_e }
 import ./helpers/staff_work { publishing }
 import ./impact { Horizon, Proposal }
 import ./main { play }
@@ -24,7 +25,7 @@ import ./stay { Details }
 
 // There are few lines, containers and rates, so that steps often meet.
 pub const line_codes: List<Text> = ["KES", "MER"]
-pub const numbers: List<Text> = ["CSQU3054383", "TOLU4734787", "MSKU9070323", "MSCU6639870"]
+pub const numbers: List<Text> = [box_a, box_e, box_c, box_b]
 const rates: List<Sgd> = [10, 12.25, 7.05]
 
 // A place in a list, which wraps round.

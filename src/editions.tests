@@ -10,6 +10,7 @@ import ./drafts
 import ./estimates
 import ./gate { open_the_flat_yard }
 import ./helpers/accounts { invited, signed_in }
+import ./helpers/boxes { box_a }
 import ./helpers/staff_work { add_line, draft_and_publish, publishing, record_stay }
 import ./main { play }
 import ./stay { Details }
@@ -124,7 +125,7 @@ test "a first edition that starts too late is replaced, until there's a stay"
     expect director.send(Server.editions.book()).editions == [first]
 
     add_line(director, "MER")
-    reference = record_stay(director, "MER", "CSQU3054383", :dry_20, "2027-02-20")
+    reference = record_stay(director, "MER", box_a, :dry_20, "2027-02-20")
     withdrawing = Server.editions.withdraw(Seen.of(first))
     expect director.send(withdrawing) fails e and e.message.starts_with("That edition has started")
     details = Details { kind: :dry_20, arrived: on("2027-02-20") }

@@ -3,6 +3,7 @@ import server/scenarios { anonymous, kill, start, wait }
 import ../share/helpers { edition, on }
 import ./containers { fill_the_yard }
 import ./helpers/accounts { invited }
+import ./helpers/boxes { box_a, box_c }
 import ./helpers/screens { figures, table_rows }
 import ./helpers/staff_work { draft_and_publish }
 import ./main { play }
@@ -11,7 +12,7 @@ test "a line reads a container's charges by edition and by day" with scenarios, 
   play(() => {
     draft_and_publish(fill_the_yard(), edition("Next", "2027-03-04", :switch, 5, 12.25))
     tab = invited("kim", line: "KES").0.open_tab("/containers")
-    tab.click("MSKU9070323")
+    tab.click(box_c)
     expect figures(tab) == [
       "Arrived | 25 Feb | 5 days in the yard",
       "Free days | 3 | Through 27 Feb 2027",
@@ -118,6 +119,6 @@ test "a line sees a correction and its reason, and loses sight of a void stay"
     customer.reload()
     expect customer.is_visible("There's no such container.")
     for tab in [copy office, copy customer] { tab.visit("/containers?status=voided") }
-    expect office.is_visible("CSQU3054383") and not customer.is_visible("CSQU3054383")
+    expect office.is_visible(box_a) and not customer.is_visible(box_a)
   })
 }

@@ -4,6 +4,7 @@ import server/scenarios { TestClient, wait }
 import ../share/helpers { flat, on }
 import ./editions { open_the_book }
 import ./helpers/accounts { invited, signed_in }
+import ./helpers/boxes { box_a, box_c, box_e }
 import ./helpers/staff_work { add_line, draft_and_publish, record_stay }
 import ./main { play }
 
@@ -20,21 +21,19 @@ pub fn open_the_flat_yard() -> TestClient {
   director = signed_in("director")
   draft_and_publish(director, flat("2027-01-01", :keep, 10))
   add_line(director, "MER")
-  _ = record_stay(director, "MER", box, :dry_20, "2027-02-20")
+  _ = record_stay(director, "MER", box_a, :dry_20, "2027-02-20")
   director
 }
-
-const box = "CSQU3054383"
 
 test "a stay's dates have to have come, be in order, and have a price" with scenarios {
   play(() => {
     staff = open_the_yard()
     not_yet = "That day hasn't come yet. Today is 1 Mar 2027 in Singapore."
-    expect record_stay(staff, "MER", box, :reefer, "2027-03-02") fails e and e.message == not_yet
-    expect record_stay(staff, "MER", box, :reefer, "2026-12-31") fails e
+    expect record_stay(staff, "MER", box_a, :reefer, "2027-03-02") fails e and e.message == not_yet
+    expect record_stay(staff, "MER", box_a, :reefer, "2026-12-31") fails e
       and e.message == "No edition had started by 31 Dec 2026, so that day has no price."
 
-    reference = record_stay(staff, "MER", box, :reefer, "2027-02-20")
+    reference = record_stay(staff, "MER", box_a, :reefer, "2027-02-20")
     seen = Seen.of(Details { kind: :reefer, arrived: on("2027-02-20") })
     expect staff.send(Server.gate.depart(reference, seen, on("2027-02-19"))) fails e
       and e.message == "It only arrived on 20 Feb 2027."
@@ -43,22 +42,22 @@ test "a stay's dates have to have come, be in order, and have a price" with scen
     wait(7h)
     staff.send(leaving)
     expect staff.send(leaving) fails e
-      and e.message == "{box} is already recorded as leaving on 2 Mar 2027."
+      and e.message == "{box_a} is already recorded as leaving on 2 Mar 2027."
   })
 }
 
 test "a container can come back, but is never in the yard twice" with scenarios {
   play(() => {
     staff = open_the_yard()
-    first = record_stay(staff, "MER", box, :dry_20, "2027-02-01", "2027-02-10")
+    first = record_stay(staff, "MER", box_a, :dry_20, "2027-02-01", "2027-02-10")
     expect record_stay(
       staff,
       "KES",
-      box,
+      box_a,
       :dry_20,
       each("2027-01-20", "2027-02-01", "2027-02-09"),
-    ) fails e and e.message == "{box} is already recorded in the yard then, as MER-0001."
-    expect record_stay(staff, "KES", box, :dry_20, "2027-02-10") == "KES-0001"
+    ) fails e and e.message == "{box_a} is already recorded in the yard then, as MER-0001."
+    expect record_stay(staff, "KES", box_a, :dry_20, "2027-02-10") == "KES-0001"
 
     was = Details { kind: :dry_20, arrived: on("2027-02-01"), departed: on("2027-02-10") }
     never_left = Edit.of(was, Details { ..was, departed: none })
@@ -70,8 +69,8 @@ test "a container can come back, but is never in the yard twice" with scenarios 
 test "a visit of one day can't fall inside another stay" with scenarios {
   play(() => {
     staff = open_the_yard()
-    _ = record_stay(staff, "MER", box, :dry_20, "2027-03-01", "2027-03-01")
-    expect record_stay(staff, "KES", box, :dry_20, each("2027-02-28", "2027-03-01")) fails e
+    _ = record_stay(staff, "MER", box_a, :dry_20, "2027-03-01", "2027-03-01")
+    expect record_stay(staff, "KES", box_a, :dry_20, each("2027-02-28", "2027-03-01")) fails e
       and e.message.ends_with("as MER-0001.")
   })
 }
@@ -79,10 +78,10 @@ test "a visit of one day can't fall inside another stay" with scenarios {
 test "a void stay frees its container, and can't be changed again" with scenarios {
   play(() => {
     staff = open_the_yard()
-    mistaken = record_stay(staff, "MER", box, :dry_20, "2027-02-01")
+    mistaken = record_stay(staff, "MER", box_a, :dry_20, "2027-02-01")
     seen = Seen.of(Details { kind: :dry_20, arrived: on("2027-02-01") })
     staff.send(Server.gate.void(mistaken, seen, "The wrong date"))
-    expect record_stay(staff, "MER", box, :dry_20, "2027-02-02") == "MER-0002"
+    expect record_stay(staff, "MER", box_a, :dry_20, "2027-02-02") == "MER-0002"
     expect staff.send(Server.gate.depart(mistaken, seen, on("2027-02-02"))) fails e
       and e.message == "That stay has been voided."
   })
@@ -92,14 +91,14 @@ test "a void stay can be recorded again, though its container has since come bac
     with scenarios, test_tabs {
   play(() => {
     staff = open_the_yard()
-    mistaken = record_stay(staff, "MER", box, :dry_20, "2027-02-01", "2027-02-10")
-    _ = record_stay(staff, "MER", box, :dry_20, "2027-02-20")
+    mistaken = record_stay(staff, "MER", box_a, :dry_20, "2027-02-01", "2027-02-10")
+    _ = record_stay(staff, "MER", box_a, :dry_20, "2027-02-20")
     details = Details { kind: :dry_20, arrived: on("2027-02-01"), departed: on("2027-02-10") }
     staff.send(Server.gate.void(mistaken, Seen.of(details), "It was Kestrel's"))
 
     tab = staff.open_tab("/containers")
     tab.click("Record arrivals")
-    tab.type("Container numbers", box)
+    tab.type("Container numbers", box_a)
     tab.type("Shipping line", "KES")
     tab.type("Arrived on", "2027-02-01")
     tab.type("Left on", "2027-01-31")
@@ -116,7 +115,7 @@ test "a void stay can be recorded again, though its container has since come bac
 test "when two people record the same arrival at once, it's saved once" with scenarios {
   play(() => {
     clerks = [open_the_yard(), invited("sam", :staff).0]
-    arrival = Server.gate.arrive(box, "MER", :dry_20, on("2027-03-01"))
+    arrival = Server.gate.arrive(box_a, "MER", :dry_20, on("2027-03-01"))
     simulate(only: [], () => {
       replies = tasks.map_index(2, i => clerks[i].post_call(arrival))
       expect replies.count(reply => reply.status() == 200) == 1
@@ -127,11 +126,11 @@ test "when two people record the same arrival at once, it's saved once" with sce
 test "a list of arrivals is saved whole and once, even if the server crashes" with scenarios {
   play(() => {
     staff = open_the_yard()
-    arrivals = Server.gate.arrive("{box}\nTOLU4734787", "MER", :dry_20, on("2027-03-01"))
+    arrivals = Server.gate.arrive("{box_a}\n{box_e}", "MER", :dry_20, on("2027-03-01"))
     same_call = staff.with_header("idempotency-key", "first-list")
     _ = simulate(() => same_call.post_call(arrivals))
     expect same_call.send(arrivals) == ["MER-0001", "MER-0002"]
-    expect record_stay(staff, "MER", "MSKU9070323\n{box}", :dry_20, "2027-03-01") fails _
-    expect record_stay(staff, "MER", "MSKU9070323", :dry_20, "2027-03-01") == "MER-0003"
+    expect record_stay(staff, "MER", "{box_c}\n{box_a}", :dry_20, "2027-03-01") fails _
+    expect record_stay(staff, "MER", box_c, :dry_20, "2027-03-01") == "MER-0003"
   })
 }

@@ -1,11 +1,5 @@
 import ../share/helpers { on }
-
-// Good container numbers, in ascending order.
-pub const box_a = "CSQU3054383"
-pub const box_b = "MSCU6639870"
-pub const box_c = "MSKU9070323"
-pub const box_d = "TCLU1234568"
-pub const box_e = "TOLU4734787"
+import ./helpers/boxes { box_a }
 
 pub fn log_of(rows: [Text]) -> Text { "Container,Move,Date,Line,Type\n{rows.join("\n")}" }
 

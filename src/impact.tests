@@ -9,6 +9,7 @@ import ./drafts
 import ./estimates
 import ./gate { open_the_flat_yard }
 import ./helpers/accounts { invited }
+import ./helpers/boxes { box_a, box_c, box_e }
 import ./helpers/screens { figures, rates_shown, table_rows }
 import ./helpers/staff_work { add_line, draft_and_publish, publishing, record_stay }
 import ./main { play }
@@ -50,14 +51,14 @@ test "staff see a switch's effect on each customer and container" with scenarios
       "Merlion Line | 2 | S$460.00 | S$690.00 | +S$230.00 +50.0% | 2 Mar 2027 | +S$80.00 +80.0%",
     ]
     expect table_rows(tab, "Containers") == [
-      "MSKU9070323 Reefer | Kestrel | 6 | S$510.00 | S$765.00 | +S$255.00 +50.0%",
-      "CSQU3054383 20 ft dry | Merlion Line | 13 | S$280.00 | S$420.00 | +S$140.00 +50.0%",
-      "TOLU4734787 40 ft dry | Merlion Line | 3 | S$180.00 | S$270.00 | +S$90.00 +50.0%",
+      "{box_c} Reefer | Kestrel | 6 | S$510.00 | S$765.00 | +S$255.00 +50.0%",
+      "{box_a} 20 ft dry | Merlion Line | 13 | S$280.00 | S$420.00 | +S$140.00 +50.0%",
+      "{box_e} 40 ft dry | Merlion Line | 3 | S$180.00 | S$270.00 | +S$90.00 +50.0%",
     ]
 
     expect tab.texts(css("th")).count(it => it == "Difference") == 2
 
-    tab.click("TOLU4734787")
+    tab.click(box_e)
     expect figures(tab)[4..]
       == ["On old terms | S$180.00 | For all 9 days", "With this draft | S$270.00 | +S$90.00"]
     expect table_rows(tab, "Items")[1] == "2 Mar | Edition 2 | 1 | Free | S$0.00"
@@ -205,7 +206,7 @@ test "work at the gate updates a director's figures, and doesn't stop them"
     tab = director.open_tab("/drafts/{sam.send(Server.drafts.add(late_rise()))}")
     tab.click("Publish")
     add_line(sam, "KES")
-    _ = record_stay(sam, "KES", "TOLU4734787\nMSKU9070323", :reefer, "2027-03-01")
+    _ = record_stay(sam, "KES", "{box_e}\n{box_c}", :reefer, "2027-03-01")
     leaving = Seen.of(Details { kind: :dry_20, arrived: on("2027-02-20") })
     sam.send(Server.gate.depart("MER-0001", leaving, on("2027-03-01")))
     has_caught_up = each(false, true)

@@ -2,7 +2,8 @@ import test_server { NetworkMode }
 import test_tabs { BrowserTab, css }
 import server/scenarios
 import ../share/helpers { on }
-import ./gate_log { box_a, box_b, box_c, box_e, log_of }
+import ./gate_log { log_of }
+import ./helpers/boxes { box_a, box_b, box_c, box_e }
 import ./helpers/screens { table_rows }
 import ./helpers/staff_work { correct_stay, record_stay, stays_listed }
 import ./imports {

@@ -4,8 +4,9 @@ import server/scenarios { TestClient, kill, start }
 import ../share/helpers { flat, on }
 import ./estimates
 import ./gate { open_the_flat_yard }
-import ./gate_log { box_a, box_b, box_c, box_d, box_e, log_of, log_with_notes }
+import ./gate_log { log_of, log_with_notes }
 import ./helpers/accounts { invited, signed_in }
+import ./helpers/boxes { box_a, box_b, box_c, box_d, box_e }
 import ./helpers/staff_work {
   add_line, correct_stay, details_of, draft_and_publish, record_stay, stays_listed, void_stay,
 }
@@ -115,7 +116,7 @@ test "a container with a problem is left out whole, and the others go ahead" wit
       "4 problem: That day hasn't come yet. Today is 1 Mar 2027 in Singapore.",
       "5 problem: No edition had started by 31 Dec 2026, so that day has no price.",
       "6 problem: No shipping line has the code “XYZ”.",
-      "7 problem: CSQU3054384 fails its check digit. If the rest is right, it's CSQU3054383.",
+      "7 problem: CSQU3054384 fails its check digit. If the rest is right, it's {box_a}.",
       "8 new: ",
     ]
     expect effects(checked(sam, mistaken_rows)) == ["MER 1 in, 0 out, 10.00, 0.00"]

@@ -3,6 +3,7 @@ import server/scenarios
 import ../share/helpers { edition }
 import ./containers { fill_the_yard }
 import ./helpers/accounts { invited }
+import ./helpers/boxes { box_a, box_b, box_c, box_e }
 import ./helpers/screens { figures, table_rows }
 import ./helpers/staff_work { draft_and_publish, record_stay }
 import ./main { play }
@@ -10,7 +11,7 @@ import ./main { play }
 test "staff see the whole yard's totals, and each line's" with scenarios, test_tabs {
   play(() => {
     director = fill_the_yard()
-    _ = record_stay(director, "KES", "MSCU6639870", :dry_20, "2027-02-26", "2027-03-01")
+    _ = record_stay(director, "KES", box_b, :dry_20, "2027-02-26", "2027-03-01")
     tab = director.open_tab("/")
     expect figures(tab) == [
       "In the yard | 3 | 1 still in free days",
@@ -23,9 +24,9 @@ test "staff see the whole yard's totals, and each line's" with scenarios, test_t
       "Kestrel | 1 | S$30.00 | S$60.00 | S$40.00",
     ]
     expect tab.texts(css(".rises li"))
-      == ["MSKU9070323 From 3 Mar S$30.00 → S$60.00", "TOLU4734787 From 3 Mar Free → S$20.00"]
+      == ["{box_c} From 3 Mar S$30.00 → S$60.00", "{box_e} From 3 Mar Free → S$20.00"]
     expect tab.texts(css(".costliest li"))
-      == ["CSQU3054383 20 ft dry · Day 12 S$190.00", "MSKU9070323 Reefer · Day 5 S$60.00"]
+      == ["{box_a} 20 ft dry · Day 12 S$190.00", "{box_c} Reefer · Day 5 S$60.00"]
   })
 }
 

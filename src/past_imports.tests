@@ -4,8 +4,9 @@ import server/scenarios { TestClient, kill, move_clock, start }
 import ../share/helpers { on }
 import ../share/money { Sgd }
 import ./estimates
-import ./gate_log { box_a, box_b, box_c, log_of }
+import ./gate_log { log_of }
 import ./helpers/accounts { invited, signed_in }
+import ./helpers/boxes { box_a, box_b, box_c }
 import ./helpers/screens { table_rows }
 import ./helpers/staff_work { correct_stay, stays_listed, void_stay }
 import ./imports {

@@ -2,6 +2,7 @@
 // nothing else would notice if a rule were weakened or removed.
 
 import ../share/helpers { edition, on, opening_edition }
+import ./helpers/boxes { box_a, box_e }
 
 // Returns whether the rules let `user_id` make this edit, starting from a State that has
 // one line, one edition, one stay, one void stay, one import and one that's undone.
@@ -125,7 +126,7 @@ const noted = Event { what: "Something", user_id: "bo", at: Moment.epoch() }
 // These stays are all of the same container.
 fn stay_from(reference: Str, arrived: Str, departed: Str) -> Stay {
   details = stay.Details { kind: :reefer, arrived: on(arrived), departed: on(departed) }
-  Stay { reference, line: "MER", number: "CSQU3054383", details, history: [noted] }
+  Stay { reference, line: "MER", number: box_a, details, history: [noted] }
 }
 
 fn put(edit current: State, row: Stay) { current.stays.put(row.reference, Private(row.line, row)) }
@@ -159,7 +160,7 @@ test "a container's stays may meet on a day of return, but not overlap" {
   ] {
     other = stay_from("MER-2", "2027-02-{arrived}", "2027-02-{departed}")
     expect staff_may_put(other) == is_apart
-    expect staff_may_put(Stay { ..other, number: "TOLU4734787" })
+    expect staff_may_put(Stay { ..other, number: box_e })
     expect staff_may_put(Stay { ..other, is_void: true })
 
     never_left = Stay { ..other, details: Details { ..other.details, departed: none } }
@@ -178,7 +179,7 @@ test "a stay is never erased or moved to another line, and each change adds to i
 
 test "a stay keeps its container and its line, even if the other line exists" {
   changed = Stay { ..stay_from("MER-1", "2027-02-10", "2027-02-20"), history: [noted, noted] }
-  expect staff_may_put(changed) and not staff_may_put(Stay { ..changed, number: "TOLU4734787" })
+  expect staff_may_put(changed) and not staff_may_put(Stay { ..changed, number: box_e })
   expect not is_allowed("bo", Role.staff.rank(), it => {
     it.lines.put("KES", Line { name: "Kestrel" })
     put(edit it, Stay { ..changed, line: "KES" })
@@ -243,7 +244,7 @@ const one_arrival = Import {
 
 fn imported_on(arrived: Str) -> ImportedStay {
   details = Details { kind: :reefer, arrived: on(arrived) }
-  ImportedStay { number: "CSQU3054383", line: "MER", details, ends: none }
+  ImportedStay { number: box_a, line: "MER", details, ends: none }
 }
 
 fn add_import(edit current: State, id: Str, arrived: Str) {

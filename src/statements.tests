@@ -3,6 +3,7 @@ import server/scenarios { wait }
 import ../share/helpers { edition }
 import ./containers { fill_the_yard }
 import ./helpers/accounts { invited }
+import ./helpers/boxes { box_a, box_c, box_e }
 import ./helpers/screens { figures, table_rows }
 import ./helpers/staff_work { draft_and_publish }
 import ./main { play }
@@ -17,13 +18,13 @@ test "a line's statement has just the days that fall in its month" with scenario
     tab.type("Month", "2027-02")
     expect figures(tab)[0] == "Total | S$230.00 | 11 days charged, 4 free"
     expect table_rows(tab, "Statement") == [
-      "CSQU3054383 20 ft dry | 18–20 Feb | Edition 1 | 3 | Free | S$0.00",
-      "CSQU3054383 20 ft dry | 21–23 Feb | Edition 1 | 3 | S$10.00 | S$30.00",
-      "CSQU3054383 20 ft dry | 24–27 Feb | Edition 1 | 4 | S$20.00 | S$80.00",
-      "CSQU3054383 20 ft dry | 28 Feb | Edition 1 | 1 | S$40.00 | S$40.00",
-      "MSKU9070323 40 ft dry | 1–2 Feb | Edition 1 | 2 | S$20.00 | S$40.00",
-      "MSKU9070323 40 ft dry | 3 Feb | Edition 1 | 1 | S$40.00 | S$40.00",
-      "TOLU4734787 40 ft dry | 28 Feb | Edition 1 | 1 | Free | S$0.00",
+      "{box_a} 20 ft dry | 18–20 Feb | Edition 1 | 3 | Free | S$0.00",
+      "{box_a} 20 ft dry | 21–23 Feb | Edition 1 | 3 | S$10.00 | S$30.00",
+      "{box_a} 20 ft dry | 24–27 Feb | Edition 1 | 4 | S$20.00 | S$80.00",
+      "{box_a} 20 ft dry | 28 Feb | Edition 1 | 1 | S$40.00 | S$40.00",
+      "{box_c} 40 ft dry | 1–2 Feb | Edition 1 | 2 | S$20.00 | S$40.00",
+      "{box_c} 40 ft dry | 3 Feb | Edition 1 | 1 | S$40.00 | S$40.00",
+      "{box_e} 40 ft dry | 28 Feb | Edition 1 | 1 | Free | S$0.00",
     ]
   })
 }
@@ -42,8 +43,8 @@ test "a statement is split by edition, and its spreadsheet agrees" with scenario
     ]
     tab.click("Download CSV")
     expect tab.downloads()[0].text().lines()[1..] == [
-      "KES-0001,MSKU9070323,Reefer,2027-03-01,2027-03-01,1,1,30.00,30.00",
-      "KES-0001,MSKU9070323,Reefer,2027-03-02,2027-03-02,2,1,36.75,36.75",
+      "KES-0001,{box_c},Reefer,2027-03-01,2027-03-01,1,1,30.00,30.00",
+      "KES-0001,{box_c},Reefer,2027-03-02,2027-03-02,2,1,36.75,36.75",
     ]
   })
 }
