@@ -6,15 +6,16 @@ import server/scenarios { TestClient, anonymous }
 import server/two_worlds
 import ../share/helpers { edition, on, opening_edition }
 import ../share/price_book { Edition, PriceBook }
-import ./containers { Status, fill_the_yard }
+import ./containers { Status }
 import ./drafts
 import ./editions { Publication }
 import ./estimates
-import ./gate { open_the_yard }
+import ./gate
 import ./gate_log { log_of }
 import ./helpers/accounts { invited, signed_in }
 import ./helpers/boxes { box_a, box_b, box_c, box_d, box_e }
 import ./helpers/staff_work { draft_and_publish, publishing, record_stay }
+import ./helpers/yards { busy_rising_yard, empty_rising_yard }
 import ./impact
 import ./imports { import_rows, recording }
 import ./main { play }
@@ -28,7 +29,7 @@ import ./stay { Details }
 // finds each export by itself. What the app is meant to share is listed here.
 test "each route keeps the lines apart" with scenarios {
   set_time_limit(10m)
-  access_test.run(play_with_an_open_yard, set_up_users, [
+  access_test.run(play_with_an_empty_yard, set_up_users, [
     :shared("/_calls/account/join"),
     :shared("/_calls/reset/*"),
     :shared("/_calls/editions/book"),
@@ -40,7 +41,7 @@ test "each route keeps the lines apart" with scenarios {
 test "a shipping line can't tell that there's a draft" with scenarios {
   set_time_limit(5m)
   two_worlds.run(play, worlds => {
-    (director, (ann, _)) = (fill_the_yard(), invited("ann"))
+    (director, (ann, _)) = (busy_rising_yard(), invited("ann"))
     adding = Server.drafts.add(next_edition())
     reply = worlds.secretly(owner: director, outsiders: [ann], () => director.post_call(adding))
     try_staff_calls(ann, draft_id: adding.result_in(reply.body) else never)
@@ -54,7 +55,7 @@ test "a shipping line can't tell that a draft was edited or deleted" with scenar
   set_time_limit(15m)
   (secret, was_published) = (each(DraftSecret.edited, :deleted), each(false, true))
   two_worlds.run(play, worlds => {
-    (director, (ann, _), next) = (fill_the_yard(), invited("ann"), next_edition())
+    (director, (ann, _), next) = (busy_rising_yard(), invited("ann"), next_edition())
     var id = director.send(Server.drafts.add(next))
     if was_published {
       _ = director.send(publishing(director, id))
@@ -75,7 +76,7 @@ test "a shipping line can't tell that another's container has arrived" with scen
   set_time_limit(15m)
   was_anns = each(false, true)
   two_worlds.run(play, worlds => {
-    (director, (ann, _), number) = (fill_the_yard(), invited("ann"), box_b)
+    (director, (ann, _), number) = (busy_rising_yard(), invited("ann"), box_b)
     if was_anns {
       _ = record_stay(director, "MER", number, :reefer, "2027-01-20", "2027-02-01")
     }
@@ -100,7 +101,7 @@ test "a line can't tell what has become of a container that it once had" with sc
   set_time_limit(15m)
   secret = each(StaySecret.departed, :corrected, :voided)
   two_worlds.run(play, worlds => {
-    (director, (ann, _)) = (fill_the_yard(), invited("ann"))
+    (director, (ann, _)) = (busy_rising_yard(), invited("ann"))
     was = Details { kind: :reefer, arrived: on("2027-02-25") }
     correction = Edit.of(was, Details { kind: :dry_40, arrived: on("2027-02-03") })
     _ = worlds.secretly(owner: director, outsiders: [ann], () => match secret {
@@ -118,7 +119,7 @@ test "a line can't tell of changes to its container's earlier stay with another"
   set_time_limit(15m)
   is_voided = each(false, true)
   two_worlds.run(play, worlds => {
-    (director, (kim, _)) = (fill_the_yard(), invited("kim", line: "KES"))
+    (director, (kim, _)) = (busy_rising_yard(), invited("kim", line: "KES"))
     was = Details { kind: :dry_40, arrived: on("2027-01-28"), departed: on("2027-02-03") }
     correction = Edit.of(was, Details { ..was, departed: on("2027-02-25") })
     _ = worlds.secretly(owner: director, outsiders: [kim], () => {
@@ -136,7 +137,7 @@ test "a line can't tell of changes to its container's earlier stay with another"
 test "a line can't tell what a log was called, or what else it had" with scenarios {
   set_time_limit(10m)
   two_worlds.run(play, worlds => {
-    (director, (ann, _)) = (fill_the_yard(), invited("ann"))
+    (director, (ann, _)) = (busy_rising_yard(), invited("ann"))
     own: Text = "{box_a},OUT,2027-02-26,MER,20"
     (short, long) = (log_of([own]), log_of(["{box_b},IN,2027-02-18,KES,RF", own]))
     shown = director.send(Server.imports.check(long)).new_moves
@@ -177,7 +178,7 @@ test "no screen offers a customer a command that changes the terminal's data"
     with scenarios, test_tabs {
   set_time_limit(5m)
   play(() => {
-    draft_and_publish(fill_the_yard(), next_edition())
+    draft_and_publish(busy_rising_yard(), next_edition())
     tab = invited("ann").0.open_tab("/")
     for (address, commands) in [
       ("/", ""),
@@ -268,9 +269,9 @@ const only_for_staff: List<Text> = [
   "/_calls/sample/*",
 ]
 
-fn play_with_an_open_yard(scene: fn()) {
+fn play_with_an_empty_yard(scene: fn()) {
   play(() => {
-    _ = open_the_yard()
+    _ = empty_rising_yard()
     scene()
   })
 }

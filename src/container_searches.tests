@@ -6,9 +6,11 @@ import server/scenarios { wait }
 import ../share/helpers { flat }
 import ./drafts
 import ./gate_log { log_of }
+import ./helpers/accounts { hire_sam }
 import ./helpers/boxes { Gap, box_a, box_b, spelled }
 import ./helpers/screens { table_rows }
-import ./imports { import_rows, open_the_empty_gate }
+import ./helpers/yards { empty_flat_yard }
+import ./imports { import_rows }
 import ./main { play }
 
 table Screen | label: Str {
@@ -23,7 +25,7 @@ data Listing { tab: BrowserTab, screen: Screen }
 
 fn open(screen: Screen, a_in_log: Str = box_a) -> Listing {
   arrivals: List<Text> = ["{a_in_log},IN,2027-02-20,MER,20", "MSCU 663987-0,IN,2027-02-20,MER,40"]
-  sam = open_the_empty_gate()
+  sam = hire_sam(empty_flat_yard())
   import_id = import_rows(sam, arrivals)
   tab = sam.open_tab(match screen {
     :check => "/imports"

@@ -1,33 +1,22 @@
-// Under the opening edition, a 20 ft container has 3 free days, and then pays 10 a day, 20 from day
-// 7 and 40 from day 11. A 40 ft one pays twice that, and a reefer three times.
 import calls { Edit }
 import test_tabs { css }
-import server/scenarios { TestClient, becomes_true, wait }
+import server/scenarios { becomes_true, wait }
 import ../share/helpers { edition, on }
 import ./container_number { read_all }
 import ./drafts
-import ./gate { open_the_yard }
+import ./gate
 import ./helpers/accounts { invited, signed_in }
 import ./helpers/boxes { Gap, box_a, box_c, box_e, spelled }
 import ./helpers/screens { table_rows }
 import ./helpers/staff_work { add_line, draft_and_publish, record_stay }
+import ./helpers/yards { busy_rising_yard, empty_rising_yard }
 import ./lines
 import ./main { play }
-
-// Returns the director. On 1 March, these have run up 190, 0, 100 and 60.
-pub fn fill_the_yard() -> TestClient {
-  director = open_the_yard()
-  _ = record_stay(director, "MER", box_a, :dry_20, "2027-02-18")
-  _ = record_stay(director, "MER", box_e, :dry_40, "2027-02-28")
-  _ = record_stay(director, "MER", box_c, :dry_40, "2027-01-28", "2027-02-03")
-  _ = record_stay(director, "KES", box_c, :reefer, "2027-02-25")
-  director
-}
 
 test "staff see every line's containers, and can sort, filter and search"
     with scenarios, test_tabs {
   play(() => {
-    tab = fill_the_yard().open_tab("/containers")
+    tab = busy_rising_yard().open_tab("/containers")
     expect table_rows(tab, "Containers") == [
       "{box_e} MER-0002 | Merlion Line | 40 ft dry | 28 Feb 2027 | 2 | Free Edition 1 | S$0.00 | Depart",
       "{box_c} KES-0001 | Kestrel | Reefer | 25 Feb 2027 | 5 | S$30.00 Edition 1 | S$60.00 | Depart",
@@ -50,7 +39,7 @@ test "staff see every line's containers, and can sort, filter and search"
 test "a shipping line sees only its own containers, and can't record any"
     with scenarios, test_tabs {
   play(() => {
-    _ = fill_the_yard()
+    _ = busy_rising_yard()
     tab = invited("ann").0.open_tab("/containers")
     expect tab.texts(css("a.container-number")) == [box_e, box_a]
     expect not tab.is_visible("Record arrivals") and not tab.is_visible("Depart {box_a}")
@@ -64,7 +53,7 @@ test "an arrival is recorded once though its reply is lost, and its line sees it
     with scenarios, test_tabs {
   play(() => {
     (gate, customer) =
-      (open_the_yard().open_tab("/containers"), invited("ann").0.open_tab("/containers"))
+      (empty_rising_yard().open_tab("/containers"), invited("ann").0.open_tab("/containers"))
     gate.click("Record arrivals")
     gate.type("Container numbers", "csqu 305438 4")
     gate.type("Shipping line", "MER")
@@ -86,7 +75,7 @@ test "an arrival is recorded once though its reply is lost, and its line sees it
 test "a departure can be recorded after the stay was corrected under its open dialog"
     with scenarios, test_tabs {
   play(() => {
-    director = fill_the_yard()
+    director = busy_rising_yard()
     tab = invited("sam", :staff).0.open_tab("/containers")
     tab.click("Depart {box_a}")
     was = Details { kind: :dry_20, arrived: on("2027-02-18") }
@@ -106,7 +95,7 @@ test "each open dialog about a stay shows what one that's opened afresh does"
     with scenarios, test_tabs {
   set_time_limit(5m)
   play(() => {
-    director = fill_the_yard()
+    director = busy_rising_yard()
     id = director.send(Server.drafts.add(edition("Next", "2027-03-10", :switch, 3, 15)))
     (address, button) = each(
       (Text("/containers"), "Depart {box_a}"),
@@ -147,7 +136,7 @@ test "a search finds a departure that's too old to be listed" with scenarios {
 
 test "a list's filter can name a thousand lines, but can't be made much longer" with scenarios {
   play(() => {
-    (_, (ann, _)) = (fill_the_yard(), invited("ann"))
+    (_, (ann, _)) = (busy_rising_yard(), invited("ann"))
     filter = List.filled_by(999, i => "line:{i.zero_pad(4)},").join("") + "line:MER"
     expect ann.send(Server.containers.list(:in_yard, Query { filter })).total == 2
     expect ann.send(Server.containers.list(:in_yard, Query { filter: filter.repeat(2) })) fails e
@@ -158,7 +147,7 @@ test "a list's filter can name a thousand lines, but can't be made much longer" 
 test "a search finds a number that's written with its space and hyphen" with scenarios {
   play(() => {
     searching = Server.containers.list(:in_yard, Query { search: "CSQU 305438-3" })
-    expect fill_the_yard().send(searching).rows.map(row => row.reference) == ["MER-0001"]
+    expect busy_rising_yard().send(searching).rows.map(row => row.reference) == ["MER-0001"]
   })
 }
 
@@ -170,7 +159,7 @@ test "a search finds a container by any spelling that the gate takes" (
   search = spelled(number, gaps)
   expect read_all(search) == [box_a]
   play(() => {
-    found = fill_the_yard().send(Server.containers.list(:in_yard, Query { search }))
+    found = busy_rising_yard().send(Server.containers.list(:in_yard, Query { search }))
     expect found.rows.map(row => row.reference) == ["MER-0001"]
   })
 }

@@ -2,15 +2,15 @@ import test_tabs { css }
 import server/scenarios { wait }
 import ../share/helpers { edition, on }
 import ../share/tariff { Kind }
-import ./editions { open_the_book }
 import ./helpers/accounts { invited, signed_in }
 import ./helpers/screens { rates_shown }
+import ./helpers/yards { rising_book_only }
 import ./main { play }
 
 test "a new draft begins from the newest rates, and shows what it changes"
     with scenarios, test_tabs {
   play(() => {
-    director = open_the_book()
+    director = rising_book_only()
     tab = director.open_tab("/editions")
     tab.click("Draft an edition")
     tab.type("Title", "Peak season")
@@ -34,7 +34,7 @@ test "a new draft begins from the newest rates, and shows what it changes"
 
 test "a draft can pass on its extra free days, and then says so" with scenarios, test_tabs {
   play(() => {
-    director = open_the_book()
+    director = rising_book_only()
     tab = director.open_tab("/new-draft")
     tab.type("Title", "Longer")
     tab.click("Switch, with any extra free days")
@@ -88,7 +88,7 @@ test "the first edition's form suggests no date, and says how early it has to st
     tab.visit("/drafts/{id}/edit")
     expect tab.is_visible(advice)
 
-    _ = open_the_book()
+    _ = rising_book_only()
     tab.visit("/new-draft")
     expect tab.value("Starting date") == "2027-03-15" and not tab.is_visible(advice)
   })
@@ -97,7 +97,7 @@ test "the first edition's form suggests no date, and says how early it has to st
 test "a rate that falls, or has part of a cent, is explained and not saved"
     with scenarios, test_tabs {
   play(() => {
-    director = open_the_book()
+    director = rising_book_only()
     tab = director.open_tab("/new-draft")
     tab.type("Title", "Mistaken")
     tab.type("Reefer: step 1 rate", "29")
@@ -112,7 +112,7 @@ test "a rate that falls, or has part of a cent, is explained and not saved"
 
 test "two people who edit one draft don't undo each other's rates" with scenarios, test_tabs {
   play(() => {
-    (director, (sam, _)) = (open_the_book(), invited("sam", :staff))
+    (director, (sam, _)) = (rising_book_only(), invited("sam", :staff))
     id = sam.send(Server.drafts.add(edition("Next", "2027-04-01", :keep, 3, 10)))
     (first, second) = (sam.open_tab("/drafts/{id}/edit"), director.open_tab("/drafts/{id}/edit"))
     first.type("Reefer: first rate", "31")
@@ -128,7 +128,7 @@ test "two people who edit one draft don't undo each other's rates" with scenario
 
 test "a line that follows a link to a draft is refused" with scenarios, test_tabs {
   play(() => {
-    id = open_the_book().send(Server.drafts.add(edition("Secret", "2027-04-01", :keep, 3, 10)))
+    id = rising_book_only().send(Server.drafts.add(edition("Secret", "2027-04-01", :keep, 3, 10)))
     tab = invited("ann").0.open_tab(each("/drafts/{id}", "/new-draft"))
     expect tab.texts(css("h1")) == ["You don't have permission to do that."]
     expect not tab.has_text(css("body"), "Secret")

@@ -5,9 +5,9 @@ import time
 import server/scenarios { TestClient }
 import ../share/helpers { on, opening_edition }
 import ./drawn_yards { Pick, expect_estimates, expect_statements, is_accepted, line_codes, numbers }
-import ./gate { open_the_yard }
 import ./gate_log { log_of }
 import ./helpers/accounts { invited }
+import ./helpers/yards { empty_rising_yard }
 import ./imports { Check }
 import ./log_check { Outcome }
 import ./main { play }
@@ -49,7 +49,7 @@ test "imports and undos agree with a plain gate" (rounds: Rounds) with scenarios
   set_time_limit(5m)
   play(() => {
     yard = PlainYard { today: on("2027-03-01"), editions: [opening_edition()] }
-    var trial = Trial { staff: open_the_yard(), plain: PlainGate { yard } }
+    var trial = Trial { staff: empty_rising_yard(), plain: PlainGate { yard } }
     for round in rounds {
       trial.import_log(round)
       trial.take_step(round.later.0)

@@ -12,10 +12,11 @@ import ./containers { Status }
 import ./drafts
 import ./editions { Publication }
 import ./estimates
-import ./gate { open_the_yard }
+import ./gate
 import ./helpers/accounts { invited, signed_in }
 import ./helpers/boxes { box_a, box_b, box_c, box_e }
 import ./helpers/staff_work { publishing }
+import ./helpers/yards { empty_rising_yard }
 import ./impact { Horizon, Proposal }
 import ./main { play }
 import ./overview
@@ -105,7 +106,7 @@ test "a date is remembered at 30 days ahead of the clock, and forgotten for good
 
 fn compare_as_clock_moves(steps: [ClockStep], before_any_stay: [ClockStep] = []) {
   play(() => {
-    var director = open_the_yard()
+    var director = empty_rising_yard()
     var yard = PlainYard { today: on("2027-03-01"), editions: [opening_edition()] }
     for step in before_any_stay { take_clock_step(edit director, edit yard, step) }
     take_step(edit director, edit yard, :arrive(0, 0, :reefer, 20))
@@ -116,7 +117,7 @@ fn compare_as_clock_moves(steps: [ClockStep], before_any_stay: [ClockStep] = [])
 
 fn compare_after(steps: [Step]) {
   play(() => {
-    var director = open_the_yard()
+    var director = empty_rising_yard()
     var yard = PlainYard { today: on("2027-03-01"), editions: [opening_edition()] }
     for line in line_codes { _ = invited(line.lower_ascii(), line: line) }
     for step in steps {

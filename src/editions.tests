@@ -5,28 +5,21 @@ import test_tabs { css }
 import server/scenarios { TestClient, kill, move_clock, power_loss, start, wait }
 import ../share/helpers { edition, flat, on, opening_edition }
 import ../share/money { Sgd }
-import ./containers { fill_the_yard }
 import ./drafts
 import ./estimates
-import ./gate { open_the_flat_yard }
+import ./gate
 import ./helpers/accounts { invited, signed_in }
 import ./helpers/boxes { box_a }
 import ./helpers/staff_work { add_line, draft_and_publish, publishing, record_stay }
+import ./helpers/yards { busy_rising_yard, flat_yard_with_a, rising_book_only }
 import ./main { play }
 import ./stay { Details }
-
-// Publishes the opening edition, and returns the director.
-pub fn open_the_book() -> TestClient {
-  director = signed_in("director")
-  draft_and_publish(director, opening_edition())
-  director
-}
 
 fn starting(date: Str) -> Edition { edition("Next", date, :switch, 3, 15) }
 
 test "only the first edition can start before tomorrow" with scenarios {
   play(() => {
-    director = open_the_book()
+    director = rising_book_only()
     expect draft_and_publish(director, starting(each("2027-02-28", "2027-03-01"))) fails e
       and e.message.starts_with("It has to start tomorrow or later")
     draft_and_publish(director, starting("2027-03-02"))
@@ -35,7 +28,7 @@ test "only the first edition can start before tomorrow" with scenarios {
 
 test "an edition starts after the one before it, and within a year" with scenarios {
   play(() => {
-    director = open_the_book()
+    director = rising_book_only()
     draft_and_publish(director, starting("2027-04-01"))
     expect draft_and_publish(director, starting(each("2027-03-20", "2027-04-01"))) fails e
       and e.message == "It has to start after 1 Apr 2027, when the newest edition does."
@@ -46,7 +39,7 @@ test "an edition starts after the one before it, and within a year" with scenari
 
 test "a draft for tomorrow can't be published after midnight in Singapore" with scenarios {
   play(() => {
-    director = open_the_book()
+    director = rising_book_only()
     call = publishing(director, director.send(Server.drafts.add(starting("2027-03-02"))))
     wait(7h)
     expect director.send(call) fails e and e.message.starts_with("It has to start tomorrow")
@@ -55,7 +48,8 @@ test "a draft for tomorrow can't be published after midnight in Singapore" with 
 
 test "staff can write a draft, but can't publish or withdraw it" with scenarios {
   play(() => {
-    (director, (sam, _), next) = (open_the_book(), invited("sam", :staff), starting("2027-04-01"))
+    (director, (sam, _), next) =
+      (rising_book_only(), invited("sam", :staff), starting("2027-04-01"))
     call = publishing(sam, sam.send(Server.drafts.add(next)))
     expect sam.send(call) fails e and e.message == "Only a director can publish an edition."
     expect director.send(call) == 2
@@ -66,7 +60,7 @@ test "staff can write a draft, but can't publish or withdraw it" with scenarios 
 
 test "a draft that has been edited isn't published or deleted unread" with scenarios {
   play(() => {
-    (director, next) = (open_the_book(), starting("2027-04-01"))
+    (director, next) = (rising_book_only(), starting("2027-04-01"))
     id = director.send(Server.drafts.add(next))
     call = publishing(director, id)
     _ = director.send(Server.drafts.change(id, Edit.of(next, starting("2027-03-10"))))
@@ -78,7 +72,7 @@ test "a draft that has been edited isn't published or deleted unread" with scena
 
 test "once there's a stay, an edition can be withdrawn until it starts" with scenarios {
   play(() => {
-    (director, next) = (fill_the_yard(), starting("2027-03-02"))
+    (director, next) = (busy_rising_yard(), starting("2027-03-02"))
     draft_and_publish(director, next)
     id = director.send(Server.editions.withdraw(Seen.of(next)))
     expect director.send(Server.editions.book()).editions == [opening_edition()]
@@ -94,7 +88,7 @@ test "once there's a stay, an edition can be withdrawn until it starts" with sce
 
 test "of two directors who publish for the same day at once, one succeeds" with scenarios {
   play(() => {
-    directors = [open_the_book(), invited("dee", :director).0]
+    directors = [rising_book_only(), invited("dee", :director).0]
     both = directors.map(it => publishing(it, it.send(Server.drafts.add(starting("2027-04-01")))))
     simulate(only: [], () => {
       replies = tasks.map_index(2, i => directors[i].post_call(both[i]))
@@ -164,7 +158,7 @@ fn charged_so_far(client: TestClient) -> Sgd {
 
 test "an edition that has started isn't withdrawn once the clock is set back" with scenarios {
   play(() => {
-    (_, _, next) = (open_the_flat_yard(), invited("ann"), flat("2027-03-02", :switch, 30))
+    (_, _, next) = (flat_yard_with_a(), invited("ann"), flat("2027-03-02", :switch, 30))
     has_run_in_2037 = each(false, true)
     if has_run_in_2037 {
       restart_with_clock_moved(24h * 3653)
@@ -187,7 +181,7 @@ test "an edition that has started isn't withdrawn once the clock is set back" wi
 
 test "no edition is published for a day that the clock has gone back from" with scenarios {
   play(() => {
-    director = open_the_flat_yard()
+    director = flat_yard_with_a()
     wait(until_past_midnight)
     restart_with_clock_moved(-10m)
     expect draft_and_publish(director, flat("2027-03-02", :switch, 30)) fails e
@@ -198,7 +192,7 @@ test "no edition is published for a day that the clock has gone back from" with 
 
 test "the date is on the disk within a minute of midnight, though nobody calls" with scenarios {
   play(() => {
-    director = open_the_flat_yard()
+    director = flat_yard_with_a()
     wait(7h - 2m)
     wait(2m + 30s)
     power_loss()
@@ -213,13 +207,13 @@ test "a first edition is published and withdrawn while the clock is behind" with
   play(() => {
     wait(until_past_midnight)
     restart_with_clock_moved(-10m)
-    expect open_the_book().send(Server.editions.withdraw(Seen.of(opening_edition()))) succeeds
+    expect rising_book_only().send(Server.editions.withdraw(Seen.of(opening_edition()))) succeeds
   })
 }
 
 test "a director is told that the clock is behind" with scenarios, test_tabs {
   play(() => {
-    (director, next) = (open_the_flat_yard(), flat("2027-03-02", :switch, 30))
+    (director, next) = (flat_yard_with_a(), flat("2027-03-02", :switch, 30))
     id = director.send(Server.drafts.add(next))
     draft_and_publish(director, next)
     wait(until_past_midnight)

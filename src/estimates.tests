@@ -1,16 +1,16 @@
 import test_tabs { css }
 import server/scenarios { anonymous, kill, start, wait }
 import ../share/helpers { edition, on }
-import ./containers { fill_the_yard }
 import ./helpers/accounts { invited }
 import ./helpers/boxes { box_a, box_c }
 import ./helpers/screens { figures, table_rows }
 import ./helpers/staff_work { draft_and_publish }
+import ./helpers/yards { busy_rising_yard }
 import ./main { play }
 
 test "a line reads a container's charges by edition and by day" with scenarios, test_tabs {
   play(() => {
-    draft_and_publish(fill_the_yard(), edition("Next", "2027-03-04", :switch, 5, 12.25))
+    draft_and_publish(busy_rising_yard(), edition("Next", "2027-03-04", :switch, 5, 12.25))
     tab = invited("kim", line: "KES").0.open_tab("/containers")
     tab.click(box_c)
     expect figures(tab) == [
@@ -42,7 +42,7 @@ test "a line reads a container's charges by edition and by day" with scenarios, 
 
 test "the chart's key has the color of each bar that's still to come" with scenarios, test_tabs {
   play(() => {
-    draft_and_publish(fill_the_yard(), edition("Next", "2027-03-04", :switch, 5, 12.25))
+    draft_and_publish(busy_rising_yard(), edition("Next", "2027-03-04", :switch, 5, 12.25))
     tab = invited("ann").0.open_tab("/containers/MER-0001")
     for (leaves, first, second) in [
       ("2027-03-04", 1, 1), ("2027-03-03", 1, 0), ("2027-03-01", 0, 0),
@@ -57,7 +57,7 @@ test "the chart's key has the color of each bar that's still to come" with scena
 
 test "earlier days keep their prices after a switch has begun, and after a restart" with scenarios {
   play(() => {
-    director = fill_the_yard()
+    director = busy_rising_yard()
     earlier = director.send(Server.estimates.for_stay("MER-0001", on("2027-03-01"))).days
     draft_and_publish(director, edition("Next", "2027-03-02", :switch, 5, 15))
     wait(7h)
@@ -71,7 +71,7 @@ test "earlier days keep their prices after a switch has begun, and after a resta
 
 test "an estimate never ends before today, or more than a year ahead" with scenarios {
   play(() => {
-    staff = fill_the_yard()
+    staff = busy_rising_yard()
     expect staff.send(Server.estimates.for_stay("MER-0001", on("0001-01-01"))).last
       == on("2027-03-01")
     expect staff.send(Server.estimates.for_stay("MER-0001", on("9999-12-31"))).last
@@ -82,7 +82,7 @@ test "an estimate never ends before today, or more than a year ahead" with scena
 
 test "another line's container looks just like one that doesn't exist" with scenarios {
   play(() => {
-    (_, (ann, _)) = (fill_the_yard(), invited("ann"))
+    (_, (ann, _)) = (busy_rising_yard(), invited("ann"))
     call = Server.estimates.for_stay(each("KES-0001", "KES-0002"), none)
     expect ann.send(call) fails e
       and e.kind is :not_found
@@ -94,7 +94,7 @@ test "another line's container looks just like one that doesn't exist" with scen
 test "a line sees a correction and its reason, and loses sight of a void stay"
     with scenarios, test_tabs {
   play(() => {
-    office = fill_the_yard().open_tab("/containers/MER-0001")
+    office = busy_rising_yard().open_tab("/containers/MER-0001")
     customer = invited("ann").0.open_tab("/containers/MER-0001")
     expect not customer.is_visible("Correct") and not customer.is_visible("Void")
     office.click("Correct")

@@ -3,7 +3,7 @@
 import calls { Edit, Seen }
 import test_tabs { BrowserTab, css }
 import server/scenarios { TestClient, kill, start, wait }
-import ../share/helpers { flat, on }
+import ../share/helpers { on }
 import ../share/price_book { Edition, Transition }
 import ../share/tariff { FreeDays, Schedule, Step, Tariff }
 import ./drafts
@@ -13,18 +13,16 @@ import ./gate_log { log_of }
 import ./helpers/accounts { invited, signed_in }
 import ./helpers/boxes { box_a, box_b, box_c, box_d }
 import ./helpers/screens { figures, table_rows }
-import ./helpers/staff_work { add_line, draft_and_publish, record_stay, stays_listed }
+import ./helpers/staff_work { draft_and_publish, record_stay, stays_listed }
+import ./helpers/yards { empty_flat_yard }
 import ./imports
 import ./main { play }
 import ./overview
 import ./stay { Details }
 
 // Returns the director.
-fn two_arrive() -> TestClient {
-  director = signed_in("director")
-  draft_and_publish(director, flat("2027-01-01", :keep, 10))
-  add_line(director, "MER")
-  add_line(director, "KES")
+fn flat_yard_with_two_arrivals() -> TestClient {
+  director = empty_flat_yard()
   _ = record_stay(director, "MER", box_a, :dry_20, "2027-03-01")
   _ = record_stay(director, "KES", box_b, :reefer, "2027-03-01")
   director
@@ -66,7 +64,7 @@ fn depart(staff: TestClient, date: Str) {
 test "extra free days are in the estimate at once, and then in the statement"
     with scenarios, test_tabs {
   play(() => {
-    draft_and_publish(two_arrive(), longer())
+    draft_and_publish(flat_yard_with_two_arrivals(), longer())
     items: List<Text> = [
       "1–3 Mar | Edition 1 | 3 | Free | S$0.00",
       "4–8 Mar | Edition 2 | 5 | Free | S$0.00",
@@ -97,7 +95,7 @@ test "only the third choice adds free days, and none takes any away" with scenar
       (Transition.switch, "5 | Through 5 Mar 2027 | S$160.00", "S$160.00"),
       (Transition.keep, "5 | Through 5 Mar 2027 | S$70.00", "S$70.00"),
     )
-    director = two_arrive()
+    director = flat_yard_with_two_arrivals()
     draft_and_publish(director, longer(transition))
     tab = director.open_tab("/")
     expect terms_shown(tab, "MER-0001") == dry
@@ -108,7 +106,7 @@ test "only the third choice adds free days, and none takes any away" with scenar
 test "a preview counts the extra free days, and a change of choice stops a director"
     with scenarios, test_tabs {
   play(() => {
-    (director, (sam, _)) = (two_arrive(), invited("sam", :staff))
+    (director, (sam, _)) = (flat_yard_with_two_arrivals(), invited("sam", :staff))
     id = sam.send(Server.drafts.add(longer()))
     tab = director.open_tab("/drafts/{id}")
     dearer = "S$50.00 | S$100.00 | +S$50.00 +100.0% | 6 Mar 2027 | No recent stays"
@@ -138,7 +136,7 @@ test "a preview counts the extra free days, and a change of choice stops a direc
 test "arrivals on the day before the switch, and on its day, have the edition's free days"
     with scenarios, test_tabs {
   play(() => {
-    draft_and_publish(two_arrive(), longer())
+    draft_and_publish(flat_yard_with_two_arrivals(), longer())
     director = skip_to_march(4)
     tab = director.open_tab("/")
     expect terms_shown(tab, record_stay(director, "MER", box_c, :dry_40, "2027-03-03"))
@@ -151,7 +149,7 @@ test "arrivals on the day before the switch, and on its day, have the edition's 
 test "a container that leaves before the starting date gets no extra free days"
     with scenarios, test_tabs {
   play(() => {
-    draft_and_publish(two_arrive(), longer())
+    draft_and_publish(flat_yard_with_two_arrivals(), longer())
     director = skip_to_march(4)
     tab = director.open_tab("/")
     (left, expected) = each(
@@ -166,7 +164,7 @@ test "a container that leaves before the starting date gets no extra free days"
 test "only supposing an early departure leaves the free days as they're shown"
     with scenarios, test_tabs {
   play(() => {
-    director = two_arrive()
+    director = flat_yard_with_two_arrivals()
     draft_and_publish(director, longer())
     tab = director.open_tab("/containers/MER-0001?leaves=2027-03-03")
     expect figures(tab)[1] == "Free days | 8 | Through 8 Mar 2027"
@@ -181,7 +179,7 @@ test "a later switch keeps the extra free days, and may add more" with scenarios
       (third(:switch_with_free_days, 10), "10 | Through 10 Mar 2027 | S$80.00"),
       (third(:switch, 10), "8 | Through 8 Mar 2027 | S$160.00"),
     )
-    director = two_arrive()
+    director = flat_yard_with_two_arrivals()
     draft_and_publish(director, longer())
     draft_and_publish(director, next)
     expect terms_shown(director.open_tab("/"), "MER-0001") == expected
@@ -191,7 +189,7 @@ test "a later switch keeps the extra free days, and may add more" with scenarios
 test "a line reads of the extra free days, and loses them if the edition is withdrawn"
     with scenarios, test_tabs {
   play(() => {
-    director = two_arrive()
+    director = flat_yard_with_two_arrivals()
     draft_and_publish(director, longer())
     customer = invited("ann").0.open_tab("/")
     sentence = "Containers in the yard switch to it on 4 Mar 2027, with any extra free days"
@@ -211,7 +209,7 @@ test "a line reads of the extra free days, and loses them if the edition is with
 test "a container that pays for a day before the switch never gets another free one"
     with scenarios, test_tabs {
   play(() => {
-    director = two_arrive()
+    director = flat_yard_with_two_arrivals()
     paying = record_stay(director, "MER", box_c, :dry_20, "2027-02-26")
     just_in_time = record_stay(director, "MER", box_d, :dry_20, "2027-02-27")
     draft_and_publish(director, longer())
@@ -227,7 +225,7 @@ test "a container that pays for a day before the switch never gets another free 
 
 test "lists, totals and the check of a log count the extra free days" with scenarios, test_tabs {
   play(() => {
-    draft_and_publish(two_arrive(), longer())
+    draft_and_publish(flat_yard_with_two_arrivals(), longer())
     director = skip_to_march(8)
     expect stays_listed(director)
       == ["KES-0001 {box_b} in_yard 60.00", "MER-0001 {box_a} in_yard 0.00"]

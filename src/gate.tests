@@ -1,33 +1,16 @@
 import tasks
 import test_tabs { css }
-import server/scenarios { TestClient, wait }
-import ../share/helpers { flat, on }
-import ./editions { open_the_book }
-import ./helpers/accounts { invited, signed_in }
+import server/scenarios { wait }
+import ../share/helpers { on }
+import ./helpers/accounts { invited }
 import ./helpers/boxes { box_a, box_c, box_e }
-import ./helpers/staff_work { add_line, draft_and_publish, record_stay }
+import ./helpers/staff_work { record_stay }
+import ./helpers/yards { empty_rising_yard }
 import ./main { play }
-
-// Publishes the opening edition, adds Merlion Line and Kestrel, and returns the director.
-pub fn open_the_yard() -> TestClient {
-  director = open_the_book()
-  add_line(director, "MER")
-  add_line(director, "KES")
-  director
-}
-
-// Edition 1 charges 10 a day, and Merlion's one container has run up 50. Returns the director.
-pub fn open_the_flat_yard() -> TestClient {
-  director = signed_in("director")
-  draft_and_publish(director, flat("2027-01-01", :keep, 10))
-  add_line(director, "MER")
-  _ = record_stay(director, "MER", box_a, :dry_20, "2027-02-20")
-  director
-}
 
 test "a stay's dates have to have come, be in order, and have a price" with scenarios {
   play(() => {
-    staff = open_the_yard()
+    staff = empty_rising_yard()
     not_yet = "That day hasn't come yet. Today is 1 Mar 2027 in Singapore."
     expect record_stay(staff, "MER", box_a, :reefer, "2027-03-02") fails e and e.message == not_yet
     expect record_stay(staff, "MER", box_a, :reefer, "2026-12-31") fails e
@@ -48,7 +31,7 @@ test "a stay's dates have to have come, be in order, and have a price" with scen
 
 test "a container can come back, but is never in the yard twice" with scenarios {
   play(() => {
-    staff = open_the_yard()
+    staff = empty_rising_yard()
     first = record_stay(staff, "MER", box_a, :dry_20, "2027-02-01", "2027-02-10")
     expect record_stay(
       staff,
@@ -68,7 +51,7 @@ test "a container can come back, but is never in the yard twice" with scenarios 
 
 test "a visit of one day can't fall inside another stay" with scenarios {
   play(() => {
-    staff = open_the_yard()
+    staff = empty_rising_yard()
     _ = record_stay(staff, "MER", box_a, :dry_20, "2027-03-01", "2027-03-01")
     expect record_stay(staff, "KES", box_a, :dry_20, each("2027-02-28", "2027-03-01")) fails e
       and e.message.ends_with("as MER-0001.")
@@ -77,7 +60,7 @@ test "a visit of one day can't fall inside another stay" with scenarios {
 
 test "a void stay frees its container, and can't be changed again" with scenarios {
   play(() => {
-    staff = open_the_yard()
+    staff = empty_rising_yard()
     mistaken = record_stay(staff, "MER", box_a, :dry_20, "2027-02-01")
     seen = Seen.of(Details { kind: :dry_20, arrived: on("2027-02-01") })
     staff.send(Server.gate.void(mistaken, seen, "The wrong date"))
@@ -90,7 +73,7 @@ test "a void stay frees its container, and can't be changed again" with scenario
 test "a void stay can be recorded again, though its container has since come back"
     with scenarios, test_tabs {
   play(() => {
-    staff = open_the_yard()
+    staff = empty_rising_yard()
     mistaken = record_stay(staff, "MER", box_a, :dry_20, "2027-02-01", "2027-02-10")
     _ = record_stay(staff, "MER", box_a, :dry_20, "2027-02-20")
     details = Details { kind: :dry_20, arrived: on("2027-02-01"), departed: on("2027-02-10") }
@@ -114,7 +97,7 @@ test "a void stay can be recorded again, though its container has since come bac
 
 test "when two people record the same arrival at once, it's saved once" with scenarios {
   play(() => {
-    clerks = [open_the_yard(), invited("sam", :staff).0]
+    clerks = [empty_rising_yard(), invited("sam", :staff).0]
     arrival = Server.gate.arrive(box_a, "MER", :dry_20, on("2027-03-01"))
     simulate(only: [], () => {
       replies = tasks.map_index(2, i => clerks[i].post_call(arrival))
@@ -125,7 +108,7 @@ test "when two people record the same arrival at once, it's saved once" with sce
 
 test "a list of arrivals is saved whole and once, even if the server crashes" with scenarios {
   play(() => {
-    staff = open_the_yard()
+    staff = empty_rising_yard()
     arrivals = Server.gate.arrive("{box_a}\n{box_e}", "MER", :dry_20, on("2027-03-01"))
     same_call = staff.with_header("idempotency-key", "first-list")
     _ = simulate(() => same_call.post_call(arrivals))

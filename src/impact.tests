@@ -4,14 +4,14 @@ import server/scenarios { TestClient, wait }
 import ../share/helpers { edition, flat, on }
 import ../share/price_book { Transition }
 import ../share/tariff { Step, StepDay }
-import ./containers { fill_the_yard }
 import ./drafts
 import ./estimates
-import ./gate { open_the_flat_yard }
+import ./gate
 import ./helpers/accounts { invited }
 import ./helpers/boxes { box_a, box_c, box_e }
 import ./helpers/screens { figures, rates_shown, table_rows }
 import ./helpers/staff_work { add_line, draft_and_publish, publishing, record_stay }
+import ./helpers/yards { busy_rising_yard, flat_yard_with_a }
 import ./main { play }
 
 // This has two free days in place of three, and rates that are half as high again.
@@ -23,7 +23,7 @@ fn cost_to_march_8(staff: TestClient, reference: Str) -> Sgd {
 
 test "once it's published, each estimate changes by just what the preview said" with scenarios {
   play(() => {
-    director = fill_the_yard()
+    director = busy_rising_yard()
     id = director.send(Server.drafts.add(dearer(each(:keep, :switch))))
     :ready(_, containers) = director.send(Server.impact.preview(id, 7)) else never
     foreseen = containers.map(it => cost_to_march_8(director, it.reference) + it.yard.change)
@@ -37,7 +37,7 @@ test "once it's published, each estimate changes by just what the preview said" 
 // to 9, for 0 + 3 × 20 + 3 × 40, and the reefer has days 6 to 12, for 30 + 4 × 60 + 2 × 120.
 test "staff see a switch's effect on each customer and container" with scenarios, test_tabs {
   play(() => {
-    (_, (sam, _)) = (fill_the_yard(), invited("sam", :staff))
+    (_, (sam, _)) = (busy_rising_yard(), invited("sam", :staff))
     tab = sam.open_tab("/drafts/{sam.send(Server.drafts.add(dearer(:switch)))}")
     expect not tab.is_visible("Publish")
     expect figures(tab) == [
@@ -68,7 +68,7 @@ test "staff see a switch's effect on each customer and container" with scenarios
 test "a draft that keeps old terms changes nothing in the yard, and shows what a switch would"
     with scenarios, test_tabs {
   play(() => {
-    director = fill_the_yard()
+    director = busy_rising_yard()
     tab = director.open_tab("/drafts/{director.send(Server.drafts.add(dearer(:keep)))}")
     tab.click("14 days")
     expect table_rows(tab, "Customers")
@@ -80,7 +80,7 @@ test "a draft that keeps old terms changes nothing in the yard, and shows what a
 test "a line sees an edition from when it's published until it's withdrawn"
     with scenarios, test_tabs {
   play(() => {
-    director = fill_the_yard()
+    director = busy_rising_yard()
     office = director.open_tab("/drafts/{director.send(Server.drafts.add(dearer(:switch)))}")
     customer = invited("ann").0.open_tab("/editions?number=2")
     expect not customer.has_text(css("body"), "Dearer")
@@ -105,7 +105,7 @@ test "a line sees an edition from when it's published until it's withdrawn"
 
 test "a draft whose date has passed says so, and has no Publish button" with scenarios, test_tabs {
   play(() => {
-    director = fill_the_yard()
+    director = busy_rising_yard()
     id = director.send(Server.drafts.add(dearer(:switch)))
     wait(7h)
     tab = director.open_tab("/drafts/{id}")
@@ -117,7 +117,7 @@ test "a draft whose date has passed says so, and has no Publish button" with sce
 test "a director whose draft is edited while they confirm is stopped, and can look again"
     with scenarios, test_tabs {
   play(() => {
-    (director, (sam, _)) = (fill_the_yard(), invited("sam", :staff))
+    (director, (sam, _)) = (busy_rising_yard(), invited("sam", :staff))
     id = sam.send(Server.drafts.add(dearer(:keep)))
     tab = director.open_tab("/drafts/{id}")
     tab.click("Publish")
@@ -138,7 +138,7 @@ test "a director whose draft is edited while they confirm is stopped, and can lo
 test "a draft is compared with each stay's own terms, and with the newest edition's"
     with scenarios, test_tabs {
   play(() => {
-    director = fill_the_yard()
+    director = busy_rising_yard()
     draft_and_publish(director, edition("Double", "2027-03-02", :keep, 3, 20))
     id = director.send(Server.drafts.add(edition("Half", "2027-03-20", :switch, 3, 5)))
     tab = director.open_tab("/editions")
@@ -163,7 +163,7 @@ fn late_rise(from_day: StepDay = 60, transition: Transition = :switch) -> Editio
 test "every period gives the date of a late rise, and 90 days shows its cost"
     with scenarios, test_tabs {
   play(() => {
-    director = open_the_flat_yard()
+    director = flat_yard_with_a(lines: ["MER"])
     tab = director.open_tab("/drafts/{director.send(Server.drafts.add(late_rise()))}")
     for (days, amounts) in [
       (7, "S$70.00 | S$70.00 | No change"),
@@ -180,8 +180,7 @@ test "every period gives the date of a late rise, and 90 days shows its cost"
 
 test "the first change may be a fall, or a year away, or never come" with scenarios, test_tabs {
   play(() => {
-    director = open_the_flat_yard()
-    add_line(director, "KES")
+    director = flat_yard_with_a()
     tab = director.open_tab("/")
     for (draft, first_change) in [
       (late_rise(from_day: 365), "19 Feb 2028"),
@@ -202,7 +201,7 @@ test "the first change may be a fall, or a year away, or never come" with scenar
 test "work at the gate updates a director's figures, and doesn't stop them"
     with scenarios, test_tabs {
   play(() => {
-    (director, (sam, _)) = (open_the_flat_yard(), invited("sam", :staff))
+    (director, (sam, _)) = (flat_yard_with_a(lines: ["MER"]), invited("sam", :staff))
     tab = director.open_tab("/drafts/{sam.send(Server.drafts.add(late_rise()))}")
     tab.click("Publish")
     add_line(sam, "KES")
@@ -225,7 +224,7 @@ test "work at the gate updates a director's figures, and doesn't stop them"
 test "a director is stopped if an edition is replaced while they confirm"
     with scenarios, test_tabs {
   play(() => {
-    (director, (dee, _)) = (open_the_flat_yard(), invited("dee", :director))
+    (director, (dee, _)) = (flat_yard_with_a(lines: ["MER"]), invited("dee", :director))
     draft_and_publish(dee, flat("2027-03-10", :keep, 20))
     tab = director.open_tab("/drafts/{dee.send(Server.drafts.add(late_rise()))}")
     tab.click("Publish")
@@ -241,7 +240,7 @@ test "a director is stopped if an edition is replaced while they confirm"
 test "a director is stopped if one of the draft's rates changes while they confirm"
     with scenarios, test_tabs {
   play(() => {
-    (director, (sam, _)) = (open_the_flat_yard(), invited("sam", :staff))
+    (director, (sam, _)) = (flat_yard_with_a(lines: ["MER"]), invited("sam", :staff))
     id = sam.send(Server.drafts.add(late_rise()))
     tab = director.open_tab("/drafts/{id}")
     tab.click("Publish")
@@ -257,7 +256,7 @@ test "a director is stopped if one of the draft's rates changes while they confi
 
 test "the confirmation closes if the draft's date stops fitting" with scenarios, test_tabs {
   play(() => {
-    director = open_the_flat_yard()
+    director = flat_yard_with_a(lines: ["MER"])
     tab = director.open_tab("/drafts/{director.send(Server.drafts.add(late_rise()))}")
     tab.click("Publish")
     draft_and_publish(invited("dee", :director).0, flat("2027-03-20", :keep, 20))

@@ -3,12 +3,13 @@ import test_tabs { BrowserTab, css }
 import server/scenarios
 import ../share/helpers { on }
 import ./gate_log { log_of }
+import ./helpers/accounts { hire_sam }
 import ./helpers/boxes { box_a, box_b, box_c, box_e }
 import ./helpers/screens { table_rows }
 import ./helpers/staff_work { correct_stay, record_stay, stays_listed }
+import ./helpers/yards { empty_flat_yard, flat_yard_with_a }
 import ./imports {
-  mistaken_rows, open_the_empty_gate, open_the_gate, overruled_departure, returning_rows,
-  usual_rows, usual_yard, void_a_mistyped_stay,
+  mistaken_rows, overruled_departure, returning_rows, usual_rows, usual_yard, void_a_mistyped_stay,
 }
 import ./main { play }
 import ./stay { Details }
@@ -29,7 +30,7 @@ fn counts(tab: BrowserTab) -> Text {
 
 test "staff paste a log, see its effect on each line, and record it" with scenarios, test_tabs {
   play(() => {
-    sam = open_the_gate()
+    sam = hire_sam(flat_yard_with_a())
     tab = sam.open_tab("/imports")
     paste(tab, log_of(usual_rows))
     expect counts(tab) == "New 4 Known 1 Overruled 0 Problem 0 Left out 0"
@@ -60,7 +61,7 @@ test "staff paste a log, see its effect on each line, and record it" with scenar
 
 test "a repeated row is counted once" with scenarios, test_tabs {
   play(() => {
-    tab = open_the_gate().open_tab("/imports")
+    tab = hire_sam(flat_yard_with_a()).open_tab("/imports")
     paste(tab, log_of(returning_rows))
     expect counts(tab).starts_with("New 6 ") and tab.is_visible("Record 6 moves")
     expect table_rows(tab, "Rows")[4].ends_with("New The same move as row 5.")
@@ -72,7 +73,7 @@ test "a repeated row is counted once" with scenarios, test_tabs {
 test "staff filter the rows, and download, mend and import those left out"
     with scenarios, test_tabs {
   play(() => {
-    sam = open_the_gate()
+    sam = hire_sam(flat_yard_with_a())
     tab = sam.open_tab("/imports")
     paste(tab, log_of(mistaken_rows))
     expect counts(tab) == "New 1 Known 0 Overruled 0 Problem 5 Left out 1"
@@ -114,7 +115,7 @@ test "an arrival whose departure is overruled is in the download, with its reaso
 test "if what's new has changed, nothing is saved, and the fresh check is shown"
     with scenarios, test_tabs {
   play(() => {
-    sam = open_the_gate()
+    sam = hire_sam(flat_yard_with_a())
     tab = sam.open_tab("/imports")
     paste(tab, log_of(usual_rows))
     correct_stay(sam, "MER-0001", was => Details { ..was, departed: on("2027-02-27") })
@@ -133,7 +134,7 @@ const arrival_of_b: Text = log_of(["{box_b},IN,2027-02-01,MER,20"])
 
 test "Cancel can't be pressed while Record is waiting" with scenarios, test_tabs {
   play(() => {
-    sam = open_the_empty_gate()
+    sam = hire_sam(empty_flat_yard())
     tab = sam.open_tab("/imports")
     paste(tab, arrival_of_b)
     expect tab.attribute("Record 1 move", "aria-busy") is none
@@ -151,7 +152,7 @@ test "Cancel can't be pressed while Record is waiting" with scenarios, test_tabs
 test "Cancel saves nothing, and keeps the log, before Record or after it's refused"
     with scenarios, test_tabs {
   play(() => {
-    sam = open_the_empty_gate()
+    sam = hire_sam(empty_flat_yard())
     tab = sam.open_tab("/imports")
     log: Text = "{arrival_of_b}\n{box_c},IN,2027-03-01,MER,20"
     paste(tab, log)
@@ -186,7 +187,7 @@ test "however Record fares, a cancelled log isn't recorded, and the next one isn
   ((mode, only), patience) = (each(bad_networks), each(1s, 1m))
   corrected = arrival_of_b.replace("MER", "KES")
   play(() => {
-    sam = open_the_empty_gate()
+    sam = hire_sam(empty_flat_yard())
     tab = sam.open_tab("/imports")
     paste(tab, arrival_of_b)
     tab.set_network(mode, only: only)
@@ -209,7 +210,7 @@ test "however Record fares, a cancelled log isn't recorded, and the next one isn
 
 test "Cancel works again once Record has failed for certain" with scenarios, test_tabs {
   play(() => {
-    tab = open_the_empty_gate().open_tab("/imports")
+    tab = hire_sam(empty_flat_yard()).open_tab("/imports")
     paste(tab, arrival_of_b)
     tab.set_network(:offline)
     tab.click("Record 1 move")
@@ -223,7 +224,7 @@ test "Cancel works again once Record has failed for certain" with scenarios, tes
 test "if a log may have been recorded, its check gives way to the past imports"
     with scenarios, test_tabs {
   play(() => {
-    tab = open_the_empty_gate().open_tab("/imports")
+    tab = hire_sam(empty_flat_yard()).open_tab("/imports")
     paste(tab, arrival_of_b)
     tab.set_network(:lost_reply(test_server.every_time))
     tab.click("Record 1 move")
@@ -235,7 +236,7 @@ test "if a log may have been recorded, its check gives way to the past imports"
 
 test "recording a log leaves any other in the box" with scenarios, test_tabs {
   play(() => {
-    tab = open_the_empty_gate().open_tab("/imports")
+    tab = hire_sam(empty_flat_yard()).open_tab("/imports")
     tab.type("Paste a log", log_of(usual_rows))
     choose_file(tab, "gate.csv", arrival_of_b)
     tab.click("Record 1 move")
@@ -249,7 +250,7 @@ test "a spreadsheet's file is read in any of its usual encodings" with scenarios
   for unit in "\u{feff}{log}é".to_utf16() { utf16.put_le16(unit) }
   bytes = each(concat(["\u{feff}{log}é"]), concat([log, [0xe9]]), utf16)
   play(() => {
-    sam = open_the_gate()
+    sam = hire_sam(flat_yard_with_a())
     tab = sam.open_tab("/imports")
     choose_file(tab, "gate.csv", bytes)
     tab.click("Record 4 moves")
@@ -267,7 +268,7 @@ fn january_visit_and(date: Str) -> Text {
 
 test "a log with the month first is refused" with scenarios, test_tabs {
   play(() => {
-    tab = open_the_empty_gate().open_tab("/imports")
+    tab = hire_sam(empty_flat_yard()).open_tab("/imports")
     for date in ["01/24/2027", "01/24/2027 2:35 PM"] {
       paste(tab, january_visit_and(date))
       expect tab.texts(css("main .alert")) == [
@@ -281,7 +282,7 @@ test "a date that's real in neither order is a problem for its row, and the rest
     with scenarios, test_tabs {
   date = each("02/30/2027", "31/02/2027")
   play(() => {
-    tab = open_the_empty_gate().open_tab("/imports")
+    tab = hire_sam(empty_flat_yard()).open_tab("/imports")
     paste(tab, january_visit_and(date))
     expect table_rows(tab, "Rows") == [
       "2 | {box_a} | IN | 1 Feb 2027 01/02/2027 | MER | 20 | New",
@@ -296,7 +297,7 @@ test "a date that's real in neither order is a problem for its row, and the rest
 
 test "a log that's refused whole says why" with scenarios, test_tabs {
   play(() => {
-    tab = open_the_gate().open_tab("/imports")
+    tab = hire_sam(flat_yard_with_a()).open_tab("/imports")
     paste(tab, "Container,Move,Line,Type")
     expect tab.is_visible("That log has no Date column.")
     choose_file(tab, "short.csv", "Container,Move,Date,Type")

@@ -1,32 +1,16 @@
 // These start on 1 March, most of them with container A in the yard since 20 February as MER-0001.
 import tasks
 import server/scenarios { TestClient, kill, start }
-import ../share/helpers { flat, on }
+import ../share/helpers { on }
 import ./estimates
-import ./gate { open_the_flat_yard }
 import ./gate_log { log_of, log_with_notes }
-import ./helpers/accounts { invited, signed_in }
+import ./helpers/accounts { hire_sam, invited }
 import ./helpers/boxes { box_a, box_b, box_c, box_d, box_e }
-import ./helpers/staff_work {
-  add_line, correct_stay, details_of, draft_and_publish, record_stay, stays_listed, void_stay,
-}
+import ./helpers/staff_work { correct_stay, details_of, record_stay, stays_listed, void_stay }
+import ./helpers/yards { empty_flat_yard, flat_yard_with_a }
 import ./lines
 import ./main { play }
 import ./past_imports
-
-// Returns Sam, who is one of the staff.
-pub fn open_the_gate() -> TestClient {
-  add_line(open_the_flat_yard(), "KES")
-  invited("sam", :staff).0
-}
-
-// The same, without container A.
-pub fn open_the_empty_gate() -> TestClient {
-  director = signed_in("director")
-  draft_and_publish(director, flat("2027-01-01", :keep, 10))
-  for code in ["MER", "KES"] { add_line(director, code) }
-  invited("sam", :staff).0
-}
 
 // A leaves, B comes and goes, and C arrives. The last row is known.
 pub const usual_rows: List<Text> = [
@@ -78,7 +62,7 @@ fn effects(found: Check) -> List<Text> {
 
 test "a check says which moves are new, and what they'd do to each line's charges" with scenarios {
   play(() => {
-    sam = open_the_gate()
+    sam = hire_sam(flat_yard_with_a())
     expect outcomes(sam, usual_rows) == "new new new new known"
     expect effects(checked(sam, usual_rows))
       == ["KES 1 in, 1 out, 60.00, 60.00", "MER 1 in, 1 out, -30.00, -20.00"]
@@ -87,7 +71,7 @@ test "a check says which moves are new, and what they'd do to each line's charge
 
 test "the rules for stays apply to a container after all of its moves" with scenarios {
   play(() => {
-    sam = open_the_gate()
+    sam = hire_sam(flat_yard_with_a())
     expect outcomes(sam, returning_rows) == "new new new new new new new"
     expect notes(sam, returning_rows[6..])
       == ["2 problem: It's already recorded in the yard then, as MER-0001."]
@@ -96,7 +80,7 @@ test "the rules for stays apply to a container after all of its moves" with scen
 
 test "rows with the same five values are one move, however they're written" with scenarios {
   play(() => {
-    found = checked(open_the_gate(), [
+    found = checked(hire_sam(flat_yard_with_a()), [
       "{box_b},IN,2027-02-18 09:00,KES,RF",
       "mscu 663987-0,in,18/02/2027 17:00,kes,reefer",
       "{box_c},UP,2027-02-18,KES,RF",
@@ -109,7 +93,7 @@ test "rows with the same five values are one move, however they're written" with
 
 test "a container with a problem is left out whole, and the others go ahead" with scenarios {
   play(() => {
-    sam = open_the_gate()
+    sam = hire_sam(flat_yard_with_a())
     expect notes(sam, mistaken_rows) == [
       "2 problem: It has no stay to end with line KES and type 20 ft dry.",
       "3 left_out: Its container has a problem in row 4.",
@@ -127,7 +111,7 @@ test "a container with a problem is left out whole, and the others go ahead" wit
 
 test "a container can't leave before it arrives, or arrive twice without leaving" with scenarios {
   play(() => {
-    expect notes(open_the_gate(), [
+    expect notes(hire_sam(flat_yard_with_a()), [
       "{box_a},OUT,2027-02-19,MER,20",
       "{box_a},OUT,2027-02-21,MER,20",
       "{box_b},IN,2027-02-01,MER,20",
@@ -147,7 +131,7 @@ test "a container can't leave before it arrives, or arrive twice without leaving
 test "a log of 1 MB is checked, even if it's far larger as it's sent" with scenarios {
   play(() => {
     log = log_of(["{box_b},IN,2027-02-18,KES,RF,"]).pad_end(1_000_000, '\u{1}')
-    expect open_the_gate().send(Server.imports.check(log)).rows.size == 1
+    expect hire_sam(flat_yard_with_a()).send(Server.imports.check(log)).rows.size == 1
   })
 }
 
@@ -184,7 +168,7 @@ test "a log records the same stays, whatever its order and its form" with scenar
     "\u{feff}Type,Remark,Date,Container,Line,Move\r\n{from_sheet.join("")}",
   )
   play(() => {
-    sam = open_the_gate()
+    sam = hire_sam(flat_yard_with_a())
     _ = sam.send(recording(sam, log))
     expect stays_listed(sam) == usual_yard
   })
@@ -194,11 +178,11 @@ fn departures_noted(notes: [Text]) -> List<Text> {
   List.filled_by(3, i => "{[box_a, box_b, box_c][i]},OUT,2027-02-24,MER,20,{notes[i]}")
 }
 
-// A, B and C have been in the yard since 20 February.
-fn open_the_gate_for_three() -> TestClient {
-  sam = open_the_gate()
-  _ = record_stay(sam, "MER", "{box_b},{box_c}", :dry_20, "2027-02-20")
-  sam
+// A, B and C have been in the yard since 20 February. Returns the director.
+fn flat_yard_with_three() -> TestClient {
+  director = flat_yard_with_a()
+  _ = record_stay(director, "MER", "{box_b},{box_c}", :dry_20, "2027-02-20")
+  director
 }
 
 test "a log whose stray quotes join two moves is refused, and can't be recorded" with scenarios {
@@ -212,7 +196,7 @@ test "a log whose stray quotes join two moves is refused, and can't be recorded"
   )
   why: Text = "Quotes join several lines into row {row}, which could hide a move. Look for a stray quote (\") there."
   play(() => {
-    sam = open_the_gate_for_three()
+    sam = hire_sam(flat_yard_with_three())
     expect sam.send(Server.imports.check(log)) fails e and e.message == why
     shown = checked(sam, departures_noted(["", "", ""])[..2]).new_moves
     expect sam.send(Server.imports.record(log, none, Seen.of(shown))) fails e and e.message == why
@@ -228,7 +212,7 @@ test "a log is recorded with one stray quote, or with a note of two lines" with 
     )
   )
   play(() => {
-    sam = open_the_gate_for_three()
+    sam = hire_sam(flat_yard_with_three())
     found = sam.send(Server.imports.check(log))
     expect found.rows.map(row => "{row.position} {row.outcome.name}") == ["2 new", "3 new", "4 new"]
     expect effects(found) == ["MER 0 in, 3 out, -150.00, -120.00"]
@@ -240,7 +224,7 @@ test "a log is recorded with one stray quote, or with a note of two lines" with 
 test "a departure ends the earliest stay that fits, and a repeated row is recorded once"
     with scenarios {
   play(() => {
-    sam = open_the_gate()
+    sam = hire_sam(flat_yard_with_a())
     expect checked(sam, returning_rows).new_moves.size == 6
     _ = import_rows(sam, returning_rows)
     expect stays_listed(sam) == [
@@ -258,7 +242,7 @@ test "a departure ends the earliest stay that fits, and a repeated row is record
 
 test "a second identical departure in one day is left to be recorded by hand" with scenarios {
   play(() => {
-    sam = open_the_gate()
+    sam = hire_sam(flat_yard_with_a())
     _ = import_rows(sam, [
       "{box_a},OUT,2027-02-27 08:00,MER,20",
       "{box_a},IN,2027-02-27 12:00,MER,20",
@@ -270,7 +254,7 @@ test "a second identical departure in one day is left to be recorded by hand" wi
 
 test "new stays get references by date, and then by container number" with scenarios {
   play(() => {
-    sam = open_the_gate()
+    sam = hire_sam(flat_yard_with_a())
     _ = import_rows(sam, [
       "{box_b},IN,2027-03-01,MER,20",
       "{box_d},IN,2027-02-28,MER,20",
@@ -283,7 +267,7 @@ test "new stays get references by date, and then by container number" with scena
 
 test "no move is imported twice, even once staff have corrected or voided it away" with scenarios {
   play(() => {
-    sam = open_the_gate()
+    sam = hire_sam(flat_yard_with_a())
     _ = import_rows(sam, usual_rows)
     expect outcomes(sam, usual_rows) == "known known known known known"
     expect import_rows(sam, usual_rows) fails e
@@ -308,7 +292,7 @@ pub const overruled_departure: Text = "{box_a},OUT,2027-02-05,MER,20"
 
 // A's arrival is typed as 2 February, a log ends that stay on the 5th, and staff void it.
 pub fn void_a_mistyped_stay() -> TestClient {
-  sam = open_the_empty_gate()
+  sam = hire_sam(empty_flat_yard())
   reference = record_stay(sam, "MER", box_a, :dry_20, "2027-02-02")
   _ = import_rows(sam, [overruled_departure])
   void_stay(sam, reference)
@@ -354,7 +338,7 @@ test "an overruled departure only stops an arrival that it could have ended" wit
 
 test "other work at the gate doesn't stop an import" with scenarios {
   play(() => {
-    sam = open_the_gate()
+    sam = hire_sam(flat_yard_with_a())
     importing = recording(sam, log_of(usual_rows))
     _ = record_stay(sam, "MER", box_e, :dry_20, "2027-03-01")
     _ = sam.send(importing)
@@ -365,7 +349,7 @@ test "other work at the gate doesn't stop an import" with scenarios {
 
 test "an import keeps a correction that was made to an arrival since the check" with scenarios {
   play(() => {
-    sam = open_the_gate()
+    sam = hire_sam(flat_yard_with_a())
     importing = recording(sam, log_of(usual_rows[1..2]))
     correct_stay(sam, "MER-0001", was => Details { ..was, arrived: on("2027-02-19") })
     _ = sam.send(importing)
@@ -378,7 +362,7 @@ type Meanwhile = departed | replaced | line_added
 test "nothing is recorded if there are fewer new moves than were shown, or more, or others"
     with scenarios {
   play(() => {
-    sam = open_the_gate()
+    sam = hire_sam(flat_yard_with_a())
     importing = recording(sam, log_of(usual_rows + ["{box_d},IN,2027-02-25,XYZ,20"]))
     match each(Meanwhile.departed, :replaced, :line_added) {
       :departed =>
@@ -398,7 +382,7 @@ test "nothing is recorded if there are fewer new moves than were shown, or more,
 
 test "when two people record the same log at once, it's saved once" with scenarios {
   play(() => {
-    clerks = [open_the_gate(), invited("tia", :staff).0]
+    clerks = [hire_sam(flat_yard_with_a()), invited("tia", :staff).0]
     importing = recording(clerks[0], log_of(usual_rows))
     simulate(only: [], () => {
       replies = tasks.map_index(2, i => clerks[i].post_call(importing))
@@ -412,7 +396,7 @@ test "when two people record the same log at once, it's saved once" with scenari
 
 test "an import is saved whole and once, even if the server crashes" with scenarios {
   play(() => {
-    sam = open_the_gate()
+    sam = hire_sam(flat_yard_with_a())
     importing = recording(sam, log_of(usual_rows))
     same_call = sam.with_header("idempotency-key", "first-log")
     _ = simulate(() => same_call.post_call(importing))

@@ -1,16 +1,16 @@
 import test_tabs { css }
 import server/scenarios
 import ../share/helpers { edition }
-import ./containers { fill_the_yard }
 import ./helpers/accounts { invited }
 import ./helpers/boxes { box_a, box_b, box_c, box_e }
 import ./helpers/screens { figures, table_rows }
 import ./helpers/staff_work { draft_and_publish, record_stay }
+import ./helpers/yards { busy_rising_yard }
 import ./main { play }
 
 test "staff see the whole yard's totals, and each line's" with scenarios, test_tabs {
   play(() => {
-    director = fill_the_yard()
+    director = busy_rising_yard()
     _ = record_stay(director, "KES", box_b, :dry_20, "2027-02-26", "2027-03-01")
     tab = director.open_tab("/")
     expect figures(tab) == [
@@ -33,7 +33,7 @@ test "staff see the whole yard's totals, and each line's" with scenarios, test_t
 test "a line sees its own totals, and is warned of an edition that's coming"
     with scenarios, test_tabs {
   play(() => {
-    draft_and_publish(fill_the_yard(), edition("Next", "2027-03-02", :switch, 3, 15))
+    draft_and_publish(busy_rising_yard(), edition("Next", "2027-03-02", :switch, 3, 15))
     tab = invited("kim", line: "KES").0.open_tab("/")
     expect figures(tab)[2] == "Their charges so far | S$60.00 | Since each arrived"
     expect tab.has_text(css(".alert"), "Edition 2 starts on 2 Mar 2027.")

@@ -5,13 +5,12 @@ import ../share/helpers { on }
 import ../share/money { Sgd }
 import ./estimates
 import ./gate_log { log_of }
-import ./helpers/accounts { invited, signed_in }
+import ./helpers/accounts { hire_sam, invited, signed_in }
 import ./helpers/boxes { box_a, box_b, box_c }
 import ./helpers/screens { table_rows }
 import ./helpers/staff_work { correct_stay, stays_listed, void_stay }
-import ./imports {
-  import_rows, open_the_gate, outcomes, recording, returning_rows, usual_rows, usual_yard,
-}
+import ./helpers/yards { flat_yard_with_a }
+import ./imports { import_rows, outcomes, recording, returning_rows, usual_rows, usual_yard }
 import ./main { play }
 import ./statements
 
@@ -27,7 +26,7 @@ fn february(staff: TestClient, line: Text) -> Sgd {
 
 test "an undo puts the charges back, once, and its moves can be imported again" with scenarios {
   play(() => {
-    sam = open_the_gate()
+    sam = hire_sam(flat_yard_with_a())
     id = import_rows(sam, usual_rows)
     kill()
     start([])
@@ -52,7 +51,7 @@ test "an undo puts the charges back, once, and its moves can be imported again" 
 
 test "an undo leaves alone a stay that has been voided, whose move stays overruled" with scenarios {
   play(() => {
-    sam = open_the_gate()
+    sam = hire_sam(flat_yard_with_a())
     id = import_rows(sam, usual_rows)
     correct_stay(sam, "MER-0002", was => Details { ..was, kind: :reefer })
     void_stay(sam, "MER-0002")
@@ -65,7 +64,7 @@ test "an undo leaves alone a stay that has been voided, whose move stays overrul
 test "a container's return doesn't stop the undo of the import that brought it back"
     with scenarios {
   play(() => {
-    sam = open_the_gate()
+    sam = hire_sam(flat_yard_with_a())
     sam.send(undoing(import_rows(sam, returning_rows)))
     expect stays_listed(sam) == first_yard
   })
@@ -73,7 +72,7 @@ test "a container's return doesn't stop the undo of the import that brought it b
 
 test "an undo is refused whole, and names each stay that has changed" with scenarios {
   play(() => {
-    sam = open_the_gate()
+    sam = hire_sam(flat_yard_with_a())
     id = import_rows(sam, usual_rows)
     correct_stay(sam, "MER-0002", was => Details { ..was, kind: :reefer })
     expect sam.send(undoing(id)) fails e
@@ -93,7 +92,7 @@ test "an import that a later one builds on can be undone once that one is" with 
     ("{box_c},OUT,2027-03-01,MER,40", "Changed since the import: MER-0002."),
   )
   play(() => {
-    sam = open_the_gate()
+    sam = hire_sam(flat_yard_with_a())
     (first, second) = (import_rows(sam, usual_rows), import_rows(sam, [row]))
     before = stays_listed(sam)
     expect sam.send(undoing(first)) fails e and e.message == "Nothing was undone. {why}"
@@ -106,7 +105,7 @@ test "an import that a later one builds on can be undone once that one is" with 
 
 test "a stay isn't reopened while the clock is set back to before its arrival" with scenarios {
   play(() => {
-    id = import_rows(open_the_gate(), usual_rows)
+    id = import_rows(hire_sam(flat_yard_with_a()), usual_rows)
     move_clock(-240h)
     expect signed_in("sam").send(undoing(id)) fails e
       and e.message == "Nothing was undone. The server's clock is behind the arrival of MER-0001."
@@ -115,7 +114,7 @@ test "a stay isn't reopened while the clock is set back to before its arrival" w
 
 test "when two people undo an import at once, it's undone once" with scenarios {
   play(() => {
-    clerks = [open_the_gate(), invited("tia", :staff).0]
+    clerks = [hire_sam(flat_yard_with_a()), invited("tia", :staff).0]
     id = import_rows(clerks[0], usual_rows)
     simulate(only: [], () => {
       replies = tasks.map_index(2, i => clerks[i].post_call(undoing(id)))
@@ -129,7 +128,8 @@ test "when two people undo an import at once, it's undone once" with scenarios {
 test "a line reads who imported a move and who undid it, and nothing else of an import"
     with scenarios {
   play(() => {
-    (sam, (tia, _), (ann, _)) = (open_the_gate(), invited("tia", :staff), invited("ann"))
+    (sam, (tia, _), (ann, _)) =
+      (hire_sam(flat_yard_with_a()), invited("tia", :staff), invited("ann"))
     importing = recording(sam, log_of(usual_rows))
     expect ann.send(Server.imports.check(log_of(usual_rows))) fails e and e.kind is :forbidden
     expect ann.send(importing) fails e and e.kind is :forbidden
@@ -153,7 +153,7 @@ test "a line reads who imported a move and who undid it, and nothing else of an 
 
 test "staff look through an import's moves, and undo it" with scenarios, test_tabs {
   play(() => {
-    (sam, tab) = (open_the_gate(), signed_in("director").open_tab("/"))
+    (sam, tab) = (hire_sam(flat_yard_with_a()), signed_in("director").open_tab("/"))
     tab.click("Gate log")
     expect tab.is_visible("No log has been imported yet.")
     _ = import_rows(sam, usual_rows[..2] + usual_rows[3..])

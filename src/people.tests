@@ -1,10 +1,10 @@
 import test_tabs
 import server/scenarios { anonymous, checkpoint, wait }
-import ./containers { fill_the_yard }
 import ./drafts
 import ./estimates
 import ./helpers/accounts { id_of, invited, mailed_code, signed_in }
 import ./helpers/staff_work { add_line }
+import ./helpers/yards { busy_rising_yard }
 import ./main { play }
 import ./people
 import ./reset
@@ -81,7 +81,7 @@ test "staff can move a customer to another line, but can't promote them" with sc
 
 test "someone who is moved or demoted at once loses sight of what they could see" with scenarios {
   play(() => {
-    (director, role) = (fill_the_yard(), each(Role.customer, :staff))
+    (director, role) = (busy_rising_yard(), each(Role.customer, :staff))
     (ann, ann_id) = invited("ann", role)
     expect ann.send(Server.estimates.for_stay("MER-0001", none)) succeeds
 

@@ -1,7 +1,7 @@
 import test_tabs { css }
 import server/scenarios
-import ./editions { open_the_book }
 import ./helpers/accounts { invited, signed_in }
+import ./helpers/yards { rising_book_only }
 import ./main { play }
 
 test "a director fills an empty terminal with sample data" with scenarios, test_tabs {
@@ -17,7 +17,7 @@ test "staff can't load the sample data, and nobody can add it to real data" with
   play(() => {
     expect invited("sam", :staff).0.send(Server.sample.load()) fails e
       and e.message == "Only a director can load the sample data."
-    expect open_the_book().send(Server.sample.load()) fails e
+    expect rising_book_only().send(Server.sample.load()) fails e
       and e.message.contains("only be loaded before")
   })
 }

@@ -1,16 +1,16 @@
 import test_tabs
 import server/scenarios { wait }
 import ../share/helpers { edition }
-import ./containers { fill_the_yard }
 import ./helpers/accounts { invited }
 import ./helpers/boxes { box_a, box_c, box_e }
 import ./helpers/screens { figures, table_rows }
 import ./helpers/staff_work { draft_and_publish }
+import ./helpers/yards { busy_rising_yard }
 import ./main { play }
 
 test "a line's statement has just the days that fall in its month" with scenarios, test_tabs {
   play(() => {
-    _ = fill_the_yard()
+    _ = busy_rising_yard()
     tab = invited("ann").0.open_tab("/statement")
     expect figures(tab)[0] == "Total | S$40.00 | 1 day charged, 1 free"
     tab.type("Month", "2027-01")
@@ -31,7 +31,7 @@ test "a line's statement has just the days that fall in its month" with scenario
 
 test "a statement is split by edition, and its spreadsheet agrees" with scenarios, test_tabs {
   play(() => {
-    director = fill_the_yard()
+    director = busy_rising_yard()
     draft_and_publish(director, edition("Next", "2027-03-02", :switch, 3, 12.25))
     wait(7h)
     tab = director.open_tab("/statement?line=MER")
@@ -51,7 +51,7 @@ test "a statement is split by edition, and its spreadsheet agrees" with scenario
 
 test "a line can't get another's statement, or tell that it exists" with scenarios {
   play(() => {
-    (_, (ann, _)) = (fill_the_yard(), invited("ann"))
+    (_, (ann, _)) = (busy_rising_yard(), invited("ann"))
     expect ann.send(Server.statements.for_month(each("KES", "XYZ"), none)) fails e
       and e.message == "There's no such shipping line."
   })

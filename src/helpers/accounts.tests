@@ -26,7 +26,14 @@ pub fn sign_in_by_form(tab: BrowserTab, name: Str, password: Str) {
 // Returns someone whom the director has invited, and their account's id. A customer's line is added
 // if it isn't there yet.
 pub fn invited(name: Str, role: Role = :customer, line: Str = "MER") -> (TestClient, Text) {
-  (director, since) = (signed_in("director"), checkpoint())
+  invited_by(signed_in("director"), name, role, line)
+}
+
+// Returns Sam, who is one of the staff.
+pub fn hire_sam(director: TestClient) -> TestClient { invited_by(director, "sam", :staff, "MER").0 }
+
+fn invited_by(director: TestClient, name: Str, role: Role, line: Str) -> (TestClient, Text) {
+  since = checkpoint()
   if role is :customer { add_line(director, line) }
   director.send(Server.people.invite(name, "{name}@example.com", role, Text(line)))
   anonymous().send(Server.reset.set_password(mailed_code(name, since), "a-password"))
