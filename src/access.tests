@@ -11,15 +11,15 @@ import ./drafts
 import ./editions { Publication }
 import ./estimates
 import ./gate
-import ./gate_log { log_of }
 import ./helpers/accounts { invited, signed_in }
 import ./helpers/boxes { box_a, box_b, box_c, box_d, box_e }
+import ./helpers/logs { import_rows, log_of, recording, undoing }
 import ./helpers/staff_work { draft_and_publish, publishing, record_stay }
 import ./helpers/yards { busy_rising_yard, empty_rising_yard }
 import ./impact
-import ./imports { import_rows, recording }
+import ./imports
 import ./main { play }
-import ./past_imports { undoing }
+import ./past_imports
 import ./people
 import ./sample
 import ./statements

@@ -5,12 +5,11 @@ import test_tabs { BrowserTab, css }
 import server/scenarios { wait }
 import ../share/helpers { flat }
 import ./drafts
-import ./gate_log { log_of }
 import ./helpers/accounts { hire_sam }
 import ./helpers/boxes { Gap, box_a, box_b, spelled }
+import ./helpers/logs { import_rows, log_of }
 import ./helpers/screens { table_rows }
 import ./helpers/yards { empty_flat_yard }
-import ./imports { import_rows }
 import ./main { play }
 
 table Screen | label: Str {

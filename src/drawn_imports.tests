@@ -5,14 +5,14 @@ import time
 import server/scenarios { TestClient }
 import ../share/helpers { on, opening_edition }
 import ./drawn_yards { Pick, expect_estimates, expect_statements, is_accepted, line_codes, numbers }
-import ./gate_log { log_of }
 import ./helpers/accounts { invited }
+import ./helpers/logs { log_of, undoing }
 import ./helpers/yards { empty_rising_yard }
 import ./imports { Check }
 import ./log_check { Outcome }
 import ./main { play }
 import ./moves { Move }
-import ./past_imports { undoing }
+import ./past_imports
 import ./plain_imports { PlainGate, charged_through, moves_beyond, moves_in }
 import ./plain_yard { PlainYard, plus }
 import ./statements { Statement }

@@ -9,9 +9,9 @@ import ../share/tariff { FreeDays, Schedule, Step, Tariff }
 import ./drafts
 import ./editions
 import ./gate
-import ./gate_log { log_of }
 import ./helpers/accounts { invited, signed_in }
 import ./helpers/boxes { box_a, box_b, box_c, box_d }
+import ./helpers/logs { log_of }
 import ./helpers/screens { figures, table_rows }
 import ./helpers/staff_work { draft_and_publish, record_stay, stays_listed }
 import ./helpers/yards { empty_flat_yard }

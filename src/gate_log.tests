@@ -1,9 +1,6 @@
 import ../share/helpers { on }
 import ./helpers/boxes { box_a }
-
-pub fn log_of(rows: [Text]) -> Text { "Container,Move,Date,Line,Type\n{rows.join("\n")}" }
-
-pub fn log_with_notes(rows: [Text]) -> Text { log_of(rows).replace("Type\n", "Type,Note\n") }
+import ./helpers/logs { log_of }
 
 fn reading(row: Str) -> Reading { copy read(log_of([row]))[0].reading }
 

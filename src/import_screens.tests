@@ -2,15 +2,15 @@ import test_server { NetworkMode }
 import test_tabs { BrowserTab, css }
 import server/scenarios
 import ../share/helpers { on }
-import ./gate_log { log_of }
 import ./helpers/accounts { hire_sam }
 import ./helpers/boxes { box_a, box_b, box_c, box_e }
+import ./helpers/logs {
+  log_of, mistaken_rows, overruled_departure, returning_rows, usual_rows, usual_yard,
+  void_a_mistyped_stay,
+}
 import ./helpers/screens { table_rows }
 import ./helpers/staff_work { correct_stay, record_stay, stays_listed }
 import ./helpers/yards { empty_flat_yard, flat_yard_with_a }
-import ./imports {
-  mistaken_rows, overruled_departure, returning_rows, usual_rows, usual_yard, void_a_mistyped_stay,
-}
 import ./main { play }
 import ./stay { Details }
 

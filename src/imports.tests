@@ -3,52 +3,17 @@ import tasks
 import server/scenarios { TestClient, kill, start }
 import ../share/helpers { on }
 import ./estimates
-import ./gate_log { log_of, log_with_notes }
 import ./helpers/accounts { hire_sam, invited }
 import ./helpers/boxes { box_a, box_b, box_c, box_d, box_e }
+import ./helpers/logs {
+  checked, import_rows, log_of, log_with_notes, mistaken_rows, outcomes, overruled_departure,
+  recording, returning_rows, usual_rows, usual_yard, void_a_mistyped_stay,
+}
 import ./helpers/staff_work { correct_stay, details_of, record_stay, stays_listed, void_stay }
-import ./helpers/yards { empty_flat_yard, flat_yard_with_a }
+import ./helpers/yards { flat_yard_with_a }
 import ./lines
 import ./main { play }
 import ./past_imports
-
-// A leaves, B comes and goes, and C arrives. The last row is known.
-pub const usual_rows: List<Text> = [
-  "{box_b},OUT,2027-02-28,KES,RF",
-  "{box_a},OUT,26/02/2027 23:50,MER,20",
-  "{box_c},IN,01/03/2027,MER,40",
-  "{box_b},IN,2027-02-18,KES,Reefer",
-  "{box_a},IN,2027-02-20,MER,20",
-]
-
-// A has a stay before MER-0001 and one after it, and B visits for a day.
-pub const returning_rows: List<Text> = [
-  "{box_a},IN,2027-02-27,KES,20",
-  "{box_a},OUT,2027-02-27,MER,20",
-  "{box_b},OUT,2027-02-27,MER,20",
-  "{box_b},IN,2027-02-27,MER,20",
-  "{box_b},IN,2027-02-27,MER,20",
-  "{box_a},OUT,2027-02-10,KES,20",
-  "{box_a},IN,2027-02-01,KES,20",
-]
-
-pub const mistaken_rows: List<Text> = [
-  "{box_a},OUT,2027-02-26,KES,20",
-  "{box_b},IN,2027-02-20,MER,20",
-  "{box_b},OUT,2027-03-02,MER,20",
-  "{box_c},IN,2026-12-31,MER,20",
-  "{box_d},IN,2027-02-25,XYZ,20",
-  "CSQU3054384,IN,2027-02-25,MER,20",
-  "{box_e},IN,2027-02-24,MER,DG",
-]
-
-fn checked(staff: TestClient, rows: [Text]) -> Check {
-  staff.send(Server.imports.check(log_of(rows)))
-}
-
-pub fn outcomes(staff: TestClient, rows: [Text]) -> Text {
-  checked(staff, rows).rows.map(row => Text(row.outcome.name)).join(" ")
-}
 
 fn notes(staff: TestClient, rows: [Text]) -> List<Text> {
   checked(staff, rows).rows.map(row => "{row.position} {row.outcome.name}: {row.note}")
@@ -136,23 +101,6 @@ test "a log of 1 MB is checked, even if it's far larger as it's sent" with scena
 }
 
 // ## Recording
-
-// Checks a log, and returns the call that records what the check showed.
-pub fn recording(staff: TestClient, log: Str) -> calls.ExportCall<Text> {
-  shown = staff.send(Server.imports.check(log)).new_moves
-  Server.imports.record(log, "gate.csv", Seen.of(shown))
-}
-
-// Returns the import's id.
-pub fn import_rows(staff: TestClient, rows: [Text]) -> Text {
-  staff.send(recording(staff, log_of(rows)))
-}
-
-pub const usual_yard: List<Text> = [
-  "KES-0001 {box_b} departed 60.00",
-  "MER-0001 {box_a} departed 20.00",
-  "MER-0002 {box_c} in_yard 0.00",
-]
 
 test "a log records the same stays, whatever its order and its form" with scenarios {
   from_sheet = usual_rows.map(row => {
@@ -286,17 +234,6 @@ test "no move is imported twice, even once staff have corrected or voided it awa
     expect stays_listed(sam)[1..]
       == ["KES-0002 {box_c} in_yard 0.00", "MER-0001 {box_a} in_yard 50.00"]
   })
-}
-
-pub const overruled_departure: Text = "{box_a},OUT,2027-02-05,MER,20"
-
-// A's arrival is typed as 2 February, a log ends that stay on the 5th, and staff void it.
-pub fn void_a_mistyped_stay() -> TestClient {
-  sam = hire_sam(empty_flat_yard())
-  reference = record_stay(sam, "MER", box_a, :dry_20, "2027-02-02")
-  _ = import_rows(sam, [overruled_departure])
-  void_stay(sam, reference)
-  sam
 }
 
 test "an arrival whose departure is overruled is left to be recorded by hand" with scenarios {

@@ -4,19 +4,19 @@ import server/scenarios { TestClient, kill, move_clock, start }
 import ../share/helpers { on }
 import ../share/money { Sgd }
 import ./estimates
-import ./gate_log { log_of }
 import ./helpers/accounts { hire_sam, invited, signed_in }
 import ./helpers/boxes { box_a, box_b, box_c }
+import ./helpers/logs {
+  import_rows, log_of, outcomes, recording, returning_rows, undoing, usual_rows, usual_yard,
+}
 import ./helpers/screens { table_rows }
 import ./helpers/staff_work { correct_stay, stays_listed, void_stay }
 import ./helpers/yards { flat_yard_with_a }
-import ./imports { import_rows, outcomes, recording, returning_rows, usual_rows, usual_yard }
+import ./imports
 import ./main { play }
 import ./statements
 
 const first_yard: List<Text> = ["MER-0001 {box_a} in_yard 50.00"]
-
-pub fn undoing(id: Str) -> calls.ExportCall<()> { Server.past_imports.undo(id, "The wrong week") }
 
 fn february(staff: TestClient, line: Text) -> Sgd {
   statement =
