@@ -6,10 +6,10 @@ import ./container_number { read_all }
 import ./drafts
 import ./gate
 import ./helpers/accounts { invited, signed_in }
-import ./helpers/boxes { Gap, box_a, box_c, box_e, spelled }
+import ./helpers/boxes { Gap, box_a, box_b, box_c, box_e, spelled }
 import ./helpers/screens { table_rows }
 import ./helpers/staff_work { add_line, draft_and_publish, record_stay }
-import ./helpers/yards { busy_rising_yard, empty_rising_yard }
+import ./helpers/yards { busy_rising_yard, empty_flat_yard, empty_rising_yard }
 import ./lines
 import ./main { play }
 
@@ -32,6 +32,27 @@ test "staff see every line's containers, and can sort, filter and search"
     ] {
       tab.visit("/containers?{address}")
       expect tab.texts(css("a.container-number")).join(" ") == expected
+    }
+  })
+}
+
+test "departed containers are newest first, and sort by type, departure and days"
+    with scenarios, test_tabs {
+  play(() => {
+    director = empty_flat_yard()
+    _ = record_stay(director, "MER", box_a, :reefer, "2027-02-01", "2027-02-20")
+    _ = record_stay(director, "KES", box_b, :dry_40, "2027-02-10", "2027-02-12")
+    _ = record_stay(director, "MER", box_c, :dangerous, "2027-02-15", "2027-02-25")
+    tab = director.open_tab("/")
+    for (sort, expected) in [
+      ("", [box_c, box_b, box_a]),
+      ("kind", [box_b, box_a, box_c]),
+      ("departed", [box_b, box_a, box_c]),
+      ("day", [box_b, box_c, box_a]),
+      ("-day", [box_a, box_c, box_b]),
+    ] {
+      tab.visit("/containers?status=departed&sort={sort}")
+      expect tab.texts(css("a.container-number")).join(" ") == expected.join(" ")
     }
   })
 }

@@ -1,5 +1,5 @@
 import ../share/helpers { on }
-import ./helpers/boxes { box_a }
+import ./helpers/boxes { box_a, box_b }
 import ./helpers/logs { log_of }
 
 fn reading(row: Str) -> Reading { copy read(log_of([row]))[0].reading }
@@ -175,6 +175,16 @@ test "a log needs each heading once" {
     and e.message == "That log has more than one Date column."
   expect read(" \n") fails e and e.message == "That log is empty."
   expect read(log_of([])).is_empty()
+}
+
+test "a log is refused for its quotes, then for its headings, and then for having the month first" {
+  quoted: Text =
+    "Container,Move,Date,Line,Note\n{box_a},IN,01/24/2027,MER,\"\n{box_b},IN,2027-02-20,MER,\""
+  expect read(quoted) fails e and e.message.starts_with("Quotes join several lines into row 2,")
+  unquoted = quoted.replace("\"", "")
+  expect read(unquoted) fails e and e.message == "That log has no Type column."
+  expect read(unquoted.replace("Note", "Type")) fails e
+    and e.message.starts_with("Row 2 has the month first")
 }
 
 test "a log has up to 5,000 rows and 1 MB" {

@@ -3,9 +3,9 @@ import test_tabs { BrowserTab, css }
 import server/scenarios
 import ../share/helpers { on }
 import ./helpers/accounts { hire_sam }
-import ./helpers/boxes { box_a, box_b, box_c, box_e }
+import ./helpers/boxes { box_a, box_b, box_c, box_d, box_e }
 import ./helpers/logs {
-  log_of, mistaken_rows, overruled_departure, returning_rows, usual_rows, usual_yard,
+  log_of, mistaken_rows, outcomes, overruled_departure, returning_rows, usual_rows, usual_yard,
   void_a_mistyped_stay,
 }
 import ./helpers/screens { table_rows }
@@ -108,6 +108,49 @@ test "an arrival whose departure is overruled is in the download, with its reaso
     tab.click("Download 1 row to mend")
     expect tab.downloads()[0].text().lines()[1..] == [
       "{arrival},2,\"Its departure on 5 Feb 2027 is overruled, so it would be left in the yard. Record the stay by hand.\"",
+    ]
+  })
+}
+
+test "an arrival that would be left open and would overlap says to record the stay by hand"
+    with scenarios, test_tabs {
+  rows: List<Text> = [
+    "{box_a},IN,2027-02-01,MER,20",
+    overruled_departure,
+    "{box_a},IN,2027-02-20,KES,20",
+    "{box_a},OUT,2027-02-26,KES,20",
+  ]
+  play(() => {
+    sam = void_a_mistyped_stay()
+    _ = record_stay(sam, "KES", box_a, :dry_20, "2027-02-20")
+    expect outcomes(sam, rows) == "problem overruled known left_out"
+    tab = sam.open_tab("/imports")
+    paste(tab, log_of(rows))
+    tab.click("Download 2 rows to mend")
+    expect tab.downloads()[0].text().lines()[1..] == [
+      "{rows[0]},2,\"Its departure on 5 Feb 2027 is overruled, so it would be left in the yard. Record the stay by hand.\"",
+      "{rows[3]},5,Its container has a problem in row 2.",
+    ]
+  })
+}
+
+test "a row with several problems gives its first, and shows its date if that can be read"
+    with scenarios, test_tabs {
+  play(() => {
+    tab = hire_sam(empty_flat_yard()).open_tab("/imports")
+    paste(tab, log_of([
+      "{box_a},UP,soon,MER,45",
+      "{box_b},IN,soon,MER,45",
+      "{box_c},IN,2/3/2027,XYZ,45",
+      "{box_d},IN,2/3/2027,XYZ,20",
+      "{box_e},OUT,2/3/2027,MER,20",
+    ]))
+    expect table_rows(tab, "Rows") == [
+      "2 | {box_a} | UP | soon | MER | 45 | Problem “UP” isn't IN or OUT.",
+      "3 | {box_b} | IN | soon | MER | 45 | Problem “soon” isn't a date like 2027-02-20 or 20/02/2027.",
+      "4 | {box_c} | IN | 2 Mar 2027 2/3/2027 | XYZ | 45 | Problem “45” isn't 20, 40, RF or DG.",
+      "5 | {box_d} | IN | 2 Mar 2027 2/3/2027 | XYZ | 20 | Problem No shipping line has the code “XYZ”.",
+      "6 | {box_e} | OUT | 2 Mar 2027 2/3/2027 | MER | 20 | Problem That day hasn't come yet. Today is 1 Mar 2027 in Singapore.",
     ]
   })
 }

@@ -11,7 +11,7 @@ import ./helpers/logs {
 }
 import ./helpers/screens { table_rows }
 import ./helpers/staff_work { correct_stay, stays_listed, void_stay }
-import ./helpers/yards { flat_yard_with_a }
+import ./helpers/yards { empty_flat_yard, flat_yard_with_a }
 import ./imports
 import ./main { play }
 import ./statements
@@ -58,6 +58,23 @@ test "an undo leaves alone a stay that has been voided, whose move stays overrul
     sam.send(undoing(id))
     expect stays_listed(sam) == first_yard
     expect outcomes(sam, usual_rows) == "new new overruled new known"
+  })
+}
+
+test "an undo takes back a move that a later log also had, until that's imported again"
+    with scenarios {
+  departure: Text = "{box_a},OUT,2027-02-05,MER,20"
+  later_rows: List<Text> = [departure, "{box_b},IN,2027-02-20,MER,20"]
+  play(() => {
+    sam = hire_sam(empty_flat_yard())
+    _ = import_rows(sam, ["{box_a},IN,2027-02-01,MER,20"])
+    second = import_rows(sam, [departure])
+    _ = import_rows(sam, later_rows)
+    sam.send(undoing(second))
+    expect stays_listed(sam)
+      == ["MER-0001 {box_a} in_yard 240.00", "MER-0002 {box_b} in_yard 50.00"]
+    _ = import_rows(sam, later_rows)
+    expect stays_listed(sam) == ["MER-0001 {box_a} departed 0.00", "MER-0002 {box_b} in_yard 50.00"]
   })
 }
 
