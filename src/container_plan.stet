@@ -140,7 +140,7 @@ fn Plan.find_left_open(edit self, overruled: [Move]) {
     invariant every planned in @stays[..done] { @blames_if_awaiting(planned, overruled) }
 
     Details { kind, arrived, departed } = begun.details
-    if begun.ends is not none or departed is not none { continue }
+    if not begun.is_new() or departed is not none { continue }
     skipped = overruled
         .filter(it => {
           it.direction is :departure
@@ -166,7 +166,7 @@ fn Plan.find_overlaps(edit self, ended: List<ImportedStay>) {
 
   stays = ended + @stays
   for begun in stays {
-    if begun.ends is not none { continue }
+    if not begun.is_new() { continue }
     other =
       stays.first_where(it => it.details.overlaps(begun.details) and it != begun) else continue
     @blame(begun.move(:arrival, begun.details.arrived), match other.ends {

@@ -117,7 +117,7 @@ fn sort(edit rows: List<Container>, order: data_table.Sort) {
     "number" => rows.sort_by(row => row.number[..])
     "line" => rows.sort_by(row => row.line_name[..])
     "kind" => rows.sort_by(row => Int(row.details.kind))
-    "departed" => rows.sort_by(row => row.details.ends())
+    "departed" => rows.sort_by(row => row.details.end_date())
     "day" => rows.sort_by(row => row.day)
     "rate" => rows.sort_by(row => row.rate)
     "charged" => rows.sort_by(row => row.charged)

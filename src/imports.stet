@@ -82,7 +82,7 @@ export mutation record(
     file_name,
     user_id: tx.user_id,
     at: tx.now,
-    arrivals: stays.count(it => it.ends is none),
+    arrivals: stays.count(it => it.is_new()),
     departures: stays.count(it => it.details.departed is not none),
   }))
 
@@ -140,10 +140,10 @@ fn save_stay(staff: Staff, edit db: State, tx: Tx, id: Text, planned: ImportedSt
   }
 
   // The line reads this, so it mustn't name the log.
-  what = if ends is none {
+  what = if planned.is_new() {
     gate.arrival_in_words(details)
   } else {
-    "Left on {written(details.ends())}"
+    "Left on {written(details.end_date())}"
   }
 
   gate.save(edit db, tx, changed, "{what}, imported from the gate's log")
@@ -155,7 +155,7 @@ fn line_changes(db: State, stays: [ImportedStay], today: Date) -> List<LineChang
   for planned in stays {
     code = planned.line
     edit line = lines.get_or_insert(code, LineChange { code, name: db.line_name(code) })
-    if planned.ends is none { line.arrivals += 1 }
+    if planned.is_new() { line.arrivals += 1 }
     if planned.details.departed is not none { line.departures += 1 }
     line.change += change_through(today, db.book, planned)
     line.earlier += change_through(last_month_ended, db.book, planned)
@@ -177,6 +177,6 @@ fn change_through(last: Date, book: PriceBook, planned: ImportedStay) -> Sgd {
     == total(after.charges(book, last)) - total(planned.taken_from(after).charges(book, last))
 
   Details { kind, arrived, .. } = planned.details
-  without: Sgd = if planned.ends is none { 0 } else { total(book.charges(kind, arrived, last)) }
-  total(book.charges(kind, arrived, min(last, planned.details.ends()))) - without
+  without: Sgd = if planned.is_new() { 0 } else { total(book.charges(kind, arrived, last)) }
+  total(book.charges(kind, arrived, min(last, planned.details.end_date()))) - without
 }

@@ -25,9 +25,12 @@ pub fn Move.is_in(self, saved: Stay) -> Bool {
   is_that_day and kind == @kind and saved.line == @line and saved.number == @number
 }
 
-// A stay as an import leaves it. If the stay was saved already, `ends` is its reference, and the
-// import adds only its departure.
+// A stay as an import leaves it. Either the import begins a new one, or `ends` is the reference of
+// a saved stay, to which it adds only the departure.
 pub data ImportedStay { number: ContainerNumber, line: Text, details: Details, ends: Text? }
+
+// Claims and spec functions read `ends` themselves, so that a slip here can't get past them.
+pub fn ImportedStay.is_new(self) -> Bool { @ends is none }
 
 // The moves that the import gives it.
 pub fn ImportedStay.moves(self) -> List<Move> {
@@ -38,7 +41,7 @@ pub fn ImportedStay.moves(self) -> List<Move> {
   }
 
   var given = List<Move>()
-  if @ends is none { given.push(@move(:arrival, @details.arrived)) }
+  if @is_new() { given.push(@move(:arrival, @details.arrived)) }
   if @details.departed is some(date) { given.push(@move(:departure, date)) }
   given
 }
@@ -57,6 +60,6 @@ pub spec fn ImportedStay.awaits(self, move: Move) -> Bool {
 
 // What undoing the import makes of the stay.
 pub fn ImportedStay.taken_from(self, saved: Stay) -> Stay {
-  if @ends is none { return Stay { ..saved, is_void: true } }
+  if @is_new() { return Stay { ..saved, is_void: true } }
   Stay { ..saved, details: Details { ..saved.details, departed: none } }
 }

@@ -124,10 +124,10 @@ fn take_back(edit db: State, tx: Tx, touched: Touched, reason: Reason) {
 
   Touched { imported, saved } = touched
   for move in imported.moves() { db.imported_moves.remove(move.key()) }
-  what: Text = if imported.ends is none {
+  what: Text = if imported.is_new() {
     "Voided"
   } else {
-    "Removed the departure on {written(saved.details.ends())}"
+    "Removed the departure on {written(saved.details.end_date())}"
   }
 
   gate.save(edit db, tx, imported.taken_from(saved), "{what}, to undo an import: {reason}")
@@ -138,12 +138,12 @@ fn check_can_undo(db: State, staff: Staff, stays: [Touched], today: Date) {
     every it in stays { it.saved.details == it.imported.details }
   }
 
-  to_void = Set.of(stays.filter(it => it.imported.ends is none).map(it => it.saved.reference))
+  to_void = Set.of(stays.filter(it => it.imported.is_new()).map(it => it.saved.reference))
   var changed = List<Text>(), obstacles = List<Text>()
   for Touched { imported, saved } in stays {
     if saved.details != imported.details {
       changed.push(saved.reference)
-    } else if imported.ends is not none {
+    } else if not imported.is_new() {
       others = access.stays_of_container(db, staff, saved.number)
         .filter(it => it.reference != saved.reference and not to_void.has(it.reference))
       if obstacle_to_reopening(imported.taken_from(saved), others, today) is some(found) {

@@ -24,7 +24,7 @@ pub data Stay {
 // This stands for the departure of a container that's still in the yard.
 pub const open_ended = Date { year: 9999, month: 12, day: 31 }
 
-pub fn Details.ends(self) -> Date { @departed else open_ended }
+pub fn Details.end_date(self) -> Date { @departed else open_ended }
 
 // The last day that has been charged for. It's never before the arrival, even if the clock is set
 // back.
@@ -40,7 +40,7 @@ pub fn Stay.charges(self, book: PriceBook, last: Date) -> List<DayCharge> {
   }
 
   if @is_void { return [] }
-  book.charges(@details.kind, @details.arrived, min(last, @details.ends()))
+  book.charges(@details.kind, @details.arrived, min(last, @details.end_date()))
 }
 
 // A container may come back on the day that it left, but can't arrive twice in a day.
@@ -90,6 +90,6 @@ pub StayIndexes is store.Indexes<Text, Private<Stay>> {
     @line.add(stored.owner)
     if stay.is_void { return @voided.add(stored.owner) }
     @number.add(stay.number)
-    @line_and_end.add((stored.owner, stay.details.ends()))
+    @line_and_end.add((stored.owner, stay.details.end_date()))
   }
 }
