@@ -8,7 +8,8 @@ import ./state { State }
 import ./stay { Details, Stay }
 
 // `stays` are those that the moves would begin or end, which is only allowed if there are no
-// `problems`.
+// `problems`. A move has just the first problem that was found: its line, its date, its pairing,
+// being left open, or an overlap, in that order.
 pub data Plan { stays: List<ImportedStay>, problems: Map<Move, Text> = Map() }
 
 spec fn Plan.gives(self, move: Move) -> Bool {
@@ -77,8 +78,10 @@ pub fn plan(db: State, today: Date, saved: [Stay], fresh: [Move], overruled: [Mo
     proposed.add(db, today, move)
   }
 
-  proposed.find_left_open(overruled)
-  proposed.find_overlaps(saved.filter(it => it.details.departed is not none).map(as_it_is))
+  // A move keeps its first problem, so this order decides which reason staff see. A stay that's
+  // left open overlaps every later one, and it's the missing departure that they have to hear of.
+  proposed.blame_left_open(overruled)
+  proposed.blame_overlaps(saved.filter(it => it.details.departed is not none).map(as_it_is))
   proposed.stays.retain(it => not it.moves().is_empty())
   proposed
 }
@@ -128,7 +131,7 @@ fn Plan.end_earliest(edit self, departure: Move) {
 }
 
 // Such a stay would go on being charged, though the log says that its container has left.
-fn Plan.find_left_open(edit self, overruled: [Move]) {
+fn Plan.blame_left_open(edit self, overruled: [Move]) {
   claim identical(@stays, old @stays)
   claim every move: Move {
     if (old @problems).has(move) { @problems.has(move) }
@@ -158,7 +161,7 @@ fn Plan.find_left_open(edit self, overruled: [Move]) {
 }
 
 // Ending a saved stay can't make it overlap another, so only the new ones are blamed.
-fn Plan.find_overlaps(edit self, ended: List<ImportedStay>) {
+fn Plan.blame_overlaps(edit self, ended: List<ImportedStay>) {
   claim identical(@stays, old @stays)
   claim every move: Move {
     if (old @problems).has(move) { @problems.has(move) }

@@ -3,10 +3,11 @@ import fields
 import time { Date }
 import server/backend { Staff }
 import ./access
-import ./container_plan
+import ./container_plan { Plan }
 import ./gate_log { Cells, LogRow }
 import ./moves { ImportedStay, Move }
 import ./state { State }
+import ./stay { Stay }
 
 // A move is `left_out` if it would be new, but another of its container's is a problem.
 pub type Outcome = new | known | overruled | problem | left_out
@@ -33,7 +34,9 @@ pub fn check(db: State, staff: Staff, today: Date, log: Str) -> Findings {
   rows = gate_log.read(log)
   var verdicts = Map<Move, Verdict>(), stays = List<ImportedStay>()
   for number, its_rows in by_container(rows) {
-    stays.append(judge(db, staff, today, number, its_rows, edit verdicts))
+    judgment = judge(db, staff, today, number, its_rows)
+    for (move, verdict) in take judgment.verdicts { verdicts[move] = verdict }
+    stays.append(take judgment.stays)
   }
 
   stays.sort_by(it => (it.details.arrived, it.number[..]))
@@ -54,90 +57,125 @@ fn by_container(rows: [LogRow]) -> Map<Text, List<LogRow>> {
   groups
 }
 
+// ## One container
+
+// A verdict on each of a container's moves, and the stays that the new ones begin or end.
+data Judgment { verdicts: List<(Move, Verdict)>, stays: List<ImportedStay> }
+
 spec fn is_recorded(db: State, move: Move) -> Bool {
   any key: Text {
     db.stay_at(key) is some(saved) and not saved.is_void and move.is_in(saved)
   }
 }
 
-// Gives each of one container's moves a verdict, and returns the stays that the new ones make.
-fn judge(
-  db: State,
-  staff: Staff,
-  today: Date,
-  number: Str,
-  rows: [LogRow],
-  edit verdicts: Map<Move, Verdict>,
-) -> List<ImportedStay> {
+fn judge(db: State, staff: Staff, today: Date, number: Str, rows: [LogRow]) -> Judgment {
   spec is_one_container = every row in rows {
     if row.reading is :move(move) { move.number == number }
   }
 
   // A stay is only begun and left in the yard if each departure that could end it is another's.
   claim if is_one_container and db.has_stays_by_reference() {
-    every planned in result {
+    every planned in result.stays {
       every row in rows {
         if row.reading is :move(move) and planned.awaits(move) {
-          is_recorded(db, move) or any other in result { other.moves().has(move) }
+          is_recorded(db, move) or any other in result.stays { other.moves().has(move) }
         }
       }
     }
   }
 
   saved = access.stays_of_container(db, staff, number)
-  var fresh = Set<Move>(), overruled = List<Move>()
+  SortedMoves { known, overruled, fresh } = sort_moves(db, saved, rows)
+  plan = container_plan.plan(db, today, saved, fresh, overruled)
+  skipped = as_known(known) + as_overruled(overruled)
+  if first_problem_row(rows, plan) is some(position) {
+    return Judgment { verdicts: skipped + as_held_back(fresh, plan, position), stays: [] }
+  }
+
+  Judgment { verdicts: skipped + as_new(plan.stays), stays: plan.stays }
+}
+
+// A known move comes with the reference of the stay that has it. `fresh` has each of the moves that
+// are neither known nor overruled, once.
+data SortedMoves { known: List<(Move, Text)>, overruled: List<Move>, fresh: List<Move> }
+
+fn sort_moves(db: State, saved: [Stay], rows: [LogRow]) -> SortedMoves {
+  claim every move in result.fresh {
+    any row in rows { row.reading == :move(move) }
+  }
+
+  claim every row in rows {
+    if row.reading is :move(move) {
+      saved.any(it => move.is_in(it)) or result.overruled.has(move) or result.fresh.has(move)
+    }
+  }
+
+  var known = List<(Move, Text)>(), overruled = List<Move>(), fresh = Set<Move>()
   for done, row in rows {
-    invariant every it in fresh {
-      any earlier in rows { earlier.reading == :move(it) }
+    invariant every move in fresh {
+      any earlier in rows { earlier.reading == :move(move) }
     }
 
-    invariant if db.has_stays_by_reference() {
-      every earlier in rows[..done] {
-        if earlier.reading is :move(it) {
-          is_recorded(db, it) or overruled.has(it) or fresh.has(it)
-        }
+    invariant every earlier in rows[..done] {
+      if earlier.reading is :move(move) {
+        saved.any(it => move.is_in(it)) or overruled.has(move) or fresh.has(move)
       }
     }
 
     :move(move) = row.reading else continue
     if saved.first_where(it => move.is_in(it)) is some(holder) {
-      verdicts[move] = Verdict { outcome: :known, note: "{holder.reference} has it." }
+      known.push((move, holder.reference))
     } else if db.has_imported(move) {
-      note = "It was imported, and staff have since corrected or voided it."
-      verdicts[move] = Verdict { outcome: :overruled, note }
       overruled.push(move)
     } else {
       fresh.add(move)
     }
   }
 
-  plan = container_plan.plan(db, today, saved, fresh.into_list(), overruled)
-  first_problem = rows.first_where(row => match row.reading {
+  SortedMoves { known, overruled, fresh: fresh.into_list() }
+}
+
+// Gives the row's position.
+fn first_problem_row(rows: [LogRow], plan: Plan) -> Int? {
+  first = rows.first_where(row => match row.reading {
     :move(move) => plan.problems.has(move)
     :unreadable(_, _) => true
   })
 
-  if first_problem is some(row) {
-    for move in fresh {
-      verdicts[move] = match plan.problems.get(move) {
-        some(why) => Verdict { outcome: :problem, note: why }
-        none => Verdict {
-          outcome: :left_out,
-          note: "Its container has a problem in row {row.position}.",
-        }
-      }
+  first?.position
+}
+
+// ## Verdicts
+
+fn as_known(known: [(Move, Text)]) -> List<(Move, Verdict)> {
+  known.map(((move, reference)) => (move, Verdict { outcome: :known, note: "{reference} has it." }))
+}
+
+fn as_overruled(overruled: [Move]) -> List<(Move, Verdict)> {
+  note = "It was imported, and staff have since corrected or voided it."
+  overruled.map(move => (move, Verdict { outcome: :overruled, note }))
+}
+
+// Each move is either a problem itself, or is left out because of `problem_row`.
+fn as_held_back(fresh: [Move], plan: Plan, problem_row: Int) -> List<(Move, Verdict)> {
+  fresh.map(move => {
+    if plan.problems.get(move) is some(why) {
+      return (move, Verdict { outcome: :problem, note: why })
     }
 
-    return []
-  }
-
-  for planned in plan.stays {
-    note = planned.ends.map(reference => "It ends {reference}.") else ""
-    for move in planned.moves() { verdicts[move] = Verdict { outcome: :new, note } }
-  }
-
-  plan.stays
+    note: Text = "Its container has a problem in row {problem_row}."
+    (move, Verdict { outcome: :left_out, note })
+  })
 }
+
+fn as_new(stays: [ImportedStay]) -> List<(Move, Verdict)> {
+  stays.flat_map(planned => {
+    note = planned.ends.map(reference => "It ends {reference}.") else ""
+    planned.moves().map(move => (move, Verdict { outcome: :new, note }))
+  })
+}
+
+// ## Rows as they're shown
 
 fn with_verdicts(rows: [LogRow], verdicts: Map<Move, Verdict>) -> List<CheckedRow> {
   var first_positions = Map<Values, Int>(), checked = List<CheckedRow>()
