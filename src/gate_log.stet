@@ -6,6 +6,7 @@ import unicode
 import ../share/log_limits { max_rows }
 import ../share/tariff { Kind }
 import ./container_number { ContainerNumber }
+import ./log_date { DateReading }
 import ./moves { Direction, Move }
 
 // A row's five values as they're written, without the spaces around them.
@@ -20,41 +21,50 @@ pub data LogRow { position: Int, cells: Cells, date: Date?, reading: Reading }
 
 const headings: List<Text> = ["Container", "Move", "Date", "Line", "Type"]
 
+// A log with several faults is refused for the first that's tested here.
 pub fn read(log: Str) -> List<LogRow> {
   log_limits.check_size(log.size)
-  (by_commas, by_tabs) = (split_rows(log, ','), split_rows(log, '\t'))
-  rows = if count_headings(by_tabs) > count_headings(by_commas) { by_tabs } else { by_commas }
+  rows = split(log)
   top = rows.first() else fail calls.invalid("That log is empty.")
-  if rows.first_where(row => row.may_hide_move) is some(row) {
-    fail calls.invalid(
-      "Quotes join several lines into row {row.position}, which could hide a move. Look for a stray quote (\") there."
-    )
-  }
-
+  check_quotes(rows)
   columns = headings.map(heading => column_of(heading, top))
+  check_row_count(rows)
+  entries = rows[1..].map(row => entry_in(row, columns))
+  check_day_is_first(entries)
+  entries.map(log_row)
+}
+
+// ## Refusals
+
+fn check_quotes(rows: [SplitRow]) {
+  row = rows.first_where(it => it.may_hide_move) else return
+  fail calls.invalid(
+    "Quotes join several lines into row {row.position}, which could hide a move. Look for a stray quote (\") there."
+  )
+}
+
+fn check_row_count(rows: [SplitRow]) {
   if are_too_many(rows) {
     fail calls.invalid("That log has over {max_rows.with_commas()} rows. Import it in parts.")
   }
+}
 
-  rows[1..].map(row => {
-    // A row may leave off its last cells.
-    [container, move, date, line, kind] =
-      columns.map(at => Text(row.cells.get(at) else "")) else never
-    cells = Cells { container, move, date, line, kind }
-    if is_month_first(date.upper_ascii()) {
-      fail calls.invalid(
-        "Row {row.position} has the month first, in “{date.first_bytes(30)}”. The day goes first in every date, as in 20/02/2027."
-      )
-    }
-
-    day = date_in(date.upper_ascii())
-    LogRow { position: row.position, cells, date: day, reading: reading_of(cells) }
-  })
+fn check_day_is_first(entries: [Entry]) {
+  Entry { position, cells, .. } = entries.first_where(it => it.date is :month_first) else return
+  fail calls.invalid(
+    "Row {position} has the month first, in “{cells.date.first_bytes(30)}”. The day goes first in every date, as in 20/02/2027."
+  )
 }
 
 // ## Rows and columns
 
 data SplitRow { position: Int, cells: List<Text>, may_hide_move: Bool = false }
+
+// The separator is a comma, unless a tab gives more of the headings.
+fn split(log: Str) -> List<SplitRow> {
+  (by_commas, by_tabs) = (split_rows(log, ','), split_rows(log, '\t'))
+  if count_headings(by_tabs) > count_headings(by_commas) { by_tabs } else { by_commas }
+}
 
 // This leaves out blank rows, and stops once there are too many. If a quote is never closed, each
 // line is taken as a row, so that the quote doesn't swallow the rest.
@@ -118,31 +128,53 @@ fn column_of(heading: Str, top: SplitRow) -> Int {
 
 // ## Values
 
-fn reading_of(cells: Cells) -> Reading {
-  number = container_number.read_one(filled(cells.container, "Container")) catch mistake {
-    return :unreadable(none, mistake.message)
+// A row below the headings. Its date is read first, since that can refuse the whole log.
+data Entry { position: Int, cells: Cells, date: DateReading }
+
+fn entry_in(row: SplitRow, columns: [Int]) -> Entry {
+  // A row may leave off its last cells.
+  [container, move, date, line, kind] =
+    columns.map(at => Text(row.cells.get(at) else "")) else panic("each heading has a column")
+  cells = Cells { container, move, date, line, kind }
+  Entry { position: row.position, cells, date: log_date.read(cells.date) }
+}
+
+fn log_row(entry: Entry) -> LogRow {
+  date = entry.date.if_real()
+  LogRow {
+    position: entry.position,
+    cells: entry.cells,
+    date,
+    reading: reading_of(entry.cells, date),
   }
-
-  :move(move_of(number, cells) catch mistake { return :unreadable(number, mistake.message) })
 }
 
-fn move_of(number: ContainerNumber, cells: Cells) -> Move {
-  direction = direction_named(filled(cells.move, "Move").upper_ascii())
-    else fail misread(cells.move, "IN or OUT")
-  date = date_in(filled(cells.date, "Date").upper_ascii())
-    else fail misread(cells.date, "a date like 2027-02-20 or 20/02/2027")
-  line = filled(cells.line, "Line").upper_ascii()
-  kind = kind_named(filled(cells.kind, "Type").upper_ascii())
-    else fail misread(cells.kind, "20, 40, RF or DG")
-  Move { number, direction, date, line, kind }
+// The first mistake that's found is the one that staff see.
+fn reading_of(cells: Cells, day: Date?) -> Reading {
+  number = number_in(cells.container) catch mistake { return :unreadable(none, mistake.message) }
+
+  :move(move_of(number, cells, day) catch mistake { return :unreadable(number, mistake.message) })
 }
 
-fn filled(cell: Str, heading: Str) -> Text {
-  if cell.is_empty() { fail calls.invalid("Its {heading} is missing.") }
-  cell
+fn move_of(number: ContainerNumber, cells: Cells, day: Date?) -> Move {
+  direction =
+    direction_named(cells.move.upper_ascii()) else fail misread(cells.move, "Move", "IN or OUT")
+  date = day else fail misread(cells.date, "Date", "a date like 2027-02-20 or 20/02/2027")
+  if cells.line.is_empty() { fail missing("Line") }
+  kind =
+    kind_named(cells.kind.upper_ascii()) else fail misread(cells.kind, "Type", "20, 40, RF or DG")
+  Move { number, direction, date, line: cells.line.upper_ascii(), kind }
 }
 
-fn misread(cell: Str, expected: Str) -> calls.CallError {
+fn number_in(cell: Str) -> ContainerNumber {
+  if cell.is_empty() { fail missing("Container") }
+  container_number.read_one(cell)
+}
+
+fn missing(heading: Str) -> calls.CallError { calls.invalid("Its {heading} is missing.") }
+
+fn misread(cell: Str, heading: Str, expected: Str) -> calls.CallError {
+  if cell.is_empty() { return missing(heading) }
   calls.invalid("“{cell.first_bytes(30)}” isn't {expected}.")
 }
 
@@ -160,28 +192,4 @@ fn kind_named(name: Str) -> Kind? {
     "DG" => :dangerous
     else => Kind.all.first_where(kind => kind.label.upper_ascii() == name)
   }
-}
-
-fn date_in(cell: Str) -> Date? {
-  (written, after) = cell.cut(if cell.has('T') { 'T' } else { ' ' })
-  if after is some(rest) and not is_time(rest) { return none }
-  [day, month, year] = written.split('/').list() else return Date.parse(written)
-  date_of(day, month, year)
-}
-
-// Whether it's a real date only with the month first, whatever follows it.
-fn is_month_first(cell: Str) -> Bool {
-  [first, second, year] = cell.cut(' ').0.cut('T').0.split('/').list() else return false
-  date_of(first, second, year) is none and date_of(second, first, year) is not none
-}
-
-fn date_of(day: Str, month: Str, year: Str) -> Date? {
-  if day.size > 2 or month.size > 2 or year.size != 4 { return none }
-  Date.of(try year.parse_digits(10), try month.parse_digits(10), try day.parse_digits(10))
-}
-
-// Such as 14:35, 14:35:07 or 2:35 PM.
-fn is_time(text: Str) -> Bool {
-  clock = unicode.trim(text.strip_suffix("AM") else text.strip_suffix("PM") else text)
-  time.TimeOfDay.parse(clock) is not none or time.TimeOfDay.parse("0{clock}") is not none
 }

@@ -37,6 +37,8 @@ test "a date that may be another day can't be read" {
     "2027-02-034",
     "2027-02-03 or so",
     "2027-02-03T23:50:00Z",
+    "2027-02-03 T14:35",
+    "3/2/2027 14:35 SGT",
   )
   expect reading("{box_a},IN,{date},MER,RF")
     == :unreadable(box_a, "“{date}” isn't a date like 2027-02-20 or 20/02/2027.")
@@ -90,6 +92,8 @@ test "a row that can't be read says why, and names its container if it can" {
   expect reading("{box_a},UP,2027-02-03,MER,RF") == :unreadable(box_a, "“UP” isn't IN or OUT.")
   expect reading("{box_a},IN,2027-02-03,MER,45")
     == :unreadable(box_a, "“45” isn't 20, 40, RF or DG.")
+  expect reading("{box_a},,2027-02-03,MER,RF") == :unreadable(box_a, "Its Move is missing.")
+  expect reading("{box_a},IN,,MER,RF") == :unreadable(box_a, "Its Date is missing.")
   expect reading("{box_a},IN,2027-02-03, ,RF") == :unreadable(box_a, "Its Line is missing.")
   expect reading("{box_a},IN,2027-02-03,MER") == :unreadable(box_a, "Its Type is missing.")
   expect reading(",IN,2027-02-03,MER,RF") == :unreadable(none, "Its Container is missing.")
