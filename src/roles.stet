@@ -4,7 +4,7 @@
 // A customer is someone from a shipping line.
 pub type Role = customer | staff | director
 
-// The gap is for roles that you add later, since a saved rank can't change its meaning.
+// A saved rank can't change its meaning, so the gap leaves room for more roles.
 pub table Role.rank(self) -> Int {
   :customer => 0
   :staff    => 1

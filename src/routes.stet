@@ -49,7 +49,6 @@ pub fn add(edit router: backend.Router) {
   sample.add_routes(edit router)
   statements.add_routes(edit router)
   backend.add_sign_out(edit router, database)
-  router.background(() => account_mail.send_codes(database))
   router.background(() => account_mail.send_links(database))
   router.background(() => latest_date.keep_up())
 }

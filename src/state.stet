@@ -50,7 +50,7 @@ pub data Import {
 pub const terminal = "terminal"
 
 pub type State {
-  // By user id. Show these to others, and not email addresses.
+  // By user id. Histories show these, and never an email address.
   pub names: store.Table<Text, UserName> = store.Table(),
   pub lines: store.Table<Text, Line> = store.Table(),  // by code
   // The code of the line that a customer works for, by user id.
@@ -123,7 +123,7 @@ pub const store_options: saved_state.Options = saved_state.Options {
     token_transport: :cookie,
     names: :confirmed_emails,
     // So that a director who leaves can be removed by another. Any director can then demote or
-    // disable the rest, so say that in your README.
+    // disable the rest.
     top_role: Role.director.rank(),
   },
 }
@@ -133,8 +133,8 @@ pub State is saved_state.Stored {
   keeps_jobs = true
   staff_role = Role.staff.rank()  // The lowest rank for an export that takes `Staff`.
 
-  // This runs after every change, whichever mutation, job or sign-up made it. If a rule is broken,
-  // nothing is saved. To add a rule, copy one of these, and test it in state.tests.
+  // This runs after every change, whichever mutation or job made it. If a rule is broken, nothing
+  // is saved. state.tests breaks each one on purpose.
   fn rules(before: State, after: State, edit tx: saved_state.Tx) {
     State {
       names,
