@@ -56,8 +56,9 @@ export query moves_of(staff: Staff, db: State, id: Text) -> List<PastMove> {
 // A stay as an import left it, and as it is now.
 data Touched { imported: ImportedStay, saved: Stay }
 
-// What an undo makes of any one stay. `imported` is none if the import didn't touch it.
-spec fn is_undone(imported: ImportedStay?, before: Stay?, after: Stay?) -> Bool {
+// Whether `after` is what an undo should make of any one stay. `imported` is none if the import
+// didn't touch it.
+spec fn is_as_undo_leaves_it(imported: ImportedStay?, before: Stay?, after: Stay?) -> Bool {
   (some(left), some(was)) = (imported, before) else return after == before
   if was.is_void { return after == before }
   now = after else return false
@@ -72,7 +73,7 @@ spec fn is_undone(imported: ImportedStay?, before: Stay?, after: Stay?) -> Bool 
 export mutation undo(staff: Staff, edit db: State, edit tx: Tx, id: Text, reason: Reason) {
   claim if succeeds and (old db).has_stays_by_reference() {
     every reference: Text {
-      is_undone(
+      is_as_undo_leaves_it(
         (old db).imported_at(id, reference),
         (old db).stay_at(reference),
         db.stay_at(reference),
@@ -95,7 +96,7 @@ export mutation undo(staff: Staff, edit db: State, edit tx: Tx, id: Text, reason
     invariant if before.has_stays_by_reference() {
       every reference: Text {
         if any i in 0..done { stays[i].saved.reference == reference } {
-          is_undone(
+          is_as_undo_leaves_it(
             before.imported_at(id, reference),
             before.stay_at(reference),
             db.stay_at(reference),
@@ -119,7 +120,7 @@ fn take_back(edit db: State, tx: Tx, touched: Touched, reason: Reason) {
   }
 
   claim if not touched.saved.is_void and touched.saved.details == touched.imported.details {
-    is_undone(touched.imported, touched.saved, db.stay_at(touched.saved.reference))
+    is_as_undo_leaves_it(touched.imported, touched.saved, db.stay_at(touched.saved.reference))
   }
 
   Touched { imported, saved } = touched

@@ -136,73 +136,26 @@ pub State is saved_state.Stored {
   // This runs after every change, whichever mutation or job made it. If a rule is broken, nothing
   // is saved. state.tests breaks each one on purpose.
   fn rules(before: State, after: State, edit tx: saved_state.Tx) {
+    // A new field won't compile until it's listed here, so that it isn't left without a rule.
     State {
-      names,
-      lines,
-      employers,
-      inviters,
-      book,
-      latest_date,
-      drafts,
-      decisions,
+      names: _,
+      lines: _,
+      employers: _,
+      inviters: _,
+      book: _,
+      latest_date: _,
+      drafts: _,
+      decisions: _,
       stays: _,
       imports: _,
       imported_stays: _,
       imported_moves: _,
     } = after
 
-    is_staff = tx.role >= Role.staff.rank()
-
-    only_own_name = names.all_changes(before.names, (member_id, _, _) => member_id == tx.user_id)
-    tx.guard_rule("only staff can set someone else's name", only_own_name or is_staff)
-
-    staff_keep_lines =
-      lines.all_changes(before.lines, (_, _, line) => is_staff and line is not none)
-    kept_staff_keep_lines =
-      tx.keeps_rule("only staff change a line, and none is removed", staff_keep_lines)
-    proved require kept_staff_keep_lines
-
-    staff_link_people = employers.all_changes(before.employers, (_, _, _) => is_staff)
-    kept_staff_link_people =
-      tx.keeps_rule("only staff say which line someone works for", staff_link_people)
-    proved require kept_staff_link_people
-
-    is_own_invitation = inviters.all_changes(before.inviters, (_, _, inviter_id) => {
-      is_staff and (inviter_id is none or inviter_id == tx.user_id)
-    })
-
-    kept_inviters = tx.keeps_rule("an invitation belongs to whoever sent it", is_own_invitation)
-    proved require kept_inviters
-
-    staff_write_drafts = drafts.all_changes(before.drafts, (_, _, draft) => {
-      is_staff and (draft is none or draft?.owner == terminal)
-    })
-
-    kept_drafts =
-      tx.keeps_rule("only staff write a draft, and it belongs to no line", staff_write_drafts)
-    proved require kept_drafts
-
-    director_decides = book == before.book or tx.role >= Role.director.rank()
-    kept_director = tx.keeps_rule("only a director publishes or withdraws", director_decides)
-    proved require kept_director
-
-    last_charged = before.charged_through(in_singapore(tx.now))
-    date_is_kept = latest_date == before.latest_date or latest_date == last_charged
-    kept_date = tx.keeps_rule("the latest date only moves to the last day charged", date_is_kept)
-    proved require kept_date
-
-    // While the book is empty there are no stays, and without stays there's nothing to reprice.
-    past_is_fixed = before.book.editions.is_empty()
-      or keeps_the_past(before.book, book, last_charged)
-      or (before.stays.size() == 0
-        and book.editions == before.book.editions[..before.book.editions.size - 1])
-    kept_past = tx.keeps_rule("no day that has been charged is repriced", past_is_fixed)
-    proved require kept_past
-
-    tx.guard_rule(
-      "a decision stays on record",
-      decisions.all_old_rows(before.decisions, _ => false),
-    )
+    people_rules(before, after, edit tx)
+    line_rules(before, after, edit tx)
+    draft_rules(before, after, edit tx)
+    book_rules(before, after, edit tx)
     stay_rules(before, after, edit tx)
     import_rules(before, after, edit tx)
   }
@@ -224,18 +177,24 @@ pub State is saved_state.Stored {
       imported_moves: _,
     } = after
 
-    has_codes =
+    no_line_is_lost_or_terminal =
       lines.all_changes(before.lines, (code, _, line) => code != terminal and line is not none)
-    checks.guard_rule("a line is never removed, and never has the terminal's code", has_codes)
+    checks.guard_rule(
+      "a line is never removed, and never has the terminal's code",
+      no_line_is_lost_or_terminal,
+    )
 
     employer_exists =
       employers.all_new_values(before.employers, code => code, code => lines.has(code))
-    kept_employer_exists = checks.keeps_rule("a customer's line exists", employer_exists)
-    proved require kept_employer_exists
+    employer_invariant_holds = checks.keeps_rule("a customer's line exists", employer_exists)
+    proved require employer_invariant_holds
 
-    are_hidden =
+    are_drafts_and_decisions_hidden =
       are_the_terminals(before.drafts, drafts) and are_the_terminals(before.decisions, decisions)
-    checks.guard_rule("drafts and decisions belong to the terminal", are_hidden)
+    checks.guard_rule(
+      "drafts and decisions belong to the terminal",
+      are_drafts_and_decisions_hidden,
+    )
 
     are_imports_hidden = are_the_terminals(before.imports, imports)
       and are_the_terminals(before.imported_stays, imported_stays)
@@ -253,47 +212,127 @@ pub State is saved_state.Stored {
       is_filed_right,
     )
 
-    is_priced = stays.all_new_values(
+    new_arrivals_have_a_price = stays.all_new_values(
       before.stays,
       row => unsealed(row).details.arrived,
       date => book.covers(date),
     )
-    checks.guard_rule("a stay has a price", is_priced)
+    checks.guard_rule("a stay has a price", new_arrivals_have_a_price)
 
     // A withdrawal can only break this if the server's clock has been set back.
-    stays_priced =
+    book_still_covers_old_stays =
       before.stays.size() == 0 or before.book.editions.all(edition => book.covers(edition.starts))
     checks.guard_rule(
       "no stay loses its price",
-      stays_priced,
+      book_still_covers_old_stays,
       message: "Containers have arrived under that edition.",
     )
 
-    are_apart = stays.all_changes(before.stays, (reference, _, new_row) => {
+    no_stays_overlap = stays.all_changes(before.stays, (reference, _, new_row) => {
       after.is_alone(reference, unsealed(new_row else return true))
     })
 
-    checks.guard_rule("a container is never in the yard twice at once", are_apart)
+    checks.guard_rule("a container is never in the yard twice at once", no_stays_overlap)
 
     proved require if before.is_valid() and checks.have_passed() { after.is_valid() }
   }
 }
 
+// ## The rules on each kind of data
+
+// A rule that's passed to `keeps_rule` is also proved for every change, by the `proved require`
+// after it. One that's passed to `guard_rule` is only checked.
+
+fn people_rules(before: State, after: State, edit tx: saved_state.Tx) {
+  State { names, employers, inviters, .. } = after
+  is_staff = tx.role >= Role.staff.rank()
+
+  only_own_name = names.all_changes(before.names, (member_id, _, _) => member_id == tx.user_id)
+  tx.guard_rule("only staff can set someone else's name", only_own_name or is_staff)
+
+  only_staff_set_employers = employers.all_changes(before.employers, (_, _, _) => is_staff)
+  employer_rule_holds =
+    tx.keeps_rule("only staff say which line someone works for", only_staff_set_employers)
+  proved require employer_rule_holds
+
+  is_own_invitation = inviters.all_changes(before.inviters, (_, _, inviter_id) => {
+    is_staff and (inviter_id is none or inviter_id == tx.user_id)
+  })
+
+  invitation_rule_holds =
+    tx.keeps_rule("an invitation belongs to whoever sent it", is_own_invitation)
+  proved require invitation_rule_holds
+}
+
+fn line_rules(before: State, after: State, edit tx: saved_state.Tx) {
+  State { lines, .. } = after
+  is_staff = tx.role >= Role.staff.rank()
+
+  only_staff_add_or_rename =
+    lines.all_changes(before.lines, (_, _, line) => is_staff and line is not none)
+  line_rule_holds =
+    tx.keeps_rule("only staff change a line, and none is removed", only_staff_add_or_rename)
+  proved require line_rule_holds
+}
+
+fn draft_rules(before: State, after: State, edit tx: saved_state.Tx) {
+  State { drafts, .. } = after
+  is_staff = tx.role >= Role.staff.rank()
+
+  only_staff_write_drafts = drafts.all_changes(before.drafts, (_, _, draft) => {
+    is_staff and (draft is none or draft?.owner == terminal)
+  })
+
+  draft_rule_holds =
+    tx.keeps_rule("only staff write a draft, and it belongs to no line", only_staff_write_drafts)
+  proved require draft_rule_holds
+}
+
+fn book_rules(before: State, after: State, edit tx: saved_state.Tx) {
+  State { book, latest_date, decisions, .. } = after
+
+  only_directors_decide = book == before.book or tx.role >= Role.director.rank()
+  director_rule_holds =
+    tx.keeps_rule("only a director publishes or withdraws", only_directors_decide)
+  proved require director_rule_holds
+
+  last_charged = before.charged_through(in_singapore(tx.now))
+  date_follows_charges = latest_date == before.latest_date or latest_date == last_charged
+  date_rule_holds =
+    tx.keeps_rule("the latest date only moves to the last day charged", date_follows_charges)
+  proved require date_rule_holds
+
+  // While the book is empty there are no stays, and without stays there's nothing to reprice.
+  past_is_fixed = before.book.editions.is_empty()
+    or keeps_the_past(before.book, book, last_charged)
+    or (before.stays.size() == 0
+      and book.editions == before.book.editions[..before.book.editions.size - 1])
+  repricing_rule_holds = tx.keeps_rule("no day that has been charged is repriced", past_is_fixed)
+  proved require repricing_rule_holds
+
+  decisions_are_fixed = decisions.all_old_rows(before.decisions, _ => false)
+  tx.guard_rule("a decision stays on record", decisions_are_fixed)
+}
+
 fn stay_rules(before: State, after: State, edit tx: saved_state.Tx) {
   State { stays, .. } = after
 
-  staff_keep_stays = stays.all_changes(before.stays, (_, _, _) => tx.role >= Role.staff.rank())
-  kept_staff_keep_stays = tx.keeps_rule("only staff record or change a stay", staff_keep_stays)
-  proved require kept_staff_keep_stays
+  only_staff_change_stays =
+    stays.all_changes(before.stays, (_, _, _) => tx.role >= Role.staff.rank())
+  stay_rule_holds = tx.keeps_rule("only staff record or change a stay", only_staff_change_stays)
+  proved require stay_rule_holds
 
-  is_on_record = stays.all_changes(before.stays, (_, old_row, new_row) => {
+  keeps_line_and_history = stays.all_changes(before.stays, (_, old_row, new_row) => {
     row = new_row else return false
     previous = old_row else return true
     (earlier, later) = (unsealed(previous).history, unsealed(row).history)
     row.owner == previous.owner and later.size > earlier.size and later[..earlier.size] == earlier
   })
 
-  tx.guard_rule("a stay keeps its line, and each change adds to its history", is_on_record)
+  tx.guard_rule(
+    "a stay keeps its line, and each change adds to its history",
+    keeps_line_and_history,
+  )
 
   keeps_number = stays.all_changes(before.stays, (_, old_row, new_row) => {
     unsealed(old_row else return true).number == unsealed(new_row else return true).number
@@ -316,29 +355,29 @@ fn import_rules(before: State, after: State, edit tx: saved_state.Tx) {
   State { imports, imported_stays, imported_moves, .. } = after
   is_staff = tx.role >= Role.staff.rank()
 
-  staff_import = imports.all_changes(before.imports, (_, _, _) => is_staff)
+  only_staff_import = imports.all_changes(before.imports, (_, _, _) => is_staff)
     and imported_stays.all_changes(before.imported_stays, (_, _, _) => is_staff)
     and imported_moves.all_changes(before.imported_moves, (_, _, _) => is_staff)
-  kept_staff_import = tx.keeps_rule("only staff record or change an import", staff_import)
-  proved require kept_staff_import
+  import_rule_holds = tx.keeps_rule("only staff record or change an import", only_staff_import)
+  proved require import_rule_holds
 
-  is_on_record = imported_stays.all_old_rows(before.imported_stays, _ => false)
+  imports_stay_on_record = imported_stays.all_old_rows(before.imported_stays, _ => false)
     and imports.all_changes(before.imports, (_, old_row, new_row) => {
       unsealed(old_row else return true)
         == Import { ..unsealed(new_row else return false), undoing: none }
     })
 
-  tx.guard_rule("an import stays on record, and is undone at most once", is_on_record)
+  tx.guard_rule("an import stays on record, and is undone at most once", imports_stay_on_record)
 
   is_imported_once = imported_moves.all_changes(before.imported_moves, (_, old_id, new_id) => {
     id = old_id else return true
-    new_id is none and not is_undone(before, id) and is_undone(after, id)
+    new_id is none and not has_undoing(before, id) and has_undoing(after, id)
   })
 
   tx.guard_rule("no move is imported twice, unless an undo took it back", is_imported_once)
 }
 
-fn is_undone(db: State, id: Str) -> Bool {
+fn has_undoing(db: State, id: Str) -> Bool {
   db.imports.get(id) is some(row) and unsealed(row).undoing is not none
 }
 
