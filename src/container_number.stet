@@ -1,5 +1,6 @@
 // A container's number under ISO 6346: four letters, six digits and a check digit.
 import calls
+import ../share/spelling { without_gaps }
 
 pub type ContainerNumber = Text where has_shape(it) and with_check_digit(it.first_bytes(10)) == it
 
@@ -37,7 +38,7 @@ pub fn read_all(typed: Str) -> List<ContainerNumber> {
 }
 
 pub fn read_one(entry: Str) -> ContainerNumber {
-  number = entry.upper_ascii().replace(" ", "").replace("-", "")
+  number = without_gaps(entry.upper_ascii())
   if not has_shape(number) {
     fail mistake("“{entry.first_bytes(30)}” isn't four letters and seven digits.")
   }

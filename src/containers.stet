@@ -8,6 +8,7 @@ import server/backend { Now, User }
 import ../share/dates { in_singapore, shifted }
 import ../share/money { Sgd }
 import ../share/price_book { total }
+import ../share/spelling { without_gaps }
 import ./access { Viewer }
 import ./state { State }
 import ./stay { Details, Stay }
@@ -79,21 +80,23 @@ export query list(
 // filter that names a thousand lines.
 type ShortQuery = Query where it.search.size + it.filter.size + it.sort.size <= 12_000
 
-data Wanted { words: List<Text>, codes: List<Text>, kinds: List<Text>, order: data_table.Sort }
+data Wanted { words: List<Word>, codes: List<Text>, kinds: List<Text>, order: data_table.Sort }
 
 fn wanted_by(query: ShortQuery) -> Wanted {
   Wanted {
-    words: query.search_words(),
+    words: query.search_words().map(typed => Word { typed, in_number: without_gaps(typed) }),
     codes: query.filter_values("line"),
     kinds: query.filter_values("kind"),
     order: query.order("-arrived"),
   }
 }
 
-// A number is saved without the hyphens that people write in it.
-fn is_found_by(saved: Stay, word: Str) -> Bool {
-  text_search.contains(saved.number, word.replace("-", ""))
-    or text_search.contains(saved.reference, word)
+// A word of a search, and the same as part of a saved number.
+data Word { typed: Text, in_number: Text }
+
+fn is_found_by(saved: Stay, word: Word) -> Bool {
+  text_search.contains(saved.number, word.in_number)
+    or text_search.contains(saved.reference, word.typed)
 }
 
 // Older departures pile up, so only a search goes back more than 90 days.

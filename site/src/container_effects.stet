@@ -26,6 +26,7 @@ pub view ContainerEffects(draft_id: Text, days: Horizon, containers: List<Contai
     <ContainerTable
       rows={containers}
       id_of={it => it.reference}
+      number_field="number"
       number_of={it => it.number}
       columns={@columns}
       default_sort="-yard.change"

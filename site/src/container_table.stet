@@ -3,6 +3,7 @@ import fields
 import format { Flat }
 import text_search
 import extra/data_table { Column, Query }
+import ../../share/spelling { without_gaps }
 
 // A data table only finds a word that's in a row's text. So each row also carries its plain number,
 // and those words of the search that spell some of it.
@@ -10,10 +11,11 @@ data Searchable<T> { row: Flat<T>, spellings: Text }
 
 Searchable<T: fields.Fields> is fields.Fields
 
-// `number_of` gives what the column labeled Container shows.
+// `number_field` is the field of the column that shows a row's number, and `number_of` reads it.
 pub view ContainerTable<T: fields.Fields + Owned + Copy>(
   rows: List<T>,
   id_of: fn(T) -> Text,
+  number_field: Str,
   number_of: fn(T) -> Text,
   columns: List<Column>,
   default_sort: Str,
@@ -30,7 +32,7 @@ pub view ContainerTable<T: fields.Fields + Owned + Copy>(
   live table = data_table.table(
     @searchable,
     it => id_of(it.row.value),
-    searching_spellings(columns),
+    searching_spellings(columns, number_field),
     @query,
     default_sort: default_sort,
     on.query: @query = value,
@@ -41,11 +43,9 @@ pub view ContainerTable<T: fields.Fields + Owned + Copy>(
   </data_table.DataTable>
 }
 
-fn searching_spellings(take columns: List<Column>) -> List<Column> {
-  for edit column in columns {
-    if column.label == "Container" { column.also_shows.push("spellings") }
-  }
-
+fn searching_spellings(take columns: List<Column>, number_field: Str) -> List<Column> {
+  at = columns.find_where(it => it.field == number_field) else panic("no column has that field")
+  columns[at].also_shows.push("spellings")
   columns
 }
 
@@ -70,4 +70,4 @@ fn with_spellings<T: Owned + Copy>(
   })
 }
 
-fn plain(text: Str) -> Text { text_search.fold(text).replace(" ", "").replace("-", "") }
+fn plain(text: Str) -> Text { without_gaps(text_search.fold(text)) }

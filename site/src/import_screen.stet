@@ -41,6 +41,7 @@ view MoveTable(moves: List<PastMove>) {
   <ContainerTable
     rows={moves}
     id_of={it => "{it.reference} {it.move.direction.name}"}
+    number_field="move.number"
     number_of={it => it.move.number}
     columns={@columns}
     default_sort="move.date"

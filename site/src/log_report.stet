@@ -101,6 +101,7 @@ view RowTable(rows: List<CheckedRow>) {
     <ContainerTable
       rows={rows}
       id_of={row => "{row.position}"}
+      number_field="cells.container"
       number_of={row => row.cells.container}
       columns={@columns}
       default_sort="position"

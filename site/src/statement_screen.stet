@@ -94,6 +94,7 @@ view StatementTable(rows: List<StatementRow>) {
   <ContainerTable
     rows={rows}
     id_of={row => "{row.reference} {row.item.first}"}
+    number_field="number"
     number_of={row => row.number}
     columns={@columns}
     default_sort="number"
