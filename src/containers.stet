@@ -5,8 +5,9 @@ import text_search
 import time { Date }
 import extra/data_table { Query, ServerPage }
 import server/backend { Now, User }
-import ../share/dates { in_singapore, shifted }
+import ../share/dates { in_singapore }
 import ../share/money { Sgd }
+import ../share/periods { first_recent_day }
 import ../share/price_book { total }
 import ../share/spelling { without_gaps }
 import ./access { Viewer }
@@ -99,7 +100,7 @@ fn is_found_by(saved: Stay, word: Word) -> Bool {
     or text_search.contains(saved.reference, word.typed)
 }
 
-// Older departures pile up, so only a search goes back more than 90 days.
+// Older departures pile up, so only a search goes back beyond the recent ones.
 fn stays_with(
   status: Status,
   db: State,
@@ -111,7 +112,7 @@ fn stays_with(
     :in_yard => access.stays_in_yard(db, viewer)
     :voided => access.void_stays(db, viewer)
     :departed if is_search => access.stays_that_left(db, viewer, since: time.date(Moment.epoch()))
-    :departed => access.stays_that_left(db, viewer, since: shifted(today, -89))
+    :departed => access.stays_that_left(db, viewer, since: first_recent_day(today))
   }
 }
 

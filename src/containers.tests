@@ -65,6 +65,7 @@ test "a shipping line sees only its own containers, and can't record any"
     expect tab.texts(css("a.container-number")) == [box_e, box_a]
     expect not tab.is_visible("Record arrivals") and not tab.is_visible("Depart {box_a}")
     tab.click("Departed")
+    expect tab.has_text(css("hgroup"), "Those that left in the last 90 days.")
     expect table_rows(tab, "Containers")
       == ["{box_c} MER-0003 | 40 ft dry | 28 Jan 2027 | 3 Feb 2027 | 7 | S$100.00"]
   })

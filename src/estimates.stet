@@ -3,6 +3,7 @@ import time { Date }
 import server/backend { Now, User }
 import ../share/dates { in_singapore, shifted }
 import ../share/itemized { are_consecutive }
+import ../share/periods { last_day_to_estimate }
 import ../share/price_book { DayCharge }
 import ./access
 import ./containers { Container }
@@ -41,7 +42,7 @@ export query for_stay(user: User, now: Now, db: State, reference: Text, leaves: 
 
   saved = access.one_stay(db, access.viewer_for(db, user), reference)
   today = in_singapore(now)
-  supposed = max(today, min(leaves else shifted(today, 7), shifted(today, 366)))
+  supposed = max(today, min(leaves else shifted(today, 7), last_day_to_estimate(today)))
   last = saved.details.departed else supposed
   Estimate {
     container: containers.describe(db, saved, today),

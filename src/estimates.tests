@@ -30,6 +30,7 @@ test "a line reads a container's charges by edition and by day" with scenarios, 
     expect tab.count(css(".day.edition-2")) == 5 and tab.count(css(".day.ahead")) == 7
     expect tab.attribute(css(".day.today .bar"), "style") == "height: 20%;"
 
+    expect tab.attribute("If it leaves on", "max") == "2028-03-01"
     tab.type("If it leaves on", "2027-03-04")
     expect table_rows(tab, "Days")[4..] == [
       "1 Mar 2027 Today | 5 | Edition 1 | S$30.00 | S$60.00",

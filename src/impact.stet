@@ -5,6 +5,7 @@ import time { Date }
 import server/backend { Now, Staff }
 import ../share/dates { in_singapore, shifted }
 import ../share/money { Sgd }
+import ../share/periods { first_recent_day }
 import ../share/price_book { DayCharge, Edition, PriceBook, Transition, total }
 import ../share/tariff { Kind }
 import ./access
@@ -31,8 +32,8 @@ pub data ContainerEffect {
 
 pub ContainerEffect is fields.Fields
 
-// A guess at future stays, from pricing those of the last 90 days afresh. `current` is their cost
-// under the newest edition.
+// A guess at future stays, from pricing the recent ones afresh. `current` is their cost under
+// the newest edition.
 pub data FutureEffect { stays: Int, current: Sgd, change: Sgd }
 
 // `first_change` is none if the draft never changes an amount for the containers in the yard.
@@ -69,7 +70,7 @@ export query preview(staff: Staff, now: Now, db: State, id: Text, days: Horizon)
   var lines = List<LineEffect>(), containers = List<ContainerEffect>()
   for code in access.line_codes(db, viewer) {
     (name, stays) =
-      (db.line_name(code), access.stays_of_line(db, viewer, code, since: shifted(today, -89)))
+      (db.line_name(code), access.stays_of_line(db, viewer, code, since: first_recent_day(today)))
     staying = stays.filter(it => it.details.departed is none)
     in_yard = staying.map(it => trial.effect_on(it, name))
     future = future_effect(db.book, edition, stays)

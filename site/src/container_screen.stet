@@ -3,6 +3,7 @@ import icons { Icon }
 import time { Date }
 import ../../share/dates { day_and_month, shifted, written }
 import ../../share/money { dollars }
+import ../../share/periods { last_day_to_estimate }
 import ../../share/price_book { total }
 import ../../src/account
 import ../../src/containers { Container }
@@ -48,7 +49,7 @@ view ContainerScreen(
             <input
               type="date"
               min="{@estimate.today}"
-              max="{shifted(@estimate.today, 366)}"
+              max="{last_day_to_estimate(@estimate.today)}"
               value={@leaves else @estimate.last}
               on.change={@leaves = value}
             />

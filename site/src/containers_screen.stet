@@ -5,6 +5,7 @@ import extra/data_table { Column, FilterOption, Query }
 import widgets/tabs
 import ../../share/dates { written }
 import ../../share/money { dollars }
+import ../../share/periods { recent_days }
 import ../../share/tariff { Kind }
 import ../../src/account
 import ../../src/containers { Container, Status }
@@ -113,9 +114,9 @@ table tab_label(status: Status) -> Str {
   :voided   => "Voided"
 }
 
-table explanation(status: Status) -> Str {
+table explanation(status: Status) -> Text {
   :in_yard  => "Charges include today. Open a container to see them day by day."
-  :departed => "Those that left in the last 90 days. Search by number to find an older one."
+  :departed => "Those that left in the last {recent_days} days. Search by number to find an older one."
   :voided   => "Stays that were recorded by mistake. They cost nothing, and only staff see them."
 }
 

@@ -2,6 +2,7 @@
 import extra/data_table
 import ../../share/dates { shifted, span, written }
 import ../../share/money { Sgd, difference, dollars, percent_change }
+import ../../share/periods { recent_days }
 import ../../src/impact { Horizon, LineEffect, Proposal }
 import ./parts { Change, Stat }
 
@@ -22,7 +23,7 @@ pub view ImpactFigures(proposal: Proposal) {
       note="{dollars(kept)} on their old terms"
     />
     <Stat label="Change for them" value={difference(change)} note="No earlier day changes"/>
-    <Stat label="Future stays" value={future else "–"} note="Going by the last 90 days"/>
+    <Stat label="Future stays" value={future else "–"} note="Going by the last {recent_days} days"/>
   </dl>
 }
 
@@ -65,7 +66,7 @@ pub view LineEffects(proposal: Proposal, edit days: Horizon) {
     <p class="muted">
       <small>
         "“First change” is the first date on which this draft would raise or lower a day's amount for any of the line's containers that are here now, however long they stayed. "
-        "“Future stays” takes those that ended in the last 90 days, and compares their cost under this draft with their cost under edition {proposal.book.editions.size}."
+        "“Future stays” takes those that ended in the last {recent_days} days, and compares their cost under this draft with their cost under edition {proposal.book.editions.size}."
       </small>
     </p>
   </section>
