@@ -152,6 +152,10 @@ pub State is saved_state.Stored {
       imported_moves: _,
     } = after
 
+    // A function only passes `proved require` lines on to its callers if it has one of its own. So
+    // this has each change prove those in the functions below.
+    proved require true
+
     people_rules(before, after, edit tx)
     line_rules(before, after, edit tx)
     draft_rules(before, after, edit tx)
